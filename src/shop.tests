@@ -1,3 +1,5 @@
+import ./samples
+
 fn shop_of(text: Str) -> Shop {
   var settings = Settings.new()
   for index, line in text.lines() {
@@ -8,8 +10,7 @@ fn shop_of(text: Str) -> Shop {
 }
 
 fn refusal(text: Str) -> Text {
-  _ = shop_of(text) catch problem { return problem.describe() }
-  "accepted"
+  samples.refusal(() => { _ = shop_of(text) })
 }
 
 test "settings come in any order, and a clearance may be 0" {

@@ -1,0 +1,13 @@
+// Helpers that the tests share.
+import ./problem { Problem }
+import ./sketch { Sketch }
+
+pub const shop_lines = "tube 40\nbar 14\nmax-gap 100\nhinge 30\nlatch 10"
+
+// The drawing comes first, so that its row 1 is the file's line 1.
+pub fn sketch_of(rows: [Str]) -> Sketch { sketch.read("{rows.join("\n")}\n{shop_lines}") }
+
+pub fn refusal(action: fn() fails Problem) -> Text {
+  action() catch problem { return problem.describe() }
+  "accepted"
+}

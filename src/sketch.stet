@@ -1,0 +1,74 @@
+// Reads a gate file into the shop's settings and a grid of cells.
+import ./problem { Place, Problem }
+import ./shop { Settings, Shop, Stock }
+
+// The marks that are drawn where an upright and a rail meet.
+pub type Mark = passes | stops | corner
+
+pub type Cell = blank | upright(Stock) | rail(Stock) | mark(Mark)
+
+table cell_for(symbol: Char) -> Cell? {
+  ' '  => :blank
+  'H'  => :upright(:tube)
+  '|'  => :upright(:bar)
+  '='  => :rail(:tube)
+  '-'  => :rail(:bar)
+  '+'  => :mark(:passes)
+  'T'  => :mark(:stops)
+  '*'  => :mark(:corner)
+  else => none
+}
+
+pub data Row { cells: List<Cell> }
+
+// Rows count from 0 at the top of the drawing, which is on `first_line` of the file.
+pub data Sketch { shop: Shop, rows: List<Row>, first_line: Int }
+
+// The paper around the drawing is blank.
+pub fn Sketch.at(self, row: Int, column: Int) -> Cell {
+  drawn = @rows.get(row) else return :blank
+  drawn.cells.get(column) else :blank
+}
+
+pub fn Sketch.width(self) -> Int { @rows.map(row => row.cells.size).max() else 0 }
+
+pub fn Sketch.place(self, row: Int, column: Int) -> Place {
+  Place { line: @first_line + row, column: column + 1 }
+}
+
+fn read_row(text: Str, line: Int) -> Row {
+  var cells = List<Cell>()
+  for symbol in text.chars {
+    cell = cell_for(symbol) else {
+      name = if symbol == '\t' { "a tab" } else { "'{symbol}'" }
+      fail Place { line, column: cells.size + 1 }.problem("{name} means nothing in a drawing")
+    }
+
+    cells.push(cell)
+  }
+
+  Row { cells }
+}
+
+pub fn read(file: Str) -> Sketch {
+  var settings = Settings.new(), rows = List<Row>(), first_line = 0
+  for index, whole_line in file.trim_prefix("\u{feff}").lines() {
+    place = Place { line: index + 1, column: 1 }
+    text = whole_line.cut('#').0.trim_end()
+    first = text.trim_start().get(0) else continue
+    if first is 'a'..='z' {
+      settings.read_line(text, place)
+      continue
+    }
+
+    if rows.is_empty() { first_line = place.line }
+    if place.line != first_line + rows.size {
+      fail place.problem("a file holds one drawing, with no other lines between its rows")
+    }
+
+    rows.push(read_row(text, place.line))
+  }
+
+  if rows.is_empty() { fail Problem { message: "there's no drawing" } }
+  Sketch { shop: settings.shop(), rows, first_line }
+}

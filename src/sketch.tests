@@ -1,0 +1,31 @@
+import ./samples { refusal, shop_lines, sketch_of }
+
+fn file_refusal(file: Str) -> Text {
+  refusal(() => { _ = read(file) })
+}
+
+test "each character is a cell, and the paper around them is blank" {
+  drawn = sketch_of(["*=T", "H +-", "  |"])
+  expect drawn.rows[0].cells == [:mark(:corner), :rail(:tube), :mark(:stops)]
+  expect drawn.rows[1].cells == [:upright(:tube), :blank, :mark(:passes), :rail(:bar)]
+  expect drawn.at(2, 2) == :upright(:bar)
+  expect drawn.width() == 4
+  expect drawn.at(each(-1, 0, 3), each(-1, 3)) == :blank
+}
+
+test "comments, a byte-order mark and Windows line ends are skipped" {
+  drawn = read("\u{feff}# Café gate\r\n{shop_lines} # mm\r\n\r\n H  # a stile\r\n")
+  expect drawn.rows == [Row { cells: [:blank, :upright(:tube)] }]
+  expect drawn.place(0, 1) == Place { line: 8, column: 2 }
+}
+
+test "a stray character is refused where it stands" {
+  expect file_refusal("H\nH é") == "line 2, column 3: 'é' means nothing in a drawing"
+  expect file_refusal("\tH") == "line 1, column 1: a tab means nothing in a drawing"
+}
+
+test "a file holds exactly one drawing" {
+  expect file_refusal(shop_lines) == "there's no drawing"
+  expect file_refusal("H\n\nH")
+    == "line 3, column 1: a file holds one drawing, with no other lines between its rows"
+}
