@@ -1,6 +1,8 @@
 // Helpers that the tests share.
+import ./gate { Gate }
 import ./problem { Problem }
 import ./sketch { Sketch }
+import ./tracing
 
 pub const shop_lines = "tube 40\nbar 14\nmax-gap 100\nhinge 30\nlatch 10"
 
@@ -10,4 +12,10 @@ pub fn sketch_of(rows: [Str]) -> Sketch { sketch.read("{rows.join("\n")}\n{shop_
 pub fn refusal(action: fn() fails Problem) -> Text {
   action() catch problem { return problem.describe() }
   "accepted"
+}
+
+pub fn gate_of(rows: [Str]) -> Gate { tracing.trace_gate(sketch_of(rows)) }
+
+pub fn drawing_refusal(rows: [Str]) -> Text {
+  refusal(() => { _ = gate_of(rows) })
 }

@@ -1,0 +1,60 @@
+// A gate as separate pieces, before any of them has a size.
+//
+// Rows are the drawing's. Columns are only those that have an upright, numbered from the hinge
+// side, and the space from one column to the next is a bay.
+import graph
+import ./junction { Junction }
+import ./problem { Place }
+import ./shop { Stock }
+
+// `top` and `bottom` are rows.
+pub data Upright { top: Int, bottom: Int }
+
+pub data Column {
+  drawn_at: Int,  // the column of the drawing that this came from, for messages
+  stock: Stock,
+  uprights: List<Upright>,
+  junctions: List<Junction?>,  // one for each row
+}
+
+// The columns where something that lies across the gate begins and ends.
+pub data Reach { from: Int, to: Int }
+
+pub data Rail { row: Int, reach: Reach, stock: Stock }
+
+// The rails are listed from the top down.
+pub data Gate { columns: List<Column>, rails: List<Rail>, first_line: Int }
+
+pub fn Gate.place(self, row: Int, column: Int) -> Place {
+  Place { line: @first_line + row, column: @columns[column].drawn_at + 1 }
+}
+
+// Fails unless the uprights and rails are all joined into one frame.
+pub fn Gate.check_held_together(self) {
+  // The rails are numbered first, and then the uprights.
+  var groups = graph.UnionFind.new(), rail_at = Map<(Int, Int), Int>()
+  for number, rail in @rails {
+    for column in rail.reach.from..=rail.reach.to {
+      // Two rails may stop against the same upright from either side.
+      _ = groups.union(number, rail_at.get_or_insert((rail.row, column), number))
+    }
+  }
+
+  var places = List<Place>()
+  for index, column in @columns {
+    for upright in column.uprights {
+      for row in upright.top..=upright.bottom {
+        rail = rail_at.get((row, index)) else continue
+        _ = groups.union(@rails.size + places.size, rail)
+      }
+
+      places.push(@place(upright.top, index))
+    }
+  }
+
+  for index, place in places {
+    if groups.find(@rails.size + index) != groups.find(0) {
+      fail place.problem("this upright isn't joined to the rest of the gate")
+    }
+  }
+}

@@ -1,0 +1,112 @@
+// Recovers a gate's pieces from its drawing.
+import ./gate { Column, Gate, Rail, Reach, Upright }
+import ./junction { Junction, junction_at }
+import ./problem { Problem }
+import ./runs { Step, runs }
+import ./shop { Stock }
+import ./sketch { Cell, Sketch }
+
+// Fails if a line of metal runs into something that it can't, without a junction mark.
+fn check_neighbors(sketch: Sketch, row: Int, column: Int) {
+  cell = sketch.at(row, column)
+  place = sketch.place(row, column)
+  sides = [-1, 1]
+  if cell is :upright(_) {
+    for side in sides {
+      next = sketch.at(row + side, column)
+      if next is :rail(_) {
+        fail place.problem("this upright meets a rail with no junction mark")
+      }
+    }
+
+    if sides.all(side => sketch.at(row + side, column) is not :upright(_) | :mark(_)) {
+      fail place.problem("this upright isn't joined to the rest of the gate")
+    }
+  }
+
+  if cell is :rail(_)
+      and sides.any(side => sketch.at(row, column + side) is not :rail(_) | :mark(_)) {
+    fail place.problem("a rail has to end at a junction mark")
+  }
+}
+
+fn upright_step(cell: Cell, junction: Junction?) -> Step {
+  if junction is some(meeting) {
+    return if meeting.joint.cuts_upright { :cut } else { :metal }
+  }
+
+  if cell is :upright(_) { :metal } else { :empty }
+}
+
+fn rail_step(cell: Cell, junction: Junction?) -> Step {
+  if junction is some(meeting) {
+    return if meeting.joint.cuts_rail { :cut } else { :metal }
+  }
+
+  if cell is :rail(_) { :metal } else { :empty }
+}
+
+// Returns none if the column has no upright.
+fn trace_column(sketch: Sketch, column: Int) -> Column? {
+  var stock: Stock? = none, junctions = List<Junction?>(), steps = List<Step>()
+  for row in 0..sketch.rows.size {
+    cell = sketch.at(row, column)
+    if cell is :upright(drawn) {
+      if (stock else drawn) != drawn {
+        fail sketch.place(row, column).problem("a column can't mix tube and bar")
+      }
+
+      stock = drawn
+    }
+
+    junction = junction_at(sketch, row, column)
+    steps.push(upright_step(cell, junction))
+    junctions.push(junction)
+  }
+
+  uprights = runs(steps).map(run => Upright { top: run.from, bottom: run.to })
+  Column { drawn_at: column, stock: try stock, uprights, junctions }
+}
+
+// Converts a column of the drawing, which has to have an upright, to a column of the gate.
+fn column_number(columns: [Column], drawn_at: Int) -> Int {
+  columns.partition_point(column => column.drawn_at < drawn_at)
+}
+
+fn trace_rails(sketch: Sketch, row: Int, columns: [Column]) -> List<Rail> {
+  var stock: Stock? = none, steps = List<Step>()
+  for column, cell in sketch.rows[row].cells {
+    if cell is :rail(drawn) {
+      if (stock else drawn) != drawn {
+        fail sketch.place(row, column).problem("a row can't mix tube and bar rails")
+      }
+
+      stock = drawn
+    }
+
+    steps.push(rail_step(cell, junction_at(sketch, row, column)))
+  }
+
+  row_stock = stock else return []
+  runs(steps).map(run => {
+    reach = Reach { from: column_number(columns, run.from), to: column_number(columns, run.to) }
+    Rail { row, reach, stock: row_stock }
+  })
+}
+
+pub fn trace_gate(sketch: Sketch) -> Gate {
+  for row, drawn in sketch.rows {
+    for column in 0..drawn.cells.size { check_neighbors(sketch, row, column) }
+  }
+
+  var columns = List<Column>(), rails = List<Rail>()
+  for drawn_at in 0..sketch.width() {
+    if trace_column(sketch, drawn_at) is some(column) { columns.push(column) }
+  }
+
+  for row in 0..sketch.rows.size { rails.append(trace_rails(sketch, row, columns)) }
+  if rails.is_empty() { fail Problem { message: "the drawing has no rail" } }
+  gate = Gate { columns, rails, first_line: sketch.first_line }
+  gate.check_held_together()
+  gate
+}
