@@ -23,7 +23,7 @@ pub data Reach { from: Int, to: Int }
 pub data Rail { row: Int, reach: Reach, stock: Stock }
 
 // The rails are listed from the top down.
-pub data Gate { columns: List<Column>, rails: List<Rail>, first_line: Int }
+pub data Gate { columns: List<Column>, rails: List<Rail>, row_count: Int, first_line: Int }
 
 pub fn Gate.place(self, row: Int, column: Int) -> Place {
   Place { line: @first_line + row, column: @columns[column].drawn_at + 1 }

@@ -106,7 +106,7 @@ pub fn trace_gate(sketch: Sketch) -> Gate {
 
   for row in 0..sketch.rows.size { rails.append(trace_rails(sketch, row, columns)) }
   if rails.is_empty() { fail Problem { message: "the drawing has no rail" } }
-  gate = Gate { columns, rails, first_line: sketch.first_line }
+  gate = Gate { columns, rails, row_count: sketch.rows.size, first_line: sketch.first_line }
   gate.check_held_together()
   gate
 }
