@@ -1,6 +1,6 @@
 // Reads a gate file into the shop's settings and a grid of cells.
 import ./problem { Place, Problem }
-import ./shop { Settings, Shop, Stock }
+import ./shop { Clearance, Settings, Shop, Stock }
 
 // The marks that are drawn where an upright and a rail meet.
 pub type Mark = passes | stops | corner
@@ -19,7 +19,10 @@ table cell_for(symbol: Char) -> Cell? {
   else => none
 }
 
-pub data Row { cells: List<Cell> }
+// A note such as "150 up" after a row fixes its distance from the gate's bottom or top.
+pub type Pin = up(Clearance) | down(Clearance)
+
+pub data Row { cells: List<Cell>, pin: Pin? = none }
 
 // Rows count from 0 at the top of the drawing, which is on `first_line` of the file.
 pub data Sketch { shop: Shop, rows: List<Row>, first_line: Int }
@@ -36,12 +39,31 @@ pub fn Sketch.place(self, row: Int, column: Int) -> Place {
   Place { line: @first_line + row, column: column + 1 }
 }
 
+fn read_pin(note: Str) -> Pin? {
+  [digits, direction] = note.words().list() else return none
+  distance = try Clearance.of(try digits.to_int())
+  match direction {
+    "up" => :up(distance)
+    "down" => :down(distance)
+    else => none
+  }
+}
+
 fn read_row(text: Str, line: Int) -> Row {
   var cells = List<Cell>()
   for symbol in text.chars {
+    place = Place { line, column: cells.size + 1 }
+    if symbol.is_digit() {
+      pin = read_pin(text[cells.size..]) else fail place.problem(
+        "a row's height is written as 150 up or 150 down, in whole millimeters"
+      )
+
+      return Row { cells, pin }
+    }
+
     cell = cell_for(symbol) else {
       name = if symbol == '\t' { "a tab" } else { "'{symbol}'" }
-      fail Place { line, column: cells.size + 1 }.problem("{name} means nothing in a drawing")
+      fail place.problem("{name} means nothing in a drawing")
     }
 
     cells.push(cell)

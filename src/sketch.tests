@@ -29,3 +29,10 @@ test "a file holds exactly one drawing" {
   expect file_refusal("H\n\nH")
     == "line 3, column 1: a file holds one drawing, with no other lines between its rows"
 }
+
+test "a row may end with its height" {
+  drawn = sketch_of(["H 150 up", "H   0  down # flush", "H"])
+  expect drawn.rows.map(row => row.pin) == [:up(150), :down(0), none]
+  expect file_refusal("H {each("150", "1.5 up", "150 left", "1000001 up", "1 up H")}")
+    == "line 1, column 3: a row's height is written as 150 up or 150 down, in whole millimeters"
+}
