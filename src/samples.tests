@@ -1,6 +1,8 @@
 // Helpers that the tests share.
 import ./gate { Gate }
+import ./plan { Opening, Plan, plan_gate }
 import ./problem { Problem }
+import ./shop { Millimeters }
 import ./sketch { Sketch }
 import ./tracing
 
@@ -18,4 +20,8 @@ pub fn gate_of(rows: [Str]) -> Gate { tracing.trace_gate(sketch_of(rows)) }
 
 pub fn drawing_refusal(rows: [Str]) -> Text {
   refusal(() => { _ = gate_of(rows) })
+}
+
+pub fn plan_of(rows: [Str], width: Millimeters, height: Millimeters) -> Plan {
+  plan_gate(sketch_of(rows), Opening { width, height })
 }

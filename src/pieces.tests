@@ -1,0 +1,47 @@
+import ./samples { plan_of }
+
+fn lengths(pieces: [Piece]) -> List<Int> { pieces.map(piece => piece.cut.length) }
+
+test "a piece loses the thickness of what it stops against, and none at a mitre or a hole" {
+  rows: List<Str> = [
+    "  |",
+    "*=+=T=* 100 down",
+    "H | | H",
+    "T=+=T=T 300 up",
+    "H | | H",
+    "*=T=T=*",
+  ]
+  pieces = frame_pieces(plan_of(rows, 448, 1000))
+
+  // The three rails, a stile, the whole bar, the two halves of the other, and a stile.
+  expect lengths(pieces) == [408, 328, 408, 900, 960, 520, 260, 900]
+  expect pieces.map(piece => (piece.across, piece.up))
+    == [(0, 860), (40, 300), (0, 0), (0, 0), (140, 40), (254, 340), (254, 40), (368, 0)]
+  expect pieces.map(piece => piece.cut.holes) == [[2 * 147], [2 * 107], [], [], [], [], [], []]
+  expect pieces[0].cut.ends == (:mitre(450), :mitre(450))
+  expect pieces[1].cut.ends == (:square, :square)
+  expect pieces.all(piece => not piece.cut.has_parallel_mitres)
+}
+
+test "at a square corner, the piece that goes on covers the other's end" {
+  pieces = frame_pieces(plan_of(["T=T", "H |", "T=T"], 194, 500))
+  expect lengths(pieces) == [114, 114, 500, 420]
+}
+
+test "an upright is drilled where a thin rail passes through it" {
+  pieces = frame_pieces(plan_of(["*=T=*", "H H H", "T-+-T 200 up", "H H H", "*=T=*"], 360, 500))
+  expect pieces[1].cut == Cut { kind: :rail(:bar), length: 240, ends: (:square, :square) }
+  expect pieces[4].cut
+    == Cut { kind: :upright(:tube), length: 420, ends: (:square, :square), holes: [2 * 167] }
+}
+
+test "the two angles of a mitre between different widths make a right angle" {
+  pieces = frame_pieces(plan_of(["*-T", "H H"], 200, 500))
+  expect pieces[0].cut.ends == (:mitre(707), :square)
+  expect pieces[1].cut.ends == (:square, :mitre(193))
+}
+
+test "mitres that slope the same way are told apart from a frame's" {
+  pieces = frame_pieces(plan_of(["H", "*=*", "  H"], 200, 500))
+  expect pieces[0].cut.has_parallel_mitres
+}
