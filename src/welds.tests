@@ -1,0 +1,15 @@
+import ./samples { plan_of }
+
+test "a mitre is one weld, and so is each hole and each end that stops" {
+  rows: List<Str> = [
+    "  |",
+    "*=+=T=*",
+    "H | | H",
+    "T=+=T=T",
+    "H | | H",
+    "*=T=T=*",
+  ]
+  welds = count_welds(plan_of(rows, 448, 1000))
+  expect welds == Welds { mitres: 4, butts: 7, holes: 2 }
+  expect welds.total() == 13
+}
