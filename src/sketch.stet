@@ -24,8 +24,11 @@ pub type Pin = up(Clearance) | down(Clearance)
 
 pub data Row { cells: List<Cell>, pin: Pin? = none }
 
+// The brackets that mark the section to repeat, on a line above or below the drawing.
+pub data Brackets { open: Place, close: Place }
+
 // Rows count from 0 at the top of the drawing, which is on `first_line` of the file.
-pub data Sketch { shop: Shop, rows: List<Row>, first_line: Int }
+pub data Sketch { shop: Shop, rows: List<Row>, first_line: Int, brackets: Brackets? }
 
 // The paper around the drawing is blank.
 pub fn Sketch.at(self, row: Int, column: Int) -> Cell {
@@ -72,14 +75,31 @@ fn read_row(text: Str, line: Int) -> Row {
   Row { cells }
 }
 
+fn read_brackets(text: Str, line: Int) -> Brackets {
+  open = text.size - text.trim_start().size
+  if text.replace(" ", "") != "[]" {
+    fail Place { line, column: open + 1 }.problem(
+      "a section is marked by one [ and one ] on a line of their own"
+    )
+  }
+
+  Brackets { open: Place { line, column: open + 1 }, close: Place { line, column: text.size } }
+}
+
 pub fn read(file: Str) -> Sketch {
-  var settings = Settings.new(), rows = List<Row>(), first_line = 0
+  var settings = Settings.new(), rows = List<Row>(), first_line = 0, brackets: Brackets? = none
   for index, whole_line in file.trim_prefix("\u{feff}").lines() {
     place = Place { line: index + 1, column: 1 }
     text = whole_line.cut('#').0.trim_end()
     first = text.trim_start().get(0) else continue
     if first is 'a'..='z' {
       settings.read_line(text, place)
+      continue
+    }
+
+    if first == '[' {
+      if brackets is not none { fail place.problem("only one section can be marked") }
+      brackets = read_brackets(text, place.line)
       continue
     }
 
@@ -92,5 +112,5 @@ pub fn read(file: Str) -> Sketch {
   }
 
   if rows.is_empty() { fail Problem { message: "there's no drawing" } }
-  Sketch { shop: settings.shop(), rows, first_line }
+  Sketch { shop: settings.shop(), rows, first_line, brackets }
 }

@@ -36,3 +36,11 @@ test "a row may end with its height" {
   expect file_refusal("H {each("150", "1.5 up", "150 left", "1000001 up", "1 up H")}")
     == "line 1, column 3: a row's height is written as 150 up or 150 down, in whole millimeters"
 }
+
+test "one pair of brackets marks the section" {
+  expect sketch_of(["H", " [  ]"]).brackets
+    == Brackets { open: Place { line: 2, column: 2 }, close: Place { line: 2, column: 5 } }
+  expect file_refusal("H\n{each("[", "[ ] [ ]", "[ | ]")}")
+    == "line 2, column 1: a section is marked by one [ and one ] on a line of their own"
+  expect file_refusal("[ ]\nH\n[ ]") == "line 3, column 1: only one section can be marked"
+}
