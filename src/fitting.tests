@@ -1,4 +1,4 @@
-import ./samples { gate_of, refusal, sketch_of }
+import ./samples { plan_of, refusal }
 
 const two_bars: List<Str> = [
   "*=T=T=*",
@@ -6,9 +6,7 @@ const two_bars: List<Str> = [
   "*=T=T=*",
 ]
 
-fn fit_of(rows: [Str], opening: Millimeters) -> Fit {
-  fit(gate_of(rows), sketch_of(rows).shop, opening)
-}
+fn fit_of(rows: [Str], opening: Millimeters) -> Fit { plan_of(rows, opening, 1000).fit }
 
 fn fit_refusal(rows: [Str], opening: Millimeters) -> Text {
   refusal(() => { _ = fit_of(rows, opening) })
@@ -38,4 +36,51 @@ test "the limit applies above a short bar" {
 test "an opening that the metal alone would fill is refused" {
   expect fit_refusal(two_bars, 151) == "accepted"
   expect fit_refusal(two_bars, each(150, 1)) == "the gate needs an opening of at least 151 mm"
+}
+
+test "the section is repeated as few times as keeps the limit" {
+  rows = two_bars + ["  [ ]"]
+  expect fit_of(rows, 448).copies == 1
+  expect fit_of(rows, each(449, 562)).copies == 2
+  expect fit_of(rows, 563).copies == 3
+  expect fit_of(rows, 1_000_000).copies == 8769
+}
+
+test "short bars don't count toward closing the gaps above them" {
+  rows: List<Str> = [
+    "*=T===T=*",
+    "H |   | H",
+    "H | | | H",
+    "*=T=T=T=*",
+    "  [   ]",
+  ]
+  fitted = fit_of(rows, 1000)
+  expect fitted.copies == 7
+  expect gaps_of(fitted.gate).map(gap => fitted.width_of(gap)).max() == 98
+}
+
+test "a gap that repeating can't close is refused" {
+  rows: List<Str> = [
+    "*=====*",
+    "H     H",
+    "H | | H",
+    "*=T=T=*",
+    "  [ ]",
+  ]
+  expect fit_refusal(rows, each(1000, 1_000_000))
+    == "line 1, column 1: no number of repeats brings the gap to the right of this upright within 100 mm"
+}
+
+test "copies that nothing holds are refused" {
+  rows: List<Str> = [
+    "*=====T=====*",
+    "H     |     H",
+    "H | | | | | H",
+    "T-T-T | T-T-T",
+    "H | | | | | H",
+    "  [       ]",
+  ]
+  expect fit_refusal(rows, 300) == "accepted"
+  expect fit_refusal(rows, 1000)
+    == "line 3, column 9: this upright isn't joined to the rest of the gate"
 }

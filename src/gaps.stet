@@ -13,8 +13,7 @@ fn stands_at(column: Column, level: Int) -> Bool {
 fn are_horns_or_feet(gate: Gate, gap: Gap) -> Bool {
   gate.columns[gap.left].stock is :tube
     and gate.columns[gap.right].stock is :tube
-    and (gate.rails.all(rail => gap.level < 2 * rail.row)
-      or gate.rails.all(rail => gap.level > 2 * rail.row))
+    and not (2 * gate.rails[0].row <= gap.level <= 2 * gate.rails[gate.rails.size - 1].row)
 }
 
 // Lists every gap that the shop's limit applies to.

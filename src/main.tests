@@ -16,7 +16,7 @@ const wicket = """
   """
 
 const wicket_sheet = """
-  Gate     406 wide, 1000 high, in millimeters
+  Gate     406 mm wide and 1000 mm high
   Opening  446 = hinge 30 + uprights 108 + gaps 298 + latch 10
   Gaps     99, 100, 99
   Widest   100 at any height, with a limit of 100

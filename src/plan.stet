@@ -1,6 +1,7 @@
 // A gate whose columns and rows all have their places.
 import ./fitting { Fit }
 import ./heights { Heights, fit_heights }
+import ./section { marked_section }
 import ./shop { Millimeters, Shop }
 import ./sketch { Sketch }
 import ./spacing { Span }
@@ -13,8 +14,13 @@ pub data Plan { shop: Shop, opening: Opening, fit: Fit, heights: Heights }
 
 pub fn plan_gate(sketch: Sketch, opening: Opening) -> Plan {
   drawn = trace_gate(sketch)
+  section = if sketch.brackets is some(brackets) { marked_section(drawn, brackets) } else { none }
   heights = fit_heights(sketch, drawn, opening.height)
-  Plan { shop: sketch.shop, opening, fit: fitting.fit(drawn, sketch.shop, opening.width), heights }
+  fit = fitting.fit(drawn, section, sketch.shop, opening.width)
+
+  // An upright that's held from outside the section may have copies that aren't.
+  fit.gate.check_held_together()
+  Plan { shop: sketch.shop, opening, fit, heights }
 }
 
 // Where a column is, measured from the gate's hinge edge.

@@ -59,9 +59,10 @@ fn fit_section(plan: Plan) -> Text {
   metal = fit.edges.sum(span => span.size())
   bays = List.filled_by(fit.edges.size - 1, at => fit.edges[at + 1].start - fit.edges[at].end)
   widest = gaps_of(fit.gate).map(gap => fit.width_of(gap)).max() else panic("a rail spans a gap")
+  repeats = if fit.copies > 1 { ", with the marked section {fit.copies} times" } else { "" }
   parts = "hinge {shop.hinge} + uprights {metal} + gaps {bays.sum()} + latch {shop.latch}"
   """
-    Gate     {plan.column_span(bays.size).end} wide, {plan.opening.height} high, in millimeters
+    Gate     {plan.column_span(bays.size).end} mm wide and {plan.opening.height} mm high{repeats}
     Opening  {plan.opening.width} = {parts}
     Gaps     {listed(bays)}
     Widest   {widest} at any height, with a limit of {shop.max_gap}
