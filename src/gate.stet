@@ -8,7 +8,7 @@ import ./problem { Place }
 import ./shop { Stock }
 
 // `top` and `bottom` are rows.
-pub data Upright { top: Int, bottom: Int }
+pub data Upright { top: Int, bottom: Int, has_finial: Bool }
 
 pub data Column {
   drawn_at: Int,  // the column of the drawing that this came from, for messages

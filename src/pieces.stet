@@ -12,12 +12,14 @@ pub type End = square | mitre(Angle)
 
 pub type Kind = upright(Stock) | rail(Stock)
 
-// All that the saw and the drill need to know, so pieces with the same Cut are interchangeable.
+// All that's done to a piece before it goes into the gate, so pieces with the same Cut are
+// interchangeable.
 pub data Cut {
   kind: Kind,
   length: Int,                        // to the long points
   ends: (End, End),                   // the left or bottom one first
   has_parallel_mitres: Bool = false,  // and not leaning toward each other, as in a picture frame
+  has_finial: Bool = false,
   holes: List<HalfMillimeters> = [],  // to each center, from the first end
 }
 
@@ -109,7 +111,11 @@ fn upright_piece(plan: Plan, index: Int, upright: Upright) -> Piece {
   }
 
   (cut, up) = cut_along(crossings, :upright(column.stock), plan.shop.width(column.stock))
-  Piece { cut, across: plan.column_span(index).start, up }
+  Piece {
+    cut: Cut { ..cut, has_finial: upright.has_finial },
+    across: plan.column_span(index).start,
+    up,
+  }
 }
 
 fn rail_piece(plan: Plan, rail: Rail) -> Piece {

@@ -43,6 +43,7 @@ fn end_text(end: End) -> Text {
 
 fn ends_text(cut: Cut) -> Text {
   both = "{end_text(cut.ends.0)}, {end_text(cut.ends.1)}"
+  if cut.has_finial { return "{both} with a finial" }
   if cut.has_parallel_mitres { "{both}, sloping the same way" } else { both }
 }
 
@@ -112,7 +113,12 @@ fn place_section(batches: [Batch]) -> Text {
 }
 
 fn weld_section(welds: Welds) -> Text {
-  kinds = [(welds.mitres, "mitres"), (welds.butts, "butt joints"), (welds.holes, "holes")]
+  kinds = [
+    (welds.mitres, "mitres"),
+    (welds.butts, "butt joints"),
+    (welds.holes, "holes"),
+    (welds.finials, "finials"),
+  ]
   parts = kinds.filter(kind => kind.0 > 0).map(((count, name)) => "{name} {count}")
   "Welds    {welds.total()} = {parts.join(" + ")}\n"
 }

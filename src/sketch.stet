@@ -5,7 +5,7 @@ import ./shop { Clearance, Settings, Shop, Stock }
 // The marks that are drawn where an upright and a rail meet.
 pub type Mark = passes | stops | corner
 
-pub type Cell = blank | upright(Stock) | rail(Stock) | mark(Mark)
+pub type Cell = blank | upright(Stock) | rail(Stock) | mark(Mark) | finial
 
 table cell_for(symbol: Char) -> Cell? {
   ' '  => :blank
@@ -16,6 +16,7 @@ table cell_for(symbol: Char) -> Cell? {
   '+'  => :mark(:passes)
   'T'  => :mark(:stops)
   '*'  => :mark(:corner)
+  '^'  => :finial
   else => none
 }
 

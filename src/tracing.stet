@@ -19,6 +19,10 @@ fn check_neighbors(sketch: Sketch, row: Int, column: Int) {
       }
     }
 
+    if sketch.at(row + 1, column) is :finial {
+      fail place.problem("an upright can't go on above a finial")
+    }
+
     if sides.all(side => sketch.at(row + side, column) is not :upright(_) | :mark(_)) {
       fail place.problem("this upright isn't joined to the rest of the gate")
     }
@@ -27,6 +31,10 @@ fn check_neighbors(sketch: Sketch, row: Int, column: Int) {
   if cell is :rail(_)
       and sides.any(side => sketch.at(row, column + side) is not :rail(_) | :mark(_)) {
     fail place.problem("a rail has to end at a junction mark")
+  }
+
+  if cell is :finial and sketch.at(row + 1, column) is not :upright(_) {
+    fail place.problem("a finial has to stand on the end of an upright")
   }
 }
 
@@ -64,7 +72,12 @@ fn trace_column(sketch: Sketch, column: Int) -> Column? {
     junctions.push(junction)
   }
 
-  uprights = runs(steps).map(run => Upright { top: run.from, bottom: run.to })
+  uprights = runs(steps).map(run => Upright {
+    top: run.from,
+    bottom: run.to,
+    has_finial: sketch.at(run.from - 1, column) is :finial,
+  })
+
   Column { drawn_at: column, stock: try stock, uprights, junctions }
 }
 

@@ -59,3 +59,12 @@ test "a loose piece is refused" {
   expect drawing_refusal(["*=* *=*", "H H H H"]) == "line 1, column 5: {loose}"
   expect drawing_refusal(["H H", "H H"]) == "the drawing has no rail"
 }
+
+test "a finial belongs to the upright under it" {
+  gate = gate_of(["  ^", "  | |", "*=+=+=*", "H | | H"])
+  expect gate.columns.map(column => column.uprights[0].has_finial) == [false, true, false, false]
+  expect drawing_refusal(["^", "*=*", "H H"])
+    == "line 1, column 1: a finial has to stand on the end of an upright"
+  expect drawing_refusal(["*=*", "H H", "^ H", "H H", "*=*"])
+    == "line 2, column 1: an upright can't go on above a finial"
+}

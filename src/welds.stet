@@ -3,9 +3,9 @@ import ./junction { Junction }
 import ./plan { Plan }
 import ./shop { Stock }
 
-pub data Welds { mitres: Int = 0, butts: Int = 0, holes: Int = 0 }
+pub data Welds { mitres: Int = 0, butts: Int = 0, holes: Int = 0, finials: Int = 0 }
 
-pub fn Welds.total(self) -> Int { @mitres + @butts + @holes }
+pub fn Welds.total(self) -> Int { @mitres + @butts + @holes + @finials }
 
 fn count_ends(one: Stock?, other: Stock?) -> Int { [one, other].count(arm => arm is not none) }
 
@@ -21,6 +21,7 @@ fn Welds.add_junction(edit self, junction: Junction) {
 pub fn count_welds(plan: Plan) -> Welds {
   var welds = Welds {}
   for column in plan.fit.gate.columns {
+    welds.finials += column.uprights.count(upright => upright.has_finial)
     for junction in column.junctions {
       if junction is some(met) { welds.add_junction(met) }
     }
