@@ -5,7 +5,7 @@
 import graph
 import ./junction { Junction }
 import ./problem { Place }
-import ./shop { Stock }
+import ./shop { ScrollShape, Stock }
 
 // `top` and `bottom` are rows.
 pub data Upright { top: Int, bottom: Int, has_finial: Bool }
@@ -17,13 +17,26 @@ pub data Column {
   junctions: List<Junction?>,  // one for each row
 }
 
+pub fn Column.has_upright_in(self, row: Int) -> Bool {
+  @uprights.any(upright => upright.top <= row <= upright.bottom)
+}
+
 // The columns where something that lies across the gate begins and ends.
 pub data Reach { from: Int, to: Int }
 
 pub data Rail { row: Int, reach: Reach, stock: Stock }
 
+// A scroll fills the gap between two uprights. Its strip is `percent` of that gap's width.
+pub data Scroll { row: Int, reach: Reach, shape: ScrollShape, percent: Int }
+
 // The rails are listed from the top down.
-pub data Gate { columns: List<Column>, rails: List<Rail>, row_count: Int, first_line: Int }
+pub data Gate {
+  columns: List<Column>,
+  rails: List<Rail>,
+  scrolls: List<Scroll>,
+  row_count: Int,
+  first_line: Int,
+}
 
 pub fn Gate.place(self, row: Int, column: Int) -> Place {
   Place { line: @first_line + row, column: @columns[column].drawn_at + 1 }

@@ -1,8 +1,8 @@
 // Works out how long each piece is cut, what's done to its ends and where it's drilled.
-import ./gate { Rail, Upright }
+import ./gate { Rail, Scroll, Upright }
 import ./junction { Junction }
 import ./plan { Plan }
-import ./shop { Stock }
+import ./shop { ScrollShape, Stock }
 import ./spacing { Span }
 
 // An angle in tenths of a degree, from a square cut.
@@ -10,7 +10,7 @@ pub type Angle = Int
 
 pub type End = square | mitre(Angle)
 
-pub type Kind = upright(Stock) | rail(Stock)
+pub type Kind = upright(Stock) | rail(Stock) | scroll(ScrollShape, width: Int)
 
 // All that's done to a piece before it goes into the gate, so pieces with the same Cut are
 // interchangeable.
@@ -26,7 +26,8 @@ pub data Cut {
 // The middle of a bar whose width is odd falls on a half.
 pub type HalfMillimeters = Int
 
-// `across` and `up` go from the gate's bottom corner on the hinge side to the piece's.
+// `across` and `up` go from the gate's bottom corner on the hinge side to the piece's. A scroll's
+// height isn't known, so its `up` goes to its middle.
 pub data Piece { cut: Cut, across: Int, up: Int }
 
 // The angle of a cut that moves `along` a piece as it goes `across` it.
@@ -129,11 +130,24 @@ fn rail_piece(plan: Plan, rail: Rail) -> Piece {
   Piece { cut, across, up: plan.heights.at(rail.row).start }
 }
 
-pub fn frame_pieces(plan: Plan) -> List<Piece> {
+fn scroll_piece(plan: Plan, scroll: Scroll) -> Piece {
+  gap = plan.between(scroll.reach)
+  row = plan.heights.at(scroll.row)
+  cut = Cut {
+    kind: :scroll(scroll.shape, width: gap.size()),
+    length: (gap.size() * scroll.percent).ceil_div(100),
+    ends: (:square, :square),
+  }
+
+  Piece { cut, across: gap.start, up: (row.start + row.end) / 2 }
+}
+
+pub fn pieces_of(plan: Plan) -> List<Piece> {
   var pieces = plan.fit.gate.rails.map(rail => rail_piece(plan, rail))
   for index, column in plan.fit.gate.columns {
     for upright in column.uprights { pieces.push(upright_piece(plan, index, upright)) }
   }
 
+  for scroll in plan.fit.gate.scrolls { pieces.push(scroll_piece(plan, scroll)) }
   pieces
 }

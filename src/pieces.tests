@@ -11,7 +11,7 @@ test "a piece loses the thickness of what it stops against, and none at a mitre 
     "H | | H",
     "*=T=T=*",
   ]
-  pieces = frame_pieces(plan_of(rows, 448, 1000))
+  pieces = pieces_of(plan_of(rows, 448, 1000))
 
   // The three rails, a stile, the whole bar, the two halves of the other, and a stile.
   expect lengths(pieces) == [408, 328, 408, 900, 960, 520, 260, 900]
@@ -24,24 +24,38 @@ test "a piece loses the thickness of what it stops against, and none at a mitre 
 }
 
 test "at a square corner, the piece that goes on covers the other's end" {
-  pieces = frame_pieces(plan_of(["T=T", "H |", "T=T"], 194, 500))
+  pieces = pieces_of(plan_of(["T=T", "H |", "T=T"], 194, 500))
   expect lengths(pieces) == [114, 114, 500, 420]
 }
 
 test "an upright is drilled where a thin rail passes through it" {
-  pieces = frame_pieces(plan_of(["*=T=*", "H H H", "T-+-T 200 up", "H H H", "*=T=*"], 360, 500))
+  pieces = pieces_of(plan_of(["*=T=*", "H H H", "T-+-T 200 up", "H H H", "*=T=*"], 360, 500))
   expect pieces[1].cut == Cut { kind: :rail(:bar), length: 240, ends: (:square, :square) }
   expect pieces[4].cut
     == Cut { kind: :upright(:tube), length: 420, ends: (:square, :square), holes: [2 * 167] }
 }
 
 test "the two angles of a mitre between different widths make a right angle" {
-  pieces = frame_pieces(plan_of(["*-T", "H H"], 200, 500))
+  pieces = pieces_of(plan_of(["*-T", "H H"], 200, 500))
   expect pieces[0].cut.ends == (:mitre(707), :square)
   expect pieces[1].cut.ends == (:square, :mitre(193))
 }
 
 test "mitres that slope the same way are told apart from a frame's" {
-  pieces = frame_pieces(plan_of(["H", "*=*", "  H"], 200, 500))
+  pieces = pieces_of(plan_of(["H", "*=*", "  H"], 200, 500))
   expect pieces[0].cut.has_parallel_mitres
+}
+
+test "a scroll is repeated with its section, and cut for the gap that it fills" {
+  rows: List<Str> = [
+    "*=T===T=*",
+    "H | S | H",
+    "*=T===T=*",
+    "  [   ]",
+  ]
+  scrolls = pieces_of(plan_of(rows, 559, 1000)).filter(piece => piece.cut.kind is :scroll(_, _))
+  expect scrolls.map(piece => (piece.cut.kind, piece.cut.length, piece.across, piece.up)) == [
+    (:scroll(:s_scroll, width: 100), 450, 153, 500),
+    (:scroll(:s_scroll, width: 99), 446, 267, 500),
+  ]
 }

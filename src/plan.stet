@@ -1,5 +1,6 @@
 // A gate whose columns and rows all have their places.
 import ./fitting { Fit }
+import ./gate { Reach }
 import ./heights { Heights, fit_heights }
 import ./section { marked_section }
 import ./shop { Millimeters, Shop }
@@ -27,4 +28,9 @@ pub fn plan_gate(sketch: Sketch, opening: Opening) -> Plan {
 pub fn Plan.column_span(self, column: Int) -> Span {
   edges = @fit.edges[column]
   Span { start: edges.start - @shop.hinge, end: edges.end - @shop.hinge }
+}
+
+// The clear space between two columns.
+pub fn Plan.between(self, reach: Reach) -> Span {
+  Span { start: @column_span(reach.from).end, end: @column_span(reach.to).start }
 }

@@ -1,7 +1,7 @@
 // Writes the sheet that goes to the workshop.
 import unicode
 import ./gaps { gaps_of }
-import ./pieces { Angle, Cut, End, HalfMillimeters, Kind, Piece, frame_pieces }
+import ./pieces { Angle, Cut, End, HalfMillimeters, Kind, Piece, pieces_of }
 import ./plan { Plan }
 import ./shop { Shop }
 import ./welds { Welds, count_welds }
@@ -52,6 +52,7 @@ fn names(kind: Kind, shop: Shop) -> (Text, Text) {
   match kind {
     :upright(stock) => ("upright", "{shop.width(stock)} {stock.name}")
     :rail(stock) => ("rail", "{shop.width(stock)} {stock.name}")
+    :scroll(shape, width) => ("{shape.title}, {width} wide", "strip")
   }
 }
 
@@ -103,8 +104,9 @@ fn hole_section(batches: [Batch], shop: Shop) -> Text? {
 fn place_section(batches: [Batch]) -> Text {
   var rows = List<List<Text>>()
   for batch in batches {
+    note = if batch.cut.kind is :scroll(_, _) { " (the height is to its middle)" } else { "" }
     for up, level in batch.pieces.group_by(piece => piece.up) {
-      rows.push([batch.mark, "{up} up", "{listed(level.map(piece => piece.across))} across"])
+      rows.push([batch.mark, "{up} up", "{listed(level.map(piece => piece.across))} across{note}"])
     }
   }
 
@@ -118,13 +120,14 @@ fn weld_section(welds: Welds) -> Text {
     (welds.butts, "butt joints"),
     (welds.holes, "holes"),
     (welds.finials, "finials"),
+    (welds.scrolls, "scroll sides"),
   ]
   parts = kinds.filter(kind => kind.0 > 0).map(((count, name)) => "{name} {count}")
   "Welds    {welds.total()} = {parts.join(" + ")}\n"
 }
 
 pub fn sheet(plan: Plan) -> Text {
-  batches = batches_of(frame_pieces(plan))
+  batches = batches_of(pieces_of(plan))
   var sections: List<Text> = [fit_section(plan), cut_section(batches, plan.shop)]
   if hole_section(batches, plan.shop) is some(holes) { sections.push(holes) }
   sections.push(place_section(batches))

@@ -1,6 +1,6 @@
 // Repeats the marked section of a gate. It runs from one upright to another that's drawn the same,
 // and each copy shares its first upright with the copy before it.
-import ./gate { Column, Gate, Rail, Reach }
+import ./gate { Column, Gate, Rail, Reach, Scroll }
 import ./problem { Place }
 import ./sketch { Brackets }
 
@@ -43,6 +43,10 @@ pub fn marked_section(gate: Gate, brackets: Brackets) -> Section {
   }
 
   for rail in gate.rails { section.check_whole(gate, rail.row, rail.reach, "rail") }
+  for scroll in gate.scrolls {
+    section.check_whole(gate, scroll.row, scroll.reach, "scroll")
+  }
+
   section
 }
 
@@ -66,10 +70,15 @@ pub fn Section.repeat(self, gate: Gate, copies: Int) -> Gate {
   var columns = copy gate.columns[..@first]
   for _ in 0..copies { columns.extend(gate.columns[@first..@last]) }
   columns.extend(gate.columns[@last..])
-  Gate {
-    ..gate,
-    columns,
-    rails: gate.rails.flat_map(rail => @reaches(rail.reach, copies)
-      .map(reach => Rail { ..rail, reach })),
+
+  var rails = List<Rail>(), scrolls = List<Scroll>()
+  for rail in gate.rails {
+    for reach in @reaches(rail.reach, copies) { rails.push(Rail { ..rail, reach }) }
   }
+
+  for scroll in gate.scrolls {
+    for reach in @reaches(scroll.reach, copies) { scrolls.push(Scroll { ..scroll, reach }) }
+  }
+
+  Gate { ..gate, columns, rails, scrolls }
 }

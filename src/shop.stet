@@ -10,6 +10,12 @@ pub type Clearance = Int where 0 <= it <= max_figure
 // What uprights and rails are cut from.
 pub type Stock = tube | bar
 
+pub table ScrollShape | title: Str | setting: Setting {
+  s_scroll            | "S scroll" | :s_scroll
+  c_scroll            | "C scroll" | :c_scroll
+  spiral              | "spiral"   | :spiral
+}
+
 // A size is the width of the metal as it's seen from the front of the gate.
 pub data Shop {
   tube: Millimeters,
@@ -17,6 +23,8 @@ pub data Shop {
   max_gap: Millimeters,
   hinge: Clearance,
   latch: Clearance,
+  // The length of strip in a scroll, as a percentage of its width, for each shape that's been set.
+  scroll_percents: Map<ScrollShape, Int> = Map(),
 }
 
 pub fn Shop.width(self, stock: Stock) -> Millimeters {
@@ -26,12 +34,15 @@ pub fn Shop.width(self, stock: Stock) -> Millimeters {
   }
 }
 
-table Setting | word: Str | least: Int {
-  tube        | "tube"    | 1
-  bar         | "bar"     | 1
-  max_gap     | "max-gap" | 1
-  hinge       | "hinge"   | 0
-  latch       | "latch"   | 0
+pub table Setting | word: Str  | least: Int {
+  tube            | "tube"     | 1
+  bar             | "bar"      | 1
+  max_gap         | "max-gap"  | 1
+  hinge           | "hinge"    | 0
+  latch           | "latch"    | 0
+  s_scroll        | "s-scroll" | 100
+  c_scroll        | "c-scroll" | 100
+  spiral          | "spiral"   | 100
 }
 
 // The settings that have been read so far.
@@ -62,12 +73,18 @@ fn Settings.required(self, setting: Setting) -> Int {
 
 // Nothing has a default, since a guess at a size or at the limit would end up cut in steel.
 pub fn Settings.shop(self) -> Shop {
+  var scroll_percents = Map<ScrollShape, Int>()
+  for shape in ScrollShape.all {
+    if @figures.get(shape.setting) is some(percent) { scroll_percents[shape] = percent }
+  }
+
   shop = Shop {
     tube: @required(:tube),
     bar: @required(:bar),
     max_gap: @required(:max_gap),
     hinge: @required(:hinge),
     latch: @required(:latch),
+    scroll_percents,
   }
 
   if shop.bar >= shop.tube { fail Problem { message: "bar has to be thinner than tube" } }

@@ -1,11 +1,11 @@
 // Reads a gate file into the shop's settings and a grid of cells.
 import ./problem { Place, Problem }
-import ./shop { Clearance, Settings, Shop, Stock }
+import ./shop { Clearance, ScrollShape, Settings, Shop, Stock }
 
 // The marks that are drawn where an upright and a rail meet.
 pub type Mark = passes | stops | corner
 
-pub type Cell = blank | upright(Stock) | rail(Stock) | mark(Mark) | finial
+pub type Cell = blank | upright(Stock) | rail(Stock) | mark(Mark) | finial | scroll(ScrollShape)
 
 table cell_for(symbol: Char) -> Cell? {
   ' '  => :blank
@@ -17,6 +17,9 @@ table cell_for(symbol: Char) -> Cell? {
   'T'  => :mark(:stops)
   '*'  => :mark(:corner)
   '^'  => :finial
+  'S'  => :scroll(:s_scroll)
+  'C'  => :scroll(:c_scroll)
+  '@'  => :scroll(:spiral)
   else => none
 }
 

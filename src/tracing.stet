@@ -1,5 +1,5 @@
 // Recovers a gate's pieces from its drawing.
-import ./gate { Column, Gate, Rail, Reach, Upright }
+import ./gate { Column, Gate, Rail, Reach, Scroll, Upright }
 import ./junction { Junction, junction_at }
 import ./problem { Problem }
 import ./runs { Step, runs }
@@ -17,6 +17,9 @@ fn check_neighbors(sketch: Sketch, row: Int, column: Int) {
       if next is :rail(_) {
         fail place.problem("this upright meets a rail with no junction mark")
       }
+
+      // Otherwise a symbol that's drawn over a bar would quietly cut it in two.
+      if next is :scroll(_) { fail place.problem("this upright runs into a scroll") }
     }
 
     if sketch.at(row + 1, column) is :finial {
@@ -81,7 +84,7 @@ fn trace_column(sketch: Sketch, column: Int) -> Column? {
   Column { drawn_at: column, stock: try stock, uprights, junctions }
 }
 
-// Converts a column of the drawing, which has to have an upright, to a column of the gate.
+// Returns the gate's first column that's drawn here or further right.
 fn column_number(columns: [Column], drawn_at: Int) -> Int {
   columns.partition_point(column => column.drawn_at < drawn_at)
 }
@@ -107,19 +110,54 @@ fn trace_rails(sketch: Sketch, row: Int, columns: [Column]) -> List<Rail> {
   })
 }
 
+fn trace_scrolls(sketch: Sketch, row: Int, columns: [Column]) -> List<Scroll> {
+  var scrolls = List<Scroll>()
+  for drawn_at, cell in sketch.rows[row].cells {
+    :scroll(shape) = cell else continue
+    place = sketch.place(row, drawn_at)
+    next = column_number(columns, drawn_at)
+    left = columns[..next].find_last_where(column => column.has_upright_in(row))
+    right = columns[next..].find_where(column => column.has_upright_in(row))
+    (some(from), some(skipped)) =
+      (left, right) else fail place.problem("a scroll needs an upright on each side")
+
+    if scrolls.last()?.reach.from == from {
+      fail place.problem("two scrolls can't fill the same gap")
+    }
+
+    percent = sketch.shop.scroll_percents.get(shape)
+      else fail place.problem("this scroll needs the setting {shape.setting.word}")
+
+    scrolls.push(Scroll { row, reach: Reach { from, to: next + skipped }, shape, percent })
+  }
+
+  scrolls
+}
+
 pub fn trace_gate(sketch: Sketch) -> Gate {
   for row, drawn in sketch.rows {
     for column in 0..drawn.cells.size { check_neighbors(sketch, row, column) }
   }
 
-  var columns = List<Column>(), rails = List<Rail>()
+  var columns = List<Column>(), rails = List<Rail>(), scrolls = List<Scroll>()
   for drawn_at in 0..sketch.width() {
     if trace_column(sketch, drawn_at) is some(column) { columns.push(column) }
   }
 
-  for row in 0..sketch.rows.size { rails.append(trace_rails(sketch, row, columns)) }
+  for row in 0..sketch.rows.size {
+    rails.append(trace_rails(sketch, row, columns))
+    scrolls.append(trace_scrolls(sketch, row, columns))
+  }
+
   if rails.is_empty() { fail Problem { message: "the drawing has no rail" } }
-  gate = Gate { columns, rails, row_count: sketch.rows.size, first_line: sketch.first_line }
+  gate = Gate {
+    columns,
+    rails,
+    scrolls,
+    row_count: sketch.rows.size,
+    first_line: sketch.first_line,
+  }
+
   gate.check_held_together()
   gate
 }

@@ -68,3 +68,27 @@ test "a finial belongs to the upright under it" {
   expect drawing_refusal(["*=*", "H H", "^ H", "H H", "*=*"])
     == "line 2, column 1: an upright can't go on above a finial"
 }
+
+test "a scroll lies between the nearest uprights in its row" {
+  rows: List<Str> = [
+    "*=====T===*",
+    "H  S  | @ H",
+    "H |   |   H",
+    "*=T===T===*",
+  ]
+  expect gate_of(rows).scrolls == [
+    Scroll { row: 1, reach: Reach { from: 0, to: 2 }, shape: :s_scroll, percent: 450 },
+    Scroll { row: 1, reach: Reach { from: 2, to: 3 }, shape: :spiral, percent: 700 },
+  ]
+}
+
+test "a scroll needs a gap of its own, and the shop's figure for it" {
+  expect drawing_refusal(["*=*", "H H S"])
+    == "line 2, column 5: a scroll needs an upright on each side"
+  expect drawing_refusal(["*==*", "HS@H"])
+    == "line 2, column 3: two scrolls can't fill the same gap"
+  expect drawing_refusal(["*=*", "HCH"])
+    == "line 2, column 2: this scroll needs the setting c-scroll"
+  expect drawing_refusal(["*=*", "H H", "S H", "H H", "*=*"])
+    == "line 2, column 1: this upright runs into a scroll"
+}

@@ -3,9 +3,15 @@ import ./junction { Junction }
 import ./plan { Plan }
 import ./shop { Stock }
 
-pub data Welds { mitres: Int = 0, butts: Int = 0, holes: Int = 0, finials: Int = 0 }
+pub data Welds {
+  mitres: Int = 0,
+  butts: Int = 0,
+  holes: Int = 0,
+  finials: Int = 0,
+  scrolls: Int = 0,
+}
 
-pub fn Welds.total(self) -> Int { @mitres + @butts + @holes + @finials }
+pub fn Welds.total(self) -> Int { @mitres + @butts + @holes + @finials + @scrolls }
 
 fn count_ends(one: Stock?, other: Stock?) -> Int { [one, other].count(arm => arm is not none) }
 
@@ -19,7 +25,8 @@ fn Welds.add_junction(edit self, junction: Junction) {
 }
 
 pub fn count_welds(plan: Plan) -> Welds {
-  var welds = Welds {}
+  // A scroll is welded to the upright on each side.
+  var welds = Welds { scrolls: 2 * plan.fit.gate.scrolls.size }
   for column in plan.fit.gate.columns {
     welds.finials += column.uprights.count(upright => upright.has_finial)
     for junction in column.junctions {

@@ -19,3 +19,7 @@ test "a finial takes a weld, and no part of the height" {
   expect count_welds(plan) == Welds { butts: 2, finials: 2 }
   expect plan.heights.at(1).end == 1000
 }
+
+test "a scroll is welded at both sides" {
+  expect count_welds(plan_of(["HSH", "T=T"], 200, 1000)) == Welds { butts: 2, scrolls: 2 }
+}
