@@ -5,7 +5,8 @@
 import graph
 import ./junction { Junction }
 import ./problem { Place }
-import ./shop { ScrollShape, Stock }
+import ./shop { Millimeters, ScrollShape, Stock }
+import ./sketch { Slope }
 
 // `top` and `bottom` are rows.
 pub data Upright { top: Int, bottom: Int, has_finial: Bool }
@@ -21,6 +22,11 @@ pub fn Column.has_upright_in(self, row: Int) -> Bool {
   @uprights.any(upright => upright.top <= row <= upright.bottom)
 }
 
+// Returns the gate's first column that's drawn here or further right.
+pub fn column_number(columns: [Column], drawn_at: Int) -> Int {
+  columns.partition_point(column => column.drawn_at < drawn_at)
+}
+
 // The columns where something that lies across the gate begins and ends.
 pub data Reach { from: Int, to: Int }
 
@@ -29,17 +35,26 @@ pub data Rail { row: Int, reach: Reach, stock: Stock }
 // A scroll fills the gap between two uprights. Its strip is `percent` of that gap's width.
 pub data Scroll { row: Int, reach: Reach, shape: ScrollShape, percent: Int }
 
+// A brace's panel lies between the rails in two rows, and the uprights in two columns.
+pub data Brace { top: Int, bottom: Int, reach: Reach, slope: Slope, size: Millimeters }
+
 // The rails are listed from the top down.
 pub data Gate {
   columns: List<Column>,
   rails: List<Rail>,
   scrolls: List<Scroll>,
+  braces: List<Brace>,
   row_count: Int,
   first_line: Int,
 }
 
 pub fn Gate.place(self, row: Int, column: Int) -> Place {
   Place { line: @first_line + row, column: @columns[column].drawn_at + 1 }
+}
+
+// The corner at the brace's top end.
+pub fn Gate.brace_place(self, brace: Brace) -> Place {
+  @place(brace.top, if brace.slope is :falling { brace.reach.from } else { brace.reach.to })
 }
 
 // Fails unless the uprights and rails are all joined into one frame.

@@ -1,4 +1,5 @@
 // A gate whose columns and rows all have their places.
+import ./braces { check_panels }
 import ./fitting { Fit }
 import ./gate { Reach }
 import ./heights { Heights, fit_heights }
@@ -19,8 +20,9 @@ pub fn plan_gate(sketch: Sketch, opening: Opening) -> Plan {
   heights = fit_heights(sketch, drawn, opening.height)
   fit = fitting.fit(drawn, section, sketch.shop, opening.width)
 
-  // An upright that's held from outside the section may have copies that aren't.
+  // Repeating can add a loose upright, or put a tube in a brace's way, so these check the result.
   fit.gate.check_held_together()
+  check_panels(fit.gate)
   Plan { shop: sketch.shop, opening, fit, heights }
 }
 

@@ -6,7 +6,8 @@ import ./shop { Millimeters }
 import ./sketch { Sketch }
 import ./tracing
 
-pub const shop_lines = "tube 40\nbar 14\nmax-gap 100\nhinge 30\nlatch 10\ns-scroll 450\nspiral 700"
+pub const shop_lines =
+  "tube 40\nbar 14\nmax-gap 100\nhinge 30\nlatch 10\nbrace 25\ns-scroll 450\nspiral 700"
 
 // The drawing comes first, so that its row 1 is the file's line 1.
 pub fn sketch_of(rows: [Str]) -> Sketch { sketch.read("{rows.join("\n")}\n{shop_lines}") }

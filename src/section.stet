@@ -1,6 +1,6 @@
 // Repeats the marked section of a gate. It runs from one upright to another that's drawn the same,
 // and each copy shares its first upright with the copy before it.
-import ./gate { Column, Gate, Rail, Reach, Scroll }
+import ./gate { Brace, Column, Gate, Rail, Reach, Scroll }
 import ./problem { Place }
 import ./sketch { Brackets }
 
@@ -47,6 +47,11 @@ pub fn marked_section(gate: Gate, brackets: Brackets) -> Section {
     section.check_whole(gate, scroll.row, scroll.reach, "scroll")
   }
 
+  for brace in gate.braces {
+    row = if brace.slope is :falling { brace.top } else { brace.bottom }
+    section.check_whole(gate, row, brace.reach, "brace")
+  }
+
   section
 }
 
@@ -71,7 +76,7 @@ pub fn Section.repeat(self, gate: Gate, copies: Int) -> Gate {
   for _ in 0..copies { columns.extend(gate.columns[@first..@last]) }
   columns.extend(gate.columns[@last..])
 
-  var rails = List<Rail>(), scrolls = List<Scroll>()
+  var rails = List<Rail>(), scrolls = List<Scroll>(), braces = List<Brace>()
   for rail in gate.rails {
     for reach in @reaches(rail.reach, copies) { rails.push(Rail { ..rail, reach }) }
   }
@@ -80,5 +85,9 @@ pub fn Section.repeat(self, gate: Gate, copies: Int) -> Gate {
     for reach in @reaches(scroll.reach, copies) { scrolls.push(Scroll { ..scroll, reach }) }
   }
 
-  Gate { ..gate, columns, rails, scrolls }
+  for brace in gate.braces {
+    for reach in @reaches(brace.reach, copies) { braces.push(Brace { ..brace, reach }) }
+  }
+
+  Gate { ..gate, columns, rails, scrolls, braces }
 }

@@ -23,6 +23,7 @@ pub data Shop {
   max_gap: Millimeters,
   hinge: Clearance,
   latch: Clearance,
+  brace: Millimeters? = none,
   // The length of strip in a scroll, as a percentage of its width, for each shape that's been set.
   scroll_percents: Map<ScrollShape, Int> = Map(),
 }
@@ -37,6 +38,7 @@ pub fn Shop.width(self, stock: Stock) -> Millimeters {
 pub table Setting | word: Str  | least: Int {
   tube            | "tube"     | 1
   bar             | "bar"      | 1
+  brace           | "brace"    | 1
   max_gap         | "max-gap"  | 1
   hinge           | "hinge"    | 0
   latch           | "latch"    | 0
@@ -84,6 +86,7 @@ pub fn Settings.shop(self) -> Shop {
     max_gap: @required(:max_gap),
     hinge: @required(:hinge),
     latch: @required(:latch),
+    brace: @figures.get(:brace).map(size => Millimeters(size)),
     scroll_percents,
   }
 

@@ -5,7 +5,21 @@ import ./shop { Clearance, ScrollShape, Settings, Shop, Stock }
 // The marks that are drawn where an upright and a rail meet.
 pub type Mark = passes | stops | corner
 
-pub type Cell = blank | upright(Stock) | rail(Stock) | mark(Mark) | finial | scroll(ScrollShape)
+// `step` is how many columns a brace moves for each row that it goes down.
+pub table Slope | step: Int {
+  falling       | 1
+  rising        | -1
+}
+
+pub type Cell =
+  | blank
+  | upright(Stock)
+  | rail(Stock)
+  | mark(Mark)
+  | finial
+  | scroll(ScrollShape)
+  | brace(Slope)
+  | crossing  // of two braces
 
 table cell_for(symbol: Char) -> Cell? {
   ' '  => :blank
@@ -20,6 +34,9 @@ table cell_for(symbol: Char) -> Cell? {
   'S'  => :scroll(:s_scroll)
   'C'  => :scroll(:c_scroll)
   '@'  => :scroll(:spiral)
+  '\\' => :brace(:falling)
+  '/'  => :brace(:rising)
+  'X'  => :crossing
   else => none
 }
 

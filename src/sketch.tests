@@ -16,7 +16,7 @@ test "each character is a cell, and the paper around them is blank" {
 test "comments, a byte-order mark and Windows line ends are skipped" {
   drawn = read("\u{feff}# Café gate\r\n{shop_lines} # mm\r\n\r\n H  # a stile\r\n")
   expect drawn.rows == [Row { cells: [:blank, :upright(:tube)] }]
-  expect drawn.place(0, 1) == Place { line: 10, column: 2 }
+  expect drawn.place(0, 1) == Place { line: 11, column: 2 }
 }
 
 test "a stray character is refused where it stands" {

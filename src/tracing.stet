@@ -1,5 +1,6 @@
 // Recovers a gate's pieces from its drawing.
-import ./gate { Column, Gate, Rail, Reach, Scroll, Upright }
+import ./braces { trace_braces }
+import ./gate { Column, Gate, Rail, Reach, Scroll, Upright, column_number }
 import ./junction { Junction, junction_at }
 import ./problem { Problem }
 import ./runs { Step, runs }
@@ -20,6 +21,9 @@ fn check_neighbors(sketch: Sketch, row: Int, column: Int) {
 
       // Otherwise a symbol that's drawn over a bar would quietly cut it in two.
       if next is :scroll(_) { fail place.problem("this upright runs into a scroll") }
+      if next is :brace(_) | :crossing {
+        fail place.problem("this upright runs into a brace; where they cross, draw the upright")
+      }
     }
 
     if sketch.at(row + 1, column) is :finial {
@@ -82,11 +86,6 @@ fn trace_column(sketch: Sketch, column: Int) -> Column? {
   })
 
   Column { drawn_at: column, stock: try stock, uprights, junctions }
-}
-
-// Returns the gate's first column that's drawn here or further right.
-fn column_number(columns: [Column], drawn_at: Int) -> Int {
-  columns.partition_point(column => column.drawn_at < drawn_at)
 }
 
 fn trace_rails(sketch: Sketch, row: Int, columns: [Column]) -> List<Rail> {
@@ -154,6 +153,7 @@ pub fn trace_gate(sketch: Sketch) -> Gate {
     columns,
     rails,
     scrolls,
+    braces: trace_braces(sketch, columns),
     row_count: sketch.rows.size,
     first_line: sketch.first_line,
   }
