@@ -1,16 +1,22 @@
 // Works out how long each piece is cut, what's done to its ends and where it's drilled.
-import ./gate { Rail, Scroll, Upright }
+import ./gate { Brace, Rail, Scroll, Upright }
 import ./junction { Junction }
 import ./plan { Plan }
 import ./shop { ScrollShape, Stock }
+import ./sketch { Slope }
 import ./spacing { Span }
 
 // An angle in tenths of a degree, from a square cut.
 pub type Angle = Int
 
-pub type End = square | mitre(Angle)
+// A point has two cuts that meet on the center line, so that it sits in a corner.
+pub type End = square | mitre(Angle) | point(at_rail: Angle, at_upright: Angle)
 
-pub type Kind = upright(Stock) | rail(Stock) | scroll(ScrollShape, width: Int)
+pub type Kind =
+  | upright(Stock)
+  | rail(Stock)
+  | scroll(ScrollShape, width: Int)
+  | brace(Slope, size: Int)
 
 // All that's done to a piece before it goes into the gate, so pieces with the same Cut are
 // interchangeable.
@@ -142,12 +148,34 @@ fn scroll_piece(plan: Plan, scroll: Scroll) -> Piece {
   Piece { cut, across: gap.start, up: (row.start + row.end) / 2 }
 }
 
+// The length is rounded down, since a brace that's too long would push the frame out of square.
+fn diagonal(width: Int, height: Int) -> Int {
+  claim result * result <= width * width + height * height < (result + 1) * (result + 1)
+
+  (width * width + height * height).isqrt()
+}
+
+fn brace_piece(plan: Plan, brace: Brace) -> Piece {
+  panel = plan.panel(brace)
+  (width, height) = (panel.across.size(), panel.up.size())
+  at_rail = angle_of(width, height)
+  point = End.point(at_rail: at_rail, at_upright: 900 - at_rail)
+  cut = Cut {
+    kind: :brace(brace.slope, size: brace.size),
+    length: diagonal(width, height),
+    ends: (point, point),
+  }
+
+  Piece { cut, across: panel.across.start, up: panel.up.start }
+}
+
 pub fn pieces_of(plan: Plan) -> List<Piece> {
   var pieces = plan.fit.gate.rails.map(rail => rail_piece(plan, rail))
   for index, column in plan.fit.gate.columns {
     for upright in column.uprights { pieces.push(upright_piece(plan, index, upright)) }
   }
 
+  for brace in plan.fit.gate.braces { pieces.push(brace_piece(plan, brace)) }
   for scroll in plan.fit.gate.scrolls { pieces.push(scroll_piece(plan, scroll)) }
   pieces
 }

@@ -59,3 +59,21 @@ test "a scroll is repeated with its section, and cut for the gap that it fills" 
     (:scroll(:s_scroll, width: 99), 446, 267, 500),
   ]
 }
+
+test "a brace is the diagonal of its panel, with a point at each end" {
+  // The panel is 60 by 80.
+  point = End.point(at_rail: 369, at_upright: 531)
+  expect pieces_of(plan_of(["*=*", "H/H", "*=*"], 180, 160)).last() == Piece {
+    cut: Cut { kind: :brace(:rising, size: 25), length: 100, ends: (point, point) },
+    across: 40,
+    up: 40,
+  }
+
+  // This one's diagonal is 100.8.
+  expect pieces_of(plan_of(["*=*", "H/H", "*=*"], 180, 161)).last()?.cut.length == 100
+}
+
+test "a panel that's narrower than its brace is refused" {
+  expect samples.refusal(() => { _ = plan_of(["*=*", "H/H", "*=*"], 144, 160) })
+    == "line 1, column 3: the brace from this corner has a panel of only 24 by 80 mm"
+}

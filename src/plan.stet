@@ -1,7 +1,7 @@
 // A gate whose columns and rows all have their places.
 import ./braces { check_panels }
 import ./fitting { Fit }
-import ./gate { Reach }
+import ./gate { Brace, Reach }
 import ./heights { Heights, fit_heights }
 import ./section { marked_section }
 import ./shop { Millimeters, Shop }
@@ -23,7 +23,17 @@ pub fn plan_gate(sketch: Sketch, opening: Opening) -> Plan {
   // Repeating can add a loose upright, or put a tube in a brace's way, so these check the result.
   fit.gate.check_held_together()
   check_panels(fit.gate)
-  Plan { shop: sketch.shop, opening, fit, heights }
+  plan = Plan { shop: sketch.shop, opening, fit, heights }
+  for brace in plan.fit.gate.braces {
+    panel = plan.panel(brace)
+    if min(panel.across.size(), panel.up.size()) < brace.size {
+      fail plan.fit.gate.brace_place(brace).problem(
+        "the brace from this corner has a panel of only {panel.across.size()} by {panel.up.size()} mm"
+      )
+    }
+  }
+
+  plan
 }
 
 // Where a column is, measured from the gate's hinge edge.
@@ -35,4 +45,12 @@ pub fn Plan.column_span(self, column: Int) -> Span {
 // The clear space between two columns.
 pub fn Plan.between(self, reach: Reach) -> Span {
   Span { start: @column_span(reach.from).end, end: @column_span(reach.to).start }
+}
+
+// The clear rectangle whose diagonal is a brace's center line.
+pub data Panel { across: Span, up: Span }
+
+pub fn Plan.panel(self, brace: Brace) -> Panel {
+  up = Span { start: @heights.at(brace.bottom).end, end: @heights.at(brace.top).start }
+  Panel { across: @between(brace.reach), up }
 }

@@ -38,10 +38,13 @@ fn end_text(end: End) -> Text {
   match end {
     :square => "square"
     :mitre(angle) => "mitre {angle_text(angle)}"
+    :point(at_rail, at_upright) =>
+      "point, {angle_text(at_rail)} at rail and {angle_text(at_upright)} at upright"
   }
 }
 
 fn ends_text(cut: Cut) -> Text {
+  if cut.ends.0 is :point(_, _) { return "each a {end_text(cut.ends.0)}" }
   both = "{end_text(cut.ends.0)}, {end_text(cut.ends.1)}"
   if cut.has_finial { return "{both} with a finial" }
   if cut.has_parallel_mitres { "{both}, sloping the same way" } else { both }
@@ -52,6 +55,8 @@ fn names(kind: Kind, shop: Shop) -> (Text, Text) {
   match kind {
     :upright(stock) => ("upright", "{shop.width(stock)} {stock.name}")
     :rail(stock) => ("rail", "{shop.width(stock)} {stock.name}")
+    :brace(:rising, size) => ("brace /, in front", "{size} brace")
+    :brace(:falling, size) => ("brace \\, behind", "{size} brace")
     :scroll(shape, width) => ("{shape.title}, {width} wide", "strip")
   }
 }
@@ -121,6 +126,8 @@ fn weld_section(welds: Welds) -> Text {
     (welds.holes, "holes"),
     (welds.finials, "finials"),
     (welds.scrolls, "scroll sides"),
+    (welds.brace_ends, "brace ends"),
+    (welds.brace_crossings, "brace crossings"),
   ]
   parts = kinds.filter(kind => kind.0 > 0).map(((count, name)) => "{name} {count}")
   "Welds    {welds.total()} = {parts.join(" + ")}\n"

@@ -1,4 +1,5 @@
 // Counts the welds. There's one wherever two pieces are joined, however many sides the bead takes.
+import ./gate { Brace }
 import ./junction { Junction }
 import ./plan { Plan }
 import ./shop { Stock }
@@ -9,9 +10,13 @@ pub data Welds {
   holes: Int = 0,
   finials: Int = 0,
   scrolls: Int = 0,
+  brace_ends: Int = 0,
+  brace_crossings: Int = 0,
 }
 
-pub fn Welds.total(self) -> Int { @mitres + @butts + @holes + @finials + @scrolls }
+pub fn Welds.total(self) -> Int {
+  @mitres + @butts + @holes + @finials + @scrolls + @brace_ends + @brace_crossings
+}
 
 fn count_ends(one: Stock?, other: Stock?) -> Int { [one, other].count(arm => arm is not none) }
 
@@ -24,6 +29,27 @@ fn Welds.add_junction(edit self, junction: Junction) {
   }
 }
 
+// Counts the bars whose center line the brace's crosses. It may pass over or under a short one.
+fn count_crossings(plan: Plan, brace: Brace) -> Int {
+  panel = plan.panel(brace)
+  var crossings = 0
+  for index in brace.reach.from + 1..brace.reach.to {
+    // Heights are multiplied by `scale`, to keep them whole.
+    scale = 2 * panel.across.size()
+    bar = plan.column_span(index)
+    from_left = bar.start + bar.end - 2 * panel.across.start
+    from_low_end = if brace.slope is :rising { from_left } else { scale - from_left }
+    height = panel.up.start * scale + from_low_end * panel.up.size()
+    crossings += plan.fit.gate.columns[index].uprights.count(upright => {
+      plan.heights.at(upright.bottom).start * scale
+        <= height
+        <= plan.heights.at(upright.top).end * scale
+    })
+  }
+
+  crossings
+}
+
 pub fn count_welds(plan: Plan) -> Welds {
   // A scroll is welded to the upright on each side.
   var welds = Welds { scrolls: 2 * plan.fit.gate.scrolls.size }
@@ -32,6 +58,11 @@ pub fn count_welds(plan: Plan) -> Welds {
     for junction in column.junctions {
       if junction is some(met) { welds.add_junction(met) }
     }
+  }
+
+  for brace in plan.fit.gate.braces {
+    welds.brace_ends += 2
+    welds.brace_crossings += count_crossings(plan, brace)
   }
 
   welds

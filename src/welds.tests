@@ -23,3 +23,14 @@ test "a finial takes a weld, and no part of the height" {
 test "a scroll is welded at both sides" {
   expect count_welds(plan_of(["HSH", "T=T"], 200, 1000)) == Welds { butts: 2, scrolls: 2 }
 }
+
+test "a brace is welded at its ends and to each bar that it really crosses" {
+  (short_bar, crossings) = each((260, 1), (280, 2))
+  short_row = "H | | H {short_bar} up"
+  rows: List<Str> = ["*===T=*", "H   |/H", "H   | H", "H  /| H", short_row, "H/| | H", "*=T=T=*"]
+
+  // The brace is 267 up where it passes the short bar.
+  welds = count_welds(plan_of(rows, 250, 800))
+  expect welds.brace_ends == 2
+  expect welds.brace_crossings == crossings
+}
