@@ -1,18 +1,43 @@
 // Fits a gate to the width of its opening.
-import ./gaps { Gap, gaps_of }
+import ./gaps { Gap, gaps_of, is_gap }
 import ./gate { Gate }
 import ./problem { Problem }
 import ./section { Section }
 import ./shop { Millimeters, Shop }
-import ./spacing { Span, spread }
+import ./spacing { Span, gap_after, is_near_share, spread }
 
 // `edges` says where each of the gate's columns is, measured from the hinge post.
 pub data Fit { gate: Gate, edges: List<Span>, copies: Int }
 
 pub fn Fit.width_of(self, gap: Gap) -> Int { @edges[gap.right].start - @edges[gap.left].end }
 
+// The columns have their stock's width and don't touch, and with the gaps and the two clearances
+// they add up to the opening.
+pub spec fn fills_opening(fit: Fit, shop: Shop, opening: Int) -> Bool {
+  count = fit.edges.size
+  count == fit.gate.columns.size
+    and count >= 2
+    and fit.edges[0].start == shop.hinge
+    and fit.edges[count - 1].end + shop.latch == opening
+    and (every i in 0..count {
+      fit.edges[i].end - fit.edges[i].start
+        == if fit.gate.columns[i].stock is :tube { shop.tube } else { shop.bar }
+    })
+    and (every i in 0..count - 1 { gap_after(fit.edges, i) >= 1 })
+}
+
+pub spec fn keeps_limit(fit: Fit, limit: Int) -> Bool {
+  fit.edges.size == fit.gate.columns.size and every level: Int, left: Int, right: Int {
+    if 0 <= level < 2 * fit.gate.row_count and is_gap(fit.gate, level, left, right) {
+      fit.edges[right].start - fit.edges[left].end <= limit
+    }
+  }
+}
+
 // Some bays side by side, and the total width of their columns.
 data Bays { count: Int, metal: Int }
+
+fn all_bays(widths: [Int]) -> Bays { Bays { count: widths.size - 1, metal: widths.sum() } }
 
 fn bays_in(gap: Gap, widths: [Int]) -> Bays {
   Bays { count: gap.right - gap.left, metal: widths[gap.left + 1..gap.right].sum() }
@@ -22,6 +47,53 @@ fn bays_in(gap: Gap, widths: [Int]) -> Bays {
 // millimeters fall.
 fn widest(gap: Bays, whole: Bays, room: Span) -> Int {
   gap.metal + (gap.count * (room.size() - whole.metal)).ceil_div(whole.count)
+}
+
+// Says that a gap would be within the limit if the bays could be exactly equal.
+spec fn is_share_within(widths: [Int], room: Span, left: Int, right: Int, limit: Int) -> Bool {
+  0 <= left < right < widths.size
+    and (right - left) * (room.end - room.start - widths.sum())
+      <= (limit - widths[left + 1..right].sum()) * (widths.size - 1)
+}
+
+proof fn rounding_keeps_limit(
+  edges: [Span],
+  widths: [Int],
+  room: Span,
+  left: Int,
+  right: Int,
+  limit: Int,
+) {
+  claim if is_near_share(edges, widths, room, left, right)
+      and is_share_within(widths, room, left, right, limit) {
+    edges[right].start - edges[left].end <= limit
+  }
+}
+
+fn is_too_wide(gap: Gap, widths: [Int], whole: Bays, room: Span, limit: Int) -> Bool {
+  proved require 0 <= gap.left < gap.right < widths.size
+  proved require whole.count == widths.size - 1 and whole.metal == widths.sum()
+  claim result == not is_share_within(widths, room, gap.left, gap.right, limit)
+
+  widest(bays_in(gap, widths), whole, room) > limit
+}
+
+fn first_wide_gap(gate: Gate, widths: [Int], room: Span, limit: Int) -> Gap? {
+  require widths.size == gate.columns.size
+  claim if result is none {
+    every level: Int, left: Int, right: Int {
+      if 0 <= level < 2 * gate.row_count and is_gap(gate, level, left, right) {
+        is_share_within(widths, room, left, right, limit)
+      }
+    }
+  }
+
+  whole = all_bays(widths)
+  for gap in gaps_of(gate) {
+    if is_too_wide(gap, widths, whole, room, limit) { return gap }
+  }
+
+  none
 }
 
 fn column_widths(gate: Gate, shop: Shop) -> List<Int> {
@@ -44,20 +116,31 @@ fn copies_to_close(gap: Bays, whole: Bays, section: Bays, room: Span, limit: Int
 
 // Repeats the section as few times as keeps every gap within the shop's limit.
 pub fn fit(drawn: Gate, section: Section?, shop: Shop, opening: Millimeters) -> Fit {
+  claim if succeeds { fills_opening(result, shop, opening) }
+  claim if succeeds { keeps_limit(result, shop.max_gap) }
+
   room = Span { start: shop.hinge, end: opening - shop.latch }
   var copies = 1
   loop {
     gate = if section is some(marked) { marked.repeat(drawn, copies) } else { drawn }
     widths = column_widths(gate, shop)
-    whole = Bays { count: widths.size - 1, metal: widths.sum() }
+    whole = all_bays(widths)
     edges = spread(widths, room) else {
       least = shop.hinge + whole.metal + whole.count + shop.latch
       fail Problem { message: "the gate needs an opening of at least {least} mm" }
     }
 
-    gaps = gaps_of(gate)
-    gap = gaps.first_where(each => widest(bays_in(each, widths), whole, room) > shop.max_gap)
-      else return Fit { gate, edges, copies }
+    gap = first_wide_gap(gate, widths, room, shop.max_gap) else {
+      prove every level: Int, left: Int, right: Int {
+        if 0 <= level < 2 * gate.row_count and is_gap(gate, level, left, right) {
+          edges[right].start - edges[left].end <= shop.max_gap
+        }
+      } by {
+        rounding_keeps_limit(edges, widths, room, left, right, shop.max_gap)
+      }
+
+      return Fit { gate, edges, copies }
+    }
 
     place = gate.place(gap.level / 2, gap.left)
     bays = bays_in(gap, widths)

@@ -16,21 +16,71 @@ fn are_horns_or_feet(gate: Gate, gap: Gap) -> Bool {
     and not (2 * gate.rails[0].row <= gap.level <= 2 * gate.rails[gate.rails.size - 1].row)
 }
 
+pub spec fn has_metal(column: Column, level: Int) -> Bool {
+  any upright in column.uprights { 2 * upright.top <= level and level <= 2 * upright.bottom }
+}
+
+// Says whether the shop's limit applies between two columns at this level.
+pub spec fn is_gap(gate: Gate, level: Int, left: Int, right: Int) -> Bool {
+  0 <= left < right < gate.columns.size
+    and has_metal(gate.columns[left], level)
+    and has_metal(gate.columns[right], level)
+    and (every between in left + 1..right { not has_metal(gate.columns[between], level) })
+    and (gate.columns[left].stock is :bar
+      or gate.columns[right].stock is :bar
+      or (gate.rails.size > 0
+        and 2 * gate.rails[0].row <= level <= 2 * gate.rails[gate.rails.size - 1].row))
+}
+
+fn gaps_at(gate: Gate, level: Int) -> List<Gap> {
+  claim every gap in result {
+    gap.level == level and is_gap(gate, level, gap.left, gap.right)
+  }
+
+  claim every left: Int, right: Int {
+    if is_gap(gate, level, left, right) { result.has(Gap { level, left, right }) }
+  }
+
+  var found = List<Gap>(), previous: Int? = none
+  for right, column in gate.columns {
+    invariant if previous is some(left) {
+      0 <= left < right and has_metal(gate.columns[left], level)
+    }
+
+    invariant every between in (previous else -1) + 1..right {
+      not has_metal(gate.columns[between], level)
+    }
+
+    invariant every gap in found {
+      gap.level == level and is_gap(gate, level, gap.left, gap.right)
+    }
+
+    invariant every a: Int, b: Int {
+      if b < right and is_gap(gate, level, a, b) { found.has(Gap { level, left: a, right: b }) }
+    }
+
+    if not stands_at(column, level) { continue }
+    if previous is some(left) {
+      gap = Gap { level, left, right }
+      if not are_horns_or_feet(gate, gap) { found.push(gap) }
+    }
+
+    previous = right
+  }
+
+  found
+}
+
 // Lists every gap that the shop's limit applies to.
 pub fn gaps_of(gate: Gate) -> List<Gap> {
-  var found = List<Gap>()
-  for level in 0..2 * gate.row_count {
-    var previous: Int? = none
-    for right, column in gate.columns {
-      if not stands_at(column, level) { continue }
-      if previous is some(left) {
-        gap = Gap { level, left, right }
-        if not are_horns_or_feet(gate, gap) { found.push(gap) }
-      }
-
-      previous = right
+  claim every gap in result { is_gap(gate, gap.level, gap.left, gap.right) }
+  claim every level: Int, left: Int, right: Int {
+    if 0 <= level < 2 * gate.row_count and is_gap(gate, level, left, right) {
+      result.has(Gap { level, left, right })
     }
   }
 
+  var found = List<Gap>()
+  for level in 0..2 * gate.row_count { found.append(gaps_at(gate, level)) }
   found
 }

@@ -1,6 +1,6 @@
 // A gate whose columns and rows all have their places.
 import ./braces { check_panels }
-import ./fitting { Fit }
+import ./fitting { Fit, fills_opening, keeps_limit }
 import ./gate { Brace, Reach }
 import ./heights { Heights, fit_heights }
 import ./section { marked_section }
@@ -15,6 +15,10 @@ pub data Opening { width: Millimeters, height: Millimeters }
 pub data Plan { shop: Shop, opening: Opening, fit: Fit, heights: Heights }
 
 pub fn plan_gate(sketch: Sketch, opening: Opening) -> Plan {
+  claim if succeeds { result.shop == sketch.shop and result.opening == opening }
+  claim if succeeds { fills_opening(result.fit, sketch.shop, opening.width) }
+  claim if succeeds { keeps_limit(result.fit, sketch.shop.max_gap) }
+
   drawn = trace_gate(sketch)
   section = if sketch.brackets is some(brackets) { marked_section(drawn, brackets) } else { none }
   heights = fit_heights(sketch, drawn, opening.height)

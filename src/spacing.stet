@@ -17,6 +17,15 @@ pub spec fn gap_after(spans: [Span], index: Int) -> Int {
   spans[index + 1].start - spans[index].end
 }
 
+// Says that the clear space from one strip to a later one is less than a millimeter over its share.
+pub spec fn is_near_share(spans: [Span], widths: [Int], room: Span, left: Int, right: Int) -> Bool {
+  0 <= left < right < spans.size
+    and spans.size == widths.size
+    and (spans[right].start - spans[left].end - widths[left + 1..right].sum() - 1)
+        * (widths.size - 1)
+      < (right - left) * (room.end - room.start - widths.sum())
+}
+
 // Puts the first strip at the start of `room`, the last at its end, and the rest evenly between.
 // Returns none if that leaves less than a millimeter for each gap.
 pub fn spread(widths: [Int], room: Span) -> List<Span>? {
@@ -35,6 +44,13 @@ pub fn spread(widths: [Int], room: Span) -> List<Span>? {
       gap_after(spans, i) >= 1
         and (gap_after(spans, i) * (widths.size - 1) - (room.end - room.start - widths.sum())).abs()
           < widths.size - 1
+    }
+  }
+
+  // Nor do the odd millimeters add up over several gaps.
+  claim if result is some(spans) {
+    every left: Int, right: Int {
+      if 0 <= left < right < spans.size { is_near_share(spans, widths, room, left, right) }
     }
   }
 
