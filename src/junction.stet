@@ -58,6 +58,17 @@ fn joint_for(mark: Mark, arms: Arms, place: Place) -> Joint {
 
 // Returns none where there's no junction mark.
 pub fn junction_at(sketch: Sketch, row: Int, column: Int) -> Junction? {
+  // Nothing is cut at a +, and there's metal on all four sides of it.
+  claim if succeeds and sketch.at(row, column) is :mark(:passes) {
+    result is some(junction)
+      and not junction.joint.cuts_upright
+      and not junction.joint.cuts_rail
+      and sketch.at(row - 1, column) is :upright(_)
+      and sketch.at(row + 1, column) is :upright(_)
+      and sketch.at(row, column - 1) is :rail(_)
+      and sketch.at(row, column + 1) is :rail(_)
+  }
+
   :mark(mark) = sketch.at(row, column) else return none
   place = sketch.place(row, column)
   above = sketch.at(row - 1, column)

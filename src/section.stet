@@ -72,6 +72,9 @@ fn Section.reaches(self, reach: Reach, copies: Int) -> List<Reach> {
 pub fn Section.repeat(self, gate: Gate, copies: Int) -> Gate {
   require copies >= 1
 
+  // Columns are copied whole, so no upright is cut or changed.
+  claim every column in result.columns { gate.columns.has(column) }
+
   var columns = copy gate.columns[..@first]
   for _ in 0..copies { columns.extend(gate.columns[@first..@last]) }
   columns.extend(gate.columns[@last..])

@@ -3,7 +3,7 @@ import ./braces { trace_braces }
 import ./gate { Column, Gate, Rail, Reach, Scroll, Upright, column_number }
 import ./junction { Junction, junction_at }
 import ./problem { Problem }
-import ./runs { Step, runs }
+import ./runs { Step, is_unbroken, runs }
 import ./shop { Stock }
 import ./sketch { Cell, Sketch }
 
@@ -61,10 +61,36 @@ fn rail_step(cell: Cell, junction: Junction?) -> Step {
   if cell is :rail(_) { :metal } else { :empty }
 }
 
+// Says that one upright reaches from above this row to below it.
+pub spec fn goes_through(column: Column, row: Int) -> Bool {
+  any upright in column.uprights { upright.top < row < upright.bottom }
+}
+
 // Returns none if the column has no upright.
 fn trace_column(sketch: Sketch, column: Int) -> Column? {
+  claim if succeeds {
+    every row in 0..sketch.rows.size {
+      if sketch.at(row, column) is :mark(:passes) {
+        result is some(traced) and traced.drawn_at == column and goes_through(traced, row)
+      }
+    }
+  }
+
   var stock: Stock? = none, junctions = List<Junction?>(), steps = List<Step>()
   for row in 0..sketch.rows.size {
+    invariant steps.size == row
+    invariant every done in 0..row {
+      if sketch.at(done, column) is :upright(_) { steps[done] == :metal and stock is not none }
+    }
+
+    invariant every done in 0..row {
+      if sketch.at(done, column) is :mark(:passes) {
+        steps[done] == :metal
+          and sketch.at(done - 1, column) is :upright(_)
+          and sketch.at(done + 1, column) is :upright(_)
+      }
+    }
+
     cell = sketch.at(row, column)
     if cell is :upright(drawn) {
       if (stock else drawn) != drawn {
@@ -77,6 +103,10 @@ fn trace_column(sketch: Sketch, column: Int) -> Column? {
     junction = junction_at(sketch, row, column)
     steps.push(upright_step(cell, junction))
     junctions.push(junction)
+  }
+
+  prove every row in 0..sketch.rows.size {
+    if sketch.at(row, column) is :mark(:passes) { is_unbroken(steps, row) and stock is not none }
   }
 
   uprights = runs(steps).map(run => Upright {
@@ -133,16 +163,41 @@ fn trace_scrolls(sketch: Sketch, row: Int, columns: [Column]) -> List<Scroll> {
   scrolls
 }
 
+fn trace_columns(sketch: Sketch) -> List<Column> {
+  claim if succeeds { keeps_bars_whole(sketch, result) }
+
+  var columns = List<Column>()
+  for drawn_at in 0..sketch.width() {
+    invariant every row: Int, done: Int {
+      if done < drawn_at and sketch.at(row, done) is :mark(:passes) {
+        any column in columns { column.drawn_at == done and goes_through(column, row) }
+      }
+    }
+
+    if trace_column(sketch, drawn_at) is some(column) { columns.push(column) }
+  }
+
+  columns
+}
+
+// Says that wherever the drawing has a +, the upright there is one piece.
+spec fn keeps_bars_whole(sketch: Sketch, columns: [Column]) -> Bool {
+  every row: Int, drawn_at: Int {
+    if sketch.at(row, drawn_at) is :mark(:passes) {
+      any column in columns { column.drawn_at == drawn_at and goes_through(column, row) }
+    }
+  }
+}
+
 pub fn trace_gate(sketch: Sketch) -> Gate {
+  claim if succeeds { keeps_bars_whole(sketch, result.columns) }
+
   for row, drawn in sketch.rows {
     for column in 0..drawn.cells.size { check_neighbors(sketch, row, column) }
   }
 
-  var columns = List<Column>(), rails = List<Rail>(), scrolls = List<Scroll>()
-  for drawn_at in 0..sketch.width() {
-    if trace_column(sketch, drawn_at) is some(column) { columns.push(column) }
-  }
-
+  columns = trace_columns(sketch)
+  var rails = List<Rail>(), scrolls = List<Scroll>()
   for row in 0..sketch.rows.size {
     rails.append(trace_rails(sketch, row, columns))
     scrolls.append(trace_scrolls(sketch, row, columns))
