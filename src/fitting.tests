@@ -75,12 +75,12 @@ test "copies that nothing holds are refused" {
   rows: List<Str> = [
     "*=====T=====*",
     "H     |     H",
-    "H | | | | | H",
+    "H H | | | H H",
     "T-T-T | T-T-T",
-    "H | | | | | H",
+    "H H | | | H H",
     "  [       ]",
   ]
-  expect fit_refusal(rows, 300) == "accepted"
+  expect fit_refusal(rows, 330) == "accepted"
   expect fit_refusal(rows, 1000)
     == "line 3, column 9: this upright isn't joined to the rest of the gate"
 }

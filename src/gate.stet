@@ -38,7 +38,7 @@ pub data Scroll { row: Int, reach: Reach, shape: ScrollShape, percent: Int }
 // A brace's panel lies between the rails in two rows, and the uprights in two columns.
 pub data Brace { top: Int, bottom: Int, reach: Reach, slope: Slope, size: Millimeters }
 
-// The rails are listed from the top down.
+// The rails are listed from the top down, and then from the left.
 pub data Gate {
   columns: List<Column>,
   rails: List<Rail>,

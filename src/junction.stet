@@ -44,8 +44,8 @@ fn joint_for(mark: Mark, arms: Arms, place: Place) -> Joint {
     }
     :stops if upright_goes_on and not rail_goes_on => :rail_stops
     :stops if rail_goes_on and not upright_goes_on => :upright_stops
-    // At a crossing or a corner either one could stop, so the lighter one does, or else the rail.
-    :stops => if upright is :bar and rail is :tube { :upright_stops } else { :rail_stops }
+    // At a crossing or a corner either one could stop, so a thin upright does, or else the rail.
+    :stops => if upright is :bar { :upright_stops } else { :rail_stops }
     :corner => {
       if upright_goes_on or rail_goes_on {
         fail place.problem("* is a corner, where one upright and one rail both end")

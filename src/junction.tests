@@ -26,12 +26,14 @@ test "the piece that ends at a T stops against the one that goes on" {
   expect joint_of(" H", "=T", " H") == :rail_stops
 }
 
-test "at a crossing or a square corner, a bar stops against a tube, and otherwise the rail stops" {
+test "at a crossing or a square corner, a thin upright stops, and otherwise the rail does" {
   expect joint_of(" |", "=T=", " |") == :upright_stops
   expect joint_of(" H", "-T-", " H") == :rail_stops
   expect joint_of(" H", "=T=", " H") == :rail_stops
   expect joint_of(nothing, " T=", " |") == :upright_stops
-  expect joint_of(" |", "-T", nothing) == :rail_stops
+  expect joint_of(" |", "-T-", " |") == :upright_stops
+  expect joint_of(" |", "-T", nothing) == :upright_stops
+  expect joint_of(" H", "-T", nothing) == :rail_stops
 }
 
 test "a star is a mitred corner" {

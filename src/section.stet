@@ -29,6 +29,17 @@ fn Section.check_whole(self, gate: Gate, row: Int, reach: Reach, name: Str) {
   }
 }
 
+// If one rail runs partway into the section and another runs out of it in the same row, they join
+// up from each copy to the next. Given either of them, this returns the other.
+fn Section.other_half(self, gate: Gate, rail: Rail) -> Reach? {
+  if @position_of(rail.reach) is not :half_in { return none }
+  other = try gate.rails.first_where(other => {
+    other.row == rail.row and other != rail and @position_of(other.reach) is :half_in
+  })
+
+  other.reach
+}
+
 pub fn marked_section(gate: Gate, brackets: Brackets) -> Section {
   section = Section {
     first: column_under(gate, brackets.open),
@@ -42,7 +53,12 @@ pub fn marked_section(gate: Gate, brackets: Brackets) -> Section {
     )
   }
 
-  for rail in gate.rails { section.check_whole(gate, rail.row, rail.reach, "rail") }
+  for rail in gate.rails {
+    if section.other_half(gate, rail) is none {
+      section.check_whole(gate, rail.row, rail.reach, "rail")
+    }
+  }
+
   for scroll in gate.scrolls {
     section.check_whole(gate, scroll.row, scroll.reach, "scroll")
   }
@@ -69,6 +85,16 @@ fn Section.reaches(self, reach: Reach, copies: Int) -> List<Reach> {
   }
 }
 
+fn Section.rail_reaches(self, gate: Gate, rail: Rail, copies: Int) -> List<Reach> {
+  (reach, bays) = (rail.reach, @last - @first)
+  entering = @other_half(gate, rail) else return @reaches(reach, copies)
+  if reach.from < @first { return [reach] }
+  List.filled_by(copies, n => Reach {
+    from: reach.from + n * bays,
+    to: if n == copies - 1 { reach.to + n * bays } else { entering.to + (n + 1) * bays },
+  })
+}
+
 pub fn Section.repeat(self, gate: Gate, copies: Int) -> Gate {
   require copies >= 1
 
@@ -81,9 +107,10 @@ pub fn Section.repeat(self, gate: Gate, copies: Int) -> Gate {
 
   var rails = List<Rail>(), scrolls = List<Scroll>(), braces = List<Brace>()
   for rail in gate.rails {
-    for reach in @reaches(rail.reach, copies) { rails.push(Rail { ..rail, reach }) }
+    for reach in @rail_reaches(gate, rail, copies) { rails.push(Rail { ..rail, reach }) }
   }
 
+  rails.sort_by(rail => (rail.row, rail.reach.from))
   for scroll in gate.scrolls {
     for reach in @reaches(scroll.reach, copies) { scrolls.push(Scroll { ..scroll, reach }) }
   }

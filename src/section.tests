@@ -42,14 +42,31 @@ test "a section runs between two uprights that are alike" {
     == "line 3, column 7: the uprights at [ and ] have to be drawn alike, junctions included"
 }
 
-test "a rail can't end partway into the section" {
+test "rails that run into and out of the section join up between its copies" {
+  short: List<Str> = [
+    "*=T=T=T=*",
+    "H | H | H",
+    "T=+=T=+=T",
+    "H | H | H",
+    "  [   ]",
+  ]
+  full: List<Str> = [
+    "*=T=T=T=T=T=T=T=*",
+    "H | H | H | H | H",
+    "T=+=T=+=T=+=T=+=T",
+    "H | H | H | H | H",
+  ]
+  expect shape(repeated(short, 3)) == shape(gate_of(full))
+}
+
+test "a rail can't run partway into the section with none to join it" {
   rows: List<Str> = [
-    "*=T=T=T=T=*",
-    "H | | | | H",
-    "T-+-T T-+-T",
-    "H | | | | H",
-    "  [     ]",
+    "*=T=T=T=*",
+    "H | | | H",
+    "H   |   H",
+    "T---T   H",
+    "  [   ]",
   ]
   expect section_refusal(rows)
-    == "line 3, column 1: the rail that starts here is only partly in the section"
+    == "line 4, column 1: the rail that starts here is only partly in the section"
 }
