@@ -3,6 +3,7 @@
 ## Open questions
 - Does the gap limit cover the space between the gate and its posts? The spec says "between upright
   bars", so the hinge and latch clearances are used as the shop states them, even above the limit.
+  Nor is the space above or below a short outermost upright measured.
 - Does the limit hold among the spears above the top rail? We took the safer reading, so it does.
   The only space that's let off is between two frame tubes that stand above the top rail or below
   the bottom one, as horns and feet do.
@@ -18,3 +19,24 @@
    take up the same space.
 5. All that's drawn is on the list. A drawing that can't be read or built is refused, with the place
    of the mistake, and no list is printed.
+
+## Other rules
+- Sizes go up to 1,000,000 mm. `bar` has to be thinner than `tube`, and a scroll's percentage is at
+  least 100. No setting has a default.
+- A file holds one leaf, with at most one section, which is used at least once.
+- Each column of the drawing keeps to one stock, and so do each row's rails. A rail ends at a junction
+  mark, marks can't touch, and every upright and rail has to be joined to the rest.
+- A tube can't pass through a tube.
+- Neighboring columns of uprights have equal gaps, to within a millimeter and at least 1 mm wide.
+  Braces and scrolls don't count toward closing a gap.
+- A gap is judged by its exact share of the opening, before rounding. So one that would only keep the
+  limit by being rounded down counts as too wide.
+- A free end in a row that has a rail is level with that rail's far face.
+- Rails that run into and out of the section in one row join up from each copy to the next. Any other
+  rail, brace or scroll that's only partly in the section is refused.
+- A brace lies against the thin bars, a `/` in front and a `\` behind, and is welded to each one that
+  it crosses once it's fitted. Its panel can't hold a rail, a tube or a brace that slopes the same way,
+  or be narrower or lower than the brace is wide.
+- A brace's length is rounded down, and a scroll's strip up. Angles are given to a tenth of a degree,
+  and a hole's center to half a millimeter.
+- Each joint is one weld, however many sides it has. A scroll takes two, and a finial one.

@@ -47,13 +47,56 @@ const wicket_sheet = """
 
   """
 
+const garden: Str = embed "../examples/garden.gate"
+
+const garden_sheet = """
+  Gate     960 mm wide and 1200 mm high, with the marked section 6 times
+  Opening  1000 = hinge 30 + uprights 178 + gaps 782 + latch 10
+  Gaps     98, 98, 97, 98, 98, 98, 97, 98
+  Widest   98 at any height, with a limit of 100
+
+  Mark  Count  Piece              Stock     Length  Ends
+  A         1  rail               40 tube      960  mitre 45°, mitre 45°
+  B         1  rail               40 tube      880  square, square
+  C         1  rail               40 tube      960  mitre 45°, mitre 45°
+  D         2  upright            40 tube     1080  mitre 45°, mitre 45°
+  E         7  upright            14 bar      1160  square, square with a finial
+  F         1  brace /, in front  25 brace    1182  each a point, 48.1° at rail and 41.9° at upright
+  G         6  S scroll, 98 wide  strip        441  square, square
+  H         2  S scroll, 97 wide  strip        437  square, square
+
+  Holes for 14 bar, to their centers from the left or bottom end
+  A  145, 257, 368, 480, 592, 704, 815
+  B  105, 217, 328, 440, 552, 664, 775
+
+  Places, from the gate's bottom left to each piece's
+  A  1040 up  0 across
+  B   830 up  40 across
+  C     0 up  0 across
+  D     0 up  0, 920 across
+  E    40 up  138, 250, 361, 473, 585, 697, 808 across
+  F    40 up  40 across
+  G   955 up  40, 152, 375, 487, 599, 822 across (the height is to its middle)
+  H   955 up  264, 711 across (the height is to its middle)
+
+  Welds    59 = mitres 4 + butt joints 9 + holes 14 + finials 7 + scroll sides 16 + brace ends 2 + brace crossings 7
+
+  """
+
 fn with_tool(scene: fn()) {
-  scenarios.run(main, autostart: false, files: [("wicket", wicket)], scene)
+  scenarios.run(main, autostart: false, files: [("wicket", wicket), ("garden", garden)], scene)
 }
 
 test "the sheet for a small gate" with scenarios {
   with_tool(() => {
     expect run_command("wicket --width 446 --height 1000") == CommandResult { stdout: wicket_sheet }
+  })
+}
+
+test "the README's example" with scenarios {
+  with_tool(() => {
+    expect run_command("garden --width 1000 --height 1200")
+      == CommandResult { stdout: garden_sheet }
   })
 }
 
