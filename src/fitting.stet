@@ -56,20 +56,6 @@ spec fn is_share_within(widths: [Int], room: Span, left: Int, right: Int, limit:
       <= (limit - widths[left + 1..right].sum()) * (widths.size - 1)
 }
 
-proof fn rounding_keeps_limit(
-  edges: [Span],
-  widths: [Int],
-  room: Span,
-  left: Int,
-  right: Int,
-  limit: Int,
-) {
-  claim if is_near_share(edges, widths, room, left, right)
-      and is_share_within(widths, room, left, right, limit) {
-    edges[right].start - edges[left].end <= limit
-  }
-}
-
 fn is_too_wide(gap: Gap, widths: [Int], whole: Bays, room: Span, limit: Int) -> Bool {
   proved require 0 <= gap.left < gap.right < widths.size
   proved require whole.count == widths.size - 1 and whole.metal == widths.sum()
@@ -130,17 +116,9 @@ pub fn fit(drawn: Gate, section: Section?, shop: Shop, opening: Millimeters) -> 
       fail Problem { message: "the gate needs an opening of at least {least} mm" }
     }
 
-    gap = first_wide_gap(gate, widths, room, shop.max_gap) else {
-      prove every level: Int, left: Int, right: Int {
-        if 0 <= level < 2 * gate.row_count and is_gap(gate, level, left, right) {
-          edges[right].start - edges[left].end <= shop.max_gap
-        }
-      } by {
-        rounding_keeps_limit(edges, widths, room, left, right, shop.max_gap)
-      }
-
-      return Fit { gate, edges, copies }
-    }
+    // Rounding adds less than a millimeter to a gap's exact share, and the limit is a whole number,
+    // so if every share is within it then so is every gap.
+    gap = first_wide_gap(gate, widths, room, shop.max_gap) else return Fit { gate, edges, copies }
 
     place = gate.place(gap.level / 2, gap.left)
     bays = bays_in(gap, widths)

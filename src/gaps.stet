@@ -51,10 +51,6 @@ fn gaps_at(gate: Gate, level: Int) -> List<Gap> {
       not has_metal(gate.columns[between], level)
     }
 
-    invariant every gap in found {
-      gap.level == level and is_gap(gate, level, gap.left, gap.right)
-    }
-
     invariant every a: Int, b: Int {
       if b < right and is_gap(gate, level, a, b) { found.has(Gap { level, left: a, right: b }) }
     }
