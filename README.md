@@ -115,7 +115,7 @@ These are proved for every drawing that's accepted:
   section doesn't cut or change an upright. That the rail there is whole is only tested.
 - In the fitted gate, no gap between neighboring uprights is over the limit, in any row of the drawing
   or between any two. Two tubes that stand above the top rail or below the bottom one are let off.
-  Turning rows into heights is only tested.
+  Finding those two rails, and turning rows into heights, are only tested.
 - The uprights are placed in whole millimeters, at their stock's width and without touching, from
   exactly the hinge clearance to exactly the latch clearance. So widths, gaps and clearances add up to
   the opening.

@@ -103,7 +103,9 @@ fn copies_to_close(gap: Bays, whole: Bays, section: Bays, room: Span, limit: Int
 // Repeats the section as few times as keeps every gap within the shop's limit.
 pub fn fit(drawn: Gate, section: Section?, shop: Shop, opening: Millimeters) -> Fit {
   claim if succeeds { fills_opening(result, shop, opening) }
-  claim if succeeds { keeps_limit(result, shop.max_gap) }
+  claim if succeeds {
+    keeps_limit(result, shop.max_gap) and result.gate.row_count == drawn.row_count
+  }
 
   room = Span { start: shop.hinge, end: opening - shop.latch }
   var copies = 1

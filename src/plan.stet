@@ -19,6 +19,9 @@ pub fn plan_gate(sketch: Sketch, opening: Opening) -> Plan {
   claim if succeeds { fills_opening(result.fit, sketch.shop, opening.width) }
   claim if succeeds { keeps_limit(result.fit, sketch.shop.max_gap) }
 
+  // The limit is kept in each of the gate's rows, and those are all of the drawing's.
+  claim if succeeds { result.fit.gate.row_count == sketch.rows.size }
+
   drawn = trace_gate(sketch)
   section = if sketch.brackets is some(brackets) { marked_section(drawn, brackets) } else { none }
   heights = fit_heights(sketch, drawn, opening.height)

@@ -191,6 +191,7 @@ spec fn keeps_bars_whole(sketch: Sketch, columns: [Column]) -> Bool {
 
 pub fn trace_gate(sketch: Sketch) -> Gate {
   claim if succeeds { keeps_bars_whole(sketch, result.columns) }
+  claim if succeeds { result.row_count == sketch.rows.size }
 
   for row, drawn in sketch.rows {
     for column in 0..drawn.cells.size { check_neighbors(sketch, row, column) }
