@@ -34,6 +34,11 @@ test "a brace inside the section is repeated" {
   expect reaches(["*=T=T=*", "H |/| H", "*=T=T=*", "  [ ]"], 600) == [(1, 2), (2, 3), (3, 4)]
 }
 
+test "a brace before the section stays, and one after it moves along" {
+  rows: List<Str> = [`*=T=T=*`, `H/| |\H`, `*=T=T=*`, `  [ ]`]
+  expect reaches(rows, 600) == [(0, 1), (4, 5)]
+}
+
 test "a brace can't end partway into the section" {
   rows: List<Str> = [`*=T=T=T=*`, `H |/| | H`, `H | | | H`, `H/| | | H`, `*=T=T=T=*`, `  [   ]`]
   expect refusal(() => { _ = reaches(rows, 600) })

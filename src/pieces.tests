@@ -2,6 +2,10 @@ import ./samples { plan_of }
 
 fn lengths(pieces: [Piece]) -> List<Int> { pieces.map(piece => piece.cut.length) }
 
+fn panel_refusal(width: Int, height: Int) -> Text {
+  samples.refusal(() => { _ = plan_of(["*=*", "H/H", "*=*"], width, height) })
+}
+
 test "a piece loses the thickness of what it stops against, and none at a mitre or a hole" {
   rows: List<Str> = [
     "  |",
@@ -60,6 +64,11 @@ test "a scroll is repeated with its section, and cut for the gap that it fills" 
   ]
 }
 
+test "a scroll in a row that has a rail is level with that rail's middle" {
+  rows: List<Str> = ["*=T=*", "H | H", "T=TSH 300 up", "H | H", "*=T=*"]
+  expect pieces_of(plan_of(rows, 334, 1000)).last()?.up == 320
+}
+
 test "a brace is the diagonal of its panel, with a point at each end" {
   // The panel is 60 by 80.
   point = End.point(at_rail: 369, at_upright: 531)
@@ -73,7 +82,9 @@ test "a brace is the diagonal of its panel, with a point at each end" {
   expect pieces_of(plan_of(["*=*", "H/H", "*=*"], 180, 161)).last()?.cut.length == 100
 }
 
-test "a panel that's narrower than its brace is refused" {
-  expect samples.refusal(() => { _ = plan_of(["*=*", "H/H", "*=*"], 144, 160) })
-    == "line 1, column 3: the brace from this corner has a panel of only 24 by 80 mm"
+test "a panel that's narrower or lower than its brace is wide is refused" {
+  too_small = "line 1, column 3: the brace from this corner has a panel of only"
+  expect panel_refusal(144, 160) == "{too_small} 24 by 80 mm"
+  expect panel_refusal(180, 104) == "{too_small} 60 by 24 mm"
+  expect panel_refusal(145, 105) == "accepted"
 }

@@ -1,6 +1,7 @@
 // Draws many gates, and checks that the pieces on each one's sheet go together.
 import ./assembly { check_assembly, parts_of }
 import ./plan { Opening, plan_gate }
+import ./samples { plan_of }
 import ./sketch
 
 // What a column holds in each of the nine rows of a gate with three rails, from the top. A dot is
@@ -106,6 +107,19 @@ test "every design can be built beside a spear" {
   }
 
   expect check_order(order)
+}
+
+test "a cross-braced gate lists both braces, and says which goes in front" {
+  text = sheet(plan_of([`*===*`, `H\ /H`, `H X H`, `H/ \H`, `*===*`], 180, 160))
+  points = "each a point, 36.9° at rail and 53.1° at upright"
+  expect text.contains("  1  brace \\, behind    25 brace     100  {points}\n")
+  expect text.contains("  1  brace /, in front  25 brace     100  {points}\n")
+  expect text.ends_with("Welds    8 = mitres 4 + brace ends 4\n")
+}
+
+test "the sheet says when a piece's mitres slope the same way" {
+  expect sheet(plan_of(["H", "*=*", "  H"], 200, 500))
+    .contains("rail     40 tube     160  mitre 45°, mitre 45°, sloping the same way\n")
 }
 
 const garden: Str = embed "../examples/garden.gate"

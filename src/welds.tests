@@ -34,3 +34,12 @@ test "a brace is welded at its ends and to each bar that it really crosses" {
   expect welds.brace_ends == 2
   expect welds.brace_crossings == crossings
 }
+
+test "a falling brace is low on the right, so that's where it crosses a short bar" {
+  (short_bar, crossings) = each((260, 1), (280, 2))
+  short_row = "H | | H {short_bar} up"
+  rows: List<Str> = [`*=T===*`, `H\|   H`, `H |   H`, `H |\  H`, short_row, `H | |\H`, `*=T=T=*`]
+
+  // This is the gate above, seen from behind.
+  expect count_welds(plan_of(rows, 250, 800)).brace_crossings == crossings
+}
