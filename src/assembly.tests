@@ -1,6 +1,7 @@
-// Lays out the uprights and rails of a printed sheet as a welder would, and measures the result. It
-// reads only the sheet's text, and shares no code with the program.
+// Lays out the pieces on a printed sheet as a welder would, and measures the result. It reads only
+// the sheet's text, and shares no code with the program.
 
+// An upright or a rail.
 pub data Part {
   is_upright: Bool,
   is_tube: Bool,
@@ -31,40 +32,106 @@ fn numbers_in(text: Str) -> List<Int> {
   text.replace(",", "").words().filter_map(word => word.to_int())
 }
 
-pub fn parts_of(sheet: Str) -> List<Part> {
-  var parts = List<Part>()
+// What the sheet says of one piece.
+data Entry {
+  name: Text,
+  stock: Text,
+  length: Int,
+  ends: Text,
+  holes: List<Int>,
+  left: Int,
+  up: Int,
+}
+
+fn entries_of(sheet: Str) -> List<Entry> {
+  var entries = List<Entry>()
+  (drilled, places) = (cells_under(sheet, "Holes"), cells_under(sheet, "Places"))
   for cut in cells_under(sheet, "Mark") {
-    if cut[2] != "upright" and cut[2] != "rail" { continue }
-    is_upright = cut[2] == "upright"
-    (thickness, length) = (numbers_in(cut[3])[0], numbers_in(cut[4])[0])
+    [mark, count, name, stock, length, ends] = cut else panic("the table has six columns")
     var holes = List<Int>()
-    for row in cells_under(sheet, "Holes").filter(row => row[0] == cut[0]) {
+    for row in drilled.filter(row => row[0] == mark) {
       for hole in row[1].split_text(", ") {
         holes.push(2 * numbers_in(hole.cut('.').0)[0] + if hole.ends_with(".5") { 1 } else { 0 })
       }
     }
 
-    before = parts.size
-    for row in cells_under(sheet, "Places").filter(row => row[0] == cut[0]) {
-      bottom = numbers_in(row[1])[0]
+    before = entries.size
+    for row in places.filter(row => row[0] == mark) {
+      up = numbers_in(row[1])[0]
       for left in numbers_in(row[2]) {
-        parts.push(Part {
-          is_upright,
-          is_tube: cut[3].ends_with("tube"),
-          left,
-          right: left + if is_upright { thickness } else { length },
-          bottom,
-          top: bottom + if is_upright { length } else { thickness },
-          mitres: cut[5].count("mitre"),
-          holes,
-        })
+        entries.push(Entry { name, stock, length: numbers_in(length)[0], ends, holes, left, up })
       }
     }
 
-    expect numbers_in(cut[1]) == [parts.size - before]
+    expect numbers_in(count) == [entries.size - before]
   }
 
-  parts
+  entries
+}
+
+pub fn parts_of(sheet: Str) -> List<Part> {
+  entries_of(sheet).filter(entry => entry.name == "upright" or entry.name == "rail").map(entry => {
+    is_upright = entry.name == "upright"
+    thickness = numbers_in(entry.stock)[0]
+    Part {
+      is_upright,
+      is_tube: entry.stock.ends_with("tube"),
+      left: entry.left,
+      right: entry.left + if is_upright { thickness } else { entry.length },
+      bottom: entry.up,
+      top: entry.up + if is_upright { entry.length } else { thickness },
+      mitres: entry.ends.count("mitre"),
+      holes: entry.holes,
+    }
+  })
+}
+
+// A brace, by the rectangle that it's the diagonal of.
+pub data Diagonal { rises: Bool, left: Int, right: Int, bottom: Int, top: Int }
+
+fn angles_in(ends: Str) -> List<F64> {
+  ends.words().filter_map(word => (try word.trim_suffix(",").strip_suffix("°")).to_float())
+}
+
+// Says whether a cut at this angle moves `along` a piece as it goes `across` it.
+fn is_cut_for(angle: F64, along: Int, across: Int) -> Bool {
+  ((F64(along) / F64(across)).atan().to_degrees() - angle).abs() <= 0.05
+}
+
+// Finds the one panel that each brace's length and points fit.
+pub fn diagonals_of(sheet: Str, parts: [Part]) -> List<Diagonal> {
+  entries_of(sheet).filter(entry => entry.name.starts_with("brace")).map(entry => {
+    rises = entry.name == "brace /, in front"
+    expect rises or entry.name == `brace \, behind`
+    [at_rail, at_upright] = angles_in(entry.ends) else panic("a point has two angles")
+    var panels = List<Diagonal>()
+    for right in Set.of(parts.map(part => part.left).filter(left => left > entry.left)) {
+      for top in Set.of(parts.map(part => part.bottom).filter(bottom => bottom > entry.up)) {
+        (width, height) = (right - entry.left, top - entry.up)
+        if entry.length.pow(2) <= width.pow(2) + height.pow(2) < (entry.length + 1).pow(2)
+            and is_cut_for(at_rail, width, height)
+            and is_cut_for(at_upright, height, width) {
+          panels.push(Diagonal { rises, left: entry.left, right, bottom: entry.up, top })
+        }
+      }
+    }
+
+    expect panels.size == 1
+    panels[0]
+  })
+}
+
+// A scroll, by the gap that it fills and the height of its middle.
+pub data Ornament { shape: Text, left: Int, right: Int, middle: Int, strip: Int }
+
+pub fn ornaments_of(sheet: Str) -> List<Ornament> {
+  entries_of(sheet).filter(entry => entry.stock == "strip").map(entry => Ornament {
+    shape: entry.name.cut(',').0,
+    left: entry.left,
+    right: entry.left + numbers_in(entry.name)[0],
+    middle: entry.up,
+    strip: entry.length,
+  })
 }
 
 // Measures across the gate just above every edge. Horns and feet are left out.
@@ -128,6 +195,61 @@ fn check_joints(sheet: Str, parts: [Part]) {
     == ["butt joints", "holes", "mitres"].map(name => welds_named(sheet, name))
 }
 
+// Says whether there's metal in the square millimeter above and to the right of a point.
+fn is_solid(parts: [Part], across: Int, up: Int) -> Bool {
+  parts.any(part => part.left <= across < part.right and part.bottom <= up < part.top)
+}
+
+// Says whether the ends of an upright's center line are on opposite sides of a brace's.
+fn Diagonal.crosses(self, upright: Part) -> Bool {
+  (start, end) = if @rises { (@bottom, @top) } else { (@top, @bottom) }
+  sides = [upright.bottom, upright.top].map(height => {
+    2 * (height - start) * (@right - @left)
+      - (upright.left + upright.right - 2 * @left) * (end - start)
+  })
+
+  sides[0] <= 0 <= sides[1]
+}
+
+// A brace sits in a corner at each end, and there's nothing in its panel but thin uprights.
+fn check_braces(sheet: Str, parts: [Part]) {
+  braces = diagonals_of(sheet, parts)
+  var crossings = 0
+  for brace in braces {
+    (low, high) = if brace.rises {
+      ((brace.left, -1), (brace.right - 1, 1))
+    } else {
+      ((brace.right - 1, 1), (brace.left, -1))
+    }
+
+    expect is_solid(parts, low.0 + low.1, brace.bottom) and is_solid(parts, low.0, brace.bottom - 1)
+    expect is_solid(parts, high.0 + high.1, brace.top - 1) and is_solid(parts, high.0, brace.top)
+    inside = parts.filter(part => {
+      max(part.left, brace.left) < min(part.right, brace.right)
+        and max(part.bottom, brace.bottom) < min(part.top, brace.top)
+    })
+
+    expect inside.all(part => part.is_upright and not part.is_tube)
+    crossings += inside.count(upright => brace.crosses(upright))
+  }
+
+  expect welds_named(sheet, "brace ends") == 2 * braces.size
+  expect welds_named(sheet, "brace crossings") == crossings
+}
+
+// A scroll touches metal at each side, and has none in its way.
+fn check_scrolls(sheet: Str, parts: [Part]) {
+  scrolls = ornaments_of(sheet)
+  for scroll in scrolls {
+    level = parts.filter(part => part.bottom <= scroll.middle <= part.top)
+    expect level.any(part => part.right == scroll.left)
+    expect level.any(part => part.left == scroll.right)
+    expect level.all(part => part.right <= scroll.left or scroll.right <= part.left)
+  }
+
+  expect welds_named(sheet, "scroll sides") == 2 * scrolls.size
+}
+
 // `width` is the opening less its clearances.
 pub fn check_assembly(sheet: Str, width: Int, height: Int, max_gap: Int) {
   parts = parts_of(sheet)
@@ -136,4 +258,6 @@ pub fn check_assembly(sheet: Str, width: Int, height: Int, max_gap: Int) {
   expect widest_gap(parts) <= max_gap
   expect sheet.contains("\nWidest   {widest_gap(parts)} ")
   check_joints(sheet, parts)
+  check_braces(sheet, parts)
+  check_scrolls(sheet, parts)
 }
