@@ -28,7 +28,8 @@
   mark, marks can't touch, and every upright and rail has to be joined to the rest.
 - A tube can't pass through a tube.
 - Neighboring columns of uprights have equal gaps, to within a millimeter and at least 1 mm wide.
-  Braces and scrolls don't count toward closing a gap.
+  Braces, scrolls and rails don't count toward closing a gap. So the limit holds in a rail's own row,
+  even between uprights that stand side by side nowhere else, or only as horns.
 - A gap is judged by its exact share of the opening, before rounding. So one that would only keep the
   limit by being rounded down counts as too wide.
 - A free end in a row that has a rail is level with that rail's far face.

@@ -9,7 +9,7 @@ pub data Part {
   right: Int,
   bottom: Int,
   top: Int,
-  mitres: Int,
+  ends: Text,
   holes: List<Int>,  // twice each distance, to keep it whole
 }
 
@@ -80,7 +80,7 @@ pub fn parts_of(sheet: Str) -> List<Part> {
       right: entry.left + if is_upright { thickness } else { entry.length },
       bottom: entry.up,
       top: entry.up + if is_upright { entry.length } else { thickness },
-      mitres: entry.ends.count("mitre"),
+      ends: entry.ends,
       holes: entry.holes,
     }
   })
@@ -148,6 +148,14 @@ pub fn widest_gap(parts: [Part]) -> Int {
     }
   }
 
+  // A rail doesn't close the gap between the uprights that reach its level.
+  for rail in rails {
+    met = parts
+      .filter(part => part.is_upright and part.bottom <= rail.top and rail.bottom <= part.top)
+      .sorted_by(part => part.left)
+    for at in 1..met.size { widest = max(widest, met[at].left - met[at - 1].right) }
+  }
+
   widest
 }
 
@@ -177,7 +185,7 @@ fn check_joints(sheet: Str, parts: [Part]) {
       at_upright_end = upright.bottom == rail.bottom or upright.top == rail.top
       expect at_rail_end == at_upright_end
       if at_rail_end {
-        expect upright.mitres > 0 and rail.mitres > 0
+        expect upright.ends.contains("mitre") and rail.ends.contains("mitre")
         mitres += 1
       } else if upright.is_tube {
         expect not rail.is_tube and upright.holes.has(rail.bottom + rail.top - 2 * upright.bottom)
@@ -190,9 +198,48 @@ fn check_joints(sheet: Str, parts: [Part]) {
   }
 
   expect holes == parts.sum(part => part.holes.size)
-  expect 2 * mitres == parts.sum(part => part.mitres)
+  expect 2 * mitres == parts.sum(part => part.ends.count("mitre"))
   expect [butts, holes, mitres]
     == ["butt joints", "holes", "mitres"].map(name => welds_named(sheet, name))
+}
+
+// Swaps across and up, so that an upright can be measured as a rail is.
+fn Part.transposed(self) -> Part {
+  Part { ..self, left: @bottom, right: @top, bottom: @left, top: @right }
+}
+
+// A level part's end is mitred if another part shares it, and the cut joins that corner's outside
+// to its inside. The two cuts slope the same way if one of those parts goes up and the other down.
+fn check_ends(part: Part, others: [Part]) {
+  sharing = others.filter(other => other.bottom <= part.bottom and part.top <= other.top)
+  first = sharing.first_where(other => other.left == part.left)
+  last = sharing.first_where(other => other.right == part.right)
+  for at, partner in [first, last] {
+    end = part.ends.split_text(", ").get(at) else panic("a part has two ends")
+    if partner is some(other) {
+      expect is_cut_for(angles_in(end)[0], other.right - other.left, part.top - part.bottom)
+    } else {
+      expect end.starts_with("square")
+    }
+  }
+
+  zigzags = first is some(a) and last is some(b) and (a.top == part.top) != (b.top == part.top)
+  expect part.ends.ends_with(", sloping the same way") == zigzags
+}
+
+fn check_mitres(parts: [Part]) {
+  uprights = parts.filter(part => part.is_upright)
+  rails = parts.filter(part => not part.is_upright)
+  for rail in rails { check_ends(rail, uprights) }
+  transposed = rails.map(rail => rail.transposed())
+  for upright in uprights { check_ends(upright.transposed(), transposed) }
+}
+
+// A finial stands on an upright's free end.
+fn check_finials(sheet: Str, parts: [Part]) {
+  topped = parts.filter(part => part.ends.ends_with("square with a finial"))
+  expect topped.all(part => part.is_upright and not is_solid(parts, part.left, part.top))
+  expect welds_named(sheet, "finials") == topped.size
 }
 
 // Says whether there's metal in the square millimeter above and to the right of a point.
@@ -258,6 +305,8 @@ pub fn check_assembly(sheet: Str, width: Int, height: Int, max_gap: Int) {
   expect widest_gap(parts) <= max_gap
   expect sheet.contains("\nWidest   {widest_gap(parts)} ")
   check_joints(sheet, parts)
+  check_mitres(parts)
+  check_finials(sheet, parts)
   check_braces(sheet, parts)
   check_scrolls(sheet, parts)
 }
