@@ -107,6 +107,14 @@ pub fn fit(drawn: Gate, section: Section?, shop: Shop, opening: Millimeters) -> 
     keeps_limit(result, shop.max_gap) and result.gate.row_count == drawn.row_count
   }
 
+  claim if succeeds {
+    if section is some(marked) {
+      result.copies >= 1 and marked.repeats(drawn, result.copies, result.gate)
+    } else {
+      result.copies == 1 and result.gate == drawn
+    }
+  }
+
   room = Span { start: shop.hinge, end: opening - shop.latch }
   var copies = 1
   loop {

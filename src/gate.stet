@@ -22,13 +22,19 @@ pub fn Column.has_upright_in(self, row: Int) -> Bool {
   @uprights.any(upright => upright.top <= row <= upright.bottom)
 }
 
+pub spec fn are_in_order(columns: [Column]) -> Bool {
+  every right in 0..columns.size {
+    every left in 0..right { columns[left].drawn_at < columns[right].drawn_at }
+  }
+}
+
 // Returns the gate's first column that's drawn here or further right.
 pub fn column_number(columns: [Column], drawn_at: Int) -> Int {
   columns.partition_point(column => column.drawn_at < drawn_at)
 }
 
 // The columns where something that lies across the gate begins and ends.
-pub data Reach { from: Int, to: Int }
+pub data Reach { from: Int, to: Int } where from < to
 
 pub data Rail { row: Int, reach: Reach, stock: Stock }
 

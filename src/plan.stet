@@ -22,6 +22,17 @@ pub fn plan_gate(sketch: Sketch, opening: Opening) -> Plan {
   // The limit is kept in each of the gate's rows, and those are all of the drawing's.
   claim if succeeds { result.fit.gate.row_count == sketch.rows.size }
 
+  // The gate is the one that was traced, with its marked section repeated.
+  claim if succeeds {
+    drawn = trace_gate(sketch)
+    if sketch.brackets is some(brackets) {
+      result.fit.copies >= 1
+        and marked_section(drawn, brackets).repeats(drawn, result.fit.copies, result.fit.gate)
+    } else {
+      result.fit.gate == drawn
+    }
+  }
+
   drawn = trace_gate(sketch)
   section = if sketch.brackets is some(brackets) { marked_section(drawn, brackets) } else { none }
   heights = fit_heights(sketch, drawn, opening.height)

@@ -1,11 +1,29 @@
 // Repeats the marked section of a gate. It runs from one upright to another that's drawn the same,
 // and each copy shares its first upright with the copy before it.
-import ./gate { Brace, Column, Gate, Rail, Reach, Scroll }
+import ./gate { Brace, Column, Gate, Rail, Reach, Scroll, are_in_order }
 import ./problem { Place }
 import ./sketch { Brackets }
 
 // The columns under the two brackets.
 pub type Section { pub readonly first: Int, pub readonly last: Int }
+  claim 0 <= @first < @last
+
+// How far copy number `n` is from the section that was drawn, in columns.
+pub spec fn Section.shift(self, n: Int) -> Int { n * (@last - @first) }
+
+// Says which of the drawn columns is at `index` once the section has been repeated.
+pub spec fn Section.source(self, copies: Int, index: Int) -> Int {
+  if index < @first { return index }
+  if index >= @first + @shift(copies) { return index - @shift(copies - 1) }
+  @first + (index - @first) % (@last - @first)
+}
+
+// Says that the columns are those that were drawn, whole and in order, with `copies` of the
+// section.
+pub spec fn Section.repeats_columns(self, drawn: [Column], copies: Int, columns: [Column]) -> Bool {
+  columns.size == drawn.size + @shift(copies - 1)
+    and every index in 0..columns.size { drawn.get(@source(copies, index)) == columns[index] }
+}
 
 // Where something that lies across the gate is, compared with the section.
 type Position = before | after | inside | spanning | half_in
@@ -41,6 +59,13 @@ fn Section.other_half(self, gate: Gate, rail: Rail) -> Reach? {
 }
 
 pub fn marked_section(gate: Gate, brackets: Brackets) -> Section {
+  proved require are_in_order(gate.columns)
+  claim if succeeds {
+    result.last < gate.columns.size
+      and gate.columns[result.first].drawn_at + 1 == brackets.open.column
+      and gate.columns[result.last].drawn_at + 1 == brackets.close.column
+  }
+
   section = Section {
     first: column_under(gate, brackets.open),
     last: column_under(gate, brackets.close),
@@ -71,8 +96,28 @@ pub fn marked_section(gate: Gate, brackets: Brackets) -> Section {
   section
 }
 
+// Says where copy number `n` of a brace or a scroll goes. Only what's inside the section has more
+// than one. An end at the section's last column, or beyond it, moves along with the last copy.
+pub spec fn Section.is_placed(self, drawn: Reach, copies: Int, n: Int, placed: Reach) -> Bool {
+  if @holds(drawn) {
+    return placed.from == drawn.from + @shift(n) and placed.to == drawn.to + @shift(n)
+  }
+
+  placed.from == drawn.from + (if drawn.from >= @last { @shift(copies - 1) } else { 0 })
+    and placed.to == drawn.to + (if drawn.to >= @last { @shift(copies - 1) } else { 0 })
+}
+
+pub spec fn Section.holds(self, reach: Reach) -> Bool { @first <= reach.from and reach.to <= @last }
+
+pub spec fn Section.times(self, reach: Reach, copies: Int) -> Int {
+  if @holds(reach) { copies } else { 1 }
+}
+
 // What's inside the section is copied with it, and what spans it is stretched.
 fn Section.reaches(self, reach: Reach, copies: Int) -> List<Reach> {
+  claim result.size == @times(reach, copies)
+  claim every n, placed in result { @is_placed(reach, copies, n, placed) }
+
   bays = @last - @first
   added = (copies - 1) * bays
   match @position_of(reach) {
@@ -95,29 +140,89 @@ fn Section.rail_reaches(self, gate: Gate, rail: Rail, copies: Int) -> List<Reach
   })
 }
 
-pub fn Section.repeat(self, gate: Gate, copies: Int) -> Gate {
+// Says that a gate's columns, braces and scrolls are the drawn ones, with `copies` of the section.
+pub spec fn Section.repeats(self, drawn: Gate, copies: Int, gate: Gate) -> Bool {
+  @repeats_columns(drawn.columns, copies, gate.columns)
+    and @repeats_braces(drawn.braces, copies, gate.braces)
+    and @repeats_scrolls(drawn.scrolls, copies, gate.scrolls)
+}
+
+pub spec fn Section.repeats_braces(self, drawn: [Brace], copies: Int, braces: [Brace]) -> Bool {
+  braces.size == drawn.sum(brace => @times(brace.reach, copies)) and every one in drawn {
+    every n in 0..@times(one.reach, copies) {
+      any brace in braces {
+        brace == (Brace { ..one, reach: brace.reach })
+          and @is_placed(one.reach, copies, n, brace.reach)
+      }
+    }
+  }
+}
+
+pub spec fn Section.repeats_scrolls(self, drawn: [Scroll], copies: Int, scrolls: [Scroll]) -> Bool {
+  scrolls.size == drawn.sum(scroll => @times(scroll.reach, copies)) and every one in drawn {
+    every n in 0..@times(one.reach, copies) {
+      any scroll in scrolls {
+        scroll == (Scroll { ..one, reach: scroll.reach })
+          and @is_placed(one.reach, copies, n, scroll.reach)
+      }
+    }
+  }
+}
+
+fn Section.repeat_columns(self, drawn: [Column], copies: Int) -> List<Column> {
   require copies >= 1
+  claim @repeats_columns(drawn, copies, result)
 
-  // Columns are copied whole, so no upright is cut or changed.
-  claim every column in result.columns { gate.columns.has(column) }
+  var columns = copy drawn[..@first]
+  for _ in 0..copies { columns.extend(drawn[@first..@last]) }
+  columns.extend(drawn[@last..])
+  columns
+}
 
-  var columns = copy gate.columns[..@first]
-  for _ in 0..copies { columns.extend(gate.columns[@first..@last]) }
-  columns.extend(gate.columns[@last..])
-
-  var rails = List<Rail>(), scrolls = List<Scroll>(), braces = List<Brace>()
+fn Section.repeat_rails(self, gate: Gate, copies: Int) -> List<Rail> {
+  var rails = List<Rail>()
   for rail in gate.rails {
     for reach in @rail_reaches(gate, rail, copies) { rails.push(Rail { ..rail, reach }) }
   }
 
   rails.sort_by(rail => (rail.row, rail.reach.from))
-  for scroll in gate.scrolls {
+  rails
+}
+
+fn Section.repeat_scrolls(self, drawn: [Scroll], copies: Int) -> List<Scroll> {
+  claim @repeats_scrolls(drawn, copies, result)
+
+  var scrolls = List<Scroll>()
+  for scroll in drawn {
     for reach in @reaches(scroll.reach, copies) { scrolls.push(Scroll { ..scroll, reach }) }
   }
 
-  for brace in gate.braces {
+  scrolls
+}
+
+fn Section.repeat_braces(self, drawn: [Brace], copies: Int) -> List<Brace> {
+  claim @repeats_braces(drawn, copies, result)
+
+  var braces = List<Brace>()
+  for brace in drawn {
     for reach in @reaches(brace.reach, copies) { braces.push(Brace { ..brace, reach }) }
   }
 
-  Gate { ..gate, columns, rails, scrolls, braces }
+  braces
+}
+
+pub fn Section.repeat(self, gate: Gate, copies: Int) -> Gate {
+  require copies >= 1
+
+  // Columns are copied whole, so no upright is cut or changed.
+  claim every column in result.columns { gate.columns.has(column) }
+  claim @repeats(gate, copies, result)
+
+  Gate {
+    ..gate,
+    columns: @repeat_columns(gate.columns, copies),
+    rails: @repeat_rails(gate, copies),
+    scrolls: @repeat_scrolls(gate.scrolls, copies),
+    braces: @repeat_braces(gate.braces, copies),
+  }
 }

@@ -46,7 +46,7 @@ pub type Pin = up(Clearance) | down(Clearance)
 pub data Row { cells: List<Cell>, pin: Pin? = none }
 
 // The brackets that mark the section to repeat, on a line above or below the drawing.
-pub data Brackets { open: Place, close: Place }
+pub data Brackets { open: Place, close: Place } where open.column < close.column
 
 // Rows count from 0 at the top of the drawing, which is on `first_line` of the file.
 pub data Sketch { shop: Shop, rows: List<Row>, first_line: Int, brackets: Brackets? }

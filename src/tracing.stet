@@ -1,6 +1,6 @@
 // Recovers a gate's pieces from its drawing.
 import ./braces { trace_braces }
-import ./gate { Column, Gate, Rail, Reach, Scroll, Upright, column_number }
+import ./gate { Column, Gate, Rail, Reach, Scroll, Upright, are_in_order, column_number }
 import ./junction { Junction, junction_at }
 import ./problem { Problem }
 import ./runs { Step, is_unbroken, runs }
@@ -68,6 +68,7 @@ pub spec fn goes_through(column: Column, row: Int) -> Bool {
 
 // Returns none if the column has no upright.
 fn trace_column(sketch: Sketch, column: Int) -> Column? {
+  claim if succeeds and result is some(traced) { traced.drawn_at == column }
   claim if succeeds {
     every row in 0..sketch.rows.size {
       if sketch.at(row, column) is :mark(:passes) {
@@ -164,10 +165,11 @@ fn trace_scrolls(sketch: Sketch, row: Int, columns: [Column]) -> List<Scroll> {
 }
 
 fn trace_columns(sketch: Sketch) -> List<Column> {
-  claim if succeeds { keeps_bars_whole(sketch, result) }
+  claim if succeeds { keeps_bars_whole(sketch, result) and are_in_order(result) }
 
   var columns = List<Column>()
   for drawn_at in 0..sketch.width() {
+    invariant are_in_order(columns) and every column in columns { column.drawn_at < drawn_at }
     invariant every row: Int, done: Int {
       if done < drawn_at and sketch.at(row, done) is :mark(:passes) {
         any column in columns { column.drawn_at == done and goes_through(column, row) }
@@ -190,7 +192,10 @@ spec fn keeps_bars_whole(sketch: Sketch, columns: [Column]) -> Bool {
 }
 
 pub fn trace_gate(sketch: Sketch) -> Gate {
-  claim if succeeds { keeps_bars_whole(sketch, result.columns) }
+  claim if succeeds {
+    keeps_bars_whole(sketch, result.columns) and are_in_order(result.columns)
+  }
+
   claim if succeeds { result.row_count == sketch.rows.size }
 
   for row, drawn in sketch.rows {
