@@ -16,6 +16,52 @@ pub data Arms { up: Stock?, down: Stock?, left: Stock?, right: Stock? }
 
 pub data Junction { joint: Joint, arms: Arms }
 
+// Says that one upright goes on from above this junction to below it.
+pub spec fn Junction.passes_upright(self) -> Bool {
+  @arms.up is not none and @arms.down is not none and not @joint.cuts_upright
+}
+
+pub spec fn Junction.passes_rail(self) -> Bool {
+  @arms.left is not none and @arms.right is not none and not @joint.cuts_rail
+}
+
+// Says that the junction has the arms that its joint needs, and that only a thin bar goes through.
+pub spec fn Junction.is_proper(self) -> Bool {
+  (@arms.up is not none or @arms.down is not none)
+    and (@arms.left is not none or @arms.right is not none)
+    and match @joint {
+      :upright_through => @passes_upright() and @passes_rail() and @arms.up == :bar
+      :rail_through =>
+        @passes_upright() and @passes_rail() and @arms.up == :tube and @arms.left == :bar
+      // Nothing is cut in two to stop against a piece that ends there.
+      :upright_stops => @passes_rail() or @arms.up is none or @arms.down is none
+      :rail_stops => @passes_upright() or @arms.left is none or @arms.right is none
+      :mitre =>
+        (@arms.up is none or @arms.down is none) and (@arms.left is none or @arms.right is none)
+    }
+}
+
+spec fn is_upright_arm(cell: Cell, arm: Stock?) -> Bool {
+  if cell is :upright(stock) { arm == stock } else { arm is none and cell is not :mark(_) }
+}
+
+spec fn is_rail_arm(cell: Cell, arm: Stock?) -> Bool {
+  if cell is :rail(stock) { arm == stock } else { arm is none and cell is not :mark(_) }
+}
+
+// Says that there's a junction just where there's a mark, with that joint and the arms around it.
+pub spec fn is_read_from(sketch: Sketch, row: Int, column: Int, junction: Junction?) -> Bool {
+  :mark(mark) = sketch.at(row, column) else return junction is none
+  junction is some(met)
+    and met.is_proper()
+    and (mark is :passes) == (met.joint is :upright_through | :rail_through)
+    and (mark is :corner) == (met.joint is :mitre)
+    and is_upright_arm(sketch.at(row - 1, column), met.arms.up)
+    and is_upright_arm(sketch.at(row + 1, column), met.arms.down)
+    and is_rail_arm(sketch.at(row, column - 1), met.arms.left)
+    and is_rail_arm(sketch.at(row, column + 1), met.arms.right)
+}
+
 fn upright_stock(cell: Cell) -> Stock? {
   if cell is :upright(stock) { stock } else { none }
 }
@@ -58,6 +104,8 @@ fn joint_for(mark: Mark, arms: Arms, place: Place) -> Joint {
 
 // Returns none where there's no junction mark.
 pub fn junction_at(sketch: Sketch, row: Int, column: Int) -> Junction? {
+  claim if succeeds { is_read_from(sketch, row, column, result) }
+
   // Nothing is cut at a +, and there's metal on all four sides of it.
   claim if succeeds and sketch.at(row, column) is :mark(:passes) {
     result is some(junction)

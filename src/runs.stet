@@ -32,6 +32,14 @@ pub fn runs(steps: [Step]) -> List<Run> {
     is_unbroken(steps, at) == any run in result { run.from < at < run.to }
   }
 
+  claim every run in result {
+    not is_unbroken(steps, run.from) and not is_unbroken(steps, run.to)
+  }
+
+  claim every later, run in result {
+    every i in 0..later { result[i].to <= run.from }
+  }
+
   var found = List<Run>(), from = 0
   for at, step in steps {
     invariant 0 <= from <= max(at - 1, 0) and not is_unbroken(steps, from)

@@ -1,11 +1,13 @@
 // Recovers a gate's pieces from its drawing.
 import ./braces { trace_braces }
+import ./fidelity { has_drawn_columns, has_upright_metal, is_as_drawn }
 import ./gate { Column, Gate, Rail, Reach, Scroll, Upright, are_in_order, column_number }
-import ./junction { Junction, junction_at }
+import ./junction { Junction, is_read_from, junction_at }
 import ./problem { Problem }
-import ./runs { Step, is_unbroken, runs }
+import ./runs { Step, is_linked, is_unbroken, runs }
 import ./shop { Stock }
 import ./sketch { Cell, Sketch }
+import ./soundness { are_stacked, has_its_uprights, is_sound_column, is_sound_upright }
 
 // Fails if a line of metal runs into something that it can't, without a junction mark.
 fn check_neighbors(sketch: Sketch, row: Int, column: Int) {
@@ -68,7 +70,14 @@ pub spec fn goes_through(column: Column, row: Int) -> Bool {
 
 // Returns none if the column has no upright.
 fn trace_column(sketch: Sketch, column: Int) -> Column? {
-  claim if succeeds and result is some(traced) { traced.drawn_at == column }
+  claim if succeeds and result is some(traced) {
+    traced.drawn_at == column and is_as_drawn(sketch, traced) and is_sound_column(traced)
+  }
+
+  claim if succeeds and result is none {
+    every row in 0..sketch.rows.size { not has_upright_metal(sketch, row, column) }
+  }
+
   claim if succeeds {
     every row in 0..sketch.rows.size {
       if sketch.at(row, column) is :mark(:passes) {
@@ -79,7 +88,16 @@ fn trace_column(sketch: Sketch, column: Int) -> Column? {
 
   var stock: Stock? = none, junctions = List<Junction?>(), steps = List<Step>()
   for row in 0..sketch.rows.size {
-    invariant steps.size == row
+    invariant steps.size == row and junctions.size == row
+    invariant every done in 0..row {
+      is_read_from(sketch, done, column, junctions[done])
+        and steps[done] == upright_step(sketch.at(done, column), junctions[done])
+    }
+
+    invariant every done in 0..row {
+      if sketch.at(done, column) is :upright(drawn) { stock == drawn }
+    }
+
     invariant every done in 0..row {
       if sketch.at(done, column) is :upright(_) { steps[done] == :metal and stock is not none }
     }
@@ -116,7 +134,19 @@ fn trace_column(sketch: Sketch, column: Int) -> Column? {
     has_finial: sketch.at(run.from - 1, column) is :finial,
   })
 
-  Column { drawn_at: column, stock: try stock, uprights, junctions }
+  traced = Column { drawn_at: column, stock: try stock, uprights, junctions }
+  prove every row in 0..steps.size {
+    if traced.junctions[row] is some(met) {
+      is_linked(steps, row - 1) == (met.arms.up is not none)
+        and is_linked(steps, row) == (met.arms.down is not none)
+        and is_unbroken(steps, row) == met.passes_upright()
+    }
+  }
+
+  prove every upright in traced.uprights { is_sound_upright(traced, upright) }
+  prove are_stacked(traced)
+  prove has_its_uprights(traced)
+  traced
 }
 
 fn trace_rails(sketch: Sketch, row: Int, columns: [Column]) -> List<Rail> {
@@ -166,10 +196,21 @@ fn trace_scrolls(sketch: Sketch, row: Int, columns: [Column]) -> List<Scroll> {
 
 fn trace_columns(sketch: Sketch) -> List<Column> {
   claim if succeeds { keeps_bars_whole(sketch, result) and are_in_order(result) }
+  claim if succeeds { has_drawn_columns(sketch, result) }
+  claim if succeeds {
+    every column in result { is_sound_column(column) }
+  }
 
   var columns = List<Column>()
   for drawn_at in 0..sketch.width() {
     invariant are_in_order(columns) and every column in columns { column.drawn_at < drawn_at }
+    invariant every column in columns { is_as_drawn(sketch, column) and is_sound_column(column) }
+    invariant every row: Int, done: Int {
+      if done < drawn_at and has_upright_metal(sketch, row, done) {
+        any column in columns { column.drawn_at == done }
+      }
+    }
+
     invariant every row: Int, done: Int {
       if done < drawn_at and sketch.at(row, done) is :mark(:passes) {
         any column in columns { column.drawn_at == done and goes_through(column, row) }
@@ -194,6 +235,11 @@ spec fn keeps_bars_whole(sketch: Sketch, columns: [Column]) -> Bool {
 pub fn trace_gate(sketch: Sketch) -> Gate {
   claim if succeeds {
     keeps_bars_whole(sketch, result.columns) and are_in_order(result.columns)
+  }
+
+  claim if succeeds { has_drawn_columns(sketch, result.columns) }
+  claim if succeeds {
+    every column in result.columns { is_sound_column(column) }
   }
 
   claim if succeeds { result.row_count == sketch.rows.size }
