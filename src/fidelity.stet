@@ -1,5 +1,5 @@
 // Says what it takes for a gate to have all that's in its drawing.
-import ./gate { Column }
+import ./gate { Column, Rail, Reach }
 import ./junction { is_read_from }
 import ./sketch { Sketch }
 
@@ -31,7 +31,8 @@ pub spec fn is_as_drawn(sketch: Sketch, column: Column) -> Bool {
       if sketch.at(row, column.drawn_at) is :upright(stock) { stock == column.stock }
     })
     and every upright in column.uprights {
-      upright.has_finial == (sketch.at(upright.top - 1, column.drawn_at) is :finial)
+      0 <= upright.top < upright.bottom < sketch.rows.size
+        and upright.has_finial == (sketch.at(upright.top - 1, column.drawn_at) is :finial)
     }
 }
 
@@ -40,6 +41,23 @@ pub spec fn has_drawn_columns(sketch: Sketch, columns: [Column]) -> Bool {
   (every column in columns { is_as_drawn(sketch, column) }) and every row: Int, drawn_at: Int {
     if has_upright_metal(sketch, row, drawn_at) {
       any column in columns { column.drawn_at == drawn_at }
+    }
+  }
+}
+
+// Says that this column of the drawing is between the two ends of a reach.
+pub spec fn is_within(columns: [Column], reach: Reach, drawn_at: Int) -> Bool {
+  0 <= reach.from < reach.to < columns.size
+    and columns[reach.from].drawn_at < drawn_at < columns[reach.to].drawn_at
+}
+
+// Says that each - and = in this row is part of a rail of that stock.
+pub spec fn has_drawn_rails(sketch: Sketch, columns: [Column], rails: [Rail], row: Int) -> Bool {
+  every drawn_at: Int {
+    if sketch.at(row, drawn_at) is :rail(stock) {
+      any rail in rails {
+        rail.row == row and rail.stock == stock and is_within(columns, rail.reach, drawn_at)
+      }
     }
   }
 }

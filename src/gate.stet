@@ -30,6 +30,14 @@ pub spec fn are_in_order(columns: [Column]) -> Bool {
 
 // Returns the gate's first column that's drawn here or further right.
 pub fn column_number(columns: [Column], drawn_at: Int) -> Int {
+  claim 0 <= result <= columns.size
+  claim if are_in_order(columns) {
+    every index, column in columns {
+      (column.drawn_at < drawn_at) == (index < result)
+        and if column.drawn_at == drawn_at { index == result }
+    }
+  }
+
   columns.partition_point(column => column.drawn_at < drawn_at)
 }
 

@@ -49,6 +49,14 @@ spec fn is_rail_arm(cell: Cell, arm: Stock?) -> Bool {
   if cell is :rail(stock) { arm == stock } else { arm is none and cell is not :mark(_) }
 }
 
+// Says which piece stops at a T. It's the one that ends there, or if both or neither do, a thin
+// upright.
+spec fn does_upright_stop(arms: Arms) -> Bool {
+  upright_ends = arms.up is none or arms.down is none
+  rail_ends = arms.left is none or arms.right is none
+  if upright_ends != rail_ends { upright_ends } else { (arms.up else arms.down) == :bar }
+}
+
 // Says that there's a junction just where there's a mark, with that joint and the arms around it.
 pub spec fn is_read_from(sketch: Sketch, row: Int, column: Int, junction: Junction?) -> Bool {
   :mark(mark) = sketch.at(row, column) else return junction is none
@@ -56,6 +64,7 @@ pub spec fn is_read_from(sketch: Sketch, row: Int, column: Int, junction: Juncti
     and met.is_proper()
     and (mark is :passes) == (met.joint is :upright_through | :rail_through)
     and (mark is :corner) == (met.joint is :mitre)
+    and (if mark is :stops { does_upright_stop(met.arms) == (met.joint is :upright_stops) })
     and is_upright_arm(sketch.at(row - 1, column), met.arms.up)
     and is_upright_arm(sketch.at(row + 1, column), met.arms.down)
     and is_rail_arm(sketch.at(row, column - 1), met.arms.left)

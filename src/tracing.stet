@@ -1,16 +1,37 @@
 // Recovers a gate's pieces from its drawing.
 import ./braces { trace_braces }
-import ./fidelity { has_drawn_columns, has_upright_metal, is_as_drawn }
+import ./fidelity { has_drawn_columns, has_drawn_rails, has_upright_metal, is_as_drawn, is_within }
 import ./gate { Column, Gate, Rail, Reach, Scroll, Upright, are_in_order, column_number }
 import ./junction { Junction, is_read_from, junction_at }
 import ./problem { Problem }
-import ./runs { Step, is_linked, is_unbroken, runs }
+import ./runs { Run, Step, is_linked, is_unbroken, runs }
 import ./shop { Stock }
 import ./sketch { Cell, Sketch }
-import ./soundness { are_stacked, has_its_uprights, is_sound_column, is_sound_upright }
+import ./soundness {
+  are_in_reading_order, are_stacked, ends_rail, has_its_rails, has_its_uprights,
+  has_one_stock_per_row, is_sound, is_sound_column, is_sound_rail, is_sound_upright, junction_in,
+  lets_rail_by, starts_rail,
+}
+
+// Says that what's drawn here is attached at the sides where it has to be.
+spec fn is_attached(sketch: Sketch, row: Int, column: Int) -> Bool {
+  match sketch.at(row, column) {
+    :upright(_) =>
+      has_upright_metal(sketch, row - 1, column) or has_upright_metal(sketch, row + 1, column)
+    :rail(_) => has_rail_metal(sketch, row, column - 1) and has_rail_metal(sketch, row, column + 1)
+    :finial => sketch.at(row + 1, column) is :upright(_)
+    else => true
+  }
+}
+
+spec fn has_rail_metal(sketch: Sketch, row: Int, column: Int) -> Bool {
+  sketch.at(row, column) is :rail(_) | :mark(_)
+}
 
 // Fails if a line of metal runs into something that it can't, without a junction mark.
 fn check_neighbors(sketch: Sketch, row: Int, column: Int) {
+  claim if succeeds { is_attached(sketch, row, column) }
+
   cell = sketch.at(row, column)
   place = sketch.place(row, column)
   sides = [-1, 1]
@@ -44,6 +65,16 @@ fn check_neighbors(sketch: Sketch, row: Int, column: Int) {
 
   if cell is :finial and sketch.at(row + 1, column) is not :upright(_) {
     fail place.problem("a finial has to stand on the end of an upright")
+  }
+}
+
+fn check_cells(sketch: Sketch) {
+  claim if succeeds {
+    every row: Int, column: Int { is_attached(sketch, row, column) }
+  }
+
+  for row, drawn in sketch.rows {
+    for column in 0..drawn.cells.size { check_neighbors(sketch, row, column) }
   }
 }
 
@@ -149,9 +180,94 @@ fn trace_column(sketch: Sketch, column: Int) -> Column? {
   traced
 }
 
+// Says that the steps along a row agree with the columns that they cross, and only break at those.
+spec fn agree(steps: [Step], row: Int, columns: [Column]) -> Bool {
+  (every column in columns {
+    (if junction_in(column, row) is some(met) {
+      is_linked(steps, column.drawn_at - 1) == (met.arms.left is not none)
+        and is_linked(steps, column.drawn_at) == (met.arms.right is not none)
+        and is_unbroken(steps, column.drawn_at) == met.passes_rail()
+    }) and (if is_unbroken(steps, column.drawn_at) { lets_rail_by(column, row) })
+  })
+    and every at in 0..steps.size {
+      if steps[at] != :empty and not is_unbroken(steps, at) {
+        any column in columns {
+          column.drawn_at == at and junction_in(column, row) is not none
+        }
+      }
+    }
+}
+
+spec fn lies_along(columns: [Column], reach: Reach, run: Run) -> Bool {
+  0 <= reach.from < reach.to < columns.size
+    and columns[reach.from].drawn_at == run.from
+    and columns[reach.to].drawn_at == run.to
+}
+
+fn rails_along(steps: [Step], row: Int, stock: Stock, columns: [Column]) -> List<Rail> {
+  proved require are_in_order(columns) and agree(steps, row, columns)
+  claim every rail in result {
+    rail.row == row and rail.stock == stock and is_sound_rail(columns, rail)
+  }
+
+  claim are_in_reading_order(result)
+  claim has_its_rails(columns, result, row)
+  claim every at in 0..steps.size {
+    if is_unbroken(steps, at) {
+      any rail in result { is_within(columns, rail.reach, at) }
+    }
+  }
+
+  found = runs(steps)
+  prove every run in found { is_linked(steps, run.from) and is_linked(steps, run.to - 1) }
+  prove every run in found {
+    (any column in columns { column.drawn_at == run.from and starts_rail(column, row) })
+      and any column in columns { column.drawn_at == run.to and ends_rail(column, row) }
+  }
+
+  rails = found.map(run => {
+    reach = Reach { from: column_number(columns, run.from), to: column_number(columns, run.to) }
+    Rail { row, reach, stock }
+  })
+
+  prove every index, run in found { lies_along(columns, rails[index].reach, run) }
+  rails
+}
+
 fn trace_rails(sketch: Sketch, row: Int, columns: [Column]) -> List<Rail> {
+  proved require are_in_order(columns) and has_drawn_columns(sketch, columns)
+  proved require every column: Int { is_attached(sketch, row, column) }
+  claim if succeeds {
+    every rail in result { rail.row == row and is_sound_rail(columns, rail) }
+  }
+
+  claim if succeeds {
+    are_in_reading_order(result) and has_one_stock_per_row(result)
+  }
+
+  claim if succeeds { has_its_rails(columns, result, row) }
+  claim if succeeds { has_drawn_rails(sketch, columns, result, row) }
+
   var stock: Stock? = none, steps = List<Step>()
   for column, cell in sketch.rows[row].cells {
+    invariant steps.size == column
+    invariant every done in 0..column {
+      (steps[done] != :empty) == has_rail_metal(sketch, row, done)
+        and if sketch.at(row, done) is :rail(drawn) { steps[done] == :metal and stock == drawn }
+    }
+
+    invariant every done in 0..column {
+      if sketch.at(row, done) is :mark(_) {
+        sketch.at(row, done - 1) is :rail(_) or sketch.at(row, done + 1) is :rail(_)
+      }
+    }
+
+    invariant every traced in columns {
+      if 0 <= traced.drawn_at < column and junction_in(traced, row) is some(met) {
+        (steps[traced.drawn_at] == :cut) == met.joint.cuts_rail
+      }
+    }
+
     if cell is :rail(drawn) {
       if (stock else drawn) != drawn {
         fail sketch.place(row, column).problem("a row can't mix tube and bar rails")
@@ -164,10 +280,37 @@ fn trace_rails(sketch: Sketch, row: Int, columns: [Column]) -> List<Rail> {
   }
 
   row_stock = stock else return []
-  runs(steps).map(run => {
-    reach = Reach { from: column_number(columns, run.from), to: column_number(columns, run.to) }
-    Rail { row, reach, stock: row_stock }
-  })
+  prove every at: Int {
+    if sketch.at(row, at) is :rail(drawn) { is_unbroken(steps, at) and drawn == row_stock }
+  }
+
+  prove every traced in columns {
+    if junction_in(traced, row) is some(met) {
+      is_linked(steps, traced.drawn_at - 1) == (met.arms.left is not none)
+        and is_linked(steps, traced.drawn_at) == (met.arms.right is not none)
+        and is_unbroken(steps, traced.drawn_at) == met.passes_rail()
+    }
+  }
+
+  prove every traced in columns {
+    every upright in traced.uprights {
+      if upright.top <= row <= upright.bottom { has_upright_metal(sketch, row, traced.drawn_at) }
+    }
+  }
+
+  prove every traced in columns {
+    if is_unbroken(steps, traced.drawn_at) { lets_rail_by(traced, row) }
+  }
+
+  prove every at in 0..steps.size {
+    if steps[at] != :empty and not is_unbroken(steps, at) {
+      any traced in columns {
+        traced.drawn_at == at and junction_in(traced, row) is not none
+      }
+    }
+  }
+
+  rails_along(steps, row, row_stock, columns)
 }
 
 fn trace_scrolls(sketch: Sketch, row: Int, columns: [Column]) -> List<Scroll> {
@@ -239,18 +382,21 @@ pub fn trace_gate(sketch: Sketch) -> Gate {
 
   claim if succeeds { has_drawn_columns(sketch, result.columns) }
   claim if succeeds {
-    every column in result.columns { is_sound_column(column) }
+    every row in 0..sketch.rows.size { has_drawn_rails(sketch, result.columns, result.rails, row) }
   }
 
+  claim if succeeds { is_sound(result) }
   claim if succeeds { result.row_count == sketch.rows.size }
 
-  for row, drawn in sketch.rows {
-    for column in 0..drawn.cells.size { check_neighbors(sketch, row, column) }
-  }
-
+  check_cells(sketch)
   columns = trace_columns(sketch)
   var rails = List<Rail>(), scrolls = List<Scroll>()
   for row in 0..sketch.rows.size {
+    invariant every rail in rails { rail.row < row and is_sound_rail(columns, rail) }
+    invariant are_in_reading_order(rails) and has_one_stock_per_row(rails)
+    invariant every done in 0..row { has_its_rails(columns, rails, done) }
+    invariant every done in 0..row { has_drawn_rails(sketch, columns, rails, done) }
+
     rails.append(trace_rails(sketch, row, columns))
     scrolls.append(trace_scrolls(sketch, row, columns))
   }
