@@ -1,7 +1,8 @@
 // Recovers the diagonal braces. A brace goes from one corner of a panel to the opposite one. It
 // lies against the thin bars that it crosses, a \ behind them and a / in front, so the two never
 // meet.
-import ./gate { Brace, Column, Gate, Reach, column_number }
+import ./fidelity { has_brace_at, has_drawn_braces, has_drawn_columns, is_on, shows_slope }
+import ./gate { Brace, Column, Gate, Reach, are_in_order, column_number }
 import ./junction { junction_at }
 import ./sketch { Cell, Sketch, Slope }
 
@@ -20,8 +21,14 @@ fn check_corner(sketch: Sketch, row: Int, column: Int, opens_down: Bool, opens_r
 
 // Follows a brace down from the junction at its top, and returns the row of the one at its bottom.
 fn follow(sketch: Sketch, top: Int, start: Int, slope: Slope) -> Int {
+  claim if succeeds {
+    result > top and sketch.at(result, start + (result - top) * slope.step) is :mark(_)
+  }
+
   var row = top, column = start
   loop {
+    invariant row >= top and column == start + (row - top) * slope.step
+
     place = sketch.place(row, column)
     row += 1
     column += slope.step
@@ -37,31 +44,92 @@ fn follow(sketch: Sketch, top: Int, start: Int, slope: Slope) -> Int {
   row
 }
 
+// Returns the brace whose highest slash is here.
+fn brace_from(sketch: Sketch, columns: [Column], row: Int, column: Int, slope: Slope) -> Brace {
+  proved require are_in_order(columns) and has_drawn_columns(sketch, columns)
+  proved require shows_slope(sketch, row, column, slope)
+  claim if succeeds {
+    result.slope == slope
+      and sketch.shop.brace == result.size
+      and row < result.bottom
+      and every below in row..result.bottom {
+        is_on(columns, result, below, column + (below - row) * slope.step)
+      }
+  }
+
+  place = sketch.place(row, column)
+  (top, start) = (row - 1, column - slope.step)
+  if sketch.at(top, start) is not :mark(_) {
+    fail place.problem("a brace has to begin at a junction mark")
+  }
+
+  size = sketch.shop.brace else fail place.problem("this brace needs the setting brace")
+  bottom = follow(sketch, top, start, slope)
+  end = start + (bottom - top) * slope.step
+  prove any traced in columns { traced.drawn_at == start }
+  prove any traced in columns { traced.drawn_at == end }
+  reach = Reach {
+    from: column_number(columns, min(start, end)),
+    to: column_number(columns, max(start, end)),
+  }
+
+  Brace { top, bottom, reach, slope, size }
+}
+
+// Lists the slashes in reading order. An X is one of each slope.
+fn slashes_in(sketch: Sketch) -> List<(Int, Int, Slope)> {
+  claim every (row, column, slope) in result { shows_slope(sketch, row, column, slope) }
+  claim every row: Int, column: Int, slope: Slope {
+    if shows_slope(sketch, row, column, slope) { result.has((row, column, slope)) }
+  }
+
+  var slashes = List<(Int, Int, Slope)>()
+  for row, drawn in sketch.rows {
+    invariant every r: Int, c: Int, slope: Slope {
+      if r < row and shows_slope(sketch, r, c, slope) { slashes.has((r, c, slope)) }
+    }
+
+    for column, cell in drawn.cells {
+      invariant every r: Int, c: Int, slope: Slope {
+        if (r < row or (r == row and c < column)) and shows_slope(sketch, r, c, slope) {
+          slashes.has((r, c, slope))
+        }
+      }
+
+      if is_part_of(cell, :falling) { slashes.push((row, column, :falling)) }
+      if is_part_of(cell, :rising) { slashes.push((row, column, :rising)) }
+    }
+  }
+
+  slashes
+}
+
 // Reading from the top, each slash either is part of a brace that's been followed or begins one.
 pub fn trace_braces(sketch: Sketch, columns: [Column]) -> List<Brace> {
+  proved require are_in_order(columns) and has_drawn_columns(sketch, columns)
+  claim if succeeds { has_drawn_braces(sketch, columns, result) }
+
   var braces = List<Brace>(), followed = Set<(Int, Int, Slope)>()
-  for row, drawn in sketch.rows {
-    for column, cell in drawn.cells {
-      for slope in Slope.all {
-        if not is_part_of(cell, slope) or followed.has((row, column, slope)) { continue }
-        place = sketch.place(row, column)
-        (top, start) = (row - 1, column - slope.step)
-        if sketch.at(top, start) is not :mark(_) {
-          fail place.problem("a brace has to begin at a junction mark")
-        }
+  slashes = slashes_in(sketch)
+  for at, (row, column, slope) in slashes {
+    invariant every slash in slashes[..at] { followed.has(slash) }
+    invariant every slash in followed { has_brace_at(columns, braces, slash.0, slash.1, slash.2) }
+    invariant every found in braces { sketch.shop.brace == found.size }
 
-        size = sketch.shop.brace else fail place.problem("this brace needs the setting brace")
-        bottom = follow(sketch, top, start, slope)
-        for down in 1..bottom - top { followed.add((top + down, start + down * slope.step, slope)) }
-        end = start + (bottom - top) * slope.step
-        reach = Reach {
-          from: column_number(columns, min(start, end)),
-          to: column_number(columns, max(start, end)),
-        }
-
-        braces.push(Brace { top, bottom, reach, slope, size })
+    if followed.has((row, column, slope)) { continue }
+    brace = brace_from(sketch, columns, row, column, slope)
+    spec earlier = followed
+    for below in row..brace.bottom {
+      invariant below == row or followed.has((row, column, slope))
+      invariant every slash in earlier { followed.has(slash) }
+      invariant every slash in followed {
+        earlier.has(slash) or (slash.2 == slope and is_on(columns, brace, slash.0, slash.1))
       }
+
+      followed.add((below, column + (below - row) * slope.step, slope))
     }
+
+    braces.push(brace)
   }
 
   braces

@@ -1,7 +1,7 @@
 // Says what it takes for a gate to have all that's in its drawing.
-import ./gate { Column, Rail, Reach }
+import ./gate { Brace, Column, Gate, Rail, Reach, Scroll }
 import ./junction { is_read_from }
-import ./sketch { Sketch }
+import ./sketch { Sketch, Slope }
 
 pub spec fn has_upright_metal(sketch: Sketch, row: Int, drawn_at: Int) -> Bool {
   sketch.at(row, drawn_at) is :upright(_) | :mark(_)
@@ -60,4 +60,103 @@ pub spec fn has_drawn_rails(sketch: Sketch, columns: [Column], rails: [Rail], ro
       }
     }
   }
+}
+
+// Says that each | and H is part of an upright of that stock, and that each ^ is on top of one.
+pub spec fn has_drawn_bars_and_finials(sketch: Sketch, columns: [Column]) -> Bool {
+  (every row: Int, drawn_at: Int {
+    if sketch.at(row, drawn_at) is :upright(stock) {
+      any column in columns {
+        column.drawn_at == drawn_at
+          and column.stock == stock
+          and any upright in column.uprights { upright.top <= row <= upright.bottom }
+      }
+    }
+  })
+    and every row: Int, drawn_at: Int {
+      if sketch.at(row, drawn_at) is :finial {
+        any column in columns {
+          column.drawn_at == drawn_at
+            and any upright in column.uprights { upright.top == row + 1 and upright.has_finial }
+        }
+      }
+    }
+}
+
+// Says that the scroll is in this gap, and goes no further than the nearest upright on each side.
+pub spec fn fills_gap(columns: [Column], scroll: Scroll, drawn_at: Int) -> Bool {
+  0 <= scroll.reach.from < scroll.reach.to < columns.size
+    and columns[scroll.reach.from].drawn_at < drawn_at <= columns[scroll.reach.to].drawn_at
+    and every index in scroll.reach.from..=scroll.reach.to {
+      (index == scroll.reach.from or index == scroll.reach.to)
+        == any upright in columns[index].uprights { upright.top <= scroll.row <= upright.bottom }
+    }
+}
+
+// Says that each scroll that's drawn in this row is there, with the shop's figure for its shape.
+pub spec fn has_drawn_scrolls(
+  sketch: Sketch,
+  columns: [Column],
+  scrolls: [Scroll],
+  row: Int,
+) -> Bool {
+  every drawn_at: Int {
+    if sketch.at(row, drawn_at) is :scroll(shape) {
+      any scroll in scrolls {
+        scroll.row == row
+          and scroll.shape == shape
+          and sketch.shop.scroll_percents.get(shape) == scroll.percent
+          and fills_gap(columns, scroll, drawn_at)
+      }
+    }
+  }
+}
+
+pub spec fn shows_slope(sketch: Sketch, row: Int, drawn_at: Int, slope: Slope) -> Bool {
+  sketch.at(row, drawn_at) == :brace(slope) or sketch.at(row, drawn_at) is :crossing
+}
+
+// Says that this cell is on the diagonal from one of the brace's corners to the other.
+pub spec fn is_on(columns: [Column], brace: Brace, row: Int, drawn_at: Int) -> Bool {
+  0 <= brace.reach.from < brace.reach.to < columns.size and brace.top < row < brace.bottom and {
+    (left, right) = (columns[brace.reach.from].drawn_at, columns[brace.reach.to].drawn_at)
+    (from_top, from_bottom) = (row - brace.top, brace.bottom - row)
+    if brace.slope is :falling {
+      drawn_at == left + from_top and drawn_at == right - from_bottom
+    } else {
+      drawn_at == right - from_top and drawn_at == left + from_bottom
+    }
+  }
+}
+
+pub spec fn has_brace_at(
+  columns: [Column],
+  braces: [Brace],
+  row: Int,
+  drawn_at: Int,
+  slope: Slope,
+) -> Bool {
+  any brace in braces {
+    brace.slope == slope and is_on(columns, brace, row, drawn_at)
+  }
+}
+
+// Says that each slash is part of a brace that slopes that way, and that each X is part of two.
+pub spec fn has_drawn_braces(sketch: Sketch, columns: [Column], braces: [Brace]) -> Bool {
+  (every brace in braces { sketch.shop.brace == brace.size })
+    and every row: Int, drawn_at: Int, slope: Slope {
+      if shows_slope(sketch, row, drawn_at, slope) {
+        has_brace_at(columns, braces, row, drawn_at, slope)
+      }
+    }
+}
+
+pub spec fn has_all_that_is_drawn(sketch: Sketch, gate: Gate) -> Bool {
+  has_drawn_columns(sketch, gate.columns)
+    and has_drawn_bars_and_finials(sketch, gate.columns)
+    and has_drawn_braces(sketch, gate.columns, gate.braces)
+    and every row in 0..sketch.rows.size {
+      has_drawn_rails(sketch, gate.columns, gate.rails, row)
+        and has_drawn_scrolls(sketch, gate.columns, gate.scrolls, row)
+    }
 }

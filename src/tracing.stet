@@ -1,6 +1,9 @@
 // Recovers a gate's pieces from its drawing.
 import ./braces { trace_braces }
-import ./fidelity { has_drawn_columns, has_drawn_rails, has_upright_metal, is_as_drawn, is_within }
+import ./fidelity {
+  has_all_that_is_drawn, has_drawn_bars_and_finials, has_drawn_scrolls, has_drawn_columns,
+  has_drawn_rails, has_upright_metal, is_as_drawn, is_within,
+}
 import ./gate { Column, Gate, Rail, Reach, Scroll, Upright, are_in_order, column_number }
 import ./junction { Junction, is_read_from, junction_at }
 import ./problem { Problem }
@@ -314,6 +317,9 @@ fn trace_rails(sketch: Sketch, row: Int, columns: [Column]) -> List<Rail> {
 }
 
 fn trace_scrolls(sketch: Sketch, row: Int, columns: [Column]) -> List<Scroll> {
+  proved require are_in_order(columns)
+  claim if succeeds { has_drawn_scrolls(sketch, columns, result, row) }
+
   var scrolls = List<Scroll>()
   for drawn_at, cell in sketch.rows[row].cells {
     :scroll(shape) = cell else continue
@@ -375,27 +381,31 @@ spec fn keeps_bars_whole(sketch: Sketch, columns: [Column]) -> Bool {
   }
 }
 
+proof fn finds_bars_and_finials(sketch: Sketch, columns: [Column]) {
+  require has_drawn_columns(sketch, columns)
+  require every row: Int, column: Int { is_attached(sketch, row, column) }
+  claim has_drawn_bars_and_finials(sketch, columns)
+}
+
 pub fn trace_gate(sketch: Sketch) -> Gate {
   claim if succeeds {
     keeps_bars_whole(sketch, result.columns) and are_in_order(result.columns)
   }
 
-  claim if succeeds { has_drawn_columns(sketch, result.columns) }
-  claim if succeeds {
-    every row in 0..sketch.rows.size { has_drawn_rails(sketch, result.columns, result.rails, row) }
-  }
-
+  claim if succeeds { has_all_that_is_drawn(sketch, result) }
   claim if succeeds { is_sound(result) }
   claim if succeeds { result.row_count == sketch.rows.size }
 
   check_cells(sketch)
   columns = trace_columns(sketch)
+  proof finds_bars_and_finials(sketch, columns)
   var rails = List<Rail>(), scrolls = List<Scroll>()
   for row in 0..sketch.rows.size {
     invariant every rail in rails { rail.row < row and is_sound_rail(columns, rail) }
     invariant are_in_reading_order(rails) and has_one_stock_per_row(rails)
     invariant every done in 0..row { has_its_rails(columns, rails, done) }
     invariant every done in 0..row { has_drawn_rails(sketch, columns, rails, done) }
+    invariant every done in 0..row { has_drawn_scrolls(sketch, columns, scrolls, done) }
 
     rails.append(trace_rails(sketch, row, columns))
     scrolls.append(trace_scrolls(sketch, row, columns))
