@@ -4,6 +4,7 @@ import ./gate { Gate }
 import ./problem { Problem }
 import ./section { Section }
 import ./shop { Millimeters, Shop }
+import ./soundness { is_sound }
 import ./spacing { Span, gap_after, is_near_share, spread }
 
 // `edges` says where each of the gate's columns is, measured from the hinge post.
@@ -102,6 +103,8 @@ fn copies_to_close(gap: Bays, whole: Bays, section: Bays, room: Span, limit: Int
 
 // Repeats the section as few times as keeps every gap within the shop's limit.
 pub fn fit(drawn: Gate, section: Section?, shop: Shop, opening: Millimeters) -> Fit {
+  proved require is_sound(drawn) and if section is some(marked) { marked.suits(drawn) }
+  claim if succeeds { is_sound(result.gate) }
   claim if succeeds { fills_opening(result, shop, opening) }
   claim if succeeds {
     keeps_limit(result, shop.max_gap) and result.gate.row_count == drawn.row_count

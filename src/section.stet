@@ -1,8 +1,14 @@
 // Repeats the marked section of a gate. It runs from one upright to another that's drawn the same,
 // and each copy shares its first upright with the copy before it.
+part proofs/section
+
 import ./gate { Brace, Column, Gate, Rail, Reach, Scroll, are_in_order }
 import ./problem { Place }
 import ./sketch { Brackets }
+import ./soundness {
+  are_in_reading_order, comes_before, ends_rail, has_its_rails, has_one_stock_per_row, has_rail_in,
+  is_sound, is_sound_rail, junction_in, lets_rail_by, starts_rail,
+}
 
 // The columns under the two brackets.
 pub type Section { pub readonly first: Int, pub readonly last: Int }
@@ -58,10 +64,24 @@ fn Section.other_half(self, gate: Gate, rail: Rail) -> Reach? {
   other.reach
 }
 
+// Says that the section's two ends are alike, and that a rail which enters it has one that leaves.
+pub spec fn Section.suits(self, gate: Gate) -> Bool {
+  @last < gate.columns.size
+    and gate.columns[@first].junctions == gate.columns[@last].junctions
+    and gate.columns[@first].uprights == gate.columns[@last].uprights
+    and every rail in gate.rails {
+      if @position_of(rail.reach) is :half_in {
+        any other in gate.rails {
+          other.row == rail.row and other != rail and @position_of(other.reach) is :half_in
+        }
+      }
+    }
+}
+
 pub fn marked_section(gate: Gate, brackets: Brackets) -> Section {
   proved require are_in_order(gate.columns)
   claim if succeeds {
-    result.last < gate.columns.size
+    result.suits(gate)
       and gate.columns[result.first].drawn_at + 1 == brackets.open.column
       and gate.columns[result.last].drawn_at + 1 == brackets.close.column
   }
@@ -130,7 +150,42 @@ fn Section.reaches(self, reach: Reach, copies: Int) -> List<Reach> {
   }
 }
 
+spec fn Section.is_entering(self, reach: Reach) -> Bool { reach.from < @first < reach.to < @last }
+spec fn Section.is_leaving(self, reach: Reach) -> Bool { @first < reach.from < @last < reach.to }
+
+// Says where a rail's copies go. One that leaves the section ends, in each copy but the last, where
+// the one that enters it does in the next copy.
+spec fn Section.places_rail(self, gate: Gate, rail: Rail, copies: Int, placed: [Reach]) -> Bool {
+  if not @is_leaving(rail.reach) {
+    return placed.size == @times(rail.reach, copies)
+      and every n, reach in placed { @is_placed(rail.reach, copies, n, reach) }
+  }
+
+  placed.size == copies and any entering in gate.rails {
+    entering.row == rail.row and @is_entering(entering.reach) and every n, reach in placed {
+      reach.from == rail.reach.from + @shift(n)
+        and reach.to
+          == if n == copies - 1 {
+            rail.reach.to + @shift(n)
+          } else {
+            entering.reach.to + @shift(n + 1)
+          }
+    }
+  }
+}
+
 fn Section.rail_reaches(self, gate: Gate, rail: Rail, copies: Int) -> List<Reach> {
+  proved require is_sound(gate) and gate.rails.has(rail)
+  claim @places_rail(gate, rail, copies, result)
+
+  prove every other in gate.rails {
+    if other.row == rail.row and other != rail {
+      not (@is_leaving(rail.reach) and @is_leaving(other.reach))
+    }
+  } by {
+    rails_are_apart(gate, rail, other)
+  }
+
   (reach, bays) = (rail.reach, @last - @first)
   entering = @other_half(gate, rail) else return @reaches(reach, copies)
   if reach.from < @first { return [reach] }
@@ -140,11 +195,28 @@ fn Section.rail_reaches(self, gate: Gate, rail: Rail, copies: Int) -> List<Reach
   })
 }
 
-// Says that a gate's columns, braces and scrolls are the drawn ones, with `copies` of the section.
+// Says that a gate's pieces are the drawn ones, with `copies` of the section.
 pub spec fn Section.repeats(self, drawn: Gate, copies: Int, gate: Gate) -> Bool {
   @repeats_columns(drawn.columns, copies, gate.columns)
+    and @repeats_rails(drawn, copies, gate)
     and @repeats_braces(drawn.braces, copies, gate.braces)
     and @repeats_scrolls(drawn.scrolls, copies, gate.scrolls)
+}
+
+// Says that each bay has the rails of the drawn bay that it's a copy of, and that no rail is new.
+pub spec fn Section.repeats_rails(self, drawn: Gate, copies: Int, gate: Gate) -> Bool {
+  (every row in 0..drawn.row_count {
+    every bay in 0..gate.columns.size {
+      if has_rail_in(drawn.rails, row, @source(copies, bay)) { has_rail_in(gate.rails, row, bay) }
+    }
+  })
+    and every rail in gate.rails {
+      any one in drawn.rails {
+        one.row == rail.row
+          and one.stock == rail.stock
+          and one.reach.from == @source(copies, rail.reach.from)
+      }
+    }
 }
 
 pub spec fn Section.repeats_braces(self, drawn: [Brace], copies: Int, braces: [Brace]) -> Bool {
@@ -180,9 +252,18 @@ fn Section.repeat_columns(self, drawn: [Column], copies: Int) -> List<Column> {
 }
 
 fn Section.repeat_rails(self, gate: Gate, copies: Int) -> List<Rail> {
+  proved require is_sound(gate) and @suits(gate) and copies >= 1
+  claim @has_copies(gate, copies, gate.rails.size, result)
+  claim are_in_reading_order(result)
+
   var rails = List<Rail>()
-  for rail in gate.rails {
-    for reach in @rail_reaches(gate, rail, copies) { rails.push(Rail { ..rail, reach }) }
+  for at, rail in gate.rails {
+    invariant @has_copies(gate, copies, at, rails)
+
+    spec before = rails
+    reaches = @rail_reaches(gate, rail, copies)
+    rails.append(reaches.map(reach => Rail { ..rail, reach }))
+    proof adds_copies(self, gate, copies, at, reaches, before, rails)
   }
 
   rails.sort_by(rail => (rail.row, rail.reach.from))
@@ -213,16 +294,21 @@ fn Section.repeat_braces(self, drawn: [Brace], copies: Int) -> List<Brace> {
 
 pub fn Section.repeat(self, gate: Gate, copies: Int) -> Gate {
   require copies >= 1
+  proved require is_sound(gate) and @suits(gate)
 
   // Columns are copied whole, so no upright is cut or changed.
   claim every column in result.columns { gate.columns.has(column) }
   claim @repeats(gate, copies, result)
+  claim is_sound(result)
 
-  Gate {
+  repeated = Gate {
     ..gate,
     columns: @repeat_columns(gate.columns, copies),
     rails: @repeat_rails(gate, copies),
     scrolls: @repeat_scrolls(gate.scrolls, copies),
     braces: @repeat_braces(gate.braces, copies),
   }
+
+  proof stays_sound(self, gate, copies, repeated)
+  repeated
 }
