@@ -6,13 +6,22 @@ import ./heights { Heights, fit_heights }
 import ./section { marked_section }
 import ./shop { Millimeters, Shop }
 import ./sketch { Sketch }
-import ./spacing { Span }
+import ./soundness { is_sound }
+import ./spacing { Span, are_apart, neighbors_are_enough }
 import ./tracing { trace_gate }
 
 // What was measured on the customer's site.
 pub data Opening { width: Millimeters, height: Millimeters }
 
-pub data Plan { shop: Shop, opening: Opening, fit: Fit, heights: Heights }
+pub type Plan {
+  pub readonly shop: Shop,
+  pub readonly opening: Opening,
+  pub readonly fit: Fit,
+  pub readonly heights: Heights,
+}
+  claim is_sound(@fit.gate)
+  claim fills_opening(@fit, @shop, @opening.width) and are_apart(@fit.edges)
+  claim @heights.suit(@fit.gate, @shop) and @heights.fill(@opening.height)
 
 pub fn plan_gate(sketch: Sketch, opening: Opening) -> Plan {
   claim if succeeds { result.shop == sketch.shop and result.opening == opening }
@@ -21,6 +30,17 @@ pub fn plan_gate(sketch: Sketch, opening: Opening) -> Plan {
 
   // The limit is kept in each of the gate's rows, and those are all of the drawing's.
   claim if succeeds { result.fit.gate.row_count == sketch.rows.size }
+
+  claim if succeeds { result.heights.keep_pins(sketch, opening.height) }
+
+  // No brace has a panel that's narrower or lower than it is wide.
+  claim if succeeds {
+    every brace in result.fit.gate.braces {
+      panel = result.panel(brace)
+      panel.across.end - panel.across.start >= brace.size
+        and panel.up.end - panel.up.start >= brace.size
+    }
+  }
 
   // The gate is the one that was traced, with its marked section repeated.
   claim if succeeds {
@@ -41,6 +61,7 @@ pub fn plan_gate(sketch: Sketch, opening: Opening) -> Plan {
   // Repeating can add a loose upright, or put a tube in a brace's way, so these check the result.
   fit.gate.check_held_together()
   check_panels(fit.gate)
+  proof neighbors_are_enough(fit.edges)
   plan = Plan { shop: sketch.shop, opening, fit, heights }
   for brace in plan.fit.gate.braces {
     panel = plan.panel(brace)

@@ -17,6 +17,21 @@ pub spec fn gap_after(spans: [Span], index: Int) -> Int {
   spans[index + 1].start - spans[index].end
 }
 
+// Says that the strips are in order, and that no two of them touch.
+pub spec fn are_apart(spans: [Span]) -> Bool {
+  every later, span in spans {
+    span.start <= span.end and every earlier in 0..later { spans[earlier].end < span.start }
+  }
+}
+
+pub proof fn neighbors_are_enough(spans: [Span]) {
+  require every span in spans { span.start <= span.end }
+  require every i in 0..spans.size - 1 { gap_after(spans, i) >= 1 }
+  claim are_apart(spans)
+
+  if spans.size > 1 { neighbors_are_enough(spans[..spans.size - 1]) }
+}
+
 // Says that the clear space from one strip to a later one is less than a millimeter over its share.
 pub spec fn is_near_share(spans: [Span], widths: [Int], room: Span, left: Int, right: Int) -> Bool {
   0 <= left < right < spans.size
