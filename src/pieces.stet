@@ -1,6 +1,10 @@
 // Works out how long each piece is cut, what's done to its ends and where it's drilled.
 import ./gate { Brace, Rail, Scroll, Upright }
-import ./junction { Junction }
+import ./junction { Joint, Junction }
+import ./listing {
+  Edges, column_edges, joint_at, row_edges, is_piece_for_brace, is_piece_for_rail,
+  is_piece_for_scroll, is_piece_for_upright, lists_each_piece, uprights_in,
+}
 import ./plan { Plan }
 import ./shop { ScrollShape, Stock }
 import ./sketch { Slope }
@@ -48,6 +52,22 @@ data Crossing { span: Span, meeting: Meeting }
 // What happens to a piece at a crossing. A mitre falls if it slopes down to the right.
 type Meeting = untouched | drilled | stopped | mitred(falls: Bool)
 
+// Says that a crossing is at these edges, and is for a piece that `stops` stops and `drills`
+// drills.
+spec fn is_crossing(
+  crossing: Crossing,
+  edges: Edges,
+  joint: Joint?,
+  stops: Joint,
+  drills: Joint,
+) -> Bool {
+  crossing.span.start == edges.low
+    and crossing.span.end == edges.high
+    and (crossing.meeting is :stopped) == (joint == stops)
+    and (crossing.meeting is :drilled) == (joint == drills)
+    and (crossing.meeting is :mitred(_)) == (joint == :mitre)
+}
+
 fn mitre_at(junction: Junction) -> Meeting {
   :mitred(falls: (junction.arms.down is none) == (junction.arms.right is none))
 }
@@ -93,6 +113,21 @@ fn end_at(crossing: Crossing, width: Int) -> End {
 
 // Returns the cut for a piece that has these crossings in order, and where the piece starts.
 fn cut_along(crossings: [Crossing], kind: Kind, width: Int) -> (Cut, Int) {
+  claim every crossing in crossings {
+    if crossing.meeting is :drilled {
+      any hole in result.0.holes {
+        hole == crossing.span.start + crossing.span.end - 2 * result.1
+      }
+    }
+  }
+
+  claim every hole in result.0.holes {
+    any crossing in crossings {
+      crossing.meeting is :drilled
+        and hole == crossing.span.start + crossing.span.end - 2 * result.1
+    }
+  }
+
   (first, last) = (crossings[0], crossings[crossings.size - 1])
   span = extent(first, last)
   holes = crossings.filter(crossing => crossing.meeting is :drilled)
@@ -108,13 +143,38 @@ fn cut_along(crossings: [Crossing], kind: Kind, width: Int) -> (Cut, Int) {
 }
 
 fn upright_piece(plan: Plan, index: Int, upright: Upright) -> Piece {
+  proved require upright.top < upright.bottom
+  claim is_piece_for_upright(plan, index, upright, result)
+
   column = plan.fit.gate.columns[index]
   var crossings = List<Crossing>()
   for row in reverse upright.top..upright.bottom + 1 {
+    invariant crossings.size == upright.bottom + 1 - row
+    invariant every at, crossing in crossings {
+      done = upright.bottom - at
+      is_crossing(
+        crossing,
+        row_edges(plan, done),
+        joint_at(plan, done, index),
+        :upright_stops,
+        :rail_through,
+      )
+    }
+
     crossings.push(Crossing {
       span: plan.heights.at(row),
       meeting: upright_meeting(column.junctions[row]),
     })
+  }
+
+  prove every row in upright.top..=upright.bottom {
+    is_crossing(
+      crossings[upright.bottom - row],
+      row_edges(plan, row),
+      joint_at(plan, row, index),
+      :upright_stops,
+      :rail_through,
+    )
   }
 
   (cut, up) = cut_along(crossings, :upright(column.stock), plan.shop.width(column.stock))
@@ -126,10 +186,34 @@ fn upright_piece(plan: Plan, index: Int, upright: Upright) -> Piece {
 }
 
 fn rail_piece(plan: Plan, rail: Rail) -> Piece {
+  claim is_piece_for_rail(plan, rail, result)
+
   var crossings = List<Crossing>()
-  for index in rail.reach.from..=rail.reach.to {
+  for index in rail.reach.from..rail.reach.to + 1 {
+    invariant crossings.size == index - rail.reach.from
+    invariant every at, crossing in crossings {
+      done = rail.reach.from + at
+      is_crossing(
+        crossing,
+        column_edges(plan, done),
+        joint_at(plan, rail.row, done),
+        :rail_stops,
+        :upright_through,
+      )
+    }
+
     junction = plan.fit.gate.columns[index].junctions[rail.row]
     crossings.push(Crossing { span: plan.column_span(index), meeting: rail_meeting(junction) })
+  }
+
+  prove every index in rail.reach.from..=rail.reach.to {
+    is_crossing(
+      crossings[index - rail.reach.from],
+      column_edges(plan, index),
+      joint_at(plan, rail.row, index),
+      :rail_stops,
+      :upright_through,
+    )
   }
 
   (cut, across) = cut_along(crossings, :rail(rail.stock), plan.shop.width(rail.stock))
@@ -137,6 +221,8 @@ fn rail_piece(plan: Plan, rail: Rail) -> Piece {
 }
 
 fn scroll_piece(plan: Plan, scroll: Scroll) -> Piece {
+  claim is_piece_for_scroll(plan, scroll, result)
+
   gap = plan.between(scroll.reach)
   row = plan.heights.at(scroll.row)
   cut = Cut {
@@ -156,6 +242,8 @@ fn diagonal(width: Int, height: Int) -> Int {
 }
 
 fn brace_piece(plan: Plan, brace: Brace) -> Piece {
+  claim is_piece_for_brace(plan, brace, result)
+
   panel = plan.panel(brace)
   (width, height) = (panel.across.size(), panel.up.size())
   at_rail = angle_of(width, height)
@@ -169,13 +257,33 @@ fn brace_piece(plan: Plan, brace: Brace) -> Piece {
   Piece { cut, across: panel.across.start, up: panel.up.start }
 }
 
-pub fn pieces_of(plan: Plan) -> List<Piece> {
-  var pieces = plan.fit.gate.rails.map(rail => rail_piece(plan, rail))
-  for index, column in plan.fit.gate.columns {
-    for upright in column.uprights { pieces.push(upright_piece(plan, index, upright)) }
+fn upright_pieces(plan: Plan) -> List<Piece> {
+  claim result.size == uprights_in(plan.fit.gate.columns).size
+  claim every at, one in uprights_in(plan.fit.gate.columns) {
+    is_piece_for_upright(plan, one.index, one.upright, result[at])
   }
 
-  for brace in plan.fit.gate.braces { pieces.push(brace_piece(plan, brace)) }
-  for scroll in plan.fit.gate.scrolls { pieces.push(scroll_piece(plan, scroll)) }
+  var pieces = List<Piece>()
+  for index, column in plan.fit.gate.columns {
+    spec done = uprights_in(plan.fit.gate.columns[..index])
+
+    invariant pieces.size == done.size
+    invariant every at, one in done {
+      is_piece_for_upright(plan, one.index, one.upright, pieces[at])
+    }
+
+    pieces.append(column.uprights.map(upright => upright_piece(plan, index, upright)))
+  }
+
+  pieces
+}
+
+pub fn pieces_of(plan: Plan) -> List<Piece> {
+  claim lists_each_piece(plan, result)
+
+  var pieces = plan.fit.gate.rails.map(rail => rail_piece(plan, rail))
+  pieces.append(upright_pieces(plan))
+  pieces.append(plan.fit.gate.braces.map(brace => brace_piece(plan, brace)))
+  pieces.append(plan.fit.gate.scrolls.map(scroll => scroll_piece(plan, scroll)))
   pieces
 }
