@@ -1,4 +1,5 @@
 // Works out how long each piece is cut, what's done to its ends and where it's drilled.
+import ./fit_up { every_joint_is_made, makes_every_joint }
 import ./gate { Brace, Rail, Scroll, Upright }
 import ./junction { Joint, Junction }
 import ./listing {
@@ -280,6 +281,7 @@ fn upright_pieces(plan: Plan) -> List<Piece> {
 
 pub fn pieces_of(plan: Plan) -> List<Piece> {
   claim lists_each_piece(plan, result)
+  claim makes_every_joint(plan, result) by { every_joint_is_made(plan, result) }
 
   var pieces = plan.fit.gate.rails.map(rail => rail_piece(plan, rail))
   pieces.append(upright_pieces(plan))

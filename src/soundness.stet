@@ -36,6 +36,7 @@ pub spec fn has_its_uprights(column: Column) -> Bool {
   every row in 0..column.junctions.size {
     if junction_in(column, row) is some(met) {
       met.is_proper()
+        and (met.arms.up is none or met.arms.up == column.stock)
         and (if met.arms.up is not none {
           any upright in column.uprights { upright.top < row <= upright.bottom }
         })
@@ -107,12 +108,21 @@ pub spec fn has_one_stock_per_row(rails: [Rail]) -> Bool {
   }
 }
 
+pub spec fn has_stock_of_its_arms(columns: [Column], rail: Rail) -> Bool {
+  every column in columns {
+    if junction_in(column, rail.row) is some(met) {
+      met.arms.left is none or met.arms.left == rail.stock
+    }
+  }
+}
+
 pub spec fn is_sound(gate: Gate) -> Bool {
   (every column in gate.columns {
     is_sound_column(column) and column.junctions.size == gate.row_count
   })
     and (every rail in gate.rails { is_sound_rail(gate.columns, rail) })
     and (every row in 0..gate.row_count { has_its_rails(gate.columns, gate.rails, row) })
+    and (every rail in gate.rails { has_stock_of_its_arms(gate.columns, rail) })
     and are_in_reading_order(gate.rails)
     and has_one_stock_per_row(gate.rails)
 }

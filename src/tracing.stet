@@ -12,8 +12,8 @@ import ./shop { Stock }
 import ./sketch { Cell, Sketch }
 import ./soundness {
   are_in_reading_order, are_stacked, ends_rail, has_its_rails, has_its_uprights,
-  has_one_stock_per_row, is_sound, is_sound_column, is_sound_rail, is_sound_upright, junction_in,
-  lets_rail_by, starts_rail,
+  has_one_stock_per_row, has_stock_of_its_arms, is_sound, is_sound_column, is_sound_rail,
+  is_sound_upright, junction_in, lets_rail_by, starts_rail,
 }
 
 // Says that what's drawn here is attached at the sides where it has to be.
@@ -387,6 +387,12 @@ proof fn finds_bars_and_finials(sketch: Sketch, columns: [Column]) {
   claim has_drawn_bars_and_finials(sketch, columns)
 }
 
+proof fn has_drawn_stock(sketch: Sketch, columns: [Column], rails: [Rail], rail: Rail) {
+  require has_drawn_columns(sketch, columns) and has_one_stock_per_row(rails) and rails.has(rail)
+  require 0 <= rail.row < sketch.rows.size and has_drawn_rails(sketch, columns, rails, rail.row)
+  claim has_stock_of_its_arms(columns, rail)
+}
+
 pub fn trace_gate(sketch: Sketch) -> Gate {
   claim if succeeds {
     keeps_bars_whole(sketch, result.columns) and are_in_order(result.columns)
@@ -409,6 +415,10 @@ pub fn trace_gate(sketch: Sketch) -> Gate {
 
     rails.append(trace_rails(sketch, row, columns))
     scrolls.append(trace_scrolls(sketch, row, columns))
+  }
+
+  prove every rail in rails { has_stock_of_its_arms(columns, rail) } by {
+    has_drawn_stock(sketch, columns, rails, rail)
   }
 
   if rails.is_empty() { fail Problem { message: "the drawing has no rail" } }

@@ -1,0 +1,112 @@
+// Says that the listed uprights and rails go together. These are claims about where the metal is
+// once each piece is cut to its length and laid at its place, however those were worked out.
+part proofs/fit_up
+
+import ./gate { Column, Rail, Upright }
+import ./junction { Junction }
+import ./listing {
+  Edges, Standing, center_from, column_edges, is_piece_for_rail, is_piece_for_upright, joint_at,
+  lists_each_piece, rail_edges, row_edges, upright_edges, uprights_in,
+}
+import ./pieces { Piece }
+import ./plan { Plan }
+import ./soundness { has_rail_in, is_sound_rail, is_sound_upright, junction_in }
+
+// Where an upright or a rail begins and ends.
+pub spec fn lengthwise(piece: Piece) -> Edges {
+  low = if piece.cut.kind is :upright(_) { piece.up } else { piece.across }
+  Edges { low, high: low + piece.cut.length }
+}
+
+// Where its two sides are.
+pub spec fn crosswise(plan: Plan, piece: Piece) -> Edges {
+  low = if piece.cut.kind is :upright(_) { piece.across } else { piece.up }
+  is_tube = piece.cut.kind is :upright(:tube) | :rail(:tube)
+  Edges { low, high: low + if is_tube { plan.shop.tube } else { plan.shop.bar } }
+}
+
+pub spec fn stands_in(plan: Plan, piece: Piece, index: Int) -> Bool {
+  piece.cut.kind is :upright(_) and crosswise(plan, piece) == column_edges(plan, index)
+}
+
+pub spec fn lies_in(plan: Plan, piece: Piece, row: Int) -> Bool {
+  piece.cut.kind is :rail(_) and crosswise(plan, piece) == row_edges(plan, row)
+}
+
+spec fn covers(piece: Piece, edges: Edges) -> Bool {
+  lengthwise(piece).low <= edges.low and edges.high <= lengthwise(piece).high
+}
+
+spec fn goes_past(piece: Piece, edges: Edges) -> Bool {
+  lengthwise(piece).low < edges.low and edges.high < lengthwise(piece).high
+}
+
+spec fn has_hole_at(piece: Piece, edges: Edges) -> Bool {
+  any hole in piece.cut.holes { hole == center_from(lengthwise(piece).low, edges) }
+}
+
+// Says that one upright and one rail each go on past both sides of the other. A thin upright goes
+// through a hole in the rail, and otherwise the rail is thin and goes through one in the upright.
+pub spec fn cross_whole(plan: Plan, pieces: [Piece], row: Int, index: Int) -> Bool {
+  (across, up) = (column_edges(plan, index), row_edges(plan, row))
+  any upright in pieces {
+    stands_in(plan, upright, index) and goes_past(upright, up) and any rail in pieces {
+      lies_in(plan, rail, row)
+        and goes_past(rail, across)
+        and if upright.cut.kind is :upright(:bar) {
+          has_hole_at(rail, across)
+        } else {
+          rail.cut.kind is :rail(:bar) and has_hole_at(upright, up)
+        }
+    }
+  }
+}
+
+// Says that a piece has a mitred end, whose long point is at the far one of these edges.
+spec fn is_mitred_at(piece: Piece, edges: Edges, is_first_end: Bool) -> Bool {
+  covers(piece, edges)
+    and if is_first_end {
+      piece.cut.ends.0 is :mitre(_) and lengthwise(piece).low == edges.low
+    } else {
+      piece.cut.ends.1 is :mitre(_) and lengthwise(piece).high == edges.high
+    }
+}
+
+// Says that the pieces meet as a junction asks. One that stops ends exactly at the face of another,
+// which is there across the whole of its end.
+pub spec fn is_made(plan: Plan, pieces: [Piece], row: Int, index: Int, met: Junction) -> Bool {
+  (across, up) = (column_edges(plan, index), row_edges(plan, row))
+  match met.joint {
+    :upright_through | :rail_through => cross_whole(plan, pieces, row, index)
+    :upright_stops => (any rail in pieces { lies_in(plan, rail, row) and covers(rail, across) })
+      and (met.arms.up is none or any above in pieces {
+        stands_in(plan, above, index) and lengthwise(above).low == up.high
+      })
+      and (met.arms.down is none or any below in pieces {
+        stands_in(plan, below, index) and lengthwise(below).high == up.low
+      })
+    :rail_stops => (any upright in pieces {
+      stands_in(plan, upright, index) and covers(upright, up)
+    })
+      and (met.arms.left is none or any left in pieces {
+        lies_in(plan, left, row) and lengthwise(left).high == across.low
+      })
+      and (met.arms.right is none or any right in pieces {
+        lies_in(plan, right, row) and lengthwise(right).low == across.high
+      })
+    :mitre => (any upright in pieces {
+      stands_in(plan, upright, index) and is_mitred_at(upright, up, met.arms.down is none)
+    })
+      and any rail in pieces {
+        lies_in(plan, rail, row) and is_mitred_at(rail, across, met.arms.left is none)
+      }
+  }
+}
+
+pub spec fn makes_every_joint(plan: Plan, pieces: [Piece]) -> Bool {
+  every index, column in plan.fit.gate.columns {
+    every row in 0..plan.fit.gate.row_count {
+      if junction_in(column, row) is some(met) { is_made(plan, pieces, row, index, met) }
+    }
+  }
+}
