@@ -5,12 +5,15 @@ part proofs/fit_up
 import ./gate { Column, Rail, Upright }
 import ./junction { Junction }
 import ./listing {
-  Edges, Standing, center_from, column_edges, is_piece_for_rail, is_piece_for_upright, joint_at,
-  lists_each_piece, rail_edges, row_edges, upright_edges, uprights_in,
+  Edges, Standing, center_from, column_edges, is_piece_for_brace, is_piece_for_rail,
+  is_piece_for_scroll, is_piece_for_upright, joint_at, lists_each_piece, rail_edges, row_edges,
+  upright_edges, uprights_in,
 }
 import ./pieces { Piece }
 import ./plan { Plan }
-import ./soundness { has_rail_in, is_sound_rail, is_sound_upright, junction_in }
+import ./soundness {
+  are_stacked, comes_before, has_rail_in, is_sound_rail, is_sound_upright, junction_in,
+}
 
 // Where an upright or a rail begins and ends.
 pub spec fn lengthwise(piece: Piece) -> Edges {
@@ -108,5 +111,54 @@ pub spec fn makes_every_joint(plan: Plan, pieces: [Piece]) -> Bool {
     every row in 0..plan.fit.gate.row_count {
       if junction_in(column, row) is some(met) { is_made(plan, pieces, row, index, met) }
     }
+  }
+}
+
+spec fn overlap(one: Edges, other: Edges) -> Bool { one.low < other.high and other.low < one.high }
+
+// Says that two uprights or two rails don't overlap, and that an upright only overlaps a rail in
+// the square of a hole or a mitre, where one of them is cut away.
+pub spec fn are_clear(plan: Plan, one: Piece, other: Piece) -> Bool {
+  match (one.cut.kind, other.cut.kind) {
+    (:upright(_), :upright(_)) | (:rail(_), :rail(_)) => not (overlap(
+      lengthwise(one),
+      lengthwise(other),
+    ) and overlap(crosswise(plan, one), crosswise(plan, other)))
+    (:upright(_), :rail(_)) => cross_only_at_a_joint(plan, one, other)
+    (:rail(_), :upright(_)) => cross_only_at_a_joint(plan, other, one)
+    else => true
+  }
+}
+
+spec fn cross_only_at_a_joint(plan: Plan, upright: Piece, rail: Piece) -> Bool {
+  not (overlap(lengthwise(upright), crosswise(plan, rail))
+      and overlap(crosswise(plan, upright), lengthwise(rail)))
+    or any row in 0..plan.fit.gate.row_count {
+      lies_in(plan, rail, row) and any index in 0..plan.fit.gate.columns.size {
+        stands_in(plan, upright, index)
+          and joint_at(plan, row, index) is some(:upright_through | :rail_through | :mitre)
+      }
+    }
+}
+
+pub spec fn has_no_clash(plan: Plan, pieces: [Piece]) -> Bool {
+  every later, piece in pieces {
+    every earlier in 0..later { are_clear(plan, pieces[earlier], piece) }
+  }
+}
+
+// Says that each upright and rail has some length, and is inside the gate's width and height.
+pub spec fn stays_inside(plan: Plan, pieces: [Piece]) -> Bool {
+  width = plan.opening.width - plan.shop.hinge - plan.shop.latch
+  every piece in pieces { is_inside(plan, piece, width, plan.opening.height) }
+}
+
+spec fn is_inside(plan: Plan, piece: Piece, width: Int, height: Int) -> Bool {
+  (along, beside) = (lengthwise(piece), crosswise(plan, piece))
+  match piece.cut.kind {
+    :upright(_) =>
+      0 <= along.low < along.high <= height and 0 <= beside.low and beside.high <= width
+    :rail(_) => 0 <= along.low < along.high <= width and 0 <= beside.low and beside.high <= height
+    else => true
   }
 }

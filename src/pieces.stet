@@ -1,5 +1,7 @@
 // Works out how long each piece is cut, what's done to its ends and where it's drilled.
-import ./fit_up { every_joint_is_made, makes_every_joint }
+import ./fit_up {
+  every_joint_is_made, has_no_clash, makes_every_joint, nothing_clashes, stays_inside,
+}
 import ./gate { Brace, Rail, Scroll, Upright }
 import ./junction { Joint, Junction }
 import ./listing {
@@ -282,6 +284,9 @@ fn upright_pieces(plan: Plan) -> List<Piece> {
 pub fn pieces_of(plan: Plan) -> List<Piece> {
   claim lists_each_piece(plan, result)
   claim makes_every_joint(plan, result) by { every_joint_is_made(plan, result) }
+  claim has_no_clash(plan, result) and stays_inside(plan, result) by {
+    nothing_clashes(plan, result)
+  }
 
   var pieces = plan.fit.gate.rails.map(rail => rail_piece(plan, rail))
   pieces.append(upright_pieces(plan))

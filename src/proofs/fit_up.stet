@@ -157,3 +157,175 @@ pub proof fn every_joint_is_made(plan: Plan, pieces: [Piece]) {
     if junction_in(column, row) is some(found) { joint_is_made(plan, pieces, row, index, found) }
   }
 }
+
+spec fn is_listed_upright(plan: Plan, one: Standing, piece: Piece) -> Bool {
+  0 <= one.index < plan.fit.gate.columns.size
+    and plan.fit.gate.columns[one.index].uprights.has(one.upright)
+    and is_piece_for_upright(plan, one.index, one.upright, piece)
+}
+
+spec fn stands_before(columns: [Column], one: Standing, other: Standing) -> Bool {
+  0 <= one.index <= other.index < columns.size
+    and (one.index < other.index
+      or one.upright.bottom < other.upright.top
+      or (one.upright.bottom == other.upright.top
+        and junction_in(columns[one.index], other.upright.top) is not none))
+}
+
+proof fn orders_uprights(columns: [Column]) {
+  require every column in columns { are_stacked(column) }
+  claim every later, one in uprights_in(columns) {
+    every earlier in 0..later { stands_before(columns, uprights_in(columns)[earlier], one) }
+  }
+
+  if columns.size > 0 {
+    orders_uprights(columns[..columns.size - 1])
+    finds_uprights(columns[..columns.size - 1])
+  }
+}
+
+proof fn uprights_are_clear(
+  plan: Plan,
+  one: Standing,
+  piece: Piece,
+  other: Standing,
+  later: Piece,
+) {
+  require is_listed_upright(plan, one, piece) and is_listed_upright(plan, other, later)
+  require stands_before(plan.fit.gate.columns, one, other)
+  claim are_clear(plan, piece, later)
+
+  upright_spans(plan, piece, one.index, one.upright, one.upright.bottom)
+  upright_spans(plan, later, other.index, other.upright, other.upright.top)
+  if one.index < other.index {
+    columns_are_apart(plan, one.index, other.index)
+  } else if one.upright.bottom < other.upright.top {
+    rows_are_apart(plan, one.upright.bottom, other.upright.top)
+  } else {
+    prove joint_at(plan, other.upright.top, one.index) == :upright_stops
+  }
+}
+
+proof fn rails_are_clear(plan: Plan, one: Rail, piece: Piece, other: Rail, later: Piece) {
+  require plan.fit.gate.rails.has(one) and is_piece_for_rail(plan, one, piece)
+  require plan.fit.gate.rails.has(other) and is_piece_for_rail(plan, other, later)
+  require comes_before(one, other)
+  claim are_clear(plan, piece, later)
+
+  rail_spans(plan, piece, one, one.reach.to)
+  rail_spans(plan, later, other, other.reach.from)
+  if one.row < other.row {
+    rows_are_apart(plan, one.row, other.row)
+  } else if one.reach.to < other.reach.from {
+    columns_are_apart(plan, one.reach.to, other.reach.from)
+  } else {
+    prove one.reach.to == other.reach.from and joint_at(plan, one.row, one.reach.to) == :rail_stops
+  }
+}
+
+proof fn rail_clears_upright(plan: Plan, rail: Rail, piece: Piece, one: Standing, later: Piece) {
+  require plan.fit.gate.rails.has(rail) and is_piece_for_rail(plan, rail, piece)
+  require is_listed_upright(plan, one, later)
+  claim are_clear(plan, piece, later)
+
+  index = one.index.clamp(rail.reach.from, rail.reach.to)
+  row = rail.row.clamp(one.upright.top, one.upright.bottom)
+  rail_spans(plan, piece, rail, index)
+  upright_spans(plan, later, one.index, one.upright, row)
+  if one.index != index {
+    columns_are_apart(plan, min(index, one.index), max(index, one.index))
+  } else if rail.row != row {
+    rows_are_apart(plan, min(row, rail.row), max(row, rail.row))
+  } else {
+    prove joint_at(plan, row, index) is not none and 0 <= row < plan.fit.gate.row_count
+    prove if joint_at(plan, row, index) == :upright_stops {
+      row == one.upright.top or row == one.upright.bottom
+    }
+
+    prove if joint_at(plan, row, index) == :rail_stops {
+      index == rail.reach.from or index == rail.reach.to
+    }
+  }
+}
+
+proof fn pair_is_clear(plan: Plan, pieces: [Piece], earlier: Int, later: Int) {
+  require lists_each_piece(plan, pieces) and 0 <= earlier < later < pieces.size
+  claim are_clear(plan, pieces[earlier], pieces[later])
+
+  gate = plan.fit.gate
+  uprights = uprights_in(gate.columns)
+  (one, other) = (earlier - gate.rails.size, later - gate.rails.size)
+  finds_uprights(gate.columns)
+  if other < 0 {
+    rails_are_clear(plan, gate.rails[earlier], pieces[earlier], gate.rails[later], pieces[later])
+  } else if other >= uprights.size {
+    is_brace_or_scroll(plan, pieces, later)
+  } else if one < 0 {
+    rail_clears_upright(plan, gate.rails[earlier], pieces[earlier], uprights[other], pieces[later])
+  } else {
+    orders_uprights(gate.columns)
+    uprights_are_clear(plan, uprights[one], pieces[earlier], uprights[other], pieces[later])
+  }
+}
+
+proof fn is_brace_or_scroll(plan: Plan, pieces: [Piece], at: Int) {
+  spec gate = plan.fit.gate
+  spec brace = at - gate.rails.size - uprights_in(gate.columns).size
+
+  require lists_each_piece(plan, pieces) and brace >= 0 and at < pieces.size
+
+  claim pieces[at].cut.kind is :brace(_, _) | :scroll(_, _)
+
+  prove if brace < gate.braces.size {
+    is_piece_for_brace(plan, gate.braces[brace], pieces[at])
+  } else {
+    is_piece_for_scroll(plan, gate.scrolls[brace - gate.braces.size], pieces[at])
+  }
+}
+
+proof fn piece_is_inside(plan: Plan, pieces: [Piece], at: Int) {
+  require lists_each_piece(plan, pieces) and 0 <= at < pieces.size
+  claim is_inside(
+    plan,
+    pieces[at],
+    plan.opening.width - plan.shop.hinge - plan.shop.latch,
+    plan.opening.height,
+  )
+
+  gate = plan.fit.gate
+  uprights = uprights_in(gate.columns)
+  finds_uprights(gate.columns)
+  if at < gate.rails.size {
+    rail = gate.rails[at]
+    rail_spans(plan, pieces[at], rail, rail.reach.from)
+    columns_are_apart(plan, rail.reach.from, rail.reach.to)
+  } else if at < gate.rails.size + uprights.size {
+    one = uprights[at - gate.rails.size]
+    upright_spans(plan, pieces[at], one.index, one.upright, one.upright.top)
+    rows_are_apart(plan, one.upright.top, one.upright.bottom)
+  } else {
+    is_brace_or_scroll(plan, pieces, at)
+  }
+}
+
+pub proof fn nothing_clashes(plan: Plan, pieces: [Piece]) {
+  require lists_each_piece(plan, pieces)
+  claim has_no_clash(plan, pieces) and stays_inside(plan, pieces)
+
+  prove every later in 0..pieces.size {
+    every earlier in 0..later { are_clear(plan, pieces[earlier], pieces[later]) }
+  } by {
+    pair_is_clear(plan, pieces, earlier, later)
+  }
+
+  prove every at in 0..pieces.size {
+    is_inside(
+      plan,
+      pieces[at],
+      plan.opening.width - plan.shop.hinge - plan.shop.latch,
+      plan.opening.height,
+    )
+  } by {
+    piece_is_inside(plan, pieces, at)
+  }
+}
