@@ -9,8 +9,9 @@ import ./listing {
   is_piece_for_scroll, is_piece_for_upright, joint_at, lists_each_piece, rail_edges, row_edges,
   upright_edges, uprights_in,
 }
-import ./pieces { Piece }
-import ./plan { Plan }
+import ./pieces { Piece, pieces_of }
+import ./plan { Opening, Plan, plan_gate }
+import ./sketch { Sketch }
 import ./soundness {
   are_stacked, comes_before, has_rail_in, is_sound_rail, is_sound_upright, junction_in,
 }
@@ -111,6 +112,18 @@ pub spec fn makes_every_joint(plan: Plan, pieces: [Piece]) -> Bool {
     every row in 0..plan.fit.gate.row_count {
       if junction_in(column, row) is some(met) { is_made(plan, pieces, row, index, met) }
     }
+  }
+}
+
+// Wherever the drawing has a +, and in each copy of it, the list has one upright and one rail that
+// cross there whole, and a hole for the one that goes through.
+pub proof fn passing_bars_stay_whole(sketch: Sketch, opening: Opening, row: Int, drawn_at: Int) {
+  require sketch.at(row, drawn_at) is :mark(:passes)
+  claim if plan_gate(sketch, opening) returns plan and pieces_of(plan) returns pieces {
+    (any column in plan.fit.gate.columns { column.drawn_at == drawn_at })
+      and every index, column in plan.fit.gate.columns {
+        if column.drawn_at == drawn_at { cross_whole(plan, pieces, row, index) }
+      }
   }
 }
 

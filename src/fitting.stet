@@ -105,6 +105,11 @@ fn copies_to_close(gap: Bays, whole: Bays, section: Bays, room: Span, limit: Int
 pub fn fit(drawn: Gate, section: Section?, shop: Shop, opening: Millimeters) -> Fit {
   proved require is_sound(drawn) and if section is some(marked) { marked.suits(drawn) }
   claim if succeeds { is_sound(result.gate) }
+  claim if succeeds {
+    (every column in drawn.columns { result.gate.columns.has(column) })
+      and every column in result.gate.columns { drawn.columns.has(column) }
+  }
+
   claim if succeeds { fills_opening(result, shop, opening) }
   claim if succeeds {
     keeps_limit(result, shop.max_gap) and result.gate.row_count == drawn.row_count

@@ -19,6 +19,9 @@ Options is cli.Cli {
 }
 
 fn main() -> u8 {
+  // No list is printed for a drawing that's refused.
+  claim before io.write_stdout(_) { plan_gate returned _ }
+
   options = cli.read<Options>("ironbars") catch e { return cli.report(e) }
   text = io.read_text(options.file.path()) catch e { return io.report(2, "ironbars: {e}") }
   opening = Opening { width: options.width, height: options.height }

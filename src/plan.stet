@@ -1,5 +1,6 @@
 // A gate whose columns and rows all have their places.
 import ./braces { check_panels }
+import ./fidelity { has_all_that_is_drawn, has_drawn_columns }
 import ./fitting { Fit, fills_opening, keeps_limit }
 import ./gate { Brace, Reach }
 import ./heights { Heights, fit_heights }
@@ -42,15 +43,18 @@ pub fn plan_gate(sketch: Sketch, opening: Opening) -> Plan {
     }
   }
 
-  // The gate is the one that was traced, with its marked section repeated.
+  claim if succeeds { has_drawn_columns(sketch, result.fit.gate.columns) }
+
+  // The gate has all that's drawn, with the marked section repeated.
   claim if succeeds {
     drawn = trace_gate(sketch)
-    if sketch.brackets is some(brackets) {
-      result.fit.copies >= 1
-        and marked_section(drawn, brackets).repeats(drawn, result.fit.copies, result.fit.gate)
-    } else {
-      result.fit.gate == drawn
-    }
+    has_all_that_is_drawn(sketch, drawn)
+      and if sketch.brackets is some(brackets) {
+        result.fit.copies >= 1
+          and marked_section(drawn, brackets).repeats(drawn, result.fit.copies, result.fit.gate)
+      } else {
+        result.fit.gate == drawn
+      }
   }
 
   drawn = trace_gate(sketch)

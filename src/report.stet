@@ -16,11 +16,28 @@ fn mark_for(index: Int) -> Text {
 }
 
 fn batches_of(pieces: [Piece]) -> List<Batch> {
+  // Each piece is counted once, with others that are cut just as it is.
+  claim result.sum(batch => batch.pieces.size) == pieces.size
+  claim every piece in pieces {
+    any batch in result { batch.pieces.has(piece) }
+  }
+
+  claim every batch in result {
+    batch.pieces == pieces.filter(piece => piece.cut == batch.cut)
+  }
+
+  groups = pieces.group_by(piece => piece.cut)
   var batches = List<Batch>()
-  for cut, alike in pieces.group_by(piece => piece.cut) {
+  for cut, alike in groups {
+    invariant batches.size + _rest.size() == groups.size
+    invariant every at, batch in batches {
+      groups.entry_list()[at].key == batch.cut and groups.entry_list()[at].value == batch.pieces
+    }
+
     batches.push(Batch { mark: mark_for(batches.size), cut, pieces: alike })
   }
 
+  proof sum_by_groups(pieces, piece => piece.cut, groups, _ => 1)
   batches
 }
 

@@ -244,6 +244,7 @@ pub spec fn Section.repeats_scrolls(self, drawn: [Scroll], copies: Int, scrolls:
 fn Section.repeat_columns(self, drawn: [Column], copies: Int) -> List<Column> {
   require copies >= 1
   claim @repeats_columns(drawn, copies, result)
+  claim every column in drawn { result.has(column) }
 
   var columns = copy drawn[..@first]
   for _ in 0..copies { columns.extend(drawn[@first..@last]) }
@@ -298,6 +299,7 @@ pub fn Section.repeat(self, gate: Gate, copies: Int) -> Gate {
 
   // Columns are copied whole, so no upright is cut or changed.
   claim every column in result.columns { gate.columns.has(column) }
+  claim every column in gate.columns { result.columns.has(column) }
   claim @repeats(gate, copies, result)
   claim is_sound(result)
 
