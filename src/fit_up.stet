@@ -2,6 +2,7 @@
 // once each piece is cut to its length and laid at its place, however those were worked out.
 part proofs/fit_up
 
+import ./gaps { has_metal, is_gap }
 import ./gate { Column, Rail, Upright }
 import ./junction { Junction }
 import ./listing {
@@ -173,5 +174,52 @@ spec fn is_inside(plan: Plan, piece: Piece, width: Int, height: Int) -> Bool {
       0 <= along.low < along.high <= height and 0 <= beside.low and beside.high <= width
     :rail(_) => 0 <= along.low < along.high <= width and 0 <= beside.low and beside.high <= height
     else => true
+  }
+}
+
+// Says that an upright or a rail has metal in the millimeter above `height`, between these edges.
+spec fn is_in_the_way(plan: Plan, piece: Piece, height: Int, across: Edges) -> Bool {
+  (along, beside) = (lengthwise(piece), crosswise(plan, piece))
+  match piece.cut.kind {
+    :upright(_) => along.low <= height < along.high and overlap(beside, across)
+    :rail(_) => beside.low <= height < beside.high and overlap(along, across)
+    else => false
+  }
+}
+
+spec fn stands_at(piece: Piece, height: Int) -> Bool {
+  piece.cut.kind is :upright(_) and lengthwise(piece).low <= height < lengthwise(piece).high
+}
+
+// Says that there's a rail at this height or lower, and one at this height or higher.
+spec fn is_among_rails(plan: Plan, pieces: [Piece], height: Int) -> Bool {
+  (any lower in pieces {
+    lower.cut.kind is :rail(_) and crosswise(plan, lower).low <= height
+  })
+    and any upper in pieces {
+      upper.cut.kind is :rail(_) and height < crosswise(plan, upper).high
+    }
+}
+
+// Says that two uprights have clear air between them at this height, and aren't horns or feet.
+spec fn leave_gap(plan: Plan, pieces: [Piece], left: Piece, right: Piece, height: Int) -> Bool {
+  gap = Edges { low: crosswise(plan, left).high, high: crosswise(plan, right).low }
+  stands_at(left, height)
+    and stands_at(right, height)
+    and (every piece in pieces { not is_in_the_way(plan, piece, height, gap) })
+    and (left.cut.kind is :upright(:bar)
+      or right.cut.kind is :upright(:bar)
+      or is_among_rails(plan, pieces, height))
+}
+
+pub spec fn has_no_wide_gap(plan: Plan, pieces: [Piece]) -> Bool {
+  every height in 0..plan.opening.height {
+    every left in pieces {
+      every right in pieces {
+        if leave_gap(plan, pieces, left, right, height) {
+          crosswise(plan, right).low - crosswise(plan, left).high <= plan.shop.max_gap
+        }
+      }
+    }
   }
 }

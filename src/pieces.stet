@@ -1,6 +1,7 @@
 // Works out how long each piece is cut, what's done to its ends and where it's drilled.
 import ./fit_up {
-  every_joint_is_made, has_no_clash, makes_every_joint, nothing_clashes, stays_inside,
+  every_joint_is_made, gaps_are_narrow, has_no_clash, has_no_wide_gap, makes_every_joint,
+  nothing_clashes, stays_inside,
 }
 import ./gate { Brace, Rail, Scroll, Upright }
 import ./junction { Joint, Junction }
@@ -284,6 +285,7 @@ fn upright_pieces(plan: Plan) -> List<Piece> {
 pub fn pieces_of(plan: Plan) -> List<Piece> {
   claim lists_each_piece(plan, result)
   claim makes_every_joint(plan, result) by { every_joint_is_made(plan, result) }
+  claim has_no_wide_gap(plan, result) by { gaps_are_narrow(plan, result) }
   claim has_no_clash(plan, result) and stays_inside(plan, result) by {
     nothing_clashes(plan, result)
   }

@@ -22,6 +22,7 @@ pub type Plan {
 }
   claim is_sound(@fit.gate)
   claim fills_opening(@fit, @shop, @opening.width) and are_apart(@fit.edges)
+  claim keeps_limit(@fit, @shop.max_gap)
   claim @heights.suit(@fit.gate, @shop) and @heights.fill(@opening.height)
 
 pub fn plan_gate(sketch: Sketch, opening: Opening) -> Plan {

@@ -329,3 +329,150 @@ pub proof fn nothing_clashes(plan: Plan, pieces: [Piece]) {
     piece_is_inside(plan, pieces, at)
   }
 }
+
+// Says that a height is in a row, if the level is even, or else in the space under that row.
+spec fn is_at_level(plan: Plan, height: Int, level: Int) -> Bool {
+  row = level.floor_div(2)
+  plan.heights.has(row)
+    and if level == 2 * row {
+      row_edges(plan, row).low <= height < row_edges(plan, row).high
+    } else {
+      plan.heights.has(row + 1)
+        and row_edges(plan, row + 1).high <= height < row_edges(plan, row).low
+    }
+}
+
+spec fn level_of(plan: Plan, height: Int, top: Int, bottom: Int) -> Int {
+  require top <= bottom and plan.heights.has(top) and plan.heights.has(bottom)
+  require row_edges(plan, bottom).low <= height < row_edges(plan, top).high
+  decreases bottom - top
+  claim 2 * top <= result <= 2 * bottom and is_at_level(plan, height, result)
+
+  if height >= row_edges(plan, top).low { return 2 * top }
+  if height >= row_edges(plan, top + 1).high { return 2 * top + 1 }
+  level_of(plan, height, top + 1, bottom)
+}
+
+// The part of the gate that a listed upright is for.
+spec fn standing_for(plan: Plan, pieces: [Piece], piece: Piece) -> Standing {
+  require lists_each_piece(plan, pieces) and pieces.has(piece) and piece.cut.kind is :upright(_)
+  claim is_listed_upright(plan, result, piece)
+
+  at = pieces.find(piece) else 0
+  uprights = uprights_in(plan.fit.gate.columns)
+  proof finds_uprights(plan.fit.gate.columns)
+  proof if at >= plan.fit.gate.rails.size + uprights.size { is_brace_or_scroll(plan, pieces, at) }
+  uprights[at - plan.fit.gate.rails.size]
+}
+
+proof fn reaches_level(plan: Plan, one: Standing, piece: Piece, height: Int, level: Int) {
+  require is_listed_upright(plan, one, piece)
+    and stands_at(piece, height)
+    and is_at_level(plan, height, level)
+  claim 2 * one.upright.top <= level <= 2 * one.upright.bottom
+
+  row = level.floor_div(2)
+  if row < one.upright.top { rows_are_apart(plan, row, one.upright.top) }
+  if row + 1 < one.upright.top { rows_are_apart(plan, row + 1, one.upright.top) }
+  if row > one.upright.bottom { rows_are_apart(plan, one.upright.bottom, row) }
+}
+
+// A column that has metal at some level has it at each height there. In the row of a rail that its
+// upright stops against, that metal is the rail's.
+proof fn fills_level(plan: Plan, pieces: [Piece], index: Int, height: Int, level: Int, gap: Edges) {
+  require lists_each_piece(plan, pieces) and is_at_level(plan, height, level)
+  require 0 <= index < plan.fit.gate.columns.size and has_metal(plan.fit.gate.columns[index], level)
+  require overlap(column_edges(plan, index), gap)
+  claim any piece in pieces { is_in_the_way(plan, piece, height, gap) }
+
+  row = level.floor_div(2)
+  column = plan.fit.gate.columns[index]
+  goes_down = any upright in column.uprights { upright.top <= row < upright.bottom }
+  (upright, piece) = upright_under(plan, pieces, index, if goes_down { row } else { row - 1 })
+  upright_spans(plan, piece, index, upright, row)
+  if level != 2 * row {
+    upright_spans(plan, piece, index, upright, row + 1)
+    prove is_in_the_way(plan, piece, height, gap)
+  } else if junction_in(column, row) is some(met) and met.joint is :upright_stops {
+    joint_is_made(plan, pieces, row, index, met)
+  } else {
+    prove is_in_the_way(plan, piece, height, gap)
+  }
+}
+
+proof fn is_within_rails(plan: Plan, pieces: [Piece], height: Int, level: Int) {
+  spec rails = plan.fit.gate.rails
+
+  require lists_each_piece(plan, pieces)
+    and is_at_level(plan, height, level)
+    and is_among_rails(plan, pieces, height)
+
+  claim rails.size > 0 and 2 * rails[0].row <= level <= 2 * rails[rails.size - 1].row
+
+  row = level.floor_div(2)
+  finds_uprights(plan.fit.gate.columns)
+  prove every at, piece in pieces {
+    if piece.cut.kind is :rail(_) {
+      at < rails.size
+        and (if crosswise(plan, piece).low <= height { level <= 2 * rails[at].row })
+        and (if height < crosswise(plan, piece).high { 2 * rails[at].row <= level })
+    }
+  } by {
+    if at >= rails.size + uprights_in(plan.fit.gate.columns).size {
+      is_brace_or_scroll(plan, pieces, at)
+    } else if at >= rails.size {
+      prove is_listed_upright(plan, uprights_in(plan.fit.gate.columns)[at - rails.size], piece)
+    } else {
+      rail_spans(plan, piece, rails[at], rails[at].reach.from)
+      if rails[at].row < row { rows_are_apart(plan, rails[at].row, row) }
+      if rails[at].row > row { rows_are_apart(plan, row, rails[at].row) }
+      if rails[at].row > row + 1 { rows_are_apart(plan, row + 1, rails[at].row) }
+    }
+  }
+}
+
+proof fn gap_is_narrow(plan: Plan, pieces: [Piece], left: Piece, right: Piece, height: Int) {
+  require lists_each_piece(plan, pieces) and pieces.has(left) and pieces.has(right)
+  require leave_gap(plan, pieces, left, right, height)
+  claim crosswise(plan, right).low - crosswise(plan, left).high <= plan.shop.max_gap
+
+  (one, other) = (standing_for(plan, pieces, left), standing_for(plan, pieces, right))
+  upright_spans(plan, left, one.index, one.upright, one.upright.top)
+  upright_spans(plan, right, other.index, other.upright, other.upright.top)
+  if other.index < one.index { columns_are_apart(plan, other.index, one.index) }
+  if one.index < other.index {
+    level = level_of(plan, height, one.upright.top, one.upright.bottom)
+    reaches_level(plan, other, right, height, level)
+    gap = Edges { low: crosswise(plan, left).high, high: crosswise(plan, right).low }
+    prove every index in one.index + 1..other.index {
+      not has_metal(plan.fit.gate.columns[index], level)
+    } by {
+      columns_are_apart(plan, one.index, index)
+      columns_are_apart(plan, index, other.index)
+      if has_metal(plan.fit.gate.columns[index], level) {
+        fills_level(plan, pieces, index, height, level, gap)
+      }
+    }
+
+    if is_among_rails(plan, pieces, height) { is_within_rails(plan, pieces, height, level) }
+    prove 0 <= level < 2 * plan.fit.gate.row_count
+      and is_gap(plan.fit.gate, level, one.index, other.index)
+  }
+}
+
+pub proof fn gaps_are_narrow(plan: Plan, pieces: [Piece]) {
+  require lists_each_piece(plan, pieces)
+  claim has_no_wide_gap(plan, pieces)
+
+  prove every height in 0..plan.opening.height {
+    every left in pieces {
+      every right in pieces {
+        if leave_gap(plan, pieces, left, right, height) {
+          crosswise(plan, right).low - crosswise(plan, left).high <= plan.shop.max_gap
+        }
+      }
+    }
+  } by {
+    gap_is_narrow(plan, pieces, left, right, height)
+  }
+}
