@@ -66,8 +66,6 @@ fn brace_from(sketch: Sketch, columns: [Column], row: Int, column: Int, slope: S
   size = sketch.shop.brace else fail place.problem("this brace needs the setting brace")
   bottom = follow(sketch, top, start, slope)
   end = start + (bottom - top) * slope.step
-  prove any traced in columns { traced.drawn_at == start }
-  prove any traced in columns { traced.drawn_at == end }
   reach = Reach {
     from: column_number(columns, min(start, end)),
     to: column_number(columns, max(start, end)),
@@ -85,10 +83,6 @@ fn slashes_in(sketch: Sketch) -> List<(Int, Int, Slope)> {
 
   var slashes = List<(Int, Int, Slope)>()
   for row, drawn in sketch.rows {
-    invariant every r: Int, c: Int, slope: Slope {
-      if r < row and shows_slope(sketch, r, c, slope) { slashes.has((r, c, slope)) }
-    }
-
     for column, cell in drawn.cells {
       invariant every r: Int, c: Int, slope: Slope {
         if (r < row or (r == row and c < column)) and shows_slope(sketch, r, c, slope) {

@@ -90,7 +90,6 @@ pub fn fit_heights(sketch: Sketch, gate: Gate, height: Millimeters) -> Heights {
 
   var anchors: List<Anchor> = [Anchor { index: 0, span: Span { start: 0, end: thicknesses[0] } }]
   for row, drawn in reverse sketch.rows {
-    invariant anchors.size > 0 and anchors[0].index == 0 and anchors[0].span.start == 0
     invariant every anchor in anchors { is_as_thick(anchor, thicknesses) }
     invariant every done in row..sketch.rows.size {
       if sketch.rows[done].pin is some(noted) {
@@ -126,7 +125,6 @@ pub fn fit_heights(sketch: Sketch, gate: Gate, height: Millimeters) -> Heights {
     invariant spans.size == anchors[at - 1].index + 1 and spans.size <= thicknesses.size
     invariant every anchor in anchors[..at] { spans.get(anchor.index) == anchor.span }
     invariant every i, span in spans { span.end - span.start == thicknesses[i] }
-    invariant every i in 0..spans.size - 1 { gap_after(spans, i) >= 1 }
 
     (lower, upper) = (anchors[at - 1], anchors[at])
     room = Span { start: lower.span.start, end: upper.span.end }

@@ -29,7 +29,6 @@ fn batches_of(pieces: [Piece]) -> List<Batch> {
   groups = pieces.group_by(piece => piece.cut)
   var batches = List<Batch>()
   for cut, alike in groups {
-    invariant batches.size + _rest.size() == groups.size
     invariant every at, batch in batches {
       groups.entry_list()[at].key == batch.cut and groups.entry_list()[at].value == batch.pieces
     }

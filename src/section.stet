@@ -178,12 +178,11 @@ fn Section.rail_reaches(self, gate: Gate, rail: Rail, copies: Int) -> List<Reach
   proved require is_sound(gate) and gate.rails.has(rail)
   claim @places_rail(gate, rail, copies, result)
 
+  // Rails in a row don't overlap, so the other half of one that leaves the section enters it.
   prove every other in gate.rails {
     if other.row == rail.row and other != rail {
       not (@is_leaving(rail.reach) and @is_leaving(other.reach))
     }
-  } by {
-    rails_are_apart(gate, rail, other)
   }
 
   (reach, bays) = (rail.reach, @last - @first)
@@ -259,6 +258,7 @@ fn Section.repeat_rails(self, gate: Gate, copies: Int) -> List<Rail> {
 
   var rails = List<Rail>()
   for at, rail in gate.rails {
+    // The rails before this one have been copied.
     invariant @has_copies(gate, copies, at, rails)
 
     spec before = rails

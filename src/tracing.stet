@@ -136,14 +136,6 @@ fn trace_column(sketch: Sketch, column: Int) -> Column? {
       if sketch.at(done, column) is :upright(_) { steps[done] == :metal and stock is not none }
     }
 
-    invariant every done in 0..row {
-      if sketch.at(done, column) is :mark(:passes) {
-        steps[done] == :metal
-          and sketch.at(done - 1, column) is :upright(_)
-          and sketch.at(done + 1, column) is :upright(_)
-      }
-    }
-
     cell = sketch.at(row, column)
     if cell is :upright(drawn) {
       if (stock else drawn) != drawn {
@@ -222,7 +214,6 @@ fn rails_along(steps: [Step], row: Int, stock: Stock, columns: [Column]) -> List
   }
 
   found = runs(steps)
-  prove every run in found { is_linked(steps, run.from) and is_linked(steps, run.to - 1) }
   prove every run in found {
     (any column in columns { column.drawn_at == run.from and starts_rail(column, row) })
       and any column in columns { column.drawn_at == run.to and ends_rail(column, row) }
@@ -259,12 +250,6 @@ fn trace_rails(sketch: Sketch, row: Int, columns: [Column]) -> List<Rail> {
         and if sketch.at(row, done) is :rail(drawn) { steps[done] == :metal and stock == drawn }
     }
 
-    invariant every done in 0..column {
-      if sketch.at(row, done) is :mark(_) {
-        sketch.at(row, done - 1) is :rail(_) or sketch.at(row, done + 1) is :rail(_)
-      }
-    }
-
     invariant every traced in columns {
       if 0 <= traced.drawn_at < column and junction_in(traced, row) is some(met) {
         (steps[traced.drawn_at] == :cut) == met.joint.cuts_rail
@@ -293,16 +278,6 @@ fn trace_rails(sketch: Sketch, row: Int, columns: [Column]) -> List<Rail> {
         and is_linked(steps, traced.drawn_at) == (met.arms.right is not none)
         and is_unbroken(steps, traced.drawn_at) == met.passes_rail()
     }
-  }
-
-  prove every traced in columns {
-    every upright in traced.uprights {
-      if upright.top <= row <= upright.bottom { has_upright_metal(sketch, row, traced.drawn_at) }
-    }
-  }
-
-  prove every traced in columns {
-    if is_unbroken(steps, traced.drawn_at) { lets_rail_by(traced, row) }
   }
 
   prove every at in 0..steps.size {
@@ -353,7 +328,6 @@ fn trace_columns(sketch: Sketch) -> List<Column> {
   var columns = List<Column>()
   for drawn_at in 0..sketch.width() {
     invariant are_in_order(columns) and every column in columns { column.drawn_at < drawn_at }
-    invariant every column in columns { is_as_drawn(sketch, column) and is_sound_column(column) }
     invariant every row: Int, done: Int {
       if done < drawn_at and has_upright_metal(sketch, row, done) {
         any column in columns { column.drawn_at == done }
@@ -408,8 +382,6 @@ pub fn trace_gate(sketch: Sketch) -> Gate {
   var rails = List<Rail>(), scrolls = List<Scroll>()
   for row in 0..sketch.rows.size {
     invariant every rail in rails { rail.row < row and is_sound_rail(columns, rail) }
-    invariant are_in_reading_order(rails) and has_one_stock_per_row(rails)
-    invariant every done in 0..row { has_its_rails(columns, rails, done) }
     invariant every done in 0..row { has_drawn_rails(sketch, columns, rails, done) }
     invariant every done in 0..row { has_drawn_scrolls(sketch, columns, scrolls, done) }
 

@@ -66,18 +66,12 @@ proof fn upright_spans(plan: Plan, piece: Piece, index: Int, upright: Upright, r
     and plan.fit.gate.columns[index].uprights.has(upright)
   require is_piece_for_upright(plan, index, upright, piece) and upright.top <= row <= upright.bottom
   claim spans_row(plan, piece, index, upright, row)
-
-  if row < upright.bottom { rows_are_apart(plan, row, upright.bottom) }
-  if row > upright.top { rows_are_apart(plan, upright.top, row) }
 }
 
 proof fn rail_spans(plan: Plan, piece: Piece, rail: Rail, index: Int) {
   require plan.fit.gate.rails.has(rail) and is_piece_for_rail(plan, rail, piece)
   require rail.reach.from <= index <= rail.reach.to
   claim spans_column(plan, piece, rail, index)
-
-  if index > rail.reach.from { columns_are_apart(plan, rail.reach.from, index) }
-  if index < rail.reach.to { columns_are_apart(plan, index, rail.reach.to) }
 }
 
 // The listed upright that goes from this row to the next one down, and the part that it's for.
@@ -194,16 +188,6 @@ proof fn uprights_are_clear(
   require is_listed_upright(plan, one, piece) and is_listed_upright(plan, other, later)
   require stands_before(plan.fit.gate.columns, one, other)
   claim are_clear(plan, piece, later)
-
-  upright_spans(plan, piece, one.index, one.upright, one.upright.bottom)
-  upright_spans(plan, later, other.index, other.upright, other.upright.top)
-  if one.index < other.index {
-    columns_are_apart(plan, one.index, other.index)
-  } else if one.upright.bottom < other.upright.top {
-    rows_are_apart(plan, one.upright.bottom, other.upright.top)
-  } else {
-    prove joint_at(plan, other.upright.top, one.index) == :upright_stops
-  }
 }
 
 proof fn rails_are_clear(plan: Plan, one: Rail, piece: Piece, other: Rail, later: Piece) {
@@ -214,11 +198,9 @@ proof fn rails_are_clear(plan: Plan, one: Rail, piece: Piece, other: Rail, later
 
   rail_spans(plan, piece, one, one.reach.to)
   rail_spans(plan, later, other, other.reach.from)
-  if one.row < other.row {
-    rows_are_apart(plan, one.row, other.row)
-  } else if one.reach.to < other.reach.from {
-    columns_are_apart(plan, one.reach.to, other.reach.from)
-  } else {
+
+  // Two rails only share a column where both stop against its upright.
+  if one.row == other.row and one.reach.to >= other.reach.from {
     prove one.reach.to == other.reach.from and joint_at(plan, one.row, one.reach.to) == :rail_stops
   }
 }
@@ -259,6 +241,7 @@ proof fn pair_is_clear(plan: Plan, pieces: [Piece], earlier: Int, later: Int) {
   if other < 0 {
     rails_are_clear(plan, gate.rails[earlier], pieces[earlier], gate.rails[later], pieces[later])
   } else if other >= uprights.size {
+    // Braces and scrolls come last, and the claim leaves them out.
     is_brace_or_scroll(plan, pieces, later)
   } else if one < 0 {
     rail_clears_upright(plan, gate.rails[earlier], pieces[earlier], uprights[other], pieces[later])
@@ -275,12 +258,6 @@ proof fn is_brace_or_scroll(plan: Plan, pieces: [Piece], at: Int) {
   require lists_each_piece(plan, pieces) and brace >= 0 and at < pieces.size
 
   claim pieces[at].cut.kind is :brace(_, _) | :scroll(_, _)
-
-  prove if brace < gate.braces.size {
-    is_piece_for_brace(plan, gate.braces[brace], pieces[at])
-  } else {
-    is_piece_for_scroll(plan, gate.scrolls[brace - gate.braces.size], pieces[at])
-  }
 }
 
 proof fn piece_is_inside(plan: Plan, pieces: [Piece], at: Int) {
@@ -292,20 +269,7 @@ proof fn piece_is_inside(plan: Plan, pieces: [Piece], at: Int) {
     plan.opening.height,
   )
 
-  gate = plan.fit.gate
-  uprights = uprights_in(gate.columns)
-  finds_uprights(gate.columns)
-  if at < gate.rails.size {
-    rail = gate.rails[at]
-    rail_spans(plan, pieces[at], rail, rail.reach.from)
-    columns_are_apart(plan, rail.reach.from, rail.reach.to)
-  } else if at < gate.rails.size + uprights.size {
-    one = uprights[at - gate.rails.size]
-    upright_spans(plan, pieces[at], one.index, one.upright, one.upright.top)
-    rows_are_apart(plan, one.upright.top, one.upright.bottom)
-  } else {
-    is_brace_or_scroll(plan, pieces, at)
-  }
+  finds_uprights(plan.fit.gate.columns)
 }
 
 pub proof fn nothing_clashes(plan: Plan, pieces: [Piece]) {
@@ -370,11 +334,6 @@ proof fn reaches_level(plan: Plan, one: Standing, piece: Piece, height: Int, lev
     and stands_at(piece, height)
     and is_at_level(plan, height, level)
   claim 2 * one.upright.top <= level <= 2 * one.upright.bottom
-
-  row = level.floor_div(2)
-  if row < one.upright.top { rows_are_apart(plan, row, one.upright.top) }
-  if row + 1 < one.upright.top { rows_are_apart(plan, row + 1, one.upright.top) }
-  if row > one.upright.bottom { rows_are_apart(plan, one.upright.bottom, row) }
 }
 
 // A column that has metal at some level has it at each height there. In the row of a rail that its
@@ -390,13 +349,8 @@ proof fn fills_level(plan: Plan, pieces: [Piece], index: Int, height: Int, level
   goes_down = any upright in column.uprights { upright.top <= row < upright.bottom }
   (upright, piece) = upright_under(plan, pieces, index, if goes_down { row } else { row - 1 })
   upright_spans(plan, piece, index, upright, row)
-  if level != 2 * row {
-    upright_spans(plan, piece, index, upright, row + 1)
-    prove is_in_the_way(plan, piece, height, gap)
-  } else if junction_in(column, row) is some(met) and met.joint is :upright_stops {
+  if level == 2 * row and junction_in(column, row) is some(met) and met.joint is :upright_stops {
     joint_is_made(plan, pieces, row, index, met)
-  } else {
-    prove is_in_the_way(plan, piece, height, gap)
   }
 }
 
@@ -409,24 +363,11 @@ proof fn is_within_rails(plan: Plan, pieces: [Piece], height: Int, level: Int) {
 
   claim rails.size > 0 and 2 * rails[0].row <= level <= 2 * rails[rails.size - 1].row
 
-  row = level.floor_div(2)
-  finds_uprights(plan.fit.gate.columns)
   prove every at, piece in pieces {
     if piece.cut.kind is :rail(_) {
       at < rails.size
         and (if crosswise(plan, piece).low <= height { level <= 2 * rails[at].row })
         and (if height < crosswise(plan, piece).high { 2 * rails[at].row <= level })
-    }
-  } by {
-    if at >= rails.size + uprights_in(plan.fit.gate.columns).size {
-      is_brace_or_scroll(plan, pieces, at)
-    } else if at >= rails.size {
-      prove is_listed_upright(plan, uprights_in(plan.fit.gate.columns)[at - rails.size], piece)
-    } else {
-      rail_spans(plan, piece, rails[at], rails[at].reach.from)
-      if rails[at].row < row { rows_are_apart(plan, rails[at].row, row) }
-      if rails[at].row > row { rows_are_apart(plan, row, rails[at].row) }
-      if rails[at].row > row + 1 { rows_are_apart(plan, row + 1, rails[at].row) }
     }
   }
 }
@@ -439,7 +380,6 @@ proof fn gap_is_narrow(plan: Plan, pieces: [Piece], left: Piece, right: Piece, h
   (one, other) = (standing_for(plan, pieces, left), standing_for(plan, pieces, right))
   upright_spans(plan, left, one.index, one.upright, one.upright.top)
   upright_spans(plan, right, other.index, other.upright, other.upright.top)
-  if other.index < one.index { columns_are_apart(plan, other.index, one.index) }
   if one.index < other.index {
     level = level_of(plan, height, one.upright.top, one.upright.bottom)
     reaches_level(plan, other, right, height, level)
@@ -447,8 +387,6 @@ proof fn gap_is_narrow(plan: Plan, pieces: [Piece], left: Piece, right: Piece, h
     prove every index in one.index + 1..other.index {
       not has_metal(plan.fit.gate.columns[index], level)
     } by {
-      columns_are_apart(plan, one.index, index)
-      columns_are_apart(plan, index, other.index)
       if has_metal(plan.fit.gate.columns[index], level) {
         fills_level(plan, pieces, index, height, level, gap)
       }

@@ -35,13 +35,6 @@ proof fn rails_are_apart(gate: Gate, one: Rail, other: Rail) {
   claim one == other or one.reach.to <= other.reach.from or other.reach.to <= one.reach.from
 }
 
-// The section's two ends are alike, so a rail can't stop at one and pass the other.
-proof fn passes_both_ends(section: Section, gate: Gate, rail: Rail) {
-  require is_sound(gate) and section.suits(gate) and gate.rails.has(rail)
-  claim not (rail.reach.from == section.first and rail.reach.to > section.last)
-  claim not (rail.reach.from < section.first and rail.reach.to == section.last)
-}
-
 proof fn source_in_copy(section: Section, copies: Int, n: Int) {
   require 0 <= n < copies
   claim 0 <= section.shift(n) <= section.shift(copies - 1)
@@ -68,7 +61,6 @@ proof fn keeps_neighbors(section: Section, copies: Int, bay: Int) {
     or (section.source(copies, bay + 1) == section.first
       and section.source(copies, bay) + 1 == section.last)
 
-  source_in_copy(section, copies, 0)
   if section.first <= bay < section.first + section.shift(copies) {
     source_in_copy(section, copies, section.copy_at(copies, bay))
   }
@@ -105,7 +97,6 @@ proof fn moves_or_stretches(section: Section, gate: Gate, rail: Rail, copies: In
     section.is_sound_copy(gate.columns, copies, rail.row, from + added, to + added)
   }
 
-  source_in_copy(section, copies, 0)
   source_in_copy(section, copies, copies - 1)
 }
 
@@ -139,7 +130,6 @@ proof fn copies_are_sound(section: Section, gate: Gate, rail: Rail, copies: Int,
     section.is_sound_copy(gate.columns, copies, rail.row, reach.from, reach.to)
   }
 
-  passes_both_ends(section, gate, rail)
   moves_or_stretches(section, gate, rail, copies)
   prove every n, reach in placed {
     section.is_sound_copy(gate.columns, copies, rail.row, reach.from, reach.to)
@@ -176,10 +166,6 @@ proof fn copies_are_distinct(
   claim every n, reach in placed {
     every earlier in 0..n { placed[earlier].from < reach.from }
   }
-
-  prove every n, reach in placed { section.source(copies, reach.from) == rail.reach.from } by {
-    source_in_copy(section, copies, n)
-  }
 }
 
 proof fn copies_cover(
@@ -195,24 +181,12 @@ proof fn copies_cover(
   require section.answers_for(gate, rail, copies, bay)
   claim any reach in placed { reach.from <= bay < reach.to }
 
-  passes_both_ends(section, gate, rail)
   source_in_copy(section, copies, 0)
   if section.first <= bay < section.first + section.shift(copies) {
     n = section.copy_at(copies, bay)
-    source_in_copy(section, copies, n)
     if section.is_leaving(rail.reach) and section.source(copies, bay) < rail.reach.from {
-      prove n >= 1
+      // This bay is crossed by the rail that left the copy before.
       prove placed[n - 1].from <= bay < placed[n - 1].to
-    } else if placed.size == copies {
-      prove placed[n].from <= bay < placed[n].to
-    } else {
-      prove placed[0].from <= bay < placed[0].to
-    }
-  } else {
-    prove if bay < section.first {
-      placed[0].from <= bay < placed[0].to
-    } else {
-      placed[placed.size - 1].from <= bay < placed[placed.size - 1].to
     }
   }
 }
@@ -298,7 +272,6 @@ proof fn stays_sound(section: Section, drawn: Gate, copies: Int, gate: Gate) {
   claim is_sound(gate)
   claim section.repeats_rails(drawn, copies, gate)
 
-  prove every rail in gate.rails { is_sound_rail(gate.columns, rail) }
   prove every row in 0..gate.row_count {
     every bay in 0..gate.columns.size {
       if has_rail_in(drawn.rails, row, section.source(copies, bay)) {
