@@ -6,16 +6,13 @@ import ./gaps { has_metal, is_gap }
 import ./gate { Column, Rail, Upright }
 import ./junction { Junction }
 import ./listing {
-  Edges, Standing, center_from, column_edges, is_piece_for_brace, is_piece_for_rail,
-  is_piece_for_scroll, is_piece_for_upright, joint_at, lists_each_piece, rail_edges, row_edges,
-  upright_edges, uprights_in,
+  Edges, Standing, center_from, column_edges, is_piece_for_rail, is_piece_for_upright, joint_at,
+  lists_each_piece, row_edges, uprights_in,
 }
 import ./pieces { Piece, pieces_of }
 import ./plan { Opening, Plan, plan_gate }
 import ./sketch { Sketch }
-import ./soundness {
-  are_stacked, comes_before, has_rail_in, is_sound_rail, is_sound_upright, junction_in,
-}
+import ./soundness { are_stacked, comes_before, has_rail_in, junction_in }
 
 // Where an upright or a rail begins and ends.
 pub spec fn lengthwise(piece: Piece) -> Edges {

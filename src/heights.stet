@@ -4,7 +4,7 @@ import ./problem { Problem }
 import ./shop { Millimeters, Shop }
 import ./sketch { Pin, Sketch }
 import ./soundness { is_sound }
-import ./spacing { Span, are_apart, gap_after, neighbors_are_enough, spread }
+import ./spacing { Span, are_apart, neighbors_are_enough, spread }
 
 // `spans` lists the rows from the bottom up.
 pub type Heights { bottom_row: Int, spans: List<Span> }

@@ -4,6 +4,7 @@ import ./fidelity { has_all_that_is_drawn, has_drawn_columns }
 import ./fitting { Fit, fills_opening, keeps_limit }
 import ./gate { Brace, Reach }
 import ./heights { Heights, fit_heights }
+import ./listing { column_edges, row_edges }
 import ./section { marked_section }
 import ./shop { Millimeters, Shop }
 import ./sketch { Sketch }
@@ -38,9 +39,9 @@ pub fn plan_gate(sketch: Sketch, opening: Opening) -> Plan {
   // No brace has a panel that's narrower or lower than it is wide.
   claim if succeeds {
     every brace in result.fit.gate.braces {
-      panel = result.panel(brace)
-      panel.across.end - panel.across.start >= brace.size
-        and panel.up.end - panel.up.start >= brace.size
+      column_edges(result, brace.reach.to).low - column_edges(result, brace.reach.from).high
+          >= brace.size
+        and row_edges(result, brace.top).low - row_edges(result, brace.bottom).high >= brace.size
     }
   }
 

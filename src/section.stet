@@ -6,8 +6,8 @@ import ./gate { Brace, Column, Gate, Rail, Reach, Scroll, are_in_order }
 import ./problem { Place }
 import ./sketch { Brackets }
 import ./soundness {
-  are_in_reading_order, comes_before, ends_rail, has_its_rails, has_one_stock_per_row, has_rail_in,
-  is_sound, is_sound_rail, junction_in, lets_rail_by, starts_rail,
+  are_in_reading_order, comes_before, ends_rail, has_its_rails, has_rail_in, is_sound,
+  is_sound_rail, junction_in, lets_rail_by, starts_rail,
 }
 
 // The columns under the two brackets.
