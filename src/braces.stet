@@ -2,9 +2,10 @@
 // lies against the thin bars that it crosses, a \ behind them and a / in front, so the two never
 // meet.
 import ./fidelity { has_brace_at, has_drawn_braces, has_drawn_columns, is_on, shows_slope }
-import ./gate { Brace, Column, Gate, Reach, are_in_order, column_number }
+import ./gate { Brace, Column, Gate, Rail, Reach, are_in_order, column_number }
 import ./junction { junction_at }
 import ./sketch { Cell, Sketch, Slope }
+import ./soundness { has_rail_in }
 
 fn is_part_of(cell: Cell, slope: Slope) -> Bool { cell == :brace(slope) or cell is :crossing }
 
@@ -129,34 +130,134 @@ pub fn trace_braces(sketch: Sketch, columns: [Column]) -> List<Brace> {
   braces
 }
 
+spec fn is_in_panel(brace: Brace, row: Int, bay: Int) -> Bool {
+  brace.top <= row < brace.bottom and brace.reach.from <= bay < brace.reach.to
+}
+
+// Says that no rail and no tube is inside a brace's panel.
+spec fn is_unobstructed(gate: Gate, brace: Brace, row: Int, bay: Int) -> Bool {
+  not has_rail_in(gate.rails, row, bay)
+    and (bay == brace.reach.from
+      or (gate.columns.get(bay) is some(column)
+        and (column.stock is :bar
+          or every upright in column.uprights { row < upright.top or upright.bottom < row })))
+}
+
+spec fn is_clear_bay(gate: Gate, earlier: [Brace], brace: Brace, bay: Int) -> Bool {
+  (every row in brace.top + 1..brace.bottom { is_unobstructed(gate, brace, row, bay) })
+    and every row in brace.top..brace.bottom {
+      every other in earlier {
+        other.slope != brace.slope or not is_in_panel(other, row, bay)
+      }
+    }
+}
+
+// Says that a brace has nothing to cross but thin uprights, and braces that slope the other way.
+pub spec fn has_clear_panels(gate: Gate) -> Bool {
+  every at, brace in gate.braces {
+    every bay in brace.reach.from..brace.reach.to {
+      is_clear_bay(gate, gate.braces[..at], brace, bay)
+    }
+  }
+}
+
+// Returns each row and bay that a rail crosses.
+fn railed_bays(rails: [Rail]) -> Set<(Int, Int)> {
+  claim every row: Int, bay: Int {
+    if has_rail_in(rails, row, bay) { result.has((row, bay)) }
+  }
+
+  var railed = Set<(Int, Int)>()
+  for at, rail in rails {
+    for bay in rail.reach.from..rail.reach.to {
+      invariant every done in rail.reach.from..bay { railed.has((rail.row, done)) }
+      invariant every other in rails[..at] {
+        every done in other.reach.from..other.reach.to { railed.has((other.row, done)) }
+      }
+
+      railed.add((rail.row, bay))
+    }
+  }
+
+  railed
+}
+
+// Fails if a rail or a tube is in this bay of the brace's panel.
+fn check_bay(gate: Gate, railed: Set<(Int, Int)>, brace: Brace, bay: Int) {
+  proved require bay >= brace.reach.from
+  proved require every row: Int {
+    if has_rail_in(gate.rails, row, bay) { railed.has((row, bay)) }
+  }
+
+  claim if succeeds {
+    every row in brace.top + 1..brace.bottom { is_unobstructed(gate, brace, row, bay) }
+  }
+
+  column = gate.columns[bay]
+  for row in brace.top + 1..brace.bottom {
+    has_tube = bay > brace.reach.from and column.stock is :tube and column.has_upright_in(row)
+    if has_tube or railed.has((row, bay)) {
+      fail gate.brace_place(brace)
+        .problem("the brace from this corner has a rail or a tube in its panel")
+    }
+  }
+}
+
+// Adds this bay of the brace's panel to those that are taken, and fails if it already was.
+fn take_bay(gate: Gate, edit braced: Set<(Int, Int, Slope)>, brace: Brace, bay: Int) {
+  claim every cell in old braced { braced.has(cell) }
+  claim if succeeds {
+    every row in brace.top..brace.bottom {
+      braced.has((row, bay, brace.slope)) and not (old braced).has((row, bay, brace.slope))
+    }
+  }
+
+  for row in brace.top..brace.bottom {
+    if braced.has((row, bay, brace.slope)) {
+      fail gate.brace_place(brace)
+        .problem("the brace from this corner shares its panel with one that slopes the same way")
+    }
+
+    braced.add((row, bay, brace.slope))
+  }
+}
+
 // The drawing isn't to scale, so a brace may run anywhere in its panel once the gate is fitted. So
 // this fails if a panel holds anything that the brace couldn't lie across.
 pub fn check_panels(gate: Gate) {
-  var railed = Set<(Int, Int)>(), braced = Set<(Int, Int, Slope)>()
-  for rail in gate.rails {
-    for bay in rail.reach.from..rail.reach.to { railed.add((rail.row, bay)) }
-  }
+  claim if succeeds { has_clear_panels(gate) }
 
-  for brace in gate.braces {
-    place = gate.brace_place(brace)
+  railed = railed_bays(gate.rails)
+  var braced = Set<(Int, Int, Slope)>()
+  for at, brace in gate.braces {
+    invariant every other in gate.braces[..at] {
+      every row: Int, bay: Int {
+        if is_in_panel(other, row, bay) { braced.has((row, bay, other.slope)) }
+      }
+    }
+
+    invariant every i in 0..at {
+      other = gate.braces[i]
+      every bay in other.reach.from..other.reach.to {
+        is_clear_bay(gate, gate.braces[..i], other, bay)
+      }
+    }
+
+    spec earlier = braced
     for bay in brace.reach.from..brace.reach.to {
-      column = gate.columns[bay]
-      for row in brace.top + 1..brace.bottom {
-        has_tube = bay > brace.reach.from and column.stock is :tube and column.has_upright_in(row)
-        if has_tube or railed.has((row, bay)) {
-          fail place.problem("the brace from this corner has a rail or a tube in its panel")
+      invariant every cell in earlier { braced.has(cell) }
+      invariant every done in brace.reach.from..bay {
+        every row in brace.top..brace.bottom {
+          braced.has((row, done, brace.slope)) and not earlier.has((row, done, brace.slope))
         }
       }
 
-      for row in brace.top..brace.bottom {
-        if braced.has((row, bay, brace.slope)) {
-          fail place.problem(
-            "the brace from this corner shares its panel with one that slopes the same way"
-          )
-        }
-
-        braced.add((row, bay, brace.slope))
+      invariant every done in brace.reach.from..bay {
+        is_clear_bay(gate, gate.braces[..at], brace, done)
       }
+
+      check_bay(gate, railed, brace, bay)
+      take_bay(gate, edit braced, brace, bay)
     }
   }
 }

@@ -85,3 +85,38 @@ test "nothing may be in a brace's way, even if the drawing shows it clear" {
   expect panel_refusal([`*=T=T=*`, `H\|\| H`, `H | | H`, `H |\|\H`, `*=T=T=*`])
     == "line 1, column 3: the brace from this corner shares its panel with one that slopes the same way"
 }
+
+test "a rail in a panel's first bay or its lowest row is in the way too" {
+  expect panel_refusal([
+    `*=T===*`,
+    `H |  /H`,
+    `T-T / H`,
+    `H  /  H`,
+    `H /   H`,
+    `H/    H`,
+    `*=====*`,
+  ]) == "line 1, column 7: the brace from this corner has a rail or a tube in its panel"
+  expect panel_refusal([
+    `*====T=T=*`,
+    `H    | |/H`,
+    `H    | | H`,
+    `H    |/| H`,
+    `H    | | H`,
+    `H   /| | H`,
+    `H  / | | H`,
+    `H /  | | H`,
+    `H/   T-T H`,
+    `*========*`,
+  ]) == "line 1, column 10: the brace from this corner has a rail or a tube in its panel"
+}
+
+test "a brace can't be drawn across a tube" {
+  expect drawing_refusal([`*=T=*`, `H\H H`, `H H H`, `H H\H`, `*=T=*`])
+    == "line 2, column 2: this brace has to go on, one column for each row, to a junction mark"
+}
+
+test "a gate is only planned if its panels are clear" {
+  rows: List<Str> = [`*=T=T=*`, `H\|\| H`, `H | | H`, `H |\|\H`, `*=T=T=*`]
+  expect refusal(() => { _ = reaches(rows, 448) }) == panel_refusal(rows)
+  expect panel_refusal(rows) != "accepted"
+}

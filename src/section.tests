@@ -70,3 +70,16 @@ test "a rail can't run partway into the section with none to join it" {
   expect section_refusal(rows)
     == "line 4, column 1: the rail that starts here is only partly in the section"
 }
+
+test "a scroll can't reach partway into the section" {
+  rows: List<Str> = [
+    "*=====T=====*",
+    "H  S  |     H",
+    "H     |     H",
+    "H |   |   | H",
+    "*=T===T===T=*",
+    "  [       ]",
+  ]
+  expect section_refusal(rows)
+    == "line 2, column 1: the scroll that starts here is only partly in the section"
+}
