@@ -170,7 +170,6 @@ fn railed_bays(rails: [Rail]) -> Set<(Int, Int)> {
   var railed = Set<(Int, Int)>()
   for at, rail in rails {
     for bay in rail.reach.from..rail.reach.to {
-      invariant every done in rail.reach.from..bay { railed.has((rail.row, done)) }
       invariant every other in rails[..at] {
         every done in other.reach.from..other.reach.to { railed.has((other.row, done)) }
       }
@@ -233,13 +232,6 @@ pub fn check_panels(gate: Gate) {
     invariant every other in gate.braces[..at] {
       every row: Int, bay: Int {
         if is_in_panel(other, row, bay) { braced.has((row, bay, other.slope)) }
-      }
-    }
-
-    invariant every i in 0..at {
-      other = gate.braces[i]
-      every bay in other.reach.from..other.reach.to {
-        is_clear_bay(gate, gate.braces[..i], other, bay)
       }
     }
 

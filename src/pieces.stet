@@ -286,7 +286,10 @@ pub fn pieces_of(plan: Plan) -> List<Piece> {
   claim lists_each_piece(plan, result)
 
   // The rest follow from that, since a plan's gate is sound and its rows and columns are apart.
-  claim makes_every_joint(plan, result) by { every_joint_is_made(plan, result) }
+  claim makes_every_joint(plan, result) by {
+    every_joint_is_made(plan, result)  // This takes each arm of a junction in turn.
+  }
+
   claim has_no_wide_gap(plan, result) by { gaps_are_narrow(plan, result) }
   claim has_no_clash(plan, result) and stays_inside(plan, result) by {
     nothing_clashes(plan, result)

@@ -290,7 +290,6 @@ fn trace_columns(sketch: Sketch) -> List<Column> {
 
   var columns = List<Column>()
   for drawn_at in 0..sketch.width() {
-    invariant are_in_order(columns) and every column in columns { column.drawn_at < drawn_at }
     invariant every row: Int, done: Int {
       if done < drawn_at and has_upright_metal(sketch, row, done) {
         any column in columns { column.drawn_at == done }

@@ -60,10 +60,6 @@ proof fn keeps_neighbors(section: Section, copies: Int, bay: Int) {
   claim section.source(copies, bay + 1) == section.source(copies, bay) + 1
     or (section.source(copies, bay + 1) == section.first
       and section.source(copies, bay) + 1 == section.last)
-
-  if section.first <= bay < section.first + section.shift(copies) {
-    source_in_copy(section, copies, section.copy_at(copies, bay))
-  }
 }
 
 proof fn copies_inside(section: Section, gate: Gate, rail: Rail, copies: Int, n: Int) {
