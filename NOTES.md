@@ -9,6 +9,8 @@
   the bottom one, as horns and feet do.
 - The spec gives no shapes for scrolls, so the shop states how much strip each kind takes for its
   width. The program doesn't know how tall a scroll or a finial is, and can't tell if one has room.
+- May a scroll or a finial be in a brace's panel? It's accepted, since a brace lies against the bars'
+  faces. But the program knows no depths, so it can't tell if a deep one would be in the brace's way.
 
 ## Rules that must always hold
 1. A bar that passes through a rail stays one piece, and the rail gets a hole where it crosses.

@@ -110,17 +110,48 @@ front.
 | `s-scroll`, `c-scroll`, `spiral` | the strip that a scroll takes, as a percentage of its width, if any is drawn |
 
 ## What's proved, and what's tested
-These are proved for every drawing that's accepted:
-- Wherever the drawing has a `+`, the upright there is recovered as one piece, and repeating the
-  section doesn't cut or change an upright. That the rail there is whole is only tested.
-- In the fitted gate, no gap between neighboring uprights is over the limit, in any row of the drawing
-  or between any two. Two tubes that stand above the top rail or below the bottom one are let off.
-  Finding those two rails, and turning rows into heights, are only tested.
-- The uprights are placed in whole millimeters, at their stock's width and without touching, from
-  exactly the hinge clearance to exactly the latch clearance. So widths, gaps and clearances add up to
-  the opening.
+The proofs start from the grid of symbols and the settings that were read from the file, and end at
+the list of pieces that the sheet is written from. They hold for every drawing and opening that's
+accepted.
 
-The rest is only tested: reading the file, lengths, angles, holes, welds, the printed sheet, and that
-a gate which can be built is accepted with the fewest repeats. Tests lay out the uprights and rails
-from the printed sheets of generated gates, and measure that they meet, that the holes line up and
-that the gaps keep the limit. Braces and scrolls are tested by worked examples.
+- **A bar that passes through stays one piece.** At every `+`, and every copy of it, one listed
+  upright and one listed rail each go on past both sides of the other. The one that's passed through
+  has a hole centered on the thin bar, and no upright or rail has a hole anywhere else.
+- **No gap is over the limit.** At any height, two listed uprights with only air between them are at
+  most `max-gap` apart. Two tubes that stand above all the rails, or below them all, are let off.
+- **The widths add up.** The uprights are placed in whole millimeters, at their stock's width and
+  without touching, from exactly the hinge clearance to exactly the latch clearance.
+- **A piece loses just the thickness of what it stops against.** It ends exactly at the face of a
+  piece that covers its whole end. At a mitre, both pieces reach the outer corner.
+- **No two uprights or rails take up the same space,** except where a hole or a mitre cuts one away.
+  All are within the gate's width and height, and a row with a note such as `150 up` is where it says.
+- **All that's drawn is on the list.** Each `|`, `H`, `-`, `=`, `^`, slash and scroll belongs to a
+  piece of that stock or shape. Repeating keeps the columns in order, copies what's in the section,
+  stretches what spans it and moves what's after it. The list has one piece for each part of the
+  result, and each is counted once when like pieces are given a mark.
+- **A brace fits its panel.** It's the diagonal, rounded down. The panel is at least as wide and high
+  as the brace is wide, and holds no rail, no tube and no other brace that slopes the same way.
+- **A scroll fills its gap,** at the middle of its row, and its strip is the shop's percentage of that
+  gap, rounded up.
+- **No sheet is printed for a drawing that's refused.**
+
+Most of these are claims on `plan_gate` and `pieces_of`. Their terms are in src/fidelity.stet,
+src/listing.stet and src/fit_up.stet.
+
+These are only tested:
+- Reading the file, and turning the list into the sheet's text.
+- The angles of mitres and points, which way a mitre slopes, and the count of welds.
+- That a brace has an upright and a rail at each end, that a scroll has nothing in its way, and that
+  no brace or scroll is added to those drawn.
+- That the frame is all joined together, and that rows with no note are spaced evenly.
+- That a gate which can be built is accepted, with the fewest repeats, and that a refusal names the
+  right place. A program that refused everything would meet the proofs above.
+- That it doesn't crash. Indexes and arithmetic are checked as it runs, and so is that each rail,
+  brace, scroll and section ends to the right of where it begins.
+
+The tests lay out every piece from the text of a printed sheet, and measure the joints, holes, angles,
+gaps and welds. They do that for generated gates with bars, braces and scrolls, for every frame of
+three by three junctions in five mixes of stock, and for each example with any one symbol changed.
+
+Nothing checks that a scroll or a finial has room in height, or that a brace clears a scroll or a
+finial in its panel.
