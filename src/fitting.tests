@@ -33,6 +33,17 @@ test "the limit applies above a short bar" {
   expect fit_refusal(rows, 221).ends_with("would be 101 mm, and max-gap is 100")
 }
 
+test "the limit applies between pickets of tube, above the rails and below them" {
+  rows: List<Str> = [
+    "H   H   H",
+    "H H H H H",
+    "T=T=T=T=T",
+  ]
+  drawn = each(rows, rows.reversed())
+  expect fit_refusal(drawn, 360) == "accepted"
+  expect fit_refusal(drawn, 361).ends_with("would be 101 mm, and max-gap is 100")
+}
+
 test "an opening that the metal alone would fill is refused" {
   expect fit_refusal(two_bars, 151) == "accepted"
   expect fit_refusal(two_bars, each(150, 1)) == "the gate needs an opening of at least 151 mm"
