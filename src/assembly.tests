@@ -134,15 +134,17 @@ pub fn ornaments_of(sheet: Str) -> List<Ornament> {
   })
 }
 
-// Measures across the gate just above every edge. Horns and feet are left out.
+// Measures across the gate just above every edge. The stiles' horns and feet are left out.
 pub fn widest_gap(parts: [Part]) -> Int {
   rails = parts.filter(part => not part.is_upright)
+  width = parts.map(part => part.right).max()
   var widest = 0
   for height in Set.of(parts.map(part => part.bottom) + parts.map(part => part.top)) {
     is_outside = rails.all(rail => rail.top <= height) or rails.all(rail => rail.bottom > height)
     met = parts.filter(part => part.bottom <= height < part.top).sorted_by(part => part.left)
     for at in 1..met.size {
-      if is_outside and met[at - 1].is_tube and met[at].is_tube { continue }
+      are_stiles = met[at - 1].left == 0 and met[at].right == width
+      if is_outside and are_stiles and met[at - 1].is_tube and met[at].is_tube { continue }
       metal_ends = met[..at].map(part => part.right).max() else panic("there's a part before it")
       widest = max(widest, met[at].left - metal_ends)
     }

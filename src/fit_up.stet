@@ -198,15 +198,22 @@ spec fn is_among_rails(plan: Plan, pieces: [Piece], height: Int) -> Bool {
     }
 }
 
-// Says that two uprights have clear air between them at this height, and aren't horns or feet.
+// Says that these are the frame's two sides: tubes at the gate's hinge edge and at its latch edge.
+spec fn are_stiles(plan: Plan, left: Piece, right: Piece) -> Bool {
+  left.cut.kind is :upright(:tube)
+    and right.cut.kind is :upright(:tube)
+    and crosswise(plan, left).low == 0
+    and crosswise(plan, right).high == plan.opening.width - plan.shop.hinge - plan.shop.latch
+}
+
+// Says that two uprights have clear air between them at this height. The stiles' horns and feet
+// don't count.
 spec fn leave_gap(plan: Plan, pieces: [Piece], left: Piece, right: Piece, height: Int) -> Bool {
   gap = Edges { low: crosswise(plan, left).high, high: crosswise(plan, right).low }
   stands_at(left, height)
     and stands_at(right, height)
     and (every piece in pieces { not is_in_the_way(plan, piece, height, gap) })
-    and (left.cut.kind is :upright(:bar)
-      or right.cut.kind is :upright(:bar)
-      or is_among_rails(plan, pieces, height))
+    and (not are_stiles(plan, left, right) or is_among_rails(plan, pieces, height))
 }
 
 pub spec fn has_no_wide_gap(plan: Plan, pieces: [Piece]) -> Bool {
