@@ -5,8 +5,9 @@
   bars", so the hinge and latch clearances are used as the shop states them, even above the limit.
   Nor is the space above or below a short outermost upright measured.
 - Does the limit hold among the spears above the top rail? We took the safer reading, so it does.
-  The only space that's let off is between two frame tubes that stand above the top rail or below
-  the bottom one, as horns and feet do.
+  The only space that's let off is between the two stiles, the tubes at the gate's edges, where they
+  stand alone above the top rail or below the bottom one, as horns and feet do. A tube between them
+  can't be told from a picket, so the limit holds beside its horn or foot. Should it?
 - The spec gives no shapes for scrolls, so the shop states how much strip each kind takes for its
   width. The program doesn't know how tall a scroll or a finial is, and can't tell if one has room.
 - May a scroll or a finial be in a brace's panel? It's accepted, since a brace lies against the bars'

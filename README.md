@@ -118,7 +118,8 @@ accepted.
   upright and one listed rail each go on past both sides of the other. The one that's passed through
   has a hole centered on the thin bar, and no upright or rail has a hole anywhere else.
 - **No gap is over the limit.** At any height, two listed uprights with only air between them are at
-  most `max-gap` apart. Two tubes that stand above all the rails, or below them all, are let off.
+  most `max-gap` apart. Only the two stiles, the tubes at the gate's edges, are let off, where they
+  stand alone above all the rails or below them all, as horns or feet.
 - **The widths add up.** The uprights are placed in whole millimeters, at their stock's width and
   without touching, from exactly the hinge clearance to exactly the latch clearance.
 - **A piece loses just the thickness of what it stops against.** It ends exactly at the face of a

@@ -9,9 +9,12 @@ fn stands_at(column: Column, level: Int) -> Bool {
   column.uprights.any(upright => 2 * upright.top <= level <= 2 * upright.bottom)
 }
 
-// Two tubes that stand above all the rails are horns, and below them they're feet.
+// The stiles are tubes at the gate's two edges. Above all the rails they're horns, and below them
+// they're feet.
 fn are_horns_or_feet(gate: Gate, gap: Gap) -> Bool {
-  gate.columns[gap.left].stock is :tube
+  gap.left == 0
+    and gap.right == gate.columns.size - 1
+    and gate.columns[gap.left].stock is :tube
     and gate.columns[gap.right].stock is :tube
     and not (2 * gate.rails[0].row <= gap.level <= 2 * gate.rails[gate.rails.size - 1].row)
 }
@@ -26,7 +29,9 @@ pub spec fn is_gap(gate: Gate, level: Int, left: Int, right: Int) -> Bool {
     and has_metal(gate.columns[left], level)
     and has_metal(gate.columns[right], level)
     and (every between in left + 1..right { not has_metal(gate.columns[between], level) })
-    and (gate.columns[left].stock is :bar
+    and (left > 0
+      or right < gate.columns.size - 1
+      or gate.columns[left].stock is :bar
       or gate.columns[right].stock is :bar
       or (gate.rails.size > 0
         and 2 * gate.rails[0].row <= level <= 2 * gate.rails[gate.rails.size - 1].row))
