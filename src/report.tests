@@ -126,6 +126,12 @@ const garden: Str = embed "../examples/garden.gate"
 const dog_bars: Str = embed "../examples/dog-bars.gate"
 const symbols = ` H|=-+T*^SC@/\X[]5`
 
+test "the sheet owns up to the space between horns, which is over the limit" {
+  text = sheet_for(dog_bars, 1000, 1200) else panic("the example can be built")
+  expect text.lines()[3]
+    == "Widest   99 at any height, with a limit of 100, apart from 870 between horns or feet"
+}
+
 fn drawing_start(example: Str) -> Int {
   2 + (example.find_bytes("\n\n") else panic("a blank line comes before the drawing"))
 }
