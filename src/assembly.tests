@@ -134,8 +134,8 @@ pub fn ornaments_of(sheet: Str) -> List<Ornament> {
   })
 }
 
-// Measures across the gate just above every edge. The stiles' horns and feet are left out.
-pub fn widest_gap(parts: [Part]) -> Int {
+// Measures across the gate just above every edge, with or without the stiles' horns and feet.
+fn widest_gap(parts: [Part], skips_horns: Bool) -> Int {
   rails = parts.filter(part => not part.is_upright)
   width = parts.map(part => part.right).max()
   var widest = 0
@@ -144,7 +144,8 @@ pub fn widest_gap(parts: [Part]) -> Int {
     met = parts.filter(part => part.bottom <= height < part.top).sorted_by(part => part.left)
     for at in 1..met.size {
       are_stiles = met[at - 1].left == 0 and met[at].right == width
-      if is_outside and are_stiles and met[at - 1].is_tube and met[at].is_tube { continue }
+      are_horns = is_outside and are_stiles and met[at - 1].is_tube and met[at].is_tube
+      if skips_horns and are_horns { continue }
       metal_ends = met[..at].map(part => part.right).max() else panic("there's a part before it")
       widest = max(widest, met[at].left - metal_ends)
     }
@@ -159,6 +160,16 @@ pub fn widest_gap(parts: [Part]) -> Int {
   }
 
   widest
+}
+
+// The sheet gives the widest gap that the limit covers, and any wider one that it doesn't.
+fn check_gaps(sheet: Str, parts: [Part], max_gap: Int) {
+  (covered, widest) = (widest_gap(parts, skips_horns: true), widest_gap(parts, skips_horns: false))
+  expect covered <= max_gap
+  exception = if widest > covered { ", apart from {widest} between horns or feet" } else { "" }
+  expect sheet.contains(
+    "\nWidest   {covered} at any height, with a limit of {max_gap}{exception}\n"
+  )
 }
 
 fn welds_named(sheet: Str, name: Str) -> Int {
@@ -304,8 +315,7 @@ pub fn check_assembly(sheet: Str, width: Int, height: Int, max_gap: Int) {
   parts = parts_of(sheet)
   expect (parts.map(part => part.left).min(), parts.map(part => part.right).max()) == (0, width)
   expect (parts.map(part => part.bottom).min(), parts.map(part => part.top).max()) == (0, height)
-  expect widest_gap(parts) <= max_gap
-  expect sheet.contains("\nWidest   {widest_gap(parts)} ")
+  check_gaps(sheet, parts, max_gap)
   check_joints(sheet, parts)
   check_mitres(parts)
   check_finials(sheet, parts)
