@@ -35,6 +35,7 @@
   even between uprights that stand side by side nowhere else, or only as horns.
 - A gap is judged by its exact share of the opening, before rounding. So one that would only keep the
   limit by being rounded down counts as too wide.
+- The sheet's `Widest` line also gives the space between horns or feet, if that's wider than any gap.
 - A free end in a row that has a rail is level with that rail's far face.
 - Rails that run into and out of the section in one row join up from each copy to the next. Any other
   rail, brace or scroll that's only partly in the section is refused.

@@ -19,6 +19,22 @@ fn are_horns_or_feet(gate: Gate, gap: Gap) -> Bool {
     and not (2 * gate.rails[0].row <= gap.level <= 2 * gate.rails[gate.rails.size - 1].row)
 }
 
+// Returns the space that the limit lets off, if the stiles stand alone as horns or feet anywhere.
+pub fn between_horns_or_feet(gate: Gate) -> Gap? {
+  last = gate.columns.size - 1
+  for level in 0..2 * gate.row_count {
+    gap = Gap { level, left: 0, right: last }
+    if are_horns_or_feet(gate, gap)
+        and stands_at(gate.columns[0], level)
+        and stands_at(gate.columns[last], level)
+        and not gate.columns[1..last].any(column => stands_at(column, level)) {
+      return gap
+    }
+  }
+
+  none
+}
+
 pub spec fn has_metal(column: Column, level: Int) -> Bool {
   any upright in column.uprights { 2 * upright.top <= level and level <= 2 * upright.bottom }
 }

@@ -1,6 +1,7 @@
 // Writes the sheet that goes to the workshop.
 import unicode
-import ./gaps { gaps_of }
+import ./fitting { Fit }
+import ./gaps { between_horns_or_feet, gaps_of }
 import ./pieces { Angle, Cut, End, HalfMillimeters, Kind, Piece, pieces_of }
 import ./plan { Plan }
 import ./shop { Shop }
@@ -77,18 +78,27 @@ fn names(kind: Kind, shop: Shop) -> (Text, Text) {
   }
 }
 
+fn widest_text(fit: Fit, limit: Int) -> Text {
+  widest = gaps_of(fit.gate).map(gap => fit.width_of(gap)).max() else panic("a rail spans a gap")
+  text = "{widest} at any height, with a limit of {limit}"
+  if between_horns_or_feet(fit.gate) is some(gap) and fit.width_of(gap) > widest {
+    return "{text}, apart from {fit.width_of(gap)} between horns or feet"
+  }
+
+  text
+}
+
 fn fit_section(plan: Plan) -> Text {
   (shop, fit) = (plan.shop, plan.fit)
   metal = fit.edges.sum(span => span.size())
   bays = List.filled_by(fit.edges.size - 1, at => fit.edges[at + 1].start - fit.edges[at].end)
-  widest = gaps_of(fit.gate).map(gap => fit.width_of(gap)).max() else panic("a rail spans a gap")
   repeats = if fit.copies > 1 { ", with the marked section {fit.copies} times" } else { "" }
   parts = "hinge {shop.hinge} + uprights {metal} + gaps {bays.sum()} + latch {shop.latch}"
   """
     Gate     {plan.column_span(bays.size).end} mm wide and {plan.opening.height} mm high{repeats}
     Opening  {plan.opening.width} = {parts}
     Gaps     {listed(bays)}
-    Widest   {widest} at any height, with a limit of {shop.max_gap}
+    Widest   {widest_text(fit, shop.max_gap)}
 
     """
 }
