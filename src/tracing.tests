@@ -92,3 +92,9 @@ test "a scroll needs a gap of its own, and the shop's figure for it" {
   expect drawing_refusal(["*=*", "H H", "S H", "H H", "*=*"])
     == "line 2, column 1: this upright runs into a scroll"
 }
+
+test "a scroll can't share its gap with a finial" {
+  rows: List<Str> = ["*=======*", each("H S ^   H", "H   ^ S H"), "H   |   H", "*===T===*"]
+  expect drawing_refusal(rows) == "line 2, column 5: this finial is in a scroll's way"
+  expect drawing_refusal(["*===*", "H S H", "H ^ H", "H | H", "*=T=*"]) == "accepted"
+}
