@@ -83,13 +83,23 @@ pub spec fn has_drawn_bars_and_finials(sketch: Sketch, columns: [Column]) -> Boo
     }
 }
 
-// Says that the scroll is in this gap, and goes no further than the nearest upright on each side.
+// Says that no part of a column's uprights is in this row, counting their finials.
+spec fn is_empty_in(column: Column, row: Int) -> Bool {
+  every upright in column.uprights {
+    row < upright.top - (if upright.has_finial { 1 } else { 0 }) or upright.bottom < row
+  }
+}
+
+// Says that the scroll is in this gap, with an upright at each side and nothing between them.
 pub spec fn fills_gap(columns: [Column], scroll: Scroll, drawn_at: Int) -> Bool {
   0 <= scroll.reach.from < scroll.reach.to < columns.size
     and columns[scroll.reach.from].drawn_at < drawn_at <= columns[scroll.reach.to].drawn_at
     and every index in scroll.reach.from..=scroll.reach.to {
-      (index == scroll.reach.from or index == scroll.reach.to)
-        == any upright in columns[index].uprights { upright.top <= scroll.row <= upright.bottom }
+      if index == scroll.reach.from or index == scroll.reach.to {
+        any upright in columns[index].uprights { upright.top <= scroll.row <= upright.bottom }
+      } else {
+        is_empty_in(columns[index], scroll.row)
+      }
     }
 }
 
