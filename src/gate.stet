@@ -22,6 +22,10 @@ pub fn Column.has_upright_in(self, row: Int) -> Bool {
   @uprights.any(upright => upright.top <= row <= upright.bottom)
 }
 
+pub fn Column.has_finial_in(self, row: Int) -> Bool {
+  @uprights.any(upright => upright.has_finial and upright.top - 1 == row)
+}
+
 pub spec fn are_in_order(columns: [Column]) -> Bool {
   every right in 0..columns.size {
     every left in 0..right { columns[left].drawn_at < columns[right].drawn_at }

@@ -272,10 +272,15 @@ fn trace_scrolls(sketch: Sketch, row: Int, columns: [Column]) -> List<Scroll> {
       fail place.problem("two scrolls can't fill the same gap")
     }
 
+    to = next + skipped
+    if columns[from + 1..to].first_where(column => column.has_finial_in(row)) is some(column) {
+      fail sketch.place(row, column.drawn_at).problem("this finial is in a scroll's way")
+    }
+
     percent = sketch.shop.scroll_percents.get(shape)
       else fail place.problem("this scroll needs the setting {shape.setting.word}")
 
-    scrolls.push(Scroll { row, reach: Reach { from, to: next + skipped }, shape, percent })
+    scrolls.push(Scroll { row, reach: Reach { from, to }, shape, percent })
   }
 
   scrolls
