@@ -69,6 +69,12 @@ test "a scroll in a row that has a rail is level with that rail's middle" {
   expect pieces_of(plan_of(rows, 334, 1000)).last()?.up == 320
 }
 
+test "a scroll that would stick out above the gate or below it is refused" {
+  (rows, line) = each((["HSH", "T=T"], 1), (["T=T", "HSH"], 2))
+  expect samples.refusal(() => { _ = plan_of(rows, 200, 1000) })
+    == "line {line}, column 1: the scroll that starts here has no room in the gate's top or bottom row"
+}
+
 test "a brace is the diagonal of its panel, with a point at each end" {
   // The panel is 60 by 80.
   point = End.point(at_rail: 369, at_upright: 531)
