@@ -158,7 +158,8 @@ pub spec fn has_no_clash(plan: Plan, pieces: [Piece]) -> Bool {
   }
 }
 
-// Says that each upright and rail has some length, and is inside the gate's width and height.
+// Says that each upright and rail has some length, and is inside the gate's width and height. A
+// scroll's height isn't known, but its middle is above the gate's bottom and below its top.
 pub spec fn stays_inside(plan: Plan, pieces: [Piece]) -> Bool {
   width = plan.opening.width - plan.shop.hinge - plan.shop.latch
   every piece in pieces { is_inside(plan, piece, width, plan.opening.height) }
@@ -170,7 +171,8 @@ spec fn is_inside(plan: Plan, piece: Piece, width: Int, height: Int) -> Bool {
     :upright(_) =>
       0 <= along.low < along.high <= height and 0 <= beside.low and beside.high <= width
     :rail(_) => 0 <= along.low < along.high <= width and 0 <= beside.low and beside.high <= height
-    else => true
+    :scroll(_, _) => 0 < piece.up < height
+    :brace(_, _) => true
   }
 }
 
