@@ -39,7 +39,8 @@
 - A free end in a row that has a rail is level with that rail's far face.
 - Rails that run into and out of the section in one row join up from each copy to the next. Any other
   rail, brace or scroll that's only partly in the section is refused.
-- A scroll can't have a finial in its gap, in its own row.
+- A scroll can't have a finial in its gap, in its own row. Nor can it be in the gate's top or bottom
+  row, where it would stick out past the height that was ordered.
 - A brace lies against the thin bars, a `/` in front and a `\` behind, and is welded to each one that
   it crosses once it's fitted. Its panel can't hold a rail, a tube or a brace that slopes the same way,
   or be narrower or lower than the brace is wide.

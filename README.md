@@ -133,7 +133,7 @@ accepted.
 - **A brace fits its panel.** It's the diagonal, rounded down. The panel is at least as wide and high
   as the brace is wide, and holds no rail, no tube and no other brace that slopes the same way.
 - **A scroll fills its gap,** at the middle of its row, and its strip is the shop's percentage of that
-  gap, rounded up.
+  gap, rounded up. Its middle is above the gate's bottom and below its top.
 - **No sheet is printed for a drawing that's refused.**
 
 Most of these are claims on `plan_gate` and `pieces_of`. Their terms are in src/fidelity.stet,

@@ -53,6 +53,26 @@ pub spec fn Heights.keep_pins(self, sketch: Sketch, height: Int) -> Bool {
 // rail, they're the same.
 pub fn Heights.at(self, row: Int) -> Span { @spans[@bottom_row - row] }
 
+// Says that the gate goes on both above and below each scroll's row.
+pub spec fn Heights.surround_scrolls(self, gate: Gate, height: Int) -> Bool {
+  every scroll in gate.scrolls {
+    0 < @span(scroll.row).start and @span(scroll.row).end < height
+  }
+}
+
+// A scroll is centered on its row, so in the top or bottom one it would stick out of the gate.
+pub fn Heights.check_scrolls(self, gate: Gate, height: Millimeters) {
+  claim if succeeds { @surround_scrolls(gate, height) }
+
+  for scroll in gate.scrolls {
+    row = @at(scroll.row)
+    if row.start <= 0 or row.end >= height {
+      fail gate.place(scroll.row, scroll.reach.from)
+        .problem("the scroll that starts here has no room in the gate's top or bottom row")
+    }
+  }
+}
+
 // A row whose height is known. `index` counts from the bottom row.
 data Anchor { index: Int, span: Span }
 

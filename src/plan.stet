@@ -25,6 +25,7 @@ pub type Plan {
   claim fills_opening(@fit, @shop, @opening.width) and are_apart(@fit.edges)
   claim keeps_limit(@fit, @shop.max_gap)
   claim @heights.suit(@fit.gate, @shop) and @heights.fill(@opening.height)
+  claim @heights.surround_scrolls(@fit.gate, @opening.height)
 
 pub fn plan_gate(sketch: Sketch, opening: Opening) -> Plan {
   claim if succeeds { result.shop == sketch.shop and result.opening == opening }
@@ -63,6 +64,7 @@ pub fn plan_gate(sketch: Sketch, opening: Opening) -> Plan {
   section = if sketch.brackets is some(brackets) { marked_section(drawn, brackets) } else { none }
   heights = fit_heights(sketch, drawn, opening.height)
   fit = fitting.fit(drawn, section, sketch.shop, opening.width)
+  heights.check_scrolls(fit.gate, opening.height)
 
   // Repeating can add a loose upright, or put a tube in a brace's way, so these check the result.
   fit.gate.check_held_together()

@@ -21,7 +21,7 @@ test "a finial takes a weld, and no part of the height" {
 }
 
 test "a scroll is welded at both sides" {
-  expect count_welds(plan_of(["HSH", "T=T"], 200, 1000)) == Welds { butts: 2, scrolls: 2 }
+  expect count_welds(plan_of(["H H", "HSH", "T=T"], 200, 1000)) == Welds { butts: 2, scrolls: 2 }
 }
 
 test "a brace is welded at its ends and to each bar that it really crosses" {
