@@ -1,4 +1,6 @@
+import ./plan { Opening, plan_gate }
 import ./samples { plan_of, refusal }
+import ./sketch
 
 const two_bars: List<Str> = [
   "*=T=T=*",
@@ -80,6 +82,19 @@ test "a gap that repeating can't close is refused" {
   ]
   expect fit_refusal(rows, each(1000, 1_000_000))
     == "line 1, column 1: no number of repeats brings the gap to the right of this upright within 100 mm"
+}
+
+// Fits a drawing in thin metal, which takes the most repeats, to the widest opening.
+fn widest_refusal(rows: [Str], max_gap: Int) -> Text {
+  file = "{rows.join("\n")}\ntube 2\nbar 1\nmax-gap {max_gap}\nhinge 0\nlatch 0"
+  refusal(() => {
+    _ = plan_gate(sketch.read(file), Opening { width: 1_000_000, height: 1000 })
+  })
+}
+
+test "such a gap is refused promptly, even if it's only just over the limit" {
+  expect widest_refusal(["*=====*", "H     H", "H | | H", "*=T=T=*", "  [ ]"], 999_990)
+    == "line 1, column 1: no number of repeats brings the gap to the right of this upright within 999990 mm"
 }
 
 test "copies that nothing holds are refused" {
