@@ -97,6 +97,31 @@ test "such a gap is refused promptly, even if it's only just over the limit" {
     == "line 1, column 1: no number of repeats brings the gap to the right of this upright within 999990 mm"
 }
 
+type Few = Int where 0 <= it <= 3
+
+// Only the stiles reach the top rail, so the gap under it is 999,996 mm however the rest is drawn.
+test "any gate with a gap across its section is answered promptly" (
+  before: Few,
+  inside: Few,
+  after: Few,
+  excess: i16,
+) {
+  bars = before + inside + after + 2
+  rows: List<Text> = [
+    "*={"==".repeat(bars)}*",
+    "H {"  ".repeat(bars)}H",
+    "H {"| ".repeat(bars)}H",
+    "*={"T=".repeat(bars)}*",
+    "  {"  ".repeat(before)}[ {"  ".repeat(inside)}]",
+  ]
+  answer = widest_refusal(rows.map(row => row[..]), min(999_996 - Int(excess), 1_000_000))
+  if excess > 0 {
+    expect answer.starts_with("line 1, column 1: no number of repeats")
+  } else {
+    expect answer == "accepted"
+  }
+}
+
 test "copies that nothing holds are refused" {
   rows: List<Str> = [
     "*=====T=====*",
