@@ -150,7 +150,15 @@ pub fn fit(drawn: Gate, section: Section?, shop: Shop, opening: Millimeters) -> 
       metal: widths[marked.first..marked.last].sum(),
     }
 
-    added = copies_to_close(bays, whole, one_copy, room, shop.max_gap) else fail place.problem(
+    // A gap that lies across the whole section takes in each new copy, so it never gets narrower.
+    is_across = gap.left < marked.first and marked.last < gap.right
+    needed = if is_across {
+      none
+    } else {
+      copies_to_close(bays, whole, one_copy, room, shop.max_gap)
+    }
+
+    added = needed else fail place.problem(
       "no number of repeats brings the gap to the right of this upright within {shop.max_gap} mm"
     )
 
