@@ -3,7 +3,9 @@
 ## Open questions
 - Does the gap limit cover the space between the gate and its posts? The spec says "between upright
   bars", so the hinge and latch clearances are used as the shop states them, even above the limit.
-  Nor is the space above or below a short outermost upright measured.
+  Nor is the space above or below a short outermost upright measured, or a break in one. So a row
+  that's cut short, as by a stray `#`, can leave a hole of any size at the latch side. Should a break
+  in an outermost upright be refused?
 - Does the limit hold among the spears above the top rail? We took the safer reading, so it does.
   The only space that's let off is between the two stiles, the tubes at the gate's edges, where they
   stand alone above the top rail or below the bottom one, as horns and feet do. A tube between them
@@ -12,6 +14,12 @@
   width. The program doesn't know how tall a scroll or a finial is, and can't tell if one has room.
 - May a scroll or a finial be in a brace's panel? It's accepted, since a brace lies against the bars'
   faces. But the program knows no depths, so it can't tell if a deep one would be in the brace's way.
+- May a thin bar pass through a thin rail? It's accepted, though the hole is as wide as the rail's own
+  stock. That suits a rail that's punched hot or is deeper than it's high, but a drill would cut a
+  square one in two. It could be refused, as a tube through a tube is.
+- May a brace end in a corner of two thin bars? It's cut to the clear diagonal, as in a corner of tube.
+  But if it lies against the faces of other thin bars, it only meets that corner at an edge. It could
+  be cut longer to lap the corner, or be refused.
 
 ## Rules that must always hold
 1. A bar that passes through a rail stays one piece, and the rail gets a hole where it crosses.
@@ -42,8 +50,8 @@
 - A scroll can't have a finial in its gap, in its own row. Nor can it be in the gate's top or bottom
   row, where it would stick out past the height that was ordered.
 - A brace lies against the thin bars, a `/` in front and a `\` behind, and is welded to each one that
-  it crosses once it's fitted. Its panel can't hold a rail, a tube or a brace that slopes the same way,
-  or be narrower or lower than the brace is wide.
+  its center line crosses once it's fitted. Its panel can't hold a rail, a tube or a brace that slopes
+  the same way, or be narrower or lower than the brace is wide.
 - A brace's length is rounded down, and a scroll's strip up. Angles are given to a tenth of a degree,
   and a hole's center to half a millimeter.
 - Each joint is one weld, however many sides it has. A scroll takes two, and a finial one.

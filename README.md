@@ -137,22 +137,23 @@ accepted.
 - **No sheet is printed for a drawing that's refused.**
 
 Most of these are claims on `plan_gate` and `pieces_of`. Their terms are in src/fidelity.stet,
-src/listing.stet and src/fit_up.stet.
+src/listing.stet and src/fit_up.stet. They look up a symbol in the grid by `Sketch.at`, as the code
+does, and that is only tested.
 
 These are only tested:
 - Reading the file, and turning the list into the sheet's text.
 - The angles of mitres and points, which way a mitre slopes, and the count of welds.
 - That a brace has an upright and a rail at each end, that a scroll has nothing in its way, and that
   no brace or scroll is added to those drawn.
-- That the frame is all joined together, and that rows with no note are spaced evenly.
+- That the frame is all joined together, and that uprights and rows with no note are spaced evenly.
 - That a gate which can be built is accepted, with the fewest repeats, and that a refusal names the
   right place. A program that refused everything would meet the proofs above.
-- That it doesn't crash. Indexes and arithmetic are checked as it runs, and so is that each rail,
-  brace, scroll and section ends to the right of where it begins.
+- That it doesn't crash or hang. Indexes and arithmetic are checked as it runs, and so is that each
+  rail, brace, scroll and section ends to the right of where it begins.
 
 The tests lay out every piece from the text of a printed sheet, and measure the joints, holes, angles,
 gaps and welds. They do that for generated gates with bars, braces and scrolls, for every frame of
 three by three junctions in five mixes of stock, and for each example with any one symbol changed.
 
-Nothing checks that a scroll or a finial has room in height, or that a brace clears a scroll or a
-finial in its panel.
+Nothing checks that a scroll or a finial has room beyond its own row, or that a brace clears a scroll
+or a finial in its panel.
