@@ -155,5 +155,9 @@ The tests lay out every piece from the text of a printed sheet, and measure the 
 gaps and welds. They do that for generated gates with bars, braces and scrolls, for every frame of
 three by three junctions in five mixes of stock, and for each example with any one symbol changed.
 
-Nothing checks that a scroll or a finial has room beyond its own row, or that a brace clears a scroll
-or a finial in its panel.
+## Limits
+- The shop has to check that a scroll or a finial has room in height and depth. Nothing here does,
+  beyond its own row, and one in a brace's panel is accepted.
+- `max-gap` is only measured between two uprights. It doesn't cover the hinge and latch clearances, or
+  the space above or below a short outermost upright.
+- A drawing far beyond a real gate can take gigabytes, and time grows with the square of its rails.
