@@ -129,3 +129,103 @@ test "output that's lost exits with 3" with scenarios {
     expect process.wait_for_exit(1m) == 3
   })
 }
+
+// The drawing's first row is on line 7 of the file.
+fn check_leaf(rows: [Str], width: Int, height: Int, expected: CommandResult) {
+  file = "tube 40\nbar 14\nbrace 25\nmax-gap 100\nhinge 30\nlatch 10\n{rows.join("\n")}\n"
+  scenarios.run(main, autostart: false, files: [("leaf", file)], () => {
+    expect run_command("leaf --width {width} --height {height}") == expected
+  })
+}
+
+fn check_sheet(rows: [Str], width: Int, height: Int, sheet: Str) {
+  check_leaf(rows, width, height, CommandResult { stdout: sheet })
+}
+
+fn check_refused(rows: [Str], width: Int, height: Int, why: Str) {
+  check_leaf(rows, width, height, CommandResult { exit_code: 1, stderr: "ironbars: leaf: {why}\n" })
+}
+
+test "a row that has lost its last H is refused" with scenarios {
+  rows: List<Str> = [
+    "*=T=T=*",
+    "H | | H",
+    "H | | H",
+    "H | |",
+    "H | | H",
+    "H | | H",
+    "*=T=T=*",
+    "  [ ]",
+  ]
+  check_refused(
+    rows,
+    1000,
+    1200,
+    "line 10, column 7: an outermost upright has to be one piece, and this one has a break",
+  )
+}
+
+test "a break in a stile is refused even if rails frame it" with scenarios {
+  rows: List<Str> = [
+    "*=T=T=*",
+    "H | | H",
+    "*=+=+=T",
+    "  | | H",
+    "  | | H",
+    "*=+=+=T",
+    "H | | H",
+    "*=T=T=*",
+    "  [ ]",
+  ]
+  check_refused(
+    rows,
+    1000,
+    1200,
+    "line 10, column 1: an outermost upright has to be one piece, and this one has a break",
+  )
+}
+
+test "a stepped gate with a break in an inner bar is accepted" with scenarios {
+  rows: List<Str> = [
+    "*=T=T=*",
+    "H | | H",
+    "H | | H",
+    "H   | H",
+    "H | | H",
+    "H | | T=*",
+    "H | | H H",
+    "*=T=T=T=*",
+  ]
+  sheet = """
+    Gate     300 mm wide and 700 mm high
+    Opening  340 = hinge 30 + uprights 148 + gaps 152 + latch 10
+    Gaps     38, 38, 38, 38
+    Widest   90 at any height, with a limit of 100
+
+    Mark  Count  Piece    Stock    Length  Ends
+    A         1  rail     40 tube     222  mitre 45°, mitre 45°
+    B         1  rail     40 tube      78  square, mitre 45°
+    C         1  rail     40 tube     300  mitre 45°, mitre 45°
+    D         1  upright  40 tube     700  mitre 45°, mitre 45°
+    E         1  upright  14 bar      166  square, square
+    F         1  upright  14 bar      289  square, square
+    G         1  upright  14 bar      620  square, square
+    H         1  upright  40 tube     660  square, mitre 45°
+    I         1  upright  40 tube     246  mitre 45°, mitre 45°
+
+    Places, from the gate's bottom left to each piece's
+    A  660 up  0 across
+    B  206 up  222 across
+    C    0 up  0 across
+    D    0 up  0 across
+    E  494 up  78 across
+    F   40 up  78 across
+    G   40 up  130 across
+    H   40 up  182 across
+    I    0 up  260 across
+
+    Welds    11 = mitres 5 + butt joints 6
+
+    """
+  check_sheet(rows, 340, 700, sheet)
+}
