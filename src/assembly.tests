@@ -172,6 +172,13 @@ fn check_gaps(sheet: Str, parts: [Part], max_gap: Int) {
   )
 }
 
+// Just one upright stands at each side of the gate.
+fn check_edges(parts: [Part], width: Int) {
+  uprights = parts.filter(part => part.is_upright)
+  expect uprights.count(upright => upright.left == 0) == 1
+  expect uprights.count(upright => upright.right == width) == 1
+}
+
 fn welds_named(sheet: Str, name: Str) -> Int {
   listed = sheet.cut_text("\nWelds").1 else panic("a sheet counts its welds")
   numbers_in(listed.cut_text(name).1 else return 0)[0]
@@ -316,6 +323,7 @@ pub fn check_assembly(sheet: Str, width: Int, height: Int, max_gap: Int) {
   expect (parts.map(part => part.left).min(), parts.map(part => part.right).max()) == (0, width)
   expect (parts.map(part => part.bottom).min(), parts.map(part => part.top).max()) == (0, height)
   check_gaps(sheet, parts, max_gap)
+  check_edges(parts, width)
   check_joints(sheet, parts)
   check_mitres(parts)
   check_finials(sheet, parts)

@@ -1,5 +1,6 @@
 // A gate whose columns and rows all have their places.
 import ./braces { check_panels, has_clear_panels }
+import ./edges { has_whole_edges }
 import ./fidelity { has_all_that_is_drawn, has_drawn_columns }
 import ./fitting { Fit, fills_opening, keeps_limit }
 import ./gate { Brace, Reach }
@@ -22,6 +23,7 @@ pub type Plan {
   pub readonly heights: Heights,
 }
   claim is_sound(@fit.gate) and has_clear_panels(@fit.gate)
+  claim has_whole_edges(@fit.gate.columns)
   claim fills_opening(@fit, @shop, @opening.width) and are_apart(@fit.edges)
   claim keeps_limit(@fit, @shop.max_gap)
   claim @heights.suit(@fit.gate, @shop) and @heights.fill(@opening.height)
