@@ -21,6 +21,9 @@ None.
 - A file holds one leaf, with at most one section, which is used at least once.
 - Each column of the drawing keeps to one stock, and so do each row's rails. A rail ends at a junction
   mark, marks can't touch, and every upright and rail has to be joined to the rest.
+- A break in the leftmost or rightmost column of uprights is refused at its first missing symbol, and
+  of several, the first in reading order is named. A symbol that can't be read where it is, such as a
+  mark with no upright, is named before a break. A break in an inner upright is measured as a gap.
 - A tube can't pass through a tube. A thin bar can pass through a thin rail, and then that rail's line
   in the list of holes ends with `(as wide as the stock: punch hot, or use deeper bar)`.
 - The hinge and latch clearances are used as the shop states them, even above the limit. The space

@@ -94,6 +94,8 @@ The hinges are on the left, and the drawing isn't to scale. `#` begins a comment
 | `[` `]` | on a line above or below the drawing, the section to repeat |
 | `150 up` `150 down` | after a row, the distance from the gate's bottom to its underside, or from the gate's top to its top. Other rows are spaced evenly. |
 
+The outermost upright on each side has to be one piece. It may be short, as on a stepped gate.
+
 The brackets go at two uprights that are drawn alike. What's between them is repeated as few times as
 keeps every gap within the limit, and rails and braces that span it are stretched. Then the uprights
 are spaced evenly. examples/dog-bars.gate has a section with short bars in it.
@@ -120,6 +122,7 @@ accepted.
 - **No gap is over the limit.** At any height, two listed uprights with only air between them are at
   most `max-gap` apart. Only the two stiles, the tubes at the gate's edges, are let off, where they
   stand alone above all the rails or below them all, as horns or feet.
+- **The edges are whole.** The outermost upright on each side is one piece.
 - **The widths add up.** The uprights are placed in whole millimeters, at their stock's width and
   without touching, from exactly the hinge clearance to exactly the latch clearance.
 - **A piece loses just the thickness of what it stops against.** It ends exactly at the face of a
@@ -159,5 +162,6 @@ three by three junctions in five mixes of stock, and for each example with any o
 - The shop has to check that a scroll or a finial has room in height and depth. Nothing here does,
   beyond its own row, and one in a brace's panel is accepted.
 - `max-gap` is only measured between two uprights. It doesn't cover the hinge and latch clearances, or
-  the space above or below a short outermost upright.
+  the space above or below a short outermost upright. That space takes in any break in the next
+  upright, at a height where nothing stands beyond it.
 - A drawing far beyond a real gate can take gigabytes, and time grows with the square of its rails.

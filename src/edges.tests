@@ -3,6 +3,7 @@ import ./assembly { check_assembly }
 import ./plan { Opening, plan_gate }
 import ./problem { Place }
 import ./report { sheet }
+import ./samples { drawing_refusal }
 import ./sketch
 
 // Draws a column from the top, with a row for each bit. Rails reach it in rows 1 and 5.
@@ -61,4 +62,9 @@ fn check_gate(left: Str, right: Str) {
 
   expect is_right
   check_assembly(text, 601, 900, 1000)
+}
+
+test "a finial doesn't fill a break" {
+  expect drawing_refusal(["*=T", "| |", "*=T", "^ |", "| |", "*=T"])
+    == "line 4, column 1: an outermost upright has to be one piece, and this one has a break"
 }

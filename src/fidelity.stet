@@ -27,6 +27,7 @@ pub spec fn has_drawn_uprights(sketch: Sketch, column: Column) -> Bool {
 pub spec fn is_as_drawn(sketch: Sketch, column: Column) -> Bool {
   has_drawn_junctions(sketch, column)
     and has_drawn_uprights(sketch, column)
+    and (any row in 0..sketch.rows.size { sketch.at(row, column.drawn_at) is :upright(_) })
     and (every row in 0..sketch.rows.size {
       if sketch.at(row, column.drawn_at) is :upright(stock) { stock == column.stock }
     })

@@ -146,16 +146,16 @@ fn check_slips(example: Str, slips: [(Int, u8)]) -> Bool {
 }
 
 test "a drawing with one slip is refused, or else still goes together" {
-  example = each(garden, dog_bars)
+  (example, harmless) = each((garden, 105), (dog_bars, 16))
   var accepted = 0
   for at in drawing_start(example)..example.size {
     for symbol in symbols.bytes {
-      if check_slips(example, [(at, symbol)]) { accepted += 1 }
+      if check_slips(example, [(at, symbol)]) and symbol != example[at] { accepted += 1 }
     }
   }
 
-  // Writing a character over itself accounts for less than one in each place.
-  expect accepted > example.size - drawing_start(example)
+  // That's how many of the slips draw another gate that can be built.
+  expect accepted == harmless
 }
 
 test "so does a drawing with several" (is_garden: Bool, slips: List<(u8, u8)>) {

@@ -2,6 +2,7 @@
 part proofs/tracing
 
 import ./braces { trace_braces }
+import ./edges { check_edges, edges_are_whole, has_whole_edges }
 import ./fidelity {
   has_all_that_is_drawn, has_drawn_bars_and_finials, has_drawn_scrolls, has_drawn_columns,
   has_drawn_rails, has_upright_metal, is_as_drawn, is_within,
@@ -44,6 +45,7 @@ fn check_neighbors(sketch: Sketch, row: Int, column: Int) {
     }
 
     if sides.all(side => sketch.at(row + side, column) is not :upright(_) | :mark(_)) {
+      check_edges(sketch)  // If it's a break that left this symbol on its own, name the break.
       fail place.problem("this upright isn't joined to the rest of the gate")
     }
   }
@@ -122,6 +124,8 @@ fn trace_column(sketch: Sketch, column: Int) -> Column? {
     invariant every done in 0..row {
       if sketch.at(done, column) is :upright(_) { steps[done] == :metal and stock is not none }
     }
+
+    invariant stock is none or any done in 0..row { sketch.at(done, column) is :upright(_) }
 
     cell = sketch.at(row, column)
     if cell is :upright(drawn) {
@@ -328,11 +332,12 @@ pub fn trace_gate(sketch: Sketch) -> Gate {
   }
 
   claim if succeeds { has_all_that_is_drawn(sketch, result) }
-  claim if succeeds { is_sound(result) }
+  claim if succeeds { is_sound(result) and has_whole_edges(result.columns) }
   claim if succeeds { result.row_count == sketch.rows.size }
 
   check_cells(sketch)
   columns = trace_columns(sketch)
+  check_edges(sketch)
   proof finds_bars_and_finials(sketch, columns)
   var rails = List<Rail>(), scrolls = List<Scroll>()
   for row in 0..sketch.rows.size {
@@ -358,6 +363,7 @@ pub fn trace_gate(sketch: Sketch) -> Gate {
     first_line: sketch.first_line,
   }
 
+  proof edges_are_whole(sketch, gate)
   gate.check_held_together()
   gate
 }
