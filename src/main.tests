@@ -229,3 +229,44 @@ test "a stepped gate with a break in an inner bar is accepted" with scenarios {
     """
   check_sheet(rows, 340, 700, sheet)
 }
+
+test "a brace on thin bars can't end in thin corners" with scenarios {
+  rows: List<Str> = [
+    "*=T=T=T=T=*",
+    "H | | | | H",
+    "T-+-+-+-+-T",
+    "H | | |/| H",
+    "H | | | | H",
+    "H | |/| | H",
+    "H | | | | H",
+    "H |/| | | H",
+    "T-+-+-+-+-T",
+    "H | | | | H",
+    "*=T=T=T=T=*",
+    "    [ ]",
+  ]
+  check_refused(
+    rows,
+    1000,
+    1200,
+    "line 9, column 9: the brace from this corner lies on thin bars, so it needs tube at each end",
+  )
+}
+
+test "nor can just one of its ends" with scenarios {
+  rows: List<Str> = [
+    `*=T=T=T=*`,
+    `H |\| | H`,
+    `H | | | H`,
+    `H | |\| H`,
+    `T-+-+-+-T`,
+    `H | | | H`,
+    `*=T=T=T=*`,
+  ]
+  check_refused(
+    rows,
+    500,
+    900,
+    "line 7, column 3: the brace from this corner lies on thin bars, so it needs tube at each end",
+  )
+}
