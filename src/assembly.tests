@@ -278,7 +278,8 @@ fn Diagonal.crosses(self, upright: Part) -> Bool {
   sides[0] <= 0 <= sides[1]
 }
 
-// A brace sits in a corner at each end, and there's nothing in its panel but thin uprights.
+// A brace sits in a corner at each end, and there's nothing in its panel but thin uprights. If it
+// lies on any, it needs tube to be welded to.
 fn check_braces(sheet: Str, parts: [Part]) {
   braces = diagonals_of(sheet, parts)
   var crossings = 0
@@ -297,6 +298,13 @@ fn check_braces(sheet: Str, parts: [Part]) {
     })
 
     expect inside.all(part => part.is_upright and not part.is_tube)
+    if not inside.is_empty() {
+      tubes = parts.filter(part => part.is_tube)
+      expect is_solid(tubes, low.0 + low.1, brace.bottom)
+        or is_solid(tubes, low.0, brace.bottom - 1)
+      expect is_solid(tubes, high.0 + high.1, brace.top - 1) or is_solid(tubes, high.0, brace.top)
+    }
+
     crossings += inside.count(upright => brace.crosses(upright))
   }
 

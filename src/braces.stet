@@ -161,6 +161,41 @@ pub spec fn has_clear_panels(gate: Gate) -> Bool {
   }
 }
 
+// Says that some part of a thin upright is inside a brace's panel.
+spec fn lies_on_thin_bar(columns: [Column], brace: Brace) -> Bool {
+  any index, column in columns {
+    brace.reach.from < index < brace.reach.to
+      and column.stock is :bar
+      and any upright in column.uprights {
+        upright.top < brace.bottom and brace.top < upright.bottom
+      }
+  }
+}
+
+// Says that an upright or a rail of tube reaches the place where this row and column cross.
+spec fn meets_tube(gate: Gate, row: Int, index: Int) -> Bool {
+  (gate.columns.get(index) is some(column)
+      and column.stock is :tube
+      and any upright in column.uprights { upright.top <= row <= upright.bottom })
+    or any rail in gate.rails {
+      rail.stock is :tube and rail.row == row and rail.reach.from <= index <= rail.reach.to
+    }
+}
+
+// Says that each brace which lies on a thin bar meets tube at both ends.
+pub spec fn has_weldable_braces(gate: Gate) -> Bool {
+  every brace in gate.braces {
+    (left, right) = (brace.reach.from, brace.reach.to)
+    if lies_on_thin_bar(gate.columns, brace) {
+      if brace.slope is :falling {
+        meets_tube(gate, brace.top, left) and meets_tube(gate, brace.bottom, right)
+      } else {
+        meets_tube(gate, brace.bottom, left) and meets_tube(gate, brace.top, right)
+      }
+    }
+  }
+}
+
 // Returns each row and bay that a rail crosses.
 fn railed_bays(rails: [Rail]) -> Set<(Int, Int)> {
   claim every row: Int, bay: Int {

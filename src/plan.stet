@@ -1,5 +1,5 @@
 // A gate whose columns and rows all have their places.
-import ./braces { check_panels, has_clear_panels }
+import ./braces { check_panels, has_clear_panels, has_weldable_braces }
 import ./edges { has_whole_edges }
 import ./fidelity { has_all_that_is_drawn, has_drawn_columns }
 import ./fitting { Fit, fills_opening, keeps_limit }
@@ -24,6 +24,7 @@ pub type Plan {
 }
   claim is_sound(@fit.gate) and has_clear_panels(@fit.gate)
   claim has_whole_edges(@fit.gate.columns)
+  claim has_weldable_braces(@fit.gate)
   claim fills_opening(@fit, @shop, @opening.width) and are_apart(@fit.edges)
   claim keeps_limit(@fit, @shop.max_gap)
   claim @heights.suit(@fit.gate, @shop) and @heights.fill(@opening.height)
