@@ -47,6 +47,9 @@ None.
 - A brace lies against the thin bars, a `/` in front and a `\` behind, and is welded to each one that
   its center line crosses once it's fitted. Its panel can't hold a rail, a tube or a brace that slopes
   the same way, or be narrower or lower than the brace is wide.
+- A brace that has a thin upright in its panel, and a corner of two thin bars at either end, is refused
+  at its top corner. One whose panel holds no upright may end in thin corners, even where it crosses
+  another brace. A finial doesn't count as part of its upright for this.
 - A brace's length is rounded down, and a scroll's strip up. Angles are given to a tenth of a degree,
   and a hole's center to half a millimeter.
 - Each joint is one weld, however many sides it has. A scroll takes two, and a finial one.

@@ -94,7 +94,8 @@ The hinges are on the left, and the drawing isn't to scale. `#` begins a comment
 | `[` `]` | on a line above or below the drawing, the section to repeat |
 | `150 up` `150 down` | after a row, the distance from the gate's bottom to its underside, or from the gate's top to its top. Other rows are spaced evenly. |
 
-The outermost upright on each side has to be one piece. It may be short, as on a stepped gate.
+The outermost upright on each side has to be one piece. It may be short, as on a stepped gate. A
+brace with any part of a thin upright in its panel needs tube at each end, as the rail or the upright.
 
 The brackets go at two uprights that are drawn alike. What's between them is repeated as few times as
 keeps every gap within the limit, and rails and braces that span it are stretched. Then the uprights
@@ -134,7 +135,8 @@ accepted.
   stretches what spans it and moves what's after it. The list has one piece for each part of the
   result, and each is counted once when like pieces are given a mark.
 - **A brace fits its panel.** It's the diagonal, rounded down. The panel is at least as wide and high
-  as the brace is wide, and holds no rail, no tube and no other brace that slopes the same way.
+  as the brace is wide, and holds no rail, no tube and no other brace that slopes the same way. If
+  any part of a thin upright is in it, an upright or a rail of tube is at each end of the brace.
 - **A scroll fills its gap,** at the middle of its row, and its strip is the shop's percentage of that
   gap, rounded up. Its middle is above the gate's bottom and below its top.
 - **No sheet is printed for a drawing that's refused.**

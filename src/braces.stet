@@ -5,7 +5,7 @@ import ./fidelity { has_brace_at, has_drawn_braces, has_drawn_columns, is_on, sh
 import ./gate { Brace, Column, Gate, Rail, Reach, are_in_order, column_number }
 import ./junction { junction_at }
 import ./sketch { Cell, Sketch, Slope }
-import ./soundness { has_rail_in }
+import ./soundness { has_rail_in, is_sound }
 
 fn is_part_of(cell: Cell, slope: Slope) -> Bool { cell == :brace(slope) or cell is :crossing }
 
@@ -285,6 +285,44 @@ pub fn check_panels(gate: Gate) {
 
       check_bay(gate, railed, brace, bay)
       take_bay(gate, edit braced, brace, bay)
+    }
+  }
+}
+
+fn has_thin_bar_in_panel(gate: Gate, brace: Brace) -> Bool {
+  claim result == lies_on_thin_bar(gate.columns, brace)
+
+  gate.columns[brace.reach.from + 1..brace.reach.to].any(column => {
+    column.stock is :bar
+      and column.uprights.any(upright => upright.top < brace.bottom and brace.top < upright.bottom)
+  })
+}
+
+fn is_tube_corner(gate: Gate, row: Int, index: Int) -> Bool {
+  proved require is_sound(gate)
+  claim if result { meets_tube(gate, row, index) }
+
+  arms = gate.columns[index].junctions[row]?.arms else panic("a brace ends at a junction mark")
+  (arms.up else arms.down) == :tube or (arms.left else arms.right) == :tube
+}
+
+// A brace that lies on the faces of thin bars would only touch a corner of thin bars along an edge.
+pub fn check_brace_ends(gate: Gate) {
+  proved require is_sound(gate)
+  claim if succeeds { has_weldable_braces(gate) }
+
+  for brace in gate.braces {
+    if not has_thin_bar_in_panel(gate, brace) { continue }
+    (left_row, right_row) = if brace.slope is :falling {
+      (brace.top, brace.bottom)
+    } else {
+      (brace.bottom, brace.top)
+    }
+
+    if not (is_tube_corner(gate, left_row, brace.reach.from)
+        and is_tube_corner(gate, right_row, brace.reach.to)) {
+      fail gate.brace_place(brace)
+        .problem("the brace from this corner lies on thin bars, so it needs tube at each end")
     }
   }
 }

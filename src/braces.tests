@@ -120,3 +120,18 @@ test "a gate is only planned if its panels are clear" {
   expect refusal(() => { _ = reaches(rows, 448) }) == panel_refusal(rows)
   expect panel_refusal(rows) != "accepted"
 }
+
+test "a finial in a brace's panel doesn't call for tube at its ends" {
+  rows: List<Str> = [
+    `*-----*`,
+    `|\    |`,
+    `| \   |`,
+    `|  \  |`,
+    `|   \ |`,
+    `| ^  \|`,
+    `| | *-T`,
+    `| | | |`,
+    `*-T-T-*`,
+  ]
+  expect reaches(rows, 160) == [(0, 3)]
+}

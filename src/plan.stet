@@ -1,5 +1,5 @@
 // A gate whose columns and rows all have their places.
-import ./braces { check_panels, has_clear_panels, has_weldable_braces }
+import ./braces { check_brace_ends, check_panels, has_clear_panels, has_weldable_braces }
 import ./edges { has_whole_edges }
 import ./fidelity { has_all_that_is_drawn, has_drawn_columns }
 import ./fitting { Fit, fills_opening, keeps_limit }
@@ -72,6 +72,7 @@ pub fn plan_gate(sketch: Sketch, opening: Opening) -> Plan {
   // Repeating can add a loose upright, or put a tube in a brace's way, so these check the result.
   fit.gate.check_held_together()
   check_panels(fit.gate)
+  check_brace_ends(fit.gate)
   proof neighbors_are_enough(fit.edges)
   plan = Plan { shop: sketch.shop, opening, fit, heights }
   for brace in plan.fit.gate.braces {

@@ -37,6 +37,7 @@ pub spec fn has_its_uprights(column: Column) -> Bool {
     if junction_in(column, row) is some(met) {
       met.is_proper()
         and (met.arms.up is none or met.arms.up == column.stock)
+        and (met.arms.down is none or met.arms.down == column.stock)
         and (if met.arms.up is not none {
           any upright in column.uprights { upright.top < row <= upright.bottom }
         })
@@ -111,7 +112,8 @@ pub spec fn has_one_stock_per_row(rails: [Rail]) -> Bool {
 pub spec fn has_stock_of_its_arms(columns: [Column], rail: Rail) -> Bool {
   every column in columns {
     if junction_in(column, rail.row) is some(met) {
-      met.arms.left is none or met.arms.left == rail.stock
+      (met.arms.left is none or met.arms.left == rail.stock)
+        and (met.arms.right is none or met.arms.right == rail.stock)
     }
   }
 }
