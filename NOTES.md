@@ -24,8 +24,7 @@ None.
 - A break in the leftmost or rightmost column of uprights is refused at its first missing symbol, and
   of several, the first in reading order is named. A symbol that can't be read where it is, such as a
   mark with no upright, is named before a break. A break in an inner upright is measured as a gap.
-- A tube can't pass through a tube. A thin bar can pass through a thin rail, and then that rail's line
-  in the list of holes ends with `(as wide as the stock: punch hot, or use deeper bar)`.
+- A tube can't pass through a tube. A thin bar can pass through a thin rail, and the sheet warns of it.
 - The hinge and latch clearances are used as the shop states them, even above the limit. The space
   above or below a short outermost upright isn't measured.
 - The limit holds among spears, and beside the horn or foot of a middle tube. Only the two stiles, the

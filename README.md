@@ -74,9 +74,12 @@ H   955 up  264, 711 across (the height is to its middle)
 Welds    59 = mitres 4 + butt joints 9 + holes 14 + finials 7 + scroll sides 16 + brace ends 2 + brace crossings 7
 ```
 
-Lengths go to the long points, and angles are measured from a square cut. It exits with 1 if the
-drawing is wrong or can't be fitted, with 2 for a bad command line or a file that can't be read, and
-with 3 if output was lost.
+Lengths go to the long points, and angles are measured from a square cut. A drill would cut a thin
+rail in two, so its line in the list of holes ends with
+`(as wide as the stock: punch hot, or use deeper bar)`.
+
+It exits with 1 if the drawing is wrong or can't be fitted, with 2 for a bad command line or a file
+that can't be read, and with 3 if output was lost.
 
 ## Drawing a gate
 The hinges are on the left, and the drawing isn't to scale. `#` begins a comment.

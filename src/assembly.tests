@@ -50,7 +50,15 @@ fn entries_of(sheet: Str) -> List<Entry> {
     [mark, count, name, stock, length, ends] = cut else panic("the table has six columns")
     var holes = List<Int>()
     for row in drilled.filter(row => row[0] == mark) {
-      for hole in row[1].split_text(", ") {
+      (centers, note) = row[1].cut_text(" (")
+      expect (note else "")
+        == if stock.ends_with("bar") {
+          "as wide as the stock: punch hot, or use deeper bar)"
+        } else {
+          ""
+        }
+
+      for hole in centers.split_text(", ") {
         holes.push(2 * numbers_in(hole.cut('.').0)[0] + if hole.ends_with(".5") { 1 } else { 0 })
       }
     }

@@ -270,3 +270,127 @@ test "nor can just one of its ends" with scenarios {
     "line 7, column 3: the brace from this corner lies on thin bars, so it needs tube at each end",
   )
 }
+
+test "a brace needs only one tube at each end, and holes in a thin rail get a note" with scenarios {
+  rows: List<Str> = [
+    "*=T=T=T=*",
+    "H |/| | H",
+    "H | | | H",
+    "H/| | | H",
+    "T-+-+-+-T",
+    "H | | | H",
+    "*=T=T=T=*",
+  ]
+  sheet = """
+    Gate     460 mm wide and 900 mm high
+    Opening  500 = hinge 30 + uprights 122 + gaps 338 + latch 10
+    Gaps     85, 84, 85, 84
+    Widest   85 at any height, with a limit of 100
+
+    Mark  Count  Piece              Stock     Length  Ends
+    A         2  rail               40 tube      460  mitre 45°, mitre 45°
+    B         1  rail               14 bar       380  square, square
+    C         2  upright            40 tube      900  mitre 45°, mitre 45°
+    D         3  upright            14 bar       820  square, square
+    E         1  brace /, in front  25 brace     567  each a point, 18.8° at rail and 71.2° at upright
+
+    Holes for 14 bar, to their centers from the left or bottom end
+    B  92, 190, 289 (as wide as the stock: punch hot, or use deeper bar)
+
+    Places, from the gate's bottom left to each piece's
+    A  860 up  0 across
+    A    0 up  0 across
+    B  309 up  40 across
+    C    0 up  0, 420 across
+    D   40 up  125, 223, 322 across
+    E  323 up  40 across
+
+    Welds    18 = mitres 4 + butt joints 8 + holes 3 + brace ends 2 + brace crossings 1
+
+    """
+  check_sheet(rows, 500, 900, sheet)
+}
+
+test "a brace with no upright in its panel may end in thin corners" with scenarios {
+  rows: List<Str> = [
+    "*==T==T==*",
+    "H  |  |  H",
+    "T--+--+--T  150 down",
+    "H  | /|  H",
+    "H  |/ |  H",
+    "T--+--+--T  270 down",
+    "H  |  |  H",
+    "*==T==T==*",
+    "   [  ]",
+  ]
+  sheet = """
+    Gate     560 mm wide and 900 mm high, with the marked section 3 times
+    Opening  600 = hinge 30 + uprights 136 + gaps 424 + latch 10
+    Gaps     85, 85, 84, 85, 85
+    Widest   85 at any height, with a limit of 100
+
+    Mark  Count  Piece              Stock     Length  Ends
+    A         2  rail               40 tube      560  mitre 45°, mitre 45°
+    B         2  rail               14 bar       480  square, square
+    C         2  upright            40 tube      900  mitre 45°, mitre 45°
+    D         4  upright            14 bar       820  square, square
+    E         2  brace /, in front  25 brace     135  each a point, 38.7° at rail and 51.3° at upright
+    F         1  brace /, in front  25 brace     135  each a point, 38.4° at rail and 51.6° at upright
+
+    Holes for 14 bar, to their centers from the left or bottom end
+    B  92, 191, 289, 388 (as wide as the stock: punch hot, or use deeper bar)
+
+    Places, from the gate's bottom left to each piece's
+    A  860 up  0 across
+    A    0 up  0 across
+    B  736 up  40 across
+    B  616 up  40 across
+    C    0 up  0, 520 across
+    D   40 up  125, 224, 322, 421 across
+    E  630 up  139, 336 across
+    F  630 up  238 across
+
+    Welds    30 = mitres 4 + butt joints 12 + holes 8 + brace ends 6
+
+    """
+  check_sheet(rows, 600, 900, sheet)
+}
+
+test "a hole in an upright tube gets no note" with scenarios {
+  rows: List<Str> = [
+    "*=T=T=T=*",
+    "H | H | H",
+    "T-T-+-T-T",
+    "H | H | H",
+    "*=T=T=T=*",
+  ]
+  sheet = """
+    Gate     460 mm wide and 900 mm high
+    Opening  500 = hinge 30 + uprights 148 + gaps 312 + latch 10
+    Gaps     78, 78, 78, 78
+    Widest   78 at any height, with a limit of 100
+
+    Mark  Count  Piece    Stock    Length  Ends
+    A         2  rail     40 tube     460  mitre 45°, mitre 45°
+    B         1  rail     14 bar      380  square, square
+    C         2  upright  40 tube     900  mitre 45°, mitre 45°
+    D         4  upright  14 bar      403  square, square
+    E         1  upright  40 tube     820  square, square
+
+    Holes for 14 bar, to their centers from the left or bottom end
+    E  410
+
+    Places, from the gate's bottom left to each piece's
+    A  860 up  0 across
+    A    0 up  0 across
+    B  443 up  40 across
+    C    0 up  0, 420 across
+    D  457 up  118, 328 across
+    D   40 up  118, 328 across
+    E   40 up  210 across
+
+    Welds    17 = mitres 4 + butt joints 12 + holes 1
+
+    """
+  check_sheet(rows, 500, 900, sheet)
+}

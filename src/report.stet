@@ -124,7 +124,10 @@ fn hole_section(batches: [Batch], shop: Shop) -> Text? {
   var rows = List<List<Text>>()
   for batch in batches {
     holes = batch.cut.holes
-    if not holes.is_empty() { rows.push([batch.mark, holes.map(halves_text).join(", ")]) }
+    if holes.is_empty() { continue }
+    is_thin = batch.cut.kind is :rail(:bar)  // A thin upright is never drilled.
+    note = if is_thin { " (as wide as the stock: punch hot, or use deeper bar)" } else { "" }
+    rows.push([batch.mark, holes.map(halves_text).join(", ") + note])
   }
 
   if rows.is_empty() { return none }
