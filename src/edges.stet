@@ -65,6 +65,8 @@ proof fn is_one_piece(sketch: Sketch, gate: Gate, index: Int) {
   column = gate.columns[index]
   prove column.uprights.size > 0
   prove is_drawn_whole(sketch, column.drawn_at)
+
+  // Two pieces would have to meet at a rail that goes on to both sides.
   if column.uprights.size > 1 {
     (upper, lower) = (column.uprights[0], column.uprights[1])
     prove has_upright_metal(sketch, upper.bottom, column.drawn_at)

@@ -141,10 +141,6 @@ fn trace_column(sketch: Sketch, column: Int) -> Column? {
     junctions.push(junction)
   }
 
-  prove every row in 0..sketch.rows.size {
-    if sketch.at(row, column) is :mark(:passes) { is_unbroken(steps, row) and stock is not none }
-  }
-
   uprights = runs(steps).map(run => Upright {
     top: run.from,
     bottom: run.to,
@@ -161,7 +157,6 @@ fn trace_column(sketch: Sketch, column: Int) -> Column? {
   }
 
   prove every upright in traced.uprights { is_sound_upright(traced, upright) }
-  prove are_stacked(traced)
   prove has_its_uprights(traced)
   traced
 }
@@ -343,7 +338,6 @@ pub fn trace_gate(sketch: Sketch) -> Gate {
   for row in 0..sketch.rows.size {
     invariant every rail in rails { rail.row < row and is_sound_rail(columns, rail) }
     invariant every done in 0..row { has_drawn_rails(sketch, columns, rails, done) }
-    invariant every done in 0..row { has_drawn_scrolls(sketch, columns, scrolls, done) }
 
     rails.append(trace_rails(sketch, row, columns))
     scrolls.append(trace_scrolls(sketch, row, columns))

@@ -196,9 +196,6 @@ proof fn rails_are_clear(plan: Plan, one: Rail, piece: Piece, other: Rail, later
   require comes_before(one, other)
   claim are_clear(plan, piece, later)
 
-  rail_spans(plan, piece, one, one.reach.to)
-  rail_spans(plan, later, other, other.reach.from)
-
   // Two rails only share a column where both stop against its upright.
   if one.row == other.row and one.reach.to >= other.reach.from {
     prove one.reach.to == other.reach.from and joint_at(plan, one.row, one.reach.to) == :rail_stops
@@ -215,8 +212,10 @@ proof fn rail_clears_upright(plan: Plan, rail: Rail, piece: Piece, one: Standing
   rail_spans(plan, piece, rail, index)
   upright_spans(plan, later, one.index, one.upright, row)
   if one.index != index {
+    // The upright is off one end of the rail.
     columns_are_apart(plan, min(index, one.index), max(index, one.index))
   } else if rail.row != row {
+    // The rail is above the upright, or below it.
     rows_are_apart(plan, min(row, rail.row), max(row, rail.row))
   } else {
     prove joint_at(plan, row, index) is not none and 0 <= row < plan.fit.gate.row_count
