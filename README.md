@@ -144,12 +144,12 @@ accepted.
   gap, rounded up. Its middle is above the gate's bottom and below its top.
 - **No sheet is printed for a drawing that's refused.**
 
-Most of these are claims on `plan_gate` and `pieces_of`. Their terms are in src/fidelity.stet,
-src/listing.stet and src/fit_up.stet. They look up a symbol in the grid by `Sketch.at`, as the code
-does, and that is only tested.
+Most of these are claims on `Plan`, `plan_gate` and `pieces_of`. Their terms are in src/fidelity.stet,
+src/listing.stet, src/fit_up.stet, src/edges.stet and src/braces.stet. They look up a symbol in the
+grid by `Sketch.at`, as the code does, and that is only tested.
 
 These are only tested:
-- Reading the file, and turning the list into the sheet's text.
+- Reading the file, and turning the list into the sheet's text, with its note on wide holes.
 - The angles of mitres and points, which way a mitre slopes, and the count of welds.
 - That a brace has an upright and a rail at each end, that a scroll has nothing in its way, and that
   no brace or scroll is added to those drawn.
@@ -161,7 +161,8 @@ These are only tested:
 
 The tests lay out every piece from the text of a printed sheet, and measure the joints, holes, angles,
 gaps and welds. They do that for generated gates with bars, braces and scrolls, for every frame of
-three by three junctions in five mixes of stock, and for each example with any one symbol changed.
+three by three junctions in five mixes of stock, for every pair of edges seven rows high, for a braced
+panel in every mix of stock, and for each example with any one symbol changed.
 
 ## Limits
 - The shop has to check that a scroll or a finial has room in height and depth. Nothing here does,
