@@ -172,7 +172,7 @@ spec fn is_inside(plan: Plan, piece: Piece, width: Int, height: Int) -> Bool {
       0 <= along.low < along.high <= height and 0 <= beside.low and beside.high <= width
     :rail(_) => 0 <= along.low < along.high <= width and 0 <= beside.low and beside.high <= height
     :scroll(_, _) => 0 < piece.up < height
-    :brace(_, _) => true
+    :brace(_, _, _) => true
   }
 }
 

@@ -2,7 +2,7 @@
 // to suit. This is written apart from pieces.stet, so that a slip there can't change it too.
 import ./gate { Brace, Column, Rail, Scroll, Upright }
 import ./junction { Joint }
-import ./pieces { End, Piece }
+import ./pieces { Cut, End, Piece }
 import ./plan { Plan }
 import ./soundness { junction_in }
 
@@ -116,7 +116,10 @@ pub spec fn is_piece_for_brace(plan: Plan, brace: Brace, piece: Piece) -> Bool {
   width = column_edges(plan, brace.reach.to).low - piece.across
   height = row_edges(plan, brace.top).low - piece.up
   length = piece.cut.length
-  piece.cut.kind == :brace(brace.slope, size: brace.size)
+  piece.cut.kind is :brace(slope, face, size)
+    and slope == brace.slope
+    and (face is :front) == (brace.slope is :rising)
+    and size == brace.size
     and piece.across == column_edges(plan, brace.reach.from).high
     and piece.up == row_edges(plan, brace.bottom).high
     and length * length <= width * width + height * height < (length + 1) * (length + 1)
@@ -159,4 +162,14 @@ pub spec fn lists_each_piece(plan: Plan, pieces: [Piece]) -> Bool {
     and every at, scroll in gate.scrolls {
       is_piece_for_scroll(plan, scroll, pieces[first_scroll + at])
     }
+}
+
+// Says that two pieces are cut and placed alike, except that a brace slopes the other way.
+pub spec fn is_mirror_image(piece: Piece, image: Piece) -> Bool {
+  :brace(slope, face, size) = piece.cut.kind else return image == piece
+  image.cut.kind is :brace(new_slope, new_face, new_size)
+    and new_slope != slope
+    and new_face == face
+    and new_size == size
+    and piece == Piece { ..image, cut: Cut { ..image.cut, kind: piece.cut.kind } }
 }

@@ -6,7 +6,7 @@ import ./fit_up {
 import ./gate { Brace, Rail, Scroll, Upright }
 import ./junction { Joint, Junction }
 import ./listing {
-  Edges, column_edges, joint_at, row_edges, is_piece_for_brace, is_piece_for_rail,
+  Edges, column_edges, joint_at, row_edges, is_piece_for_brace, is_piece_for_rail, is_mirror_image,
   is_piece_for_scroll, is_piece_for_upright, lists_each_piece, uprights_in,
 }
 import ./plan { Plan }
@@ -20,18 +20,21 @@ pub type Angle = Int
 // A point has two cuts that meet on the center line, so that it sits in a corner.
 pub type End = square | mitre(Angle) | point(at_rail: Angle, at_upright: Angle)
 
+// The side of the thin bars that a brace lies on, as it's seen from the road.
+pub type Face = front | behind
+
 pub type Kind =
   | upright(Stock)
   | rail(Stock)
   | scroll(ScrollShape, width: Int)
-  | brace(Slope, size: Int)
+  | brace(Slope, Face, size: Int)
 
 // All that's done to a piece before it goes into the gate, so pieces with the same Cut are
 // interchangeable.
 pub data Cut {
   kind: Kind,
   length: Int,                        // to the long points
-  ends: (End, End),                   // the left or bottom one first
+  ends: (End, End),                   // the one on the hinge side, or the bottom one, first
   has_parallel_mitres: Bool = false,  // and not leaning toward each other, as in a picture frame
   has_finial: Bool = false,
   holes: List<HalfMillimeters> = [],  // to each center, from the first end
@@ -253,7 +256,11 @@ fn brace_piece(plan: Plan, brace: Brace) -> Piece {
   at_rail = angle_of(width, height)
   point = End.point(at_rail: at_rail, at_upright: 900 - at_rail)
   cut = Cut {
-    kind: :brace(brace.slope, size: brace.size),
+    kind: :brace(
+      brace.slope,
+      if brace.slope is :rising { :front } else { :behind },
+      size: brace.size,
+    ),
     length: diagonal(width, height),
     ends: (point, point),
   }
@@ -300,4 +307,14 @@ pub fn pieces_of(plan: Plan) -> List<Piece> {
   pieces.append(plan.fit.gate.braces.map(brace => brace_piece(plan, brace)))
   pieces.append(plan.fit.gate.scrolls.map(scroll => scroll_piece(plan, scroll)))
   pieces
+}
+
+// Returns this piece for a leaf that's hinged on the right. Everything is measured from the hinge
+// side, so only a brace changes. It stays on its face, so that a pair matches from the road.
+pub fn Piece.mirrored(self) -> Piece {
+  claim is_mirror_image(self, result)
+
+  :brace(slope, face, size) = @cut.kind else return self
+  kind = Kind.brace(if slope is :rising { :falling } else { :rising }, face, size: size)
+  Piece { ..self, cut: Cut { ..@cut, kind } }
 }

@@ -79,7 +79,7 @@ test "a brace is the diagonal of its panel, with a point at each end" {
   // The panel is 60 by 80.
   point = End.point(at_rail: 369, at_upright: 531)
   expect pieces_of(plan_of(["*=*", "H/H", "*=*"], 180, 160)).last() == Piece {
-    cut: Cut { kind: :brace(:rising, size: 25), length: 100, ends: (point, point) },
+    cut: Cut { kind: :brace(:rising, :front, size: 25), length: 100, ends: (point, point) },
     across: 40,
     up: 40,
   }
@@ -93,4 +93,14 @@ test "a panel that's narrower or lower than its brace is wide is refused" {
   expect panel_refusal(144, 160) == "{too_small} 24 by 80 mm"
   expect panel_refusal(180, 104) == "{too_small} 60 by 24 mm"
   expect panel_refusal(145, 105) == "accepted"
+}
+
+test "in a mirrored leaf only the braces change, and each stays on its face" {
+  pieces = pieces_of(plan_of([`*===*`, `H\ /H`, `H X H`, `H/ \H`, `*===*`], 180, 160))
+  mirrored = pieces.map(piece => piece.mirrored())
+  expect mirrored[..4] == pieces[..4]
+  expect pieces[4..].map(piece => piece.cut.kind)
+    == [:brace(:falling, :behind, size: 25), :brace(:rising, :front, size: 25)]
+  expect mirrored[4..].map(piece => piece.cut.kind)
+    == [:brace(:rising, :behind, size: 25), :brace(:falling, :front, size: 25)]
 }

@@ -72,8 +72,10 @@ fn names(kind: Kind, shop: Shop) -> (Text, Text) {
   match kind {
     :upright(stock) => ("upright", "{shop.width(stock)} {stock.name}")
     :rail(stock) => ("rail", "{shop.width(stock)} {stock.name}")
-    :brace(:rising, size) => ("brace /, in front", "{size} brace")
-    :brace(:falling, size) => ("brace \\, behind", "{size} brace")
+    :brace(slope, face, size) => {
+      slash = if slope is :rising { "/" } else { "\\" }
+      ("brace {slash}, {if face is :front { "in front" } else { "behind" }}", "{size} brace")
+    }
     :scroll(shape, width) => ("{shape.title}, {width} wide", "strip")
   }
 }

@@ -256,7 +256,7 @@ proof fn is_brace_or_scroll(plan: Plan, pieces: [Piece], at: Int) {
 
   require lists_each_piece(plan, pieces) and brace >= 0 and at < pieces.size
 
-  claim pieces[at].cut.kind is :brace(_, _) | :scroll(_, _)
+  claim pieces[at].cut.kind is :brace(_, _, _) | :scroll(_, _)
 }
 
 proof fn piece_is_inside(plan: Plan, pieces: [Piece], at: Int) {
