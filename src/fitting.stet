@@ -87,6 +87,12 @@ fn column_widths(gate: Gate, shop: Shop) -> List<Int> {
   gate.columns.map(column => Int(shop.width(column.stock)))
 }
 
+// A gate's width when each of its bays is a millimeter.
+pub fn least_width(gate: Gate, shop: Shop) -> Int {
+  whole = all_bays(column_widths(gate, shop))
+  whole.metal + whole.count
+}
+
 // Returns how many more copies of the section it takes to bring this gap within the limit, or none
 // if the opening fills up first. More copies never put an upright into the gap, so no smaller
 // number can work, and those gates needn't be built.
@@ -130,7 +136,7 @@ pub fn fit(drawn: Gate, section: Section?, shop: Shop, opening: Millimeters) -> 
     widths = column_widths(gate, shop)
     whole = all_bays(widths)
     edges = spread(widths, room) else {
-      least = shop.hinge + whole.metal + whole.count + shop.latch
+      least = shop.hinge + least_width(gate, shop) + shop.latch
       fail Problem { message: "the gate needs an opening of at least {least} mm" }
     }
 

@@ -5,8 +5,12 @@ import ./gate { Column, Gate }
 // The clear space between two columns, at one level.
 pub data Gap { level: Int, left: Int, right: Int }
 
-fn stands_at(column: Column, level: Int) -> Bool {
+pub fn stands_at(column: Column, level: Int) -> Bool {
   column.uprights.any(upright => 2 * upright.top <= level <= 2 * upright.bottom)
+}
+
+pub fn is_outside_rails(gate: Gate, level: Int) -> Bool {
+  not (2 * gate.rails[0].row <= level <= 2 * gate.rails[gate.rails.size - 1].row)
 }
 
 // The stiles are tubes at the gate's two edges. Above all the rails they're horns, and below them
@@ -16,7 +20,7 @@ fn are_horns_or_feet(gate: Gate, gap: Gap) -> Bool {
     and gap.right == gate.columns.size - 1
     and gate.columns[gap.left].stock is :tube
     and gate.columns[gap.right].stock is :tube
-    and not (2 * gate.rails[0].row <= gap.level <= 2 * gate.rails[gate.rails.size - 1].row)
+    and is_outside_rails(gate, gap.level)
 }
 
 // Returns the space that the limit lets off, if the stiles stand alone as horns or feet anywhere.

@@ -1,5 +1,6 @@
 // Helpers that the tests share.
 import ./gate { Gate }
+import ./pair { Pair, plan_pair }
 import ./plan { Opening, Plan, plan_gate }
 import ./problem { Problem }
 import ./shop { Millimeters }
@@ -25,4 +26,8 @@ pub fn drawing_refusal(rows: [Str]) -> Text {
 
 pub fn plan_of(rows: [Str], width: Millimeters, height: Millimeters) -> Plan {
   plan_gate(sketch_of(rows), Opening { width, height })
+}
+
+pub fn pair_of(rows: [Str], width: Millimeters) -> Pair {
+  plan_pair(sketch_of(rows), Opening { width, height: 1000 })
 }

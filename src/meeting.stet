@@ -1,0 +1,77 @@
+// Measures across the meeting of two leaves, at every level. Each leaf's columns are numbered from
+// its own hinge, so the last ones face each other.
+import ./fitting { Fit }
+import ./gaps { has_metal, is_outside_rails, stands_at }
+import ./gate { Gate }
+
+// Says that this column's upright is the nearest to the meeting, at this level.
+pub spec fn is_last_at(gate: Gate, level: Int, index: Int) -> Bool {
+  0 <= index < gate.columns.size
+    and has_metal(gate.columns[index], level)
+    and every later in index + 1..gate.columns.size { not has_metal(gate.columns[later], level) }
+}
+
+// Says that this is the hinge stile, above all the rails or below them all.
+pub spec fn is_hinge_horn(gate: Gate, level: Int, index: Int) -> Bool {
+  index == 0
+    and gate.columns.first()?.stock == :tube
+    and not (gate.rails.size > 0
+      and 2 * gate.rails[0].row <= level <= 2 * gate.rails[gate.rails.size - 1].row)
+}
+
+pub spec fn keeps_limit_across(left: Fit, meeting: Int, right: Fit, limit: Int) -> Bool {
+  left.edges.size == left.gate.columns.size
+    and right.edges.size == right.gate.columns.size
+    and every level: Int, one: Int, other: Int {
+      if 0 <= level < 2 * left.gate.row_count
+          and is_last_at(left.gate, level, one)
+          and is_last_at(right.gate, level, other)
+          and not (is_hinge_horn(left.gate, level, one)
+            and is_hinge_horn(right.gate, level, other)) {
+        (left.edges[left.edges.size - 1].end - left.edges[one].end)
+            + meeting
+            + (right.edges[right.edges.size - 1].end - right.edges[other].end)
+          <= limit
+      }
+    }
+}
+
+// The clear space from the left leaf's last upright to the right leaf's first, at one level.
+pub data Across { width: Int, is_let_off: Bool }
+
+// The clear space from a leaf's last upright at this level to its latch edge.
+fn to_latch_edge(leaf: Fit, level: Int) -> Across? {
+  last = try leaf.gate.columns.find_last_where(column => stands_at(column, level))
+  is_hinge_stile = last == 0 and leaf.gate.columns[0].stock is :tube
+  Across {
+    width: leaf.edges[leaf.edges.size - 1].end - leaf.edges[last].end,
+    is_let_off: is_hinge_stile and is_outside_rails(leaf.gate, level),
+  }
+}
+
+pub fn gaps_across(left: Fit, meeting: Int, right: Fit) -> List<Across> {
+  var found = List<Across>()
+  for level in 0..2 * left.gate.row_count {
+    one = to_latch_edge(left, level) else continue
+    other = to_latch_edge(right, level) else continue
+    found.push(Across {
+      width: one.width + meeting + other.width,
+      is_let_off: one.is_let_off and other.is_let_off,
+    })
+  }
+
+  found
+}
+
+pub fn check_meeting(left: Fit, meeting: Int, right: Fit, limit: Int) {
+  proved require left.edges.size == left.gate.columns.size
+  proved require right.edges.size == right.gate.columns.size
+  claim if succeeds { keeps_limit_across(left, meeting, right, limit) }
+
+  limited = gaps_across(left, meeting, right).filter(gap => not gap.is_let_off)
+  if limited.map(gap => gap.width).max() is some(widest) and widest > limit {
+    last = left.gate.columns.size - 1
+    fail left.gate.place(left.gate.columns[last].uprights[0].top, last)
+      .problem("the gap across the meeting would be {widest} mm, and max-gap is {limit}")
+  }
+}
