@@ -5,6 +5,13 @@ import ./gate { Column, Gate }
 // The clear space between two columns, at one level.
 pub data Gap { level: Int, left: Int, right: Int }
 
+// The width of a clear space once the gate is fitted. The limit lets off one between horns or feet.
+pub data Space { width: Int, is_let_off: Bool }
+
+pub fn widest_limited(spaces: [Space]) -> Int? {
+  spaces.filter(space => not space.is_let_off).map(space => space.width).max()
+}
+
 pub fn stands_at(column: Column, level: Int) -> Bool {
   column.uprights.any(upright => 2 * upright.top <= level <= 2 * upright.bottom)
 }

@@ -1,7 +1,8 @@
-// ironbars FILE --width MM --height MM
+// ironbars FILE --width MM --height MM [--pair]
 import cli
 import io
 import system
+import ./pair { plan_pair }
 import ./plan { Opening, plan_gate }
 import ./report
 import ./shop { Millimeters }
@@ -12,25 +13,38 @@ data Options {
   file: cli.File,
   width: Millimeters,   // the opening, from post to post
   height: Millimeters,  // the gate, from its lowest point to its highest
+  pair: Bool,           // make two leaves: the drawing, and its mirror image
 }
 
 Options is cli.Cli {
   file as "FILE", width as "--width MM", height as "--height MM"
 }
 
+fn sheet_for(drawing: Str, options: Options) -> Text {
+  claim if succeeds {
+    if options.pair { plan_pair returned _ } else { plan_gate returned _ }
+  }
+
+  opening = Opening { width: options.width, height: options.height }
+  if options.pair {
+    return report.pair_sheet(plan_pair(sketch.read(drawing), opening))
+  }
+
+  report.sheet(plan_gate(sketch.read(drawing), opening))
+}
+
 fn main() -> u8 {
   // No list is printed for a drawing that's refused.
-  claim before io.write_stdout(_) { plan_gate returned _ }
+  claim before io.write_stdout(_) { sheet_for returned _ }
 
   options = cli.read<Options>("ironbars") catch e { return cli.report(e) }
   text = io.read_text(options.file.path()) catch e { return io.report(2, "ironbars: {e}") }
-  opening = Opening { width: options.width, height: options.height }
-  plan = plan_gate(sketch.read(text), opening) catch problem {
+  sheet = sheet_for(text, options) catch problem {
     message = "{options.file.text()}: {problem.describe()}"
     return io.report(1, "ironbars: {system.unquoted_line(message)}")
   }
 
-  io.write_stdout(report.sheet(plan)) catch e {
+  io.write_stdout(sheet) catch e {
     return io.report(3, "ironbars: the output is incomplete: {e}")
   }
 

@@ -394,3 +394,195 @@ test "a hole in an upright tube gets no note" with scenarios {
     """
   check_sheet(rows, 500, 900, sheet)
 }
+
+const drive: Str = embed "../examples/drive.gate"
+
+const braced = """
+  tube    30
+  bar     12
+  brace   20
+  max-gap 100
+  hinge   25
+  latch   6
+
+  *=T=T=*
+  H\\| | H
+  H | | H
+  H |\\| H
+  H | | H
+  H | |\\H
+  *=T=T=*
+  """
+
+fn run_on(drawing: Str, options: Str) -> CommandResult {
+  var answer = CommandResult {}
+  scenarios.run(main, autostart: false, files: [("leaf", drawing)], () => {
+    answer = run_command("leaf {options}")
+  })
+
+  answer
+}
+
+fn refused(why: Str) -> CommandResult {
+  CommandResult { exit_code: 1, stderr: "ironbars: leaf: {why}\n" }
+}
+
+test "one sheet covers two equal leaves" with scenarios {
+  sheet = """
+    Gate     a pair, 1200 mm high
+    Left     1465 mm wide, with the marked section 11 times
+    Right    1465 mm wide and mirrored, with the marked section 11 times
+    Opening  3000 = hinges 60 + uprights 496 + gaps 2434 + meeting 10
+    Gaps     left, from its hinge: 94, 93, 94, 93, 94, 94, 93, 94, 94, 93, 94, 93, 94
+    Gaps     right, from its hinge: 94, 93, 94, 93, 94, 94, 93, 94, 94, 93, 94, 93, 94
+    Widest   94 at any height, with a limit of 100
+
+    Mark  Count  Piece              Stock     Length  Ends
+    A         4  rail               40 tube     1385  square, square
+    B         2  rail               40 tube     1465  mitre 45°, mitre 45°
+    C         4  upright            40 tube     1200  mitre 45°, square
+    D        24  upright            14 bar      1160  square, square with a finial
+    E         1  brace /, in front  25 brace    1594  each a point, 60.3° at rail and 29.7° at upright
+    F         1  brace \\, in front  25 brace    1594  each a point, 60.3° at rail and 29.7° at upright
+    G        16  S scroll, 94 wide  strip        423  square, square
+    H        10  S scroll, 93 wide  strip        419  square, square
+
+    Holes for 14 bar, to their centers from the hinge or bottom end
+    A  101, 208, 316, 423, 531, 639, 746, 854, 962, 1069, 1177, 1284
+
+    Places in the left leaf, from its bottom left to each piece's
+    A  1040 up  40 across
+    A   830 up  40 across
+    B     0 up  0 across
+    C     0 up  0, 1425 across
+    D    40 up  134, 241, 349, 456, 564, 672, 779, 887, 995, 1102, 1210, 1317 across
+    E    40 up  40 across
+    G   955 up  40, 255, 470, 578, 793, 901, 1116, 1331 across (the height is to its middle)
+    H   955 up  148, 363, 686, 1009, 1224 across (the height is to its middle)
+
+    Places in the right leaf, from its bottom right to each piece's
+    A  1040 up  40 across
+    A   830 up  40 across
+    B     0 up  0 across
+    C     0 up  0, 1425 across
+    D    40 up  134, 241, 349, 456, 564, 672, 779, 887, 995, 1102, 1210, 1317 across
+    F    40 up  40 across
+    G   955 up  40, 255, 470, 578, 793, 901, 1116, 1331 across (the height is to its middle)
+    H   955 up  148, 363, 686, 1009, 1224 across (the height is to its middle)
+
+    Welds    188 = mitres 4 + butt joints 32 + holes 48 + finials 24 + scroll sides 52 + brace ends 4 + brace crossings 24
+
+    """
+  expect run_on(drive, "--width 3000 --height 1200 --pair") == CommandResult { stdout: sheet }
+}
+
+test "a mirrored brace stays behind, and the meeting takes the odd millimeter" with scenarios {
+  sheet = """
+    Gate     a pair, 900 mm high
+    Left     382 mm wide
+    Right    382 mm wide and mirrored
+    Opening  821 = hinges 50 + uprights 168 + gaps 596 + meeting 7
+    Gaps     left, from its hinge: 99, 100, 99
+    Gaps     right, from its hinge: 99, 100, 99
+    Widest   100 at any height, with a limit of 100
+
+    Mark  Count  Piece            Stock     Length  Ends
+    A         4  rail             30 tube      382  mitre 45°, mitre 45°
+    B         4  upright          30 tube      900  mitre 45°, mitre 45°
+    C         4  upright          12 bar       840  square, square
+    D         1  brace \\, behind  20 brace     899  each a point, 21° at rail and 69° at upright
+    E         1  brace /, behind  20 brace     899  each a point, 21° at rail and 69° at upright
+
+    Places in the left leaf, from its bottom left to each piece's
+    A  870 up  0 across
+    A    0 up  0 across
+    B    0 up  0, 352 across
+    C   30 up  129, 241 across
+    D   30 up  30 across
+
+    Places in the right leaf, from its bottom right to each piece's
+    A  870 up  0 across
+    A    0 up  0 across
+    B    0 up  0, 352 across
+    C   30 up  129, 241 across
+    E   30 up  30 across
+
+    Welds    24 = mitres 8 + butt joints 8 + brace ends 4 + brace crossings 4
+
+    """
+  expect run_on(braced, "--width 821 --height 900 --pair") == CommandResult { stdout: sheet }
+}
+
+test "a pair's widest gap and its note on horns cover the meeting" with scenarios {
+  stepped = """
+    # A horn at the hinge, and a step down to the latch.
+    tube    40
+    bar     12
+    max-gap 300
+    hinge   25
+    latch   8
+
+    H
+    T=T=*    100 down
+    H | H
+    T=+=T=*  500 up
+    H | H H
+    *=T=T=*
+    """
+  sheet = """
+    Gate     a pair, 1100 mm high
+    Left     431 mm wide
+    Right    431 mm wide and mirrored
+    Opening  920 = hinges 50 + uprights 264 + gaps 598 + meeting 8
+    Gaps     left, from its hinge: 100, 99, 100
+    Gaps     right, from its hinge: 100, 99, 100
+    Widest   288 at any height, with a limit of 300, apart from 790 between horns or feet
+
+    Mark  Count  Piece    Stock    Length  Ends
+    A         2  rail     40 tube     251  square, mitre 45°
+    B         2  rail     40 tube     211  square, square
+    C         2  rail     40 tube     140  square, mitre 45°
+    D         2  rail     40 tube     431  mitre 45°, mitre 45°
+    E         2  upright  40 tube    1100  mitre 45°, square
+    F         2  upright  12 bar      920  square, square
+    G         2  upright  40 tube     960  square, mitre 45°
+    H         2  upright  40 tube     540  mitre 45°, mitre 45°
+
+    Holes for 12 bar, to their centers from the hinge or bottom end
+    B  106
+
+    Places in the left leaf, from its bottom left to each piece's
+    A  960 up  40 across
+    B  500 up  40 across
+    C  500 up  291 across
+    D    0 up  0 across
+    E    0 up  0 across
+    F   40 up  140 across
+    G   40 up  251 across
+    H    0 up  391 across
+
+    Places in the right leaf, from its bottom right to each piece's
+    A  960 up  40 across
+    B  500 up  40 across
+    C  500 up  291 across
+    D    0 up  0 across
+    E    0 up  0 across
+    F   40 up  140 across
+    G   40 up  251 across
+    H    0 up  391 across
+
+    Welds    24 = mitres 8 + butt joints 14 + holes 2
+
+    """
+  expect run_on(stepped, "--width 920 --height 1100 --pair") == CommandResult { stdout: sheet }
+}
+
+test "spears that leave too much across the meeting are refused" with scenarios {
+  expect run_on(garden, "--width 3000 --height 1200 --pair")
+    == refused("line 12, column 13: the gap across the meeting would be 278 mm, and max-gap is 100")
+}
+
+test "so is a meeting that only its odd millimeter takes over the limit" with scenarios {
+  expect run_on(braced.replace("latch   6", "latch   100"), "--width 915 --height 900 --pair")
+    == refused("line 8, column 7: the gap across the meeting would be 101 mm, and max-gap is 100")
+}

@@ -1,7 +1,7 @@
 // Measures across the meeting of two leaves, at every level. Each leaf's columns are numbered from
 // its own hinge, so the last ones face each other.
 import ./fitting { Fit }
-import ./gaps { has_metal, is_outside_rails, stands_at }
+import ./gaps { Space, has_metal, is_outside_rails, stands_at, widest_limited }
 import ./gate { Gate }
 
 // Says that this column's upright is the nearest to the meeting, at this level.
@@ -36,25 +36,23 @@ pub spec fn keeps_limit_across(left: Fit, meeting: Int, right: Fit, limit: Int) 
     }
 }
 
-// The clear space from the left leaf's last upright to the right leaf's first, at one level.
-pub data Across { width: Int, is_let_off: Bool }
-
 // The clear space from a leaf's last upright at this level to its latch edge.
-fn to_latch_edge(leaf: Fit, level: Int) -> Across? {
+fn to_latch_edge(leaf: Fit, level: Int) -> Space? {
   last = try leaf.gate.columns.find_last_where(column => stands_at(column, level))
   is_hinge_stile = last == 0 and leaf.gate.columns[0].stock is :tube
-  Across {
+  Space {
     width: leaf.edges[leaf.edges.size - 1].end - leaf.edges[last].end,
     is_let_off: is_hinge_stile and is_outside_rails(leaf.gate, level),
   }
 }
 
-pub fn gaps_across(left: Fit, meeting: Int, right: Fit) -> List<Across> {
-  var found = List<Across>()
+// Lists the clear space from the left leaf's last upright to the right leaf's first, at each level.
+pub fn gaps_across(left: Fit, meeting: Int, right: Fit) -> List<Space> {
+  var found = List<Space>()
   for level in 0..2 * left.gate.row_count {
     one = to_latch_edge(left, level) else continue
     other = to_latch_edge(right, level) else continue
-    found.push(Across {
+    found.push(Space {
       width: one.width + meeting + other.width,
       is_let_off: one.is_let_off and other.is_let_off,
     })
@@ -68,8 +66,7 @@ pub fn check_meeting(left: Fit, meeting: Int, right: Fit, limit: Int) {
   proved require right.edges.size == right.gate.columns.size
   claim if succeeds { keeps_limit_across(left, meeting, right, limit) }
 
-  limited = gaps_across(left, meeting, right).filter(gap => not gap.is_let_off)
-  if limited.map(gap => gap.width).max() is some(widest) and widest > limit {
+  if widest_limited(gaps_across(left, meeting, right)) is some(widest) and widest > limit {
     last = left.gate.columns.size - 1
     fail left.gate.place(left.gate.columns[last].uprights[0].top, last)
       .problem("the gap across the meeting would be {widest} mm, and max-gap is {limit}")

@@ -1,7 +1,9 @@
 // Writes the sheet that goes to the workshop.
 import unicode
 import ./fitting { Fit }
-import ./gaps { between_horns_or_feet, gaps_of }
+import ./gaps { Space, between_horns_or_feet, gaps_of, widest_limited }
+import ./meeting { gaps_across }
+import ./pair { Pair }
 import ./pieces { Angle, Cut, End, HalfMillimeters, Kind, Piece, pieces_of }
 import ./plan { Plan }
 import ./shop { Shop }
@@ -39,6 +41,30 @@ fn batches_of(pieces: [Piece]) -> List<Batch> {
 
   proof sum_by_groups(pieces, piece => piece.cut, groups, _ => 1)
   batches
+}
+
+fn mark_order(kind: Kind) -> Int {
+  match kind {
+    :rail(_) => 0
+    :upright(_) => 1
+    :brace(_, _, _) => 2
+    :scroll(_, _) => 3
+  }
+}
+
+// Like pieces share a mark across the leaves, and the left leaf's come first within each kind.
+fn shared_batches(left: [Piece], right: [Piece]) -> List<Batch> {
+  batches_of((left + right).sorted_by(piece => mark_order(piece.cut.kind)))
+}
+
+// Returns each batch with only the pieces that are in this leaf.
+fn batches_in_leaf(batches: [Batch], leaf: [Piece]) -> List<Batch> {
+  groups = leaf.group_by(piece => piece.cut)
+  batches.filter_map(batch => Batch {
+    mark: batch.mark,
+    cut: batch.cut,
+    pieces: try groups.get(batch.cut),
+  })
 }
 
 fn listed(numbers: [Int]) -> Text { numbers.map(number => "{number}").join(", ") }
@@ -80,27 +106,65 @@ fn names(kind: Kind, shop: Shop) -> (Text, Text) {
   }
 }
 
-fn widest_text(fit: Fit, limit: Int) -> Text {
+// A leaf's widest gap, and the space between its horns or feet if they stand alone.
+fn widest_in(fit: Fit) -> List<Space> {
   widest = gaps_of(fit.gate).map(gap => fit.width_of(gap)).max() else panic("a rail spans a gap")
+  var spaces: List<Space> = [Space { width: widest, is_let_off: false }]
+  if between_horns_or_feet(fit.gate) is some(gap) {
+    spaces.push(Space { width: fit.width_of(gap), is_let_off: true })
+  }
+
+  spaces
+}
+
+fn widest_text(spaces: [Space], limit: Int) -> Text {
+  widest = widest_limited(spaces) else panic("a rail spans a gap")
   text = "{widest} at any height, with a limit of {limit}"
-  if between_horns_or_feet(fit.gate) is some(gap) and fit.width_of(gap) > widest {
-    return "{text}, apart from {fit.width_of(gap)} between horns or feet"
+  if spaces.map(space => space.width).max() is some(horns) and horns > widest {
+    return "{text}, apart from {horns} between horns or feet"
   }
 
   text
 }
 
+fn metal_of(fit: Fit) -> Int { fit.edges.sum(span => span.size()) }
+
+fn bays_of(fit: Fit) -> List<Int> {
+  List.filled_by(fit.edges.size - 1, at => fit.edges[at + 1].start - fit.edges[at].end)
+}
+
+fn repeats_text(fit: Fit) -> Text {
+  if fit.copies > 1 { ", with the marked section {fit.copies} times" } else { "" }
+}
+
 fn fit_section(plan: Plan) -> Text {
   (shop, fit) = (plan.shop, plan.fit)
-  metal = fit.edges.sum(span => span.size())
-  bays = List.filled_by(fit.edges.size - 1, at => fit.edges[at + 1].start - fit.edges[at].end)
-  repeats = if fit.copies > 1 { ", with the marked section {fit.copies} times" } else { "" }
+  (metal, bays, repeats) = (metal_of(fit), bays_of(fit), repeats_text(fit))
   parts = "hinge {shop.hinge} + uprights {metal} + gaps {bays.sum()} + latch {shop.latch}"
   """
     Gate     {plan.column_span(bays.size).end} mm wide and {plan.opening.height} mm high{repeats}
     Opening  {plan.opening.width} = {parts}
     Gaps     {listed(bays)}
-    Widest   {widest_text(fit, shop.max_gap)}
+    Widest   {widest_text(widest_in(fit), shop.max_gap)}
+
+    """
+}
+
+fn pair_fit_section(pair: Pair) -> Text {
+  (shop, left, right) = (pair.left.shop, pair.left.fit, pair.right.fit)
+  (left_bays, right_bays) = (bays_of(left), bays_of(right))
+  metal = metal_of(left) + metal_of(right)
+  air = left_bays.sum() + right_bays.sum()
+  parts = "hinges {2 * shop.hinge} + uprights {metal} + gaps {air} + meeting {pair.meeting}"
+  spaces = widest_in(left) + widest_in(right) + gaps_across(left, pair.meeting, right)
+  """
+    Gate     a pair, {pair.opening.height} mm high
+    Left     {pair.left.column_span(left_bays.size).end} mm wide{repeats_text(left)}
+    Right    {pair.right.column_span(right_bays.size).end} mm wide and mirrored{repeats_text(right)}
+    Opening  {pair.opening.width} = {parts}
+    Gaps     left, from its hinge: {listed(left_bays)}
+    Gaps     right, from its hinge: {listed(right_bays)}
+    Widest   {widest_text(spaces, shop.max_gap)}
 
     """
 }
@@ -122,7 +186,7 @@ fn cut_section(batches: [Batch], shop: Shop) -> Text {
   unicode.format_table(rows, [:left, :right, :left, :left, :right])
 }
 
-fn hole_section(batches: [Batch], shop: Shop) -> Text? {
+fn hole_section(batches: [Batch], shop: Shop, side: Str) -> Text? {
   var rows = List<List<Text>>()
   for batch in batches {
     holes = batch.cut.holes
@@ -133,11 +197,11 @@ fn hole_section(batches: [Batch], shop: Shop) -> Text? {
   }
 
   if rows.is_empty() { return none }
-  "Holes for {shop.bar} bar, to their centers from the left or bottom end\n"
+  "Holes for {shop.bar} bar, to their centers from the {side} or bottom end\n"
     + unicode.format_table(rows, [])
 }
 
-fn place_section(batches: [Batch]) -> Text {
+fn place_section(heading: Str, batches: [Batch]) -> Text {
   var rows = List<List<Text>>()
   for batch in batches {
     note = if batch.cut.kind is :scroll(_, _) { " (the height is to its middle)" } else { "" }
@@ -146,8 +210,7 @@ fn place_section(batches: [Batch]) -> Text {
     }
   }
 
-  "Places, from the gate's bottom left to each piece's\n"
-    + unicode.format_table(rows, [:left, :right])
+  "{heading} to each piece's\n" + unicode.format_table(rows, [:left, :right])
 }
 
 fn weld_section(welds: Welds) -> Text {
@@ -167,9 +230,26 @@ fn weld_section(welds: Welds) -> Text {
 pub fn sheet(plan: Plan) -> Text {
   batches = batches_of(pieces_of(plan))
   var sections: List<Text> = [fit_section(plan), cut_section(batches, plan.shop)]
-  if hole_section(batches, plan.shop) is some(holes) { sections.push(holes) }
-  sections.push(place_section(batches))
+  if hole_section(batches, plan.shop, "left") is some(holes) { sections.push(holes) }
+  sections.push(place_section("Places, from the gate's bottom left", batches))
   sections.push(weld_section(count_welds(plan)))
+  sections.join("\n")
+}
+
+pub fn pair_sheet(pair: Pair) -> Text {
+  (left, right) = (pieces_of(pair.left), pieces_of(pair.right).map(piece => piece.mirrored()))
+  (batches, shop) = (shared_batches(left, right), pair.left.shop)
+  var sections: List<Text> = [pair_fit_section(pair), cut_section(batches, shop)]
+  if hole_section(batches, shop, "hinge") is some(holes) { sections.push(holes) }
+  sections.append([
+    place_section("Places in the left leaf, from its bottom left", batches_in_leaf(batches, left)),
+    place_section(
+      "Places in the right leaf, from its bottom right",
+      batches_in_leaf(batches, right),
+    ),
+    weld_section(count_welds(pair.left).plus(count_welds(pair.right))),
+  ])
+
   sections.join("\n")
 }
 

@@ -18,6 +18,18 @@ pub fn Welds.total(self) -> Int {
   @mitres + @butts + @holes + @finials + @scrolls + @brace_ends + @brace_crossings
 }
 
+pub fn Welds.plus(self, other: Welds) -> Welds {
+  Welds {
+    mitres: @mitres + other.mitres,
+    butts: @butts + other.butts,
+    holes: @holes + other.holes,
+    finials: @finials + other.finials,
+    scrolls: @scrolls + other.scrolls,
+    brace_ends: @brace_ends + other.brace_ends,
+    brace_crossings: @brace_crossings + other.brace_crossings,
+  }
+}
+
 fn count_ends(one: Stock?, other: Stock?) -> Int { [one, other].count(arm => arm is not none) }
 
 fn Welds.add_junction(edit self, junction: Junction) {
