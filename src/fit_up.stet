@@ -115,9 +115,15 @@ pub spec fn makes_every_joint(plan: Plan, pieces: [Piece]) -> Bool {
 
 // Wherever the drawing has a +, and in each copy of it, the list has one upright and one rail that
 // cross there whole, and a hole for the one that goes through.
-pub proof fn passing_bars_stay_whole(sketch: Sketch, opening: Opening, row: Int, drawn_at: Int) {
+pub proof fn passing_bars_stay_whole(
+  sketch: Sketch,
+  opening: Opening,
+  repeats: Int?,
+  row: Int,
+  drawn_at: Int,
+) {
   require sketch.at(row, drawn_at) is :mark(:passes)
-  claim if plan_gate(sketch, opening) returns plan and pieces_of(plan) returns pieces {
+  claim if plan_gate(sketch, opening, repeats) returns plan and pieces_of(plan) returns pieces {
     (any column in plan.fit.gate.columns { column.drawn_at == drawn_at })
       and every index, column in plan.fit.gate.columns {
         if column.drawn_at == drawn_at { cross_whole(plan, pieces, row, index) }

@@ -1,7 +1,7 @@
 // Fits a gate to the width of its opening.
 import ./gaps { Gap, gaps_of, is_gap }
 import ./gate { Gate }
-import ./problem { Problem }
+import ./problem { Place, Problem }
 import ./section { Section }
 import ./shop { Millimeters, Shop }
 import ./soundness { is_sound }
@@ -36,17 +36,29 @@ pub spec fn keeps_limit(fit: Fit, limit: Int) -> Bool {
 }
 
 // Some bays side by side, and the total width of their columns.
-data Bays { count: Int, metal: Int }
+pub data Bays { count: Int, metal: Int }
 
-fn all_bays(widths: [Int]) -> Bays { Bays { count: widths.size - 1, metal: widths.sum() } }
+pub fn Bays.plus(self, times: Int, more: Bays) -> Bays {
+  Bays { count: @count + times * more.count, metal: @metal + times * more.metal }
+}
 
-fn bays_in(gap: Gap, widths: [Int]) -> Bays {
+// Their width when each bay is a millimeter.
+pub fn Bays.least_width(self) -> Int { @metal + @count }
+
+pub fn all_bays(widths: [Int]) -> Bays { Bays { count: widths.size - 1, metal: widths.sum() } }
+
+pub fn bays_in(gap: Gap, widths: [Int]) -> Bays {
   Bays { count: gap.right - gap.left, metal: widths[gap.left + 1..gap.right].sum() }
+}
+
+// What each copy of the section adds.
+pub fn section_bays(section: Section, widths: [Int]) -> Bays {
+  Bays { count: section.last - section.first, metal: widths[section.first..section.last].sum() }
 }
 
 // The most that a gap can measure when all of the gate's bays share `room` evenly, wherever the odd
 // millimeters fall.
-fn widest(gap: Bays, whole: Bays, room: Span) -> Int {
+pub fn widest(gap: Bays, whole: Bays, room: Span) -> Int {
   gap.metal + (gap.count * (room.size() - whole.metal)).ceil_div(whole.count)
 }
 
@@ -83,14 +95,8 @@ fn first_wide_gap(gate: Gate, widths: [Int], room: Span, limit: Int) -> Gap? {
   none
 }
 
-fn column_widths(gate: Gate, shop: Shop) -> List<Int> {
+pub fn column_widths(gate: Gate, shop: Shop) -> List<Int> {
   gate.columns.map(column => Int(shop.width(column.stock)))
-}
-
-// A gate's width when each of its bays is a millimeter.
-pub fn least_width(gate: Gate, shop: Shop) -> Int {
-  whole = all_bays(column_widths(gate, shop))
-  whole.metal + whole.count
 }
 
 // Returns how many more copies of the section it takes to bring this gap within the limit, or none
@@ -100,15 +106,23 @@ fn copies_to_close(gap: Bays, whole: Bays, section: Bays, room: Span, limit: Int
   var added = 0, grown = whole
   while widest(gap, grown, room) > limit {
     added += 1
-    grown = Bays { count: grown.count + section.count, metal: grown.metal + section.metal }
-    if grown.metal + grown.count > room.size() { return none }
+    grown = grown.plus(1, section)
+    if grown.least_width() > room.size() { return none }
   }
 
   added
 }
 
-// Repeats the section as few times as keeps every gap within the shop's limit.
-pub fn fit(drawn: Gate, section: Section?, shop: Shop, opening: Millimeters) -> Fit {
+pub fn cannot_close(place: Place, limit: Int) -> Problem {
+  place.problem(
+    "no number of repeats brings the gap to the right of this upright within {limit} mm"
+  )
+}
+
+// Repeats the section as few times as keeps every gap within the shop's limit, or exactly `repeats`
+// times if that's given.
+pub fn fit(drawn: Gate, section: Section?, shop: Shop, opening: Millimeters, repeats: Int?) -> Fit {
+  require if repeats is some(given) { given >= 1 and section is not none }
   proved require is_sound(drawn) and if section is some(marked) { marked.suits(drawn) }
   claim if succeeds { is_sound(result.gate) }
   claim if succeeds {
@@ -130,13 +144,13 @@ pub fn fit(drawn: Gate, section: Section?, shop: Shop, opening: Millimeters) -> 
   }
 
   room = Span { start: shop.hinge, end: opening - shop.latch }
-  var copies = 1
+  var copies = repeats else 1
   loop {
     gate = if section is some(marked) { marked.repeat(drawn, copies) } else { drawn }
     widths = column_widths(gate, shop)
     whole = all_bays(widths)
     edges = spread(widths, room) else {
-      least = shop.hinge + least_width(gate, shop) + shop.latch
+      least = shop.hinge + whole.least_width() + shop.latch
       fail Problem { message: "the gate needs an opening of at least {least} mm" }
     }
 
@@ -146,28 +160,20 @@ pub fn fit(drawn: Gate, section: Section?, shop: Shop, opening: Millimeters) -> 
 
     place = gate.place(gap.level / 2, gap.left)
     bays = bays_in(gap, widths)
-    marked = section else fail place.problem(
+    (some(marked), none) = (section, repeats) else fail place.problem(
       "the gap to the right of this upright would be {widest(bays, whole, room)} mm, "
         + "and max-gap is {shop.max_gap}"
     )
-
-    one_copy = Bays {
-      count: marked.last - marked.first,
-      metal: widths[marked.first..marked.last].sum(),
-    }
 
     // A gap that lies across the whole section takes in each new copy, so it never gets narrower.
     is_across = gap.left < marked.first and marked.last < gap.right
     needed = if is_across {
       none
     } else {
-      copies_to_close(bays, whole, one_copy, room, shop.max_gap)
+      copies_to_close(bays, whole, section_bays(marked, widths), room, shop.max_gap)
     }
 
-    added = needed else fail place.problem(
-      "no number of repeats brings the gap to the right of this upright within {shop.max_gap} mm"
-    )
-
+    added = needed else fail cannot_close(place, shop.max_gap)
     copies += added
   }
 }

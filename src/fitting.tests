@@ -135,3 +135,11 @@ test "copies that nothing holds are refused" {
   expect fit_refusal(rows, 1000)
     == "line 3, column 9: this upright isn't joined to the rest of the gate"
 }
+
+test "a number of repeats that's given is used as it is, and judged" {
+  marked = samples.sketch_of(two_bars + ["  [ ]"])
+  opening = Opening { width: 563, height: 1000 }
+  expect plan_gate(marked, opening, repeats: 5).fit.edges.size == 8
+  expect refusal(() => { _ = plan_gate(marked, opening, repeats: 2) })
+    == "line 1, column 1: the gap to the right of this upright would be 101 mm, and max-gap is 100"
+}

@@ -1,6 +1,6 @@
 // Two leaves from one drawing. Each is planned as a single gate, from its own hinge, so the right
 // one is only mirrored as its pieces are listed.
-import ./fitting { least_width }
+import ./fitting { all_bays, column_widths }
 import ./heights { fit_heights }
 import ./meeting { check_meeting, keeps_limit_across }
 import ./plan { Opening, Plan, plan_gate }
@@ -37,7 +37,7 @@ pub fn plan_pair(sketch: Sketch, opening: Opening) -> Pair {
   _ = fit_heights(sketch, drawn, opening.height)
 
   clearances = 2 * shop.hinge + shop.latch
-  least = clearances + 2 * least_width(drawn, shop)
+  least = clearances + 2 * all_bays(column_widths(drawn, shop)).least_width()
   if opening.width < least {
     fail Problem { message: "the gate needs an opening of at least {least} mm, as a pair" }
   }

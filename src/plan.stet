@@ -30,7 +30,8 @@ pub type Plan {
   claim @heights.suit(@fit.gate, @shop) and @heights.fill(@opening.height)
   claim @heights.surround_scrolls(@fit.gate, @opening.height)
 
-pub fn plan_gate(sketch: Sketch, opening: Opening) -> Plan {
+// The marked section is repeated as few times as will do, unless `repeats` is given.
+pub fn plan_gate(sketch: Sketch, opening: Opening, repeats: Int? = none) -> Plan {
   claim if succeeds { result.shop == sketch.shop and result.opening == opening }
   claim if succeeds { fills_opening(result.fit, sketch.shop, opening.width) }
   claim if succeeds { keeps_limit(result.fit, sketch.shop.max_gap) }
@@ -66,7 +67,7 @@ pub fn plan_gate(sketch: Sketch, opening: Opening) -> Plan {
   drawn = trace_gate(sketch)
   section = if sketch.brackets is some(brackets) { marked_section(drawn, brackets) } else { none }
   heights = fit_heights(sketch, drawn, opening.height)
-  fit = fitting.fit(drawn, section, sketch.shop, opening.width)
+  fit = fitting.fit(drawn, section, sketch.shop, opening.width, repeats)
   heights.check_scrolls(fit.gate, opening.height)
 
   // Repeating can add a loose upright, or put a tube in a brace's way, so these check the result.
