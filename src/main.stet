@@ -1,4 +1,4 @@
-// ironbars FILE --width MM --height MM [--pair]
+// ironbars FILE --width MM --height MM [--pair [--left MM]]
 import cli
 import io
 import system
@@ -14,10 +14,13 @@ data Options {
   width: Millimeters,   // the opening, from post to post
   height: Millimeters,  // the gate, from its lowest point to its highest
   pair: Bool,           // make two leaves: the drawing, and its mirror image
+  left: Millimeters?,   // with --pair, make unequal leaves, the left about this wide
 }
+  where pair or left is none, "--left needs --pair",
+    if left is some(size) { size < width }, "--left must be below --width"
 
 Options is cli.Cli {
-  file as "FILE", width as "--width MM", height as "--height MM"
+  file as "FILE", width as "--width MM", height as "--height MM", left as "--left MM"
 }
 
 fn sheet_for(drawing: Str, options: Options) -> Text {
@@ -27,7 +30,7 @@ fn sheet_for(drawing: Str, options: Options) -> Text {
 
   opening = Opening { width: options.width, height: options.height }
   if options.pair {
-    return report.pair_sheet(plan_pair(sketch.read(drawing), opening))
+    return report.pair_sheet(plan_pair(sketch.read(drawing), opening, options.left))
   }
 
   report.sheet(plan_gate(sketch.read(drawing), opening))

@@ -6,7 +6,9 @@ import ./meeting { check_meeting, keeps_limit_across }
 import ./plan { Opening, Plan, plan_gate }
 import ./problem { Problem }
 import ./section { marked_section }
+import ./shop { Millimeters }
 import ./sketch { Sketch }
+import ./splitting { split }
 import ./tracing { trace_gate }
 
 // A leaf's own opening is the one that it would fill as a single gate.
@@ -25,17 +27,22 @@ pub spec fn width_of(leaf: Plan) -> Int {
   leaf.fit.edges[leaf.fit.edges.size - 1].end - leaf.fit.edges[0].start
 }
 
-fn plan_leaf(sketch: Sketch, width: Int, opening: Opening) -> Plan {
-  plan_gate(sketch, Opening { ..opening, width: sketch.shop.hinge + width + sketch.shop.latch })
+fn plan_leaf(sketch: Sketch, width: Int, height: Millimeters, repeats: Int?) -> Plan {
+  opening = Opening { width: sketch.shop.hinge + width + sketch.shop.latch, height }
+  plan_gate(sketch, opening, repeats)
 }
 
-pub fn plan_pair(sketch: Sketch, opening: Opening) -> Pair {
+// The leaves are equal, unless `wanted` says about how wide the left one should be.
+pub fn plan_pair(sketch: Sketch, opening: Opening, wanted: Millimeters?) -> Pair {
   // As for a single gate, a fault in the drawing or its height is named before one in the width.
   shop = sketch.shop
   drawn = trace_gate(sketch)
-  _ = if sketch.brackets is some(brackets) { marked_section(drawn, brackets) } else { none }
-  _ = fit_heights(sketch, drawn, opening.height)
+  section = if sketch.brackets is some(brackets) { marked_section(drawn, brackets) } else { none }
+  if wanted is not none and section is none {
+    fail Problem { message: "unequal leaves need a marked section to repeat" }
+  }
 
+  _ = fit_heights(sketch, drawn, opening.height)
   clearances = 2 * shop.hinge + shop.latch
   least = clearances + 2 * all_bays(column_widths(drawn, shop)).least_width()
   if opening.width < least {
@@ -43,8 +50,18 @@ pub fn plan_pair(sketch: Sketch, opening: Opening) -> Pair {
   }
 
   room = opening.width - clearances
-  leaf = plan_leaf(sketch, room / 2, opening)
-  meeting = shop.latch + room % 2
-  check_meeting(leaf.fit, meeting, leaf.fit, shop.max_gap)
-  Pair { opening, left: leaf, meeting, right: leaf }
+  (left, meeting, right) = if wanted is some(size) and section is some(marked) {
+    (one, other) = split(drawn, marked, shop, room, size)
+    (
+      plan_leaf(sketch, one.width, opening.height, one.copies),
+      Int(shop.latch),
+      plan_leaf(sketch, other.width, opening.height, other.copies),
+    )
+  } else {
+    leaf = plan_leaf(sketch, room / 2, opening.height, none)
+    (leaf, shop.latch + room % 2, leaf)
+  }
+
+  check_meeting(left.fit, meeting, right.fit, shop.max_gap)
+  Pair { opening, left, meeting, right }
 }
