@@ -33,7 +33,7 @@ fn numbers_in(text: Str) -> List<Int> {
 }
 
 // What the sheet says of one piece.
-data Entry {
+pub data Entry {
   name: Text,
   stock: Text,
   length: Int,
@@ -43,9 +43,11 @@ data Entry {
   up: Int,
 }
 
-fn entries_of(sheet: Str) -> List<Entry> {
+// A pair's sheet has a table of places for each leaf, and `heading` can pick one.
+pub fn entries_of(sheet: Str, heading: Str = "Places") -> List<Entry> {
   var entries = List<Entry>()
-  (drilled, places) = (cells_under(sheet, "Holes"), cells_under(sheet, "Places"))
+  (drilled, places) = (cells_under(sheet, "Holes"), cells_under(sheet, heading))
+  all_places = cells_under(sheet, "Places")
   for cut in cells_under(sheet, "Mark") {
     [mark, count, name, stock, length, ends] = cut else panic("the table has six columns")
     var holes = List<Int>()
@@ -63,7 +65,6 @@ fn entries_of(sheet: Str) -> List<Entry> {
       }
     }
 
-    before = entries.size
     for row in places.filter(row => row[0] == mark) {
       up = numbers_in(row[1])[0]
       for left in numbers_in(row[2]) {
@@ -71,7 +72,8 @@ fn entries_of(sheet: Str) -> List<Entry> {
       }
     }
 
-    expect numbers_in(count) == [entries.size - before]
+    placed = all_places.filter(row => row[0] == mark).sum(row => numbers_in(row[2]).size)
+    expect numbers_in(count) == [placed]
   }
 
   entries
@@ -143,7 +145,7 @@ pub fn ornaments_of(sheet: Str) -> List<Ornament> {
 }
 
 // Measures across the gate just above every edge, with or without the stiles' horns and feet.
-fn widest_gap(parts: [Part], skips_horns: Bool) -> Int {
+pub fn widest_gap(parts: [Part], skips_horns: Bool) -> Int {
   rails = parts.filter(part => not part.is_upright)
   width = parts.map(part => part.right).max()
   var widest = 0
@@ -187,7 +189,7 @@ fn check_edges(parts: [Part], width: Int) {
   expect uprights.count(upright => upright.right == width) == 1
 }
 
-fn welds_named(sheet: Str, name: Str) -> Int {
+pub fn welds_named(sheet: Str, name: Str) -> Int {
   listed = sheet.cut_text("\nWelds").1 else panic("a sheet counts its welds")
   numbers_in(listed.cut_text(name).1 else return 0)[0]
 }

@@ -1,0 +1,267 @@
+// Draws many leaves, and checks each pair's sheet against a slow model. That tries every split of
+// every total, draws each leaf out in full as a single gate, and measures from the printed sheets.
+import ./assembly { Part, check_assembly, entries_of, parts_of, welds_named, widest_gap }
+import ./pair { plan_pair }
+import ./plan { Opening, plan_gate }
+import ./problem { Problem }
+import ./report { pair_sheet, sheet }
+import ./sketch
+
+// What a column holds in each of the six rows of a gate with two rails, from the top.
+table Design | drawn: Str | is_tube: Bool {
+  plain      | " T||T "   | false
+  horned     | "HTHHT "   | true
+  tube       | " THHT "   | true
+  spear      | "|+||T "   | false
+  footed     | " THHTH"   | true
+  dog_bar    | "   |T "   | false
+  short_tube | "   HT "   | true
+  post       | "HTHHTH"   | true
+}
+
+type Designs = List<Design> where it.size <= 2
+
+data Drive {
+  hinge_side: Design,
+  before: Designs,
+  first: Design,
+  rest: Designs,
+  after: Designs,
+  latch_side: Design,
+  sizes: (u8, u8, u8, u8, u8),
+  width: u16,
+  left: u8?,  // in 256ths of the opening
+}
+
+const height = 1000
+
+fn Drive.bar(self) -> Int { 8 + @sizes.0 % 9 }
+fn Drive.tube(self) -> Int { @bar() + 1 + @sizes.1 % 30 }
+fn Drive.max_gap(self) -> Int { 60 + Int(@sizes.2) }
+fn Drive.hinge(self) -> Int { @sizes.3 % 40 }
+fn Drive.latch(self) -> Int { @sizes.4 % 70 }
+fn Drive.opening(self) -> Int { 1800 - Int(@width) % 1700 }
+fn Drive.room(self) -> Int { @opening() - 2 * @hinge() - @latch() }
+fn Drive.wanted(self) -> Int? { 1 + @opening() * Int(try @left) / 260 }
+
+fn Drive.columns(self, copies: Int) -> List<Design> {
+  var columns: List<Design> = [@hinge_side] + @before
+  for _ in 0..copies { columns.append([@first] + @rest) }
+  columns + [@first] + @after + [@latch_side]
+}
+
+fn Drive.metal(self, copies: Int) -> Int {
+  @columns(copies).sum(design => if design.is_tube { @tube() } else { @bar() })
+}
+
+fn Drive.gaps(self, copies: Int) -> Int { @columns(copies).size - 1 }
+
+// A rail runs from the row's first mark to its last.
+fn Drive.row(self, row: Int) -> Text {
+  text = @columns(1).map(design => design.drawn[row..row + 1]).join(" ")
+  marks = text.replace("+", "T")
+  (some(from), some(to)) = (marks.find('T'), marks.find_last('T')) else return text
+  if from == to {
+    return text.replace("+", "|").replace("T", if @has_tube_at(from) { "H" } else { "|" })
+  }
+
+  "{text[..from]}T{text[from + 1..to].replace(" ", "=")}T{text[to + 1..]}"
+}
+
+fn Drive.has_tube_at(self, drawn_at: Int) -> Bool { @columns(1)[drawn_at / 2].is_tube }
+
+// Draws the section `copies` times over, or once and marked if that's none.
+fn Drive.file(self, copies: Int?) -> Text {
+  open = 2 * (@before.size + 1)
+  close = open + 2 * (@rest.size + 1)
+  var file =
+    "bar {@bar()}\ntube {@tube()}\nmax-gap {@max_gap()}\nhinge {@hinge()}\nlatch {@latch()}\n"
+  for row in 0..6 {
+    text = @row(row)
+    file += "{text[..open]}{text[open..close].repeat(copies else 1)}{text[close..]}\n"
+  }
+
+  if copies is none { file += "{" ".repeat(open)}[{" ".repeat(close - open - 1)}]" }
+  file
+}
+
+data Leaf { width: Int, copies: Int, sheet: Text }
+
+// Returns none if a single gate of this width and these repeats is refused.
+fn Drive.leaf(self, width: Int, copies: Int) -> Leaf? {
+  opening = Opening { width: @hinge() + width + @latch(), height }
+  text = sheet(plan_gate(sketch.read(@file(copies)), opening)) catch _ { return none }
+  Leaf { width, copies, sheet: text }
+}
+
+fn Drive.equal_leaves(self) -> (Leaf, Leaf)? {
+  var copies = 1
+  while 2 * (@metal(copies) + @gaps(copies)) <= @room() {
+    if @leaf(@room() / 2, copies) is some(leaf) { return (leaf, leaf) }
+    copies += 1
+  }
+
+  none
+}
+
+fn Drive.unequal_leaves(self, wanted: Int) -> (Leaf, Leaf)? {
+  var total = 2
+  loop {
+    air = @room() - @metal(1) - @metal(total - 1)
+    gaps = @gaps(1) + @gaps(total - 1)
+    if air < gaps { return none }
+    splits = List.filled_by(total - 1, at => {
+      share = air * @gaps(at + 1)
+      (at + 1, @metal(at + 1) + share / gaps + if 2 * (share % gaps) >= gaps { 1 } else { 0 })
+    })
+
+    (copies, width) = try splits.min_by(split => ((split.1 - wanted).abs(), split.1))
+    if @leaf(width, copies) is some(left)
+        and @leaf(@room() - width, total - copies) is some(right) {
+      return (left, right)
+    }
+
+    total += 1
+  }
+}
+
+// Hangs both leaves, measuring from the left one's hinge edge.
+fn hung(left: Leaf, meeting: Int, right: Leaf) -> List<Part> {
+  span = left.width + meeting + right.width
+  parts_of(left.sheet) + parts_of(right.sheet)
+    .map(part => Part { ..part, left: span - part.right, right: span - part.left })
+}
+
+fn line_of(sheet: Str, start: Str) -> Text {
+  "{sheet.lines().first_where(line => line.starts_with(start))?.trim_prefix(start).trim() else ""}"
+}
+
+// The pair's sheet has all that's on the two single sheets, and nothing else.
+fn check_leaves(drive: Drive, text: Str, left: Leaf, right: Leaf) {
+  var gaps = List<Int>()
+  for (side, title, leaf) in [("left", "Left", left), ("right", "Right", right)] {
+    check_assembly(leaf.sheet, leaf.width, height, drive.max_gap())
+    (listed, single) = (entries_of(text, "Places in the {side}"), entries_of(leaf.sheet))
+    expect listed.size == single.size and Set.of(listed) == Set.of(single)
+
+    mirrored = if side == "right" { " and mirrored" } else { "" }
+    repeats = if leaf.copies > 1 { ", with the marked section {leaf.copies} times" } else { "" }
+    expect line_of(text, title) == "{leaf.width} mm wide{mirrored}{repeats}"
+    expect line_of(text, "Gaps     {side}, from its hinge:") == line_of(leaf.sheet, "Gaps")
+    gaps.append(line_of(leaf.sheet, "Gaps").split_text(", ").filter_map(gap => gap.to_int()))
+  }
+
+  expect gaps.all(gap => gaps.all(other => gap - other <= 1))
+  metal = drive.metal(left.copies) + drive.metal(right.copies)
+  meeting = drive.opening() - 2 * drive.hinge() - metal - gaps.sum()
+  expect line_of(text, "Opening")
+    == "{drive.opening()} = hinges {2 * drive.hinge()} + uprights {metal} + gaps {gaps.sum()} + meeting {meeting}"
+  for name in ["mitres", "butt joints", "holes"] {
+    expect welds_named(text, name) == welds_named(left.sheet, name) + welds_named(right.sheet, name)
+  }
+}
+
+type Outcome = built | bad_drawing | no_fit | wide_meeting
+
+fn check_drive(drive: Drive) -> Outcome {
+  var refusal = ""
+  opening = Opening { width: drive.opening(), height }
+  wanted = drive.wanted()
+  text = pair_sheet(plan_pair(sketch.read(drive.file(none)), opening, wanted)) catch problem {
+    refusal = problem.message
+    ""
+  }
+
+  // The brackets can fall at the end of the top rail, which a single gate is refused for too.
+  _ = plan_gate(sketch.read(drive.file(none)), opening) catch Problem(problem) {
+    if problem.message.contains("drawn alike") or problem.message.contains("partly") {
+      expect refusal == problem.message
+      return :bad_drawing
+    }
+  }
+
+  leaves = if wanted is some(size) { drive.unequal_leaves(size) } else { drive.equal_leaves() }
+  (left, right) = leaves else {
+    expect refusal.starts_with("no number of repeats") or refusal.contains("at least")
+    return :no_fit
+  }
+
+  meeting = drive.opening() - 2 * drive.hinge() - left.width - right.width
+  expect meeting == drive.latch() + if wanted is none { drive.room() % 2 } else { 0 }
+
+  parts = hung(left, meeting, right)
+  widest = widest_across(parts, left.width)
+  if widest > drive.max_gap() {
+    expect refusal
+      == "the gap across the meeting would be {widest} mm, and max-gap is {drive.max_gap()}"
+    return :wide_meeting
+  }
+
+  expect refusal == ""
+  check_leaves(drive, text, left, right)
+  (one, other) = (parts_of(left.sheet), parts_of(right.sheet))
+  covered =
+    max(widest, max(widest_gap(one, skips_horns: true), widest_gap(other, skips_horns: true)))
+  horns = widest_gap(parts, skips_horns: false)
+  note = if horns > covered { ", apart from {horns} between horns or feet" } else { "" }
+  expect line_of(text, "Widest")
+    == "{covered} at any height, with a limit of {drive.max_gap()}{note}"
+  :built
+}
+
+// Measures just above every edge, from the last upright before the meeting to the first after it.
+fn widest_across(parts: [Part], left_width: Int) -> Int {
+  (uprights, rails) =
+    (parts.filter(part => part.is_upright), parts.filter(part => not part.is_upright))
+  span = parts.map(part => part.right).max()
+  var widest = 0
+  for level in Set.of(parts.map(part => part.bottom) + parts.map(part => part.top)) {
+    // An upright that stops against a rail counts in that rail's row.
+    met = uprights.filter(part => {
+      part.bottom <= level < part.top or rails.any(rail => {
+        rail.bottom <= level < rail.top
+          and (part.top == rail.bottom or part.bottom == rail.top)
+          and rail.left <= part.left < rail.right
+      })
+    })
+
+    last = met.filter(part => part.right <= left_width).max_by(part => part.right) else continue
+    first = met.filter(part => part.left >= left_width).min_by(part => part.left) else continue
+    is_outside = rails.all(rail => rail.top <= level) or rails.all(rail => rail.bottom > level)
+    are_stiles = last.left == 0 and first.right == span and last.is_tube and first.is_tube
+    if not (is_outside and are_stiles) { widest = max(widest, first.left - last.right) }
+  }
+
+  widest
+}
+
+test "any pair is the two single gates that the slow model finds" (drive: Drive) {
+  _ = check_drive(drive)
+}
+
+test "so is one with any two stiles and any section of one bar" {
+  left = each(none, some(u8(90)))
+  var counts = [0, 0, 0, 0]
+  for hinge_side in Design.all {
+    for first in Design.all {
+      for latch_side in Design.all {
+        counts[
+          Int(check_drive(Drive {
+            hinge_side,
+            before: [],
+            first,
+            rest: [],
+            after: [],
+            latch_side,
+            sizes: (6, 25, 40, 30, 10),
+            width: 599,
+            left,
+          }))
+        ] += 1
+      }
+    }
+  }
+
+  // That's how many end in each of the four ways.
+  expect counts == [156, 168, 87, 101]
+}
