@@ -1,0 +1,55 @@
+import ./pair { plan_pair }
+import ./plan { Opening }
+import ./problem { Problem }
+import ./sketch
+
+const two_bars = "*=T=T=*\nH | | H\n*=T=T=*\n  [ ]"
+
+// Returns each leaf's width and repeats, when the two have to add up to `room`.
+fn leaves(drawing: Str, max_gap: Int, room: Int, wanted: Int) -> List<(Int, Int)> {
+  file = "{drawing}\ntube 20\nbar 10\nmax-gap {max_gap}\nhinge 0\nlatch 0"
+  pair = plan_pair(sketch.read(file), Opening { width: room, height: 1000 }, wanted)
+  [pair.left, pair.right].map(leaf => (Int(leaf.opening.width), leaf.fit.copies))
+}
+
+test "half a millimeter of air goes to the left leaf" {
+  expect leaves(two_bars, 100, 421, 1) == [(211, 1), (210, 1)]
+}
+
+test "each leaf has a repeat, however narrow or wide the left one is asked to be" {
+  expect leaves(two_bars, 100, 1050, 1) == [(360, 1), (690, 4)]
+  expect leaves(two_bars, 100, 1050, 1049) == [(690, 4), (360, 1)]
+}
+
+test "of two splits that are as near, the narrower left leaf is taken" {
+  expect leaves(two_bars, 100, 1050, 525) == [(470, 2), (580, 3)]
+  expect leaves(two_bars, 100, 1050, 526) == [(580, 3), (470, 2)]
+}
+
+test "the last total that the opening can hold is tried" {
+  expect leaves(two_bars, 1, 148, 74) == [(74, 2), (74, 2)]
+  expect leaves(two_bars, 1, 147, 74) fails Problem {
+    message: "no number of repeats brings the gap to the right of this upright within 1 mm",
+    ..,
+  }
+}
+
+test "a leaf with one repeat has no gap from one copy to the next" {
+  // That gap would take four bays, and the others take three.
+  drawing = "*=====T=====*\nH     |     H\nH | | | | | H\n*=T=T=T=T=T=*\n  [       ]"
+  expect leaves(drawing, 170, 780, 390) == [(390, 1), (390, 1)]
+}
+
+test "a gap across the whole section is judged with all of its copies" {
+  // It's 190 with two repeats in each leaf. With fewer, the gaps above the outer short bars are
+  // wider.
+  drawing = """
+    *=======T=====T=======*
+    H       |     |       H
+    H | | | | | | | | | | H
+    *=T=T=T=T=T=T=T=T=T=T=*
+              [ ]
+    """
+  expect leaves(drawing, 190, 1260, 630) == [(630, 2), (630, 2)]
+  expect leaves(drawing, 189, 1260, 630) fails Problem { .. }
+}
