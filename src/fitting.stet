@@ -1,6 +1,6 @@
 // Fits a gate to the width of its opening.
 import ./gaps { Gap, gaps_of, is_gap }
-import ./gate { Gate }
+import ./gate { Column, Gate }
 import ./problem { Place, Problem }
 import ./section { Section }
 import ./shop { Millimeters, Shop }
@@ -25,6 +25,17 @@ pub spec fn fills_opening(fit: Fit, shop: Shop, opening: Int) -> Bool {
         == if fit.gate.columns[i].stock is :tube { shop.tube } else { shop.bar }
     })
     and (every i in 0..count - 1 { gap_after(fit.edges, i) >= 1 })
+}
+
+pub spec fn metal_in(columns: [Column], shop: Shop) -> Int {
+  columns.sum(column => if column.stock is :tube { shop.tube } else { shop.bar })
+}
+
+// Says that each gap between neighboring columns is less than a millimeter from their average.
+pub spec fn is_evenly_spaced(fit: Fit, shop: Shop, opening: Int) -> Bool {
+  gaps = fit.edges.size - 1
+  air = opening - shop.hinge - shop.latch - metal_in(fit.gate.columns, shop)
+  every i in 0..gaps { (gap_after(fit.edges, i) * gaps - air).abs() < gaps }
 }
 
 pub spec fn keeps_limit(fit: Fit, limit: Int) -> Bool {
@@ -96,6 +107,13 @@ fn first_wide_gap(gate: Gate, widths: [Int], room: Span, limit: Int) -> Gap? {
 }
 
 pub fn column_widths(gate: Gate, shop: Shop) -> List<Int> {
+  claim result.size == gate.columns.size and result.sum() == metal_in(gate.columns, shop)
+  claim every from in 0..=result.size {
+    every to in from..=result.size {
+      result[from..to].sum() == metal_in(gate.columns[from..to], shop)
+    }
+  }
+
   gate.columns.map(column => Int(shop.width(column.stock)))
 }
 
@@ -130,7 +148,11 @@ pub fn fit(drawn: Gate, section: Section?, shop: Shop, opening: Millimeters, rep
       and every column in result.gate.columns { drawn.columns.has(column) }
   }
 
-  claim if succeeds { fills_opening(result, shop, opening) }
+  claim if succeeds and repeats is some(given) { result.copies == given }
+  claim if succeeds {
+    fills_opening(result, shop, opening) and is_evenly_spaced(result, shop, opening)
+  }
+
   claim if succeeds {
     keeps_limit(result, shop.max_gap) and result.gate.row_count == drawn.row_count
   }

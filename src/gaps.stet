@@ -9,6 +9,10 @@ pub data Gap { level: Int, left: Int, right: Int }
 pub data Space { width: Int, is_let_off: Bool }
 
 pub fn widest_limited(spaces: [Space]) -> Int? {
+  claim every space in spaces {
+    space.is_let_off or (result is some(widest) and space.width <= widest)
+  }
+
   spaces.filter(space => not space.is_let_off).map(space => space.width).max()
 }
 

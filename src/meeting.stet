@@ -19,25 +19,37 @@ pub spec fn is_hinge_horn(gate: Gate, level: Int, index: Int) -> Bool {
       and 2 * gate.rails[0].row <= level <= 2 * gate.rails[gate.rails.size - 1].row)
 }
 
+// How far a column is from its leaf's latch edge.
+pub spec fn setback(leaf: Fit, index: Int) -> Int {
+  (leaf.edges.last()?.end else 0) - (leaf.edges.get(index)?.end else 0)
+}
+
+// Says whether the shop's limit applies between a column of each leaf, at this level.
+pub spec fn is_gap_across(left: Gate, right: Gate, level: Int, one: Int, other: Int) -> Bool {
+  0 <= level < 2 * left.row_count
+    and is_last_at(left, level, one)
+    and is_last_at(right, level, other)
+    and not (is_hinge_horn(left, level, one) and is_hinge_horn(right, level, other))
+}
+
 pub spec fn keeps_limit_across(left: Fit, meeting: Int, right: Fit, limit: Int) -> Bool {
-  left.edges.size == left.gate.columns.size
-    and right.edges.size == right.gate.columns.size
-    and every level: Int, one: Int, other: Int {
-      if 0 <= level < 2 * left.gate.row_count
-          and is_last_at(left.gate, level, one)
-          and is_last_at(right.gate, level, other)
-          and not (is_hinge_horn(left.gate, level, one)
-            and is_hinge_horn(right.gate, level, other)) {
-        (left.edges[left.edges.size - 1].end - left.edges[one].end)
-            + meeting
-            + (right.edges[right.edges.size - 1].end - right.edges[other].end)
-          <= limit
-      }
+  every level: Int, one: Int, other: Int {
+    if is_gap_across(left.gate, right.gate, level, one, other) {
+      setback(left, one) + meeting + setback(right, other) <= limit
     }
+  }
 }
 
 // The clear space from a leaf's last upright at this level to its latch edge.
 fn to_latch_edge(leaf: Fit, level: Int) -> Space? {
+  claim every index: Int {
+    if is_last_at(leaf.gate, level, index) {
+      result is some(space)
+        and space.width == setback(leaf, index)
+        and space.is_let_off == is_hinge_horn(leaf.gate, level, index)
+    }
+  }
+
   last = try leaf.gate.columns.find_last_where(column => stands_at(column, level))
   is_hinge_stile = last == 0 and leaf.gate.columns[0].stock is :tube
   Space {
@@ -48,6 +60,14 @@ fn to_latch_edge(leaf: Fit, level: Int) -> Space? {
 
 // Lists the clear space from the left leaf's last upright to the right leaf's first, at each level.
 pub fn gaps_across(left: Fit, meeting: Int, right: Fit) -> List<Space> {
+  claim every level: Int, one: Int, other: Int {
+    if is_gap_across(left.gate, right.gate, level, one, other) {
+      any space in result {
+        not space.is_let_off and space.width == setback(left, one) + meeting + setback(right, other)
+      }
+    }
+  }
+
   var found = List<Space>()
   for level in 0..2 * left.gate.row_count {
     one = to_latch_edge(left, level) else continue
@@ -62,8 +82,6 @@ pub fn gaps_across(left: Fit, meeting: Int, right: Fit) -> List<Space> {
 }
 
 pub fn check_meeting(left: Fit, meeting: Int, right: Fit, limit: Int) {
-  proved require left.edges.size == left.gate.columns.size
-  proved require right.edges.size == right.gate.columns.size
   claim if succeeds { keeps_limit_across(left, meeting, right, limit) }
 
   if widest_limited(gaps_across(left, meeting, right)) is some(widest) and widest > limit {

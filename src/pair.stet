@@ -1,14 +1,18 @@
 // Two leaves from one drawing. Each is planned as a single gate, from its own hinge, so the right
 // one is only mirrored as its pieces are listed.
-import ./fitting { all_bays, column_widths }
+part proofs/pair
+
+import ./fitting { all_bays, column_widths, metal_in }
+import ./gate { Column, Gate }
 import ./heights { fit_heights }
 import ./meeting { check_meeting, keeps_limit_across }
 import ./plan { Opening, Plan, plan_gate }
 import ./problem { Problem }
-import ./section { marked_section }
-import ./shop { Millimeters }
+import ./section { Section, marked_section }
+import ./shop { Millimeters, Shop }
 import ./sketch { Sketch }
-import ./splitting { split }
+import ./spacing { Span, gap_after }
+import ./splitting { Leaf, bays_with, shares_air, split }
 import ./tracing { trace_gate }
 
 // A leaf's own opening is the one that it would fill as a single gate.
@@ -21,19 +25,59 @@ pub type Pair {
   claim @left.shop.hinge + width_of(@left) + @meeting + width_of(@right) + @right.shop.hinge
     == @opening.width
   claim keeps_limit_across(@left.fit, @meeting, @right.fit, @left.shop.max_gap)
+  claim have_matching_gaps(@left.fit.edges, @right.fit.edges)
+  claim identical(@left.shop, @right.shop) and @left.heights == @right.heights
 
 // From a leaf's first upright to its last, as they're placed.
 pub spec fn width_of(leaf: Plan) -> Int {
   leaf.fit.edges[leaf.fit.edges.size - 1].end - leaf.fit.edges[0].start
 }
 
+// Says that the gaps between neighboring columns, in both leaves, are all within a millimeter.
+pub spec fn have_matching_gaps(left: [Span], right: [Span]) -> Bool {
+  are_near(left, left) and are_near(left, right) and are_near(right, right)
+}
+
+spec fn are_near(one: [Span], other: [Span]) -> Bool {
+  every i in 0..one.size - 1 {
+    every j in 0..other.size - 1 { (gap_after(one, i) - gap_after(other, j)).abs() <= 1 }
+  }
+}
+
+// Says that a leaf is the single gate that's planned for its width, and so keeps all of its rules.
+spec fn is_single_gate(sketch: Sketch, height: Millimeters, leaf: Plan, repeats: Int?) -> Bool {
+  leaf.opening.height == height
+    and plan_gate(sketch, leaf.opening, repeats) returns single
+    and identical(single, leaf)
+}
+
 fn plan_leaf(sketch: Sketch, width: Int, height: Millimeters, repeats: Int?) -> Plan {
+  claim if succeeds {
+    width_of(result) == width and is_single_gate(sketch, height, result, repeats)
+  }
+
   opening = Opening { width: sketch.shop.hinge + width + sketch.shop.latch, height }
   plan_gate(sketch, opening, repeats)
 }
 
 // The leaves are equal, unless `wanted` says about how wide the left one should be.
 pub fn plan_pair(sketch: Sketch, opening: Opening, wanted: Millimeters?) -> Pair {
+  claim if succeeds {
+    result.opening == opening and result.left.shop == sketch.shop
+  }
+
+  claim if succeeds and wanted is none {
+    is_single_gate(sketch, opening.height, result.left, none)
+      and identical(result.left, result.right)
+      and 0 <= result.meeting - sketch.shop.latch <= 1
+  }
+
+  claim if succeeds and wanted is not none {
+    is_single_gate(sketch, opening.height, result.left, result.left.fit.copies)
+      and is_single_gate(sketch, opening.height, result.right, result.right.fit.copies)
+      and result.meeting == sketch.shop.latch
+  }
+
   // As for a single gate, a fault in the drawing or its height is named before one in the width.
   shop = sketch.shop
   drawn = trace_gate(sketch)
@@ -52,13 +96,13 @@ pub fn plan_pair(sketch: Sketch, opening: Opening, wanted: Millimeters?) -> Pair
   room = opening.width - clearances
   (left, meeting, right) = if wanted is some(size) and section is some(marked) {
     (one, other) = split(drawn, marked, shop, room, size)
-    (
-      plan_leaf(sketch, one.width, opening.height, one.copies),
-      Int(shop.latch),
-      plan_leaf(sketch, other.width, opening.height, other.copies),
-    )
+    first = plan_leaf(sketch, one.width, opening.height, one.copies)
+    second = plan_leaf(sketch, other.width, opening.height, other.copies)
+    proof unequal_leaves_match(drawn, marked, one, first, other, second)
+    (first, Int(shop.latch), second)
   } else {
     leaf = plan_leaf(sketch, room / 2, opening.height, none)
+    proof equal_leaves_match(leaf)
     (leaf, shop.latch + room % 2, leaf)
   }
 

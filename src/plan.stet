@@ -2,7 +2,7 @@
 import ./braces { check_brace_ends, check_panels, has_clear_panels, has_weldable_braces }
 import ./edges { has_whole_edges }
 import ./fidelity { has_all_that_is_drawn, has_drawn_columns }
-import ./fitting { Fit, fills_opening, keeps_limit }
+import ./fitting { Fit, fills_opening, is_evenly_spaced, keeps_limit }
 import ./gate { Brace, Reach }
 import ./heights { Heights, fit_heights }
 import ./listing { column_edges, row_edges }
@@ -26,13 +26,17 @@ pub type Plan {
   claim has_whole_edges(@fit.gate.columns)
   claim has_weldable_braces(@fit.gate)
   claim fills_opening(@fit, @shop, @opening.width) and are_apart(@fit.edges)
+  claim is_evenly_spaced(@fit, @shop, @opening.width)
   claim keeps_limit(@fit, @shop.max_gap)
   claim @heights.suit(@fit.gate, @shop) and @heights.fill(@opening.height)
   claim @heights.surround_scrolls(@fit.gate, @opening.height)
 
 // The marked section is repeated as few times as will do, unless `repeats` is given.
 pub fn plan_gate(sketch: Sketch, opening: Opening, repeats: Int? = none) -> Plan {
-  claim if succeeds { result.shop == sketch.shop and result.opening == opening }
+  claim if succeeds {
+    identical(result.shop, sketch.shop) and result.opening == opening
+  }
+
   claim if succeeds { fills_opening(result.fit, sketch.shop, opening.width) }
   claim if succeeds { keeps_limit(result.fit, sketch.shop.max_gap) }
 
@@ -40,6 +44,11 @@ pub fn plan_gate(sketch: Sketch, opening: Opening, repeats: Int? = none) -> Plan
   claim if succeeds { result.fit.gate.row_count == sketch.rows.size }
 
   claim if succeeds { result.heights.keep_pins(sketch, opening.height) }
+  claim if succeeds {
+    result.heights == fit_heights(sketch, trace_gate(sketch), opening.height)
+  }
+
+  claim if succeeds and repeats is some(given) { result.fit.copies == given }
 
   // No brace has a panel that's narrower or lower than it is wide.
   claim if succeeds {

@@ -1,6 +1,8 @@
 // Chooses the widths and repeats of two unequal leaves, so that their gaps match. One more repeat
 // can move the split, and so widen a gap. So every total is tried, without building its leaves.
-import ./fitting { Bays, all_bays, bays_in, cannot_close, column_widths, section_bays, widest }
+import ./fitting {
+  Bays, all_bays, bays_in, cannot_close, column_widths, metal_in, section_bays, widest,
+}
 import ./gaps { gaps_of }
 import ./gate { Gate }
 import ./problem { Place }
@@ -10,6 +12,29 @@ import ./soundness { is_sound }
 import ./spacing { Span, air_before }
 
 pub data Leaf { width: Int, copies: Int }
+
+// A leaf's number of gaps, and the width of its uprights.
+pub spec data Tally { count: Int, metal: Int }
+
+pub spec fn bays_with(drawn: Gate, section: Section, shop: Shop, copies: Int) -> Tally {
+  require section.last < drawn.columns.size
+
+  Tally {
+    count: drawn.columns.size - 1 + section.shift(copies - 1),
+    metal: metal_in(drawn.columns, shop)
+      + (copies - 1) * metal_in(drawn.columns[section.first..section.last], shop),
+  }
+}
+
+// Says that each leaf's average gap is between the same two whole millimeters.
+pub spec fn shares_air(left: Tally, left_width: Int, right: Tally, right_width: Int) -> Bool {
+  (left_air, right_air) = (left_width - left.metal, right_width - right.metal)
+  left.count > 0 and right.count > 0 and {
+    least = (left_air + right_air).floor_div(left.count + right.count)
+    least * left.count <= left_air <= (least + 1) * left.count
+      and least * right.count <= right_air <= (least + 1) * right.count
+  }
+}
 
 // A gap across the whole section takes in each new copy. Any other keeps its bays.
 data GapShape { bays: Bays, grows: Bool }
@@ -56,9 +81,39 @@ fn Pattern.wide_gap(self, leaf: Leaf, limit: Int) -> Place? {
   none
 }
 
+// Rounding a share to a whole millimeter never takes it past another whole millimeter.
+proof fn rounds_share(air: Int, left: Int, right: Int, share: Int) {
+  spec gaps = left + right
+  spec least = air.floor_div(max(gaps, 1))
+
+  require left > 0 and right > 0 and share == (2 * air * left + gaps).floor_div(2 * gaps)
+
+  claim least * left <= share <= (least + 1) * left
+  claim least * right <= air - share <= (least + 1) * right
+
+  odd = air - least * gaps
+  extra = share - least * left
+  prove 0 <= odd < gaps
+  prove 2 * gaps * extra <= 2 * odd * left + gaps < 2 * gaps * (extra + 1)
+  prove 0 <= extra <= left
+  prove 2 * gaps * (odd - extra) < 2 * odd * right + gaps <= 2 * gaps * (odd - extra + 1)
+  prove 0 <= odd - extra <= right
+}
+
 // The left leaf's width, when the air is shared by the leaves' numbers of gaps.
 fn left_width(left: Bays, right: Bays, room: Int) -> Int {
-  left.metal + air_before(left.count, room - left.metal - right.metal, left.count + right.count)
+  require left.count > 0 and right.count > 0
+  claim shares_air(
+    Tally { count: left.count, metal: left.metal },
+    result,
+    Tally { count: right.count, metal: right.metal },
+    room - result,
+  )
+
+  air = room - left.metal - right.metal
+  share = air_before(left.count, air, left.count + right.count)
+  proof rounds_share(air, left.count, right.count, share)
+  left.metal + share
 }
 
 // Returns how many of `total` copies bring the left leaf nearest to `wanted`, or on a tie the
@@ -82,6 +137,19 @@ fn Pattern.left_copies(self, total: Int, room: Int, wanted: Int) -> Int {
 // `room` is what the two leaves have to add up to. It has to be enough for one copy in each.
 pub fn split(drawn: Gate, section: Section, shop: Shop, room: Int, wanted: Int) -> (Leaf, Leaf) {
   proved require is_sound(drawn) and section.suits(drawn)
+  claim if succeeds {
+    result.0.copies >= 1 and result.1.copies >= 1 and result.0.width + result.1.width == room
+  }
+
+  claim if succeeds {
+    (one, other) = result
+    shares_air(
+      bays_with(drawn, section, shop, one.copies),
+      one.width,
+      bays_with(drawn, section, shop, other.copies),
+      other.width,
+    )
+  }
 
   widths = column_widths(drawn, shop)
   pattern = Pattern {
