@@ -9,6 +9,8 @@ import ./listing {
   Edges, Standing, center_from, column_edges, is_piece_for_rail, is_piece_for_upright, joint_at,
   lists_each_piece, row_edges, uprights_in,
 }
+import ./meeting { is_gap_across, is_hinge_horn, is_last_at }
+import ./pair { Pair }
 import ./pieces { Piece, pieces_of }
 import ./plan { Opening, Plan, plan_gate }
 import ./sketch { Sketch }
@@ -234,4 +236,59 @@ pub spec fn has_no_wide_gap(plan: Plan, pieces: [Piece]) -> Bool {
       }
     }
   }
+}
+
+// The space from an upright to its leaf's latch edge.
+spec fn toward_meeting(leaf: Plan, piece: Piece) -> Edges {
+  Edges {
+    low: crosswise(leaf, piece).high,
+    high: leaf.opening.width - leaf.shop.hinge - leaf.shop.latch,
+  }
+}
+
+// Says that an upright has only air between it and the meeting, at this height.
+spec fn faces_meeting(leaf: Plan, pieces: [Piece], upright: Piece, height: Int) -> Bool {
+  stands_at(upright, height) and every piece in pieces {
+    not is_in_the_way(leaf, piece, height, toward_meeting(leaf, upright))
+  }
+}
+
+spec fn is_hinge_horn_at(leaf: Plan, pieces: [Piece], piece: Piece, height: Int) -> Bool {
+  piece.cut.kind is :upright(:tube)
+    and crosswise(leaf, piece).low == 0
+    and not is_among_rails(leaf, pieces, height)
+}
+
+// The clear space from an upright of the left leaf to one of the right, once each leaf is hung from
+// its own post.
+spec fn clear_between(pair: Pair, one: Piece, other: Piece) -> Int {
+  from = pair.left.shop.hinge + crosswise(pair.left, one).high
+  to = pair.opening.width - pair.right.shop.hinge - crosswise(pair.right, other).high
+  to - from
+}
+
+// At any height, two listed uprights that face each other across the meeting are within the limit,
+// unless they're the hinge stiles' horns or feet.
+pub proof fn meeting_is_narrow(
+  pair: Pair,
+  left: [Piece],
+  right: [Piece],
+  one: Piece,
+  other: Piece,
+  height: Int,
+) {
+  require lists_each_piece(pair.left, left) and left.has(one)
+  require lists_each_piece(pair.right, right) and right.has(other)
+  require faces_meeting(pair.left, left, one, height)
+    and faces_meeting(pair.right, right, other, height)
+  require not (is_hinge_horn_at(pair.left, left, one, height)
+    and is_hinge_horn_at(pair.right, right, other, height))
+  claim clear_between(pair, one, other) <= pair.left.shop.max_gap
+
+  (first, second) = (standing_for(pair.left, left, one), standing_for(pair.right, right, other))
+  upright_spans(pair.left, one, first.index, first.upright, first.upright.top)
+  level = level_of(pair.left, height, first.upright.top, first.upright.bottom)
+  stands_last(pair.left, left, first, one, height, level)
+  stands_last(pair.right, right, second, other, height, level)
+  prove is_gap_across(pair.left.fit.gate, pair.right.fit.gate, level, first.index, second.index)
 }

@@ -54,11 +54,32 @@ fn mark_order(kind: Kind) -> Int {
 
 // Like pieces share a mark across the leaves, and the left leaf's come first within each kind.
 fn shared_batches(left: [Piece], right: [Piece]) -> List<Batch> {
+  // Each piece of each leaf is counted once, with others that are cut just as it is.
+  claim result.sum(batch => batch.pieces.size) == left.size + right.size
+  claim every piece in left + right {
+    any batch in result { batch.cut == piece.cut }
+  }
+
+  claim every batch in result {
+    batch.pieces.size
+      == left.count(piece => piece.cut == batch.cut) + right.count(piece => piece.cut == batch.cut)
+  }
+
   batches_of((left + right).sorted_by(piece => mark_order(piece.cut.kind)))
 }
 
 // Returns each batch with only the pieces that are in this leaf.
 fn batches_in_leaf(batches: [Batch], leaf: [Piece]) -> List<Batch> {
+  claim every batch in result { batch.pieces == leaf.filter(piece => piece.cut == batch.cut) }
+
+  claim every batch in batches {
+    every piece in leaf {
+      if piece.cut == batch.cut {
+        any kept in result { kept.mark == batch.mark and kept.pieces.has(piece) }
+      }
+    }
+  }
+
   groups = leaf.group_by(piece => piece.cut)
   batches.filter_map(batch => Batch {
     mark: batch.mark,

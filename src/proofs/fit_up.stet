@@ -413,3 +413,32 @@ pub proof fn gaps_are_narrow(plan: Plan, pieces: [Piece]) {
     gap_is_narrow(plan, pieces, left, right, height)
   }
 }
+
+proof fn stands_last(
+  leaf: Plan,
+  pieces: [Piece],
+  one: Standing,
+  piece: Piece,
+  height: Int,
+  level: Int,
+) {
+  require lists_each_piece(leaf, pieces) and is_listed_upright(leaf, one, piece)
+  require faces_meeting(leaf, pieces, piece, height) and is_at_level(leaf, height, level)
+  claim is_last_at(leaf.fit.gate, level, one.index)
+  claim crosswise(leaf, piece) == column_edges(leaf, one.index)
+  claim if is_hinge_horn(leaf.fit.gate, level, one.index) {
+    is_hinge_horn_at(leaf, pieces, piece, height)
+  }
+
+  upright_spans(leaf, piece, one.index, one.upright, one.upright.top)
+  reaches_level(leaf, one, piece, height, level)
+  prove every index in one.index + 1..leaf.fit.gate.columns.size {
+    not has_metal(leaf.fit.gate.columns[index], level)
+  } by {
+    if has_metal(leaf.fit.gate.columns[index], level) {
+      fills_level(leaf, pieces, index, height, level, toward_meeting(leaf, piece))
+    }
+  }
+
+  if is_among_rails(leaf, pieces, height) { is_within_rails(leaf, pieces, height, level) }
+}
