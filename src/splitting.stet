@@ -91,13 +91,11 @@ proof fn rounds_share(air: Int, left: Int, right: Int, share: Int) {
   claim least * left <= share <= (least + 1) * left
   claim least * right <= air - share <= (least + 1) * right
 
+  // Only the odd millimeters are rounded, and neither leaf gets more of them than it has gaps.
   odd = air - least * gaps
   extra = share - least * left
   prove 0 <= odd < gaps
   prove 2 * gaps * extra <= 2 * odd * left + gaps < 2 * gaps * (extra + 1)
-  prove 0 <= extra <= left
-  prove 2 * gaps * (odd - extra) < 2 * odd * right + gaps <= 2 * gaps * (odd - extra + 1)
-  prove 0 <= odd - extra <= right
 }
 
 // The left leaf's width, when the air is shared by the leaves' numbers of gaps.

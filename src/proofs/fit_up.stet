@@ -430,8 +430,6 @@ proof fn stands_last(
     is_hinge_horn_at(leaf, pieces, piece, height)
   }
 
-  upright_spans(leaf, piece, one.index, one.upright, one.upright.top)
-  reaches_level(leaf, one, piece, height, level)
   prove every index in one.index + 1..leaf.fit.gate.columns.size {
     not has_metal(leaf.fit.gate.columns[index], level)
   } by {

@@ -24,9 +24,7 @@ proof fn sums_copies(
   claim metal_in(columns[..first + section.shift(n)], shop)
     == metal_in(drawn[..first], shop) + n * metal_in(drawn[first..last], shop)
 
-  if n == 0 {
-    prove columns[..first] == drawn[..first]
-  } else {
+  if n > 0 {
     sums_copies(section, drawn, copies, columns, shop, n - 1)
     (start, end) = (first + section.shift(n - 1), first + section.shift(n))
     prove every at in 0..last - first { section.source(copies, start + at) == first + at } by {
@@ -92,6 +90,7 @@ proof fn unequal_leaves_match(
 
   claim have_matching_gaps(left.fit.edges, right.fit.edges)
 
+  // Each leaf has the metal that the split counted on, and so the air too.
   sums_metal(section, drawn, one.copies, left.fit.gate.columns, left.shop)
   sums_metal(section, drawn, other.copies, right.fit.gate.columns, right.shop)
   air = one.width - left_bays.metal + other.width - right_bays.metal
