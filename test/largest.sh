@@ -1,5 +1,5 @@
 #!/bin/sh
-# Runs the widest opening with the thinnest metal, and then a very large drawing.
+# Runs the widest opening with the thinnest metal, as one leaf and as two, and then a very large drawing.
 set -eu
 
 settings='tube 2
@@ -31,6 +31,31 @@ expect_line 'Gate     1000000 mm wide and 1000000 mm high, with the marked secti
 expect_line 'Opening  1000000 = hinge 0 + uprights 400003 + gaps 599997 + latch 0'
 expect_line 'Widest   4 at any height, with a limit of 4'
 
+{ echo "$settings"; cat <<'END'; } > leaf.gate
+H |   | H
+T=+===+=T
+H |   | H
+T=+=T=+=T
+H |/|S| H
+*=T=T=T=*
+  [   ]
+END
+
+"$PROGRAM" leaf.gate --width 1000000 --height 1000000 --pair > out
+expect_line 'Right    500000 mm wide and mirrored, with the marked section 99999 times'
+
+"$PROGRAM" leaf.gate --width 1000000 --height 1000000 --pair --left 300000 > out
+expect_line 'Left     299998 mm wide, with the marked section 59998 times'
+expect_line 'Opening  1000000 = hinges 0 + uprights 400004 + gaps 599996 + meeting 0'
+expect_line 'Widest   4 at any height, with a limit of 4'
+
+# No total closes the gap under the top rail, so all of them are tried.
+{ echo "$settings"; printf '%s\n' '*=====*' 'H     H' 'H | | H' '*=T=T=*' '  [ ]'; } > open.gate
+code=0
+"$PROGRAM" open.gate --width 1000000 --height 1000 --pair --left 500000 2> out || code=$?
+[ "$code" = 1 ] || { echo "expected exit code 1, but got $code"; exit 1; }
+expect_line 'ironbars: open.gate: line 8, column 1: no number of repeats brings the gap to the right of this upright within 4 mm'
+
 # A thousand bars pass through 300 rails.
 {
   echo "$settings"
@@ -48,3 +73,6 @@ expect_line 'Widest   4 at any height, with a limit of 4'
 
 "$PROGRAM" grille.gate --width 5008 --height 5000 > out
 expect_line 'Welds    302604 = mitres 4 + butt joints 2600 + holes 300000'
+
+"$PROGRAM" grille.gate --width 10016 --height 5000 --pair > out
+expect_line 'Welds    605208 = mitres 8 + butt joints 5200 + holes 600000'
