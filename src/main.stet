@@ -16,8 +16,6 @@ data Options {
   pair: Bool,           // make two leaves: the drawing, and its mirror image
   left: Millimeters?,   // with --pair, make unequal leaves, the left about this wide
 }
-  where pair or left is none, "--left needs --pair",
-    if left is some(size) { size < width }, "--left must be below --width"
 
 Options is cli.Cli {
   file as "FILE", width as "--width MM", height as "--height MM", left as "--left MM"
@@ -41,6 +39,16 @@ fn main() -> u8 {
   claim before io.write_stdout(_) { sheet_for returned _ }
 
   options = cli.read<Options>("ironbars") catch e { return cli.report(e) }
+  if options.left is some(left) {
+    if not options.pair {
+      return cli.report(cli.invalid("ironbars", "--left needs --pair"))
+    }
+
+    if left >= options.width {
+      return cli.report(cli.invalid("ironbars", "--left must be below --width"))
+    }
+  }
+
   text = io.read_text(options.file.path()) catch e { return io.report(2, "ironbars: {e}") }
   sheet = sheet_for(text, options) catch problem {
     message = "{options.file.text()}: {problem.describe()}"
