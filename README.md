@@ -81,6 +81,74 @@ rail in two, so its line in the list of holes ends with
 It exits with 1 if the drawing is wrong or can't be fitted, with 2 for a bad command line or a file
 that can't be read, and with 3 if output was lost.
 
+## A pair of leaves
+`--pair` makes two leaves from one drawing. The drawing is the left one, and the right is its mirror
+image, hinged on the right post. `hinge` applies at each post, and `latch` is the one clearance between
+the leaves, called the meeting. The leaves are equally wide, and an odd millimeter goes to the meeting.
+
+`--pair --left MM` makes unequal leaves whose gaps match, with the left about MM wide and a meeting of
+exactly `latch`. It needs a marked section, and MM has to be below `--width`.
+
+`max-gap` also holds across the meeting, from the left leaf's last upright to the right leaf's first at
+every height. Only the two hinge stiles are let off, where they're tube and stand alone as horns or
+feet. So the garden gate above is refused as a pair, since its spears would be too far apart there.
+examples/drive.gate is the same with its stiles as high as its spears, and
+
+    tmp/main examples/drive.gate --width 3000 --height 1200 --pair --left 1000
+
+prints:
+
+```
+Gate     a pair, 1200 mm high
+Left     961 mm wide, with the marked section 6 times
+Right    1969 mm wide and mirrored, with the marked section 15 times
+Opening  3000 = hinges 60 + uprights 482 + gaps 2448 + meeting 10
+Gaps     left, from its hinge: 98, 98, 98, 98, 97, 98, 98, 98
+Gaps     right, from its hinge: 98, 98, 98, 98, 98, 98, 98, 98, 97, 98, 98, 98, 98, 98, 98, 98, 98
+Widest   98 at any height, with a limit of 100
+
+Mark  Count  Piece              Stock     Length  Ends
+A         2  rail               40 tube      881  square, square
+B         1  rail               40 tube      961  mitre 45°, mitre 45°
+C         2  rail               40 tube     1889  square, square
+D         1  rail               40 tube     1969  mitre 45°, mitre 45°
+E         4  upright            40 tube     1200  mitre 45°, square
+F        23  upright            14 bar      1160  square, square with a finial
+G         1  brace /, in front  25 brace    1183  each a point, 48.1° at rail and 41.9° at upright
+H         1  brace \, in front  25 brace    2047  each a point, 67.3° at rail and 22.7° at upright
+I        23  S scroll, 98 wide  strip        441  square, square
+J         2  S scroll, 97 wide  strip        437  square, square
+
+Holes for 14 bar, to their centers from the hinge or bottom end
+A  105, 217, 329, 441, 552, 664, 776
+C  105, 217, 329, 441, 553, 665, 777, 889, 1000, 1112, 1224, 1336, 1448, 1560, 1672, 1784
+
+Places in the left leaf, from its bottom left to each piece's
+A  1040 up  40 across
+A   830 up  40 across
+B     0 up  0 across
+E     0 up  0, 921 across
+F    40 up  138, 250, 362, 474, 585, 697, 809 across
+G    40 up  40 across
+I   955 up  40, 152, 264, 376, 599, 711, 823 across (the height is to its middle)
+J   955 up  488 across (the height is to its middle)
+
+Places in the right leaf, from its bottom right to each piece's
+C  1040 up  40 across
+C   830 up  40 across
+D     0 up  0 across
+E     0 up  0, 1929 across
+F    40 up  138, 250, 362, 474, 586, 698, 810, 922, 1033, 1145, 1257, 1369, 1481, 1593, 1705, 1817 across
+H    40 up  40 across
+I   955 up  40, 152, 264, 376, 488, 600, 712, 824, 1047, 1159, 1271, 1383, 1495, 1607, 1719, 1831 across (the height is to its middle)
+J   955 up  936 across (the height is to its middle)
+
+Welds    181 = mitres 4 + butt joints 31 + holes 46 + finials 23 + scroll sides 50 + brace ends 4 + brace crossings 23
+```
+
+Each leaf is measured from its own hinge side, so a rail and its mirror image share a mark. A mirrored
+brace slopes the other way but stays on the same face, so that the pair matches from the road.
+
 ## Drawing a gate
 The hinges are on the left, and the drawing isn't to scale. `#` begins a comment.
 
@@ -111,7 +179,7 @@ front.
 |-|-|
 | `tube`, `bar` | the widths of the frame tube and the thin bar |
 | `max-gap` | the widest gap that the shop allows between uprights |
-| `hinge`, `latch` | the clearance to the post on each side |
+| `hinge`, `latch` | the clearance to the post on each side. For a pair, `latch` is the meeting. |
 | `brace` | the width of a brace, if any is drawn |
 | `s-scroll`, `c-scroll`, `spiral` | the strip that a scroll takes, as a percentage of its width, if any is drawn |
 
@@ -128,7 +196,8 @@ accepted.
   stand alone above all the rails or below them all, as horns or feet.
 - **The edges are whole.** The outermost upright on each side is one piece.
 - **The widths add up.** The uprights are placed in whole millimeters, at their stock's width and
-  without touching, from exactly the hinge clearance to exactly the latch clearance.
+  without touching, from exactly the hinge clearance to exactly the latch clearance. Each gap between
+  neighboring columns is less than a millimeter from their average.
 - **A piece loses just the thickness of what it stops against.** It ends exactly at the face of a
   piece that covers its whole end. At a mitre, both pieces reach the outer corner.
 - **No two uprights or rails take up the same space,** except where a hole or a mitre cuts one away.
@@ -144,30 +213,50 @@ accepted.
   gap, rounded up. Its middle is above the gate's bottom and below its top.
 - **No sheet is printed for a drawing that's refused.**
 
-Most of these are claims on `Plan`, `plan_gate` and `pieces_of`. Their terms are in src/fidelity.stet,
-src/listing.stet, src/fit_up.stet, src/edges.stet and src/braces.stet. They look up a symbol in the
-grid by `Sketch.at`, as the code does, and that is only tested.
+For a pair:
+- **Each leaf keeps all of those rules.** It's the very plan that a single gate of its width gets, with
+  the repeats that were chosen for it. Mirroring a piece changes nothing but a brace's slope.
+- **The widths add up.** Both hinge clearances, both leaves and the meeting make the opening exactly.
+  Equal leaves are the same, and their meeting is `latch` or a millimeter more. With `--left`
+  it's `latch`.
+- **No gap across the meeting is over the limit.** At any height, two listed uprights that face
+  each other across it are at most `max-gap` apart. Only the hinge stiles' horns and feet are let off.
+- **The gaps match.** Those between neighboring columns of uprights, in both leaves, are all within a
+  millimeter of each other.
+- **Each piece of each leaf is counted once** when like pieces are given a mark.
+
+Most of these are claims on `Plan`, `plan_gate`, `pieces_of`, `Pair`, `plan_pair` and
+`meeting_is_narrow`. Their terms are in src/fidelity.stet, src/listing.stet, src/fit_up.stet,
+src/edges.stet, src/braces.stet, src/meeting.stet and src/pair.stet. They look up a symbol in the grid
+by `Sketch.at`, as the code does, and that is only tested.
 
 These are only tested:
-- Reading the file, and turning the list into the sheet's text, with its note on wide holes.
+- Reading the file, and turning the list into the sheet's text, with its note on wide holes. For a
+  pair, that includes giving the sheet the left leaf's pieces and the right's mirrored ones.
 - The angles of mitres and points, which way a mitre slopes, and the count of welds.
 - That a brace has an upright and a rail at each end, that a scroll has nothing in its way, and that
   no brace or scroll is added to those drawn.
-- That the frame is all joined together, and that uprights and rows with no note are spaced evenly.
+- That the frame is all joined together, and that rows with no note are spaced evenly.
 - That a gate which can be built is accepted, with the fewest repeats, and that a refusal names the
   right place. A program that refused everything would meet the proofs above.
+- That `--left` takes the first total of repeats that will do, and the split that's nearest the size.
 - That it doesn't crash or hang. Indexes and arithmetic are checked as it runs, and so is that each
   rail, brace, scroll and section ends to the right of where it begins.
 
 The tests lay out every piece from the text of a printed sheet, and measure the joints, holes, angles,
 gaps and welds. They do that for generated gates with bars, braces and scrolls, for every frame of
 three by three junctions in five mixes of stock, for every pair of edges seven rows high, for a braced
-panel in every mix of stock, and for each example with any one symbol changed.
+panel in every mix of stock, and for garden.gate and dog-bars.gate with any one symbol changed.
+Generated pairs are compared with a slow model, which tries every split of every total and draws each
+leaf out in full.
 
 ## Limits
 - The shop has to check that a scroll or a finial has room in height and depth. Nothing here does,
   beyond its own row, and one in a brace's panel is accepted.
 - `max-gap` is only measured between two uprights. It doesn't cover the hinge and latch clearances, or
   the space above or below a short outermost upright. That space takes in any break in the next
-  upright, at a height where nothing stands beyond it.
+  upright, at a height where nothing stands beyond it. A pair's meeting is measured, so there this
+  applies only on the hinge sides.
+- `--left` moves the meeting by whole repeats, with at least one in each leaf, so the left leaf can be
+  far from the size that was asked for. The sheet gives its width.
 - A drawing far beyond a real gate can take gigabytes, and time grows with the square of its rails.
