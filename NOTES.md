@@ -1,7 +1,11 @@
 # Notes
 
 ## Open questions
-None.
+- **What should `--gap` do when the nearest repeats would break `max-gap`?** The ticket doesn't mention
+  the limit, and rule 2 outranks it. So those repeats are passed over, and the nearest that keep the
+  limit are used. The garden gate in 1000 mm with `--gap 110` gets gaps of 98, and not 114. The sheet
+  shows the gaps and the limit, but has no warning, since the ticket allows no new line. Would the
+  shop rather have a refusal?
 
 ## Rules that must always hold
 1. A bar that passes through a rail stays one piece, and the rail gets a hole where it crosses.
@@ -18,6 +22,8 @@ None.
 8. In a pair, the gaps between neighboring columns of uprights, in both leaves, are all within a
    millimeter of each other.
 9. Each leaf of a pair keeps every rule of a single gate, and each of its pieces is listed exactly once.
+10. `--gap` only chooses the repeats. It changes no clearance and no height, nor the width of a single
+    gate or of equal leaves.
 
 ## Other rules
 - Sizes go up to 1,000,000 mm. `bar` has to be thinner than `tube`, and a scroll's percentage is at
@@ -60,8 +66,17 @@ None.
 - With `--left`, totals of repeats are tried from two upward, with at least one in each leaf. The air
   is shared by the leaves' numbers of gaps, with the left's rounded to the nearest millimeter, halves
   up. Of a total's splits, only the one whose left leaf is nearest the size is judged, and on a tie the
-  narrower. The first total at which both leaves keep the limit is used, however far the left leaf then
-  is from the size. If the opening fills up first, a gap that was too wide at the last total is named.
+  narrower. Without `--gap`, the first total at which both leaves keep the limit is used, however far
+  the left leaf then is from the size. If the opening fills up first, a gap that was too wide at the
+  last total is named.
+- `--gap` takes the repeats whose exact average gap is nearest the size, and on a tie the fewer, out of
+  those that leave 1 mm for each gap and keep the limit. With `--left` it takes the total in that way,
+  by the average over both leaves, and judges each total by its one split. If none will do, the refusal
+  is the one that's given without `--gap`.
+- Only a leaf's own gaps make `--gap` pass over a number of repeats. If the one that it takes leaves a
+  brace too small a panel, an upright loose or the meeting too wide, the gate is refused.
+- `--gap` and `--left` need a marked section. A missing one is named after a mistake in the drawing,
+  and before one in the height or the width.
 - A gap across the meeting is judged as it's placed, after rounding. Repeats are never added to close
   it, or to mend anything but a leaf's own gaps.
 - A meeting that's too wide is refused at the top symbol of the drawing's rightmost upright, which is
