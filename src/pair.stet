@@ -6,13 +6,14 @@ import ./fitting { all_bays, column_widths, metal_in }
 import ./gate { Column, Gate }
 import ./heights { fit_heights }
 import ./meeting { check_meeting, keeps_limit_across }
+import ./pattern { Leaf, bays_with }
 import ./plan { Opening, Plan, plan_gate }
 import ./problem { Problem }
 import ./section { Section, marked_section }
 import ./shop { Millimeters, Shop }
 import ./sketch { Sketch }
 import ./spacing { Span, gap_after }
-import ./splitting { Leaf, bays_with, shares_air, split }
+import ./splitting { shares_air, split }
 import ./tracing { trace_gate }
 
 // A leaf's own opening is the one that it would fill as a single gate.
