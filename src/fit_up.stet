@@ -12,7 +12,7 @@ import ./listing {
 import ./meeting { is_gap_across, is_hinge_horn, is_last_at }
 import ./pair { Pair }
 import ./pieces { Piece, pieces_of }
-import ./plan { Opening, Plan, plan_gate }
+import ./plan { Opening, Plan, Repeats, plan_gate }
 import ./sketch { Sketch }
 import ./soundness { are_stacked, comes_before, has_rail_in, junction_in }
 
@@ -120,7 +120,7 @@ pub spec fn makes_every_joint(plan: Plan, pieces: [Piece]) -> Bool {
 pub proof fn passing_bars_stay_whole(
   sketch: Sketch,
   opening: Opening,
-  repeats: Int?,
+  repeats: Repeats,
   row: Int,
   drawn_at: Int,
 ) {

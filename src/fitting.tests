@@ -139,7 +139,7 @@ test "copies that nothing holds are refused" {
 test "a number of repeats that's given is used as it is, and judged" {
   marked = samples.sketch_of(two_bars + ["  [ ]"])
   opening = Opening { width: 563, height: 1000 }
-  expect plan_gate(marked, opening, repeats: 5).fit.edges.size == 8
-  expect refusal(() => { _ = plan_gate(marked, opening, repeats: 2) })
+  expect plan_gate(marked, opening, repeats: :exactly(5)).fit.edges.size == 8
+  expect refusal(() => { _ = plan_gate(marked, opening, repeats: :exactly(2)) })
     == "line 1, column 1: the gap to the right of this upright would be 101 mm, and max-gap is 100"
 }

@@ -7,7 +7,7 @@ import ./gate { Column, Gate }
 import ./heights { fit_heights }
 import ./meeting { check_meeting, keeps_limit_across }
 import ./pattern { Leaf, bays_with }
-import ./plan { Opening, Plan, plan_gate }
+import ./plan { Opening, Plan, Repeats, plan_gate }
 import ./problem { Problem }
 import ./section { Section, marked_section }
 import ./shop { Millimeters, Shop }
@@ -46,13 +46,13 @@ spec fn are_near(one: [Span], other: [Span]) -> Bool {
 }
 
 // Says that a leaf is the single gate that's planned for its width, and so keeps all of its rules.
-spec fn is_single_gate(sketch: Sketch, height: Millimeters, leaf: Plan, repeats: Int?) -> Bool {
+spec fn is_single_gate(sketch: Sketch, height: Millimeters, leaf: Plan, repeats: Repeats) -> Bool {
   leaf.opening.height == height
     and plan_gate(sketch, leaf.opening, repeats) returns single
     and identical(single, leaf)
 }
 
-fn plan_leaf(sketch: Sketch, width: Int, height: Millimeters, repeats: Int?) -> Plan {
+fn plan_leaf(sketch: Sketch, width: Int, height: Millimeters, repeats: Repeats) -> Plan {
   claim if succeeds {
     width_of(result) == width and is_single_gate(sketch, height, result, repeats)
   }
@@ -68,14 +68,14 @@ pub fn plan_pair(sketch: Sketch, opening: Opening, wanted: Millimeters?) -> Pair
   }
 
   claim if succeeds and wanted is none {
-    is_single_gate(sketch, opening.height, result.left, none)
+    is_single_gate(sketch, opening.height, result.left, :fewest)
       and identical(result.left, result.right)
       and 0 <= result.meeting - sketch.shop.latch <= 1
   }
 
   claim if succeeds and wanted is not none {
-    is_single_gate(sketch, opening.height, result.left, result.left.fit.copies)
-      and is_single_gate(sketch, opening.height, result.right, result.right.fit.copies)
+    is_single_gate(sketch, opening.height, result.left, :exactly(result.left.fit.copies))
+      and is_single_gate(sketch, opening.height, result.right, :exactly(result.right.fit.copies))
       and result.meeting == sketch.shop.latch
   }
 
@@ -97,12 +97,12 @@ pub fn plan_pair(sketch: Sketch, opening: Opening, wanted: Millimeters?) -> Pair
   room = opening.width - clearances
   (left, meeting, right) = if wanted is some(size) and section is some(marked) {
     (one, other) = split(drawn, marked, shop, room, size)
-    first = plan_leaf(sketch, one.width, opening.height, one.copies)
-    second = plan_leaf(sketch, other.width, opening.height, other.copies)
+    first = plan_leaf(sketch, one.width, opening.height, :exactly(one.copies))
+    second = plan_leaf(sketch, other.width, opening.height, :exactly(other.copies))
     proof unequal_leaves_match(drawn, marked, one, first, other, second)
     (first, Int(shop.latch), second)
   } else {
-    leaf = plan_leaf(sketch, room / 2, opening.height, none)
+    leaf = plan_leaf(sketch, room / 2, opening.height, :fewest)
     proof equal_leaves_match(leaf)
     (leaf, shop.latch + room % 2, leaf)
   }

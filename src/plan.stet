@@ -6,6 +6,8 @@ import ./fitting { Fit, fills_opening, is_evenly_spaced, keeps_limit }
 import ./gate { Brace, Reach }
 import ./heights { Heights, fit_heights }
 import ./listing { column_edges, row_edges }
+import ./matching { nearest_copies, no_section_to_match }
+import ./pattern { Pattern }
 import ./section { marked_section }
 import ./shop { Millimeters, Shop }
 import ./sketch { Sketch }
@@ -31,8 +33,13 @@ pub type Plan {
   claim @heights.suit(@fit.gate, @shop) and @heights.fill(@opening.height)
   claim @heights.surround_scrolls(@fit.gate, @opening.height)
 
-// The marked section is repeated as few times as will do, unless `repeats` is given.
-pub fn plan_gate(sketch: Sketch, opening: Opening, repeats: Int? = none) -> Plan {
+// How many times the marked section is repeated.
+pub type Repeats =
+  | fewest  // as few as keep the limit
+  | exactly(Int)
+  | nearest(Millimeters)  // of those that keep the limit, whichever has the nearest average gap
+
+pub fn plan_gate(sketch: Sketch, opening: Opening, repeats: Repeats = :fewest) -> Plan {
   claim if succeeds {
     identical(result.shop, sketch.shop) and result.opening == opening
   }
@@ -48,7 +55,7 @@ pub fn plan_gate(sketch: Sketch, opening: Opening, repeats: Int? = none) -> Plan
     result.heights == fit_heights(sketch, trace_gate(sketch), opening.height)
   }
 
-  claim if succeeds and repeats is some(given) { result.fit.copies == given }
+  claim if succeeds and repeats is :exactly(given) { result.fit.copies == given }
 
   // No brace has a panel that's narrower or lower than it is wide.
   claim if succeeds {
@@ -75,8 +82,20 @@ pub fn plan_gate(sketch: Sketch, opening: Opening, repeats: Int? = none) -> Plan
 
   drawn = trace_gate(sketch)
   section = if sketch.brackets is some(brackets) { marked_section(drawn, brackets) } else { none }
+  shop = sketch.shop
+  copies: Int? = match repeats {
+    :fewest => none
+    :exactly(given) => given
+    :nearest(gap) => {
+      // If no number keeps the limit then this is none, and `fit` says what's in the way.
+      marked = section else fail no_section_to_match()
+      width = opening.width - shop.hinge - shop.latch
+      nearest_copies(Pattern(drawn, marked, shop), width, gap, shop.max_gap)
+    }
+  }
+
   heights = fit_heights(sketch, drawn, opening.height)
-  fit = fitting.fit(drawn, section, sketch.shop, opening.width, repeats)
+  fit = fitting.fit(drawn, section, shop, opening.width, copies)
   heights.check_scrolls(fit.gate, opening.height)
 
   // Repeating can add a loose upright, or put a tube in a brace's way, so these check the result.
@@ -84,7 +103,7 @@ pub fn plan_gate(sketch: Sketch, opening: Opening, repeats: Int? = none) -> Plan
   check_panels(fit.gate)
   check_brace_ends(fit.gate)
   proof neighbors_are_enough(fit.edges)
-  plan = Plan { shop: sketch.shop, opening, fit, heights }
+  plan = Plan { shop, opening, fit, heights }
   for brace in plan.fit.gate.braces {
     panel = plan.panel(brace)
     if min(panel.across.size(), panel.up.size()) < brace.size {

@@ -1,0 +1,93 @@
+import ./plan { Opening, plan_gate }
+import ./samples { refusal }
+import ./sketch
+
+const two_bars = "*=T=T=*\nH | | H\n*=T=T=*\n  [ ]"
+
+// Returns the repeats that a gate of this width gets.
+fn copies_for(drawing: Str, max_gap: Int, width: Millimeters, gap: Millimeters) -> Int {
+  file = "{drawing}\ntube 20\nbar 10\nbrace 25\nmax-gap {max_gap}\nhinge 0\nlatch 0"
+  plan_gate(sketch.read(file), Opening { width, height: 1000 }, :nearest(gap)).fit.copies
+}
+
+fn refusal_for(drawing: Str, max_gap: Int, width: Millimeters, gap: Millimeters) -> Text {
+  refusal(() => { _ = copies_for(drawing, max_gap, width, gap) })
+}
+
+test "the nearest average is taken, whether it's wider or narrower, and on a tie the fewer" {
+  // Two repeats give gaps of 110, three give 86 and four give 70.
+  expect [99, 98, 97, 86, 79, 78, 77].map(gap => copies_for(two_bars, 200, 510, gap))
+    == [2, 2, 3, 3, 3, 3, 4]
+}
+
+test "the averages aren't rounded" {
+  // They're 85.8 and 69.83, which would tie as 86 and 70. Then they're 86.2 and 70.17.
+  expect copies_for(two_bars, 200, 509, 78) == 3
+  expect copies_for(two_bars, 200, 511, 78) == 4
+}
+
+test "the section is used at least once, and each gap has a millimeter" {
+  expect copies_for(two_bars, 200, 510, 1_000_000) == 1
+  expect copies_for(two_bars, 200, 96, 1) == 4
+  expect copies_for(two_bars, 200, 95, 1) == 3
+  expect refusal_for(two_bars, 200, 62, 1) == "the gate needs an opening of at least 63 mm"
+}
+
+test "repeats that would break the limit are passed over" {
+  gap = each(99, 110, 1_000_000)
+  expect copies_for(two_bars, 110, 510, gap) == 2
+  expect copies_for(two_bars, 109, 510, gap) == 3
+}
+
+test "short bars count toward the average, and the limit holds above them" {
+  // Three repeats give 50, and 110 above a short bar. Four give 38 and 86.
+  drawing = "*=T===T=*\nH |   | H\nH | | | H\n*=T=T=T=*\n  [   ]"
+  expect copies_for(drawing, 110, 510, 50) == 3
+  expect copies_for(drawing, 109, 510, 50) == 4
+}
+
+test "one repeat can keep the limit where two don't" {
+  // The averages are 30, 22.7 and 17.7. The gap from one copy to the next takes four bays, so the
+  // widest are 110, 121 and 101.
+  drawing = """
+    *=T=T=T=T=T=T=T=T=T=T=T=T=====T=====*
+    H | | | | | | | | | | | |     |     H
+    H | | | | | | | | | | | | | | | | | H
+    *=T=T=T=T=T=T=T=T=T=T=T=T=T=T=T=T=T=*
+                              [       ]
+    """
+  expect copies_for(drawing, 121, 750, each(23, 24)) == 2
+  expect copies_for(drawing, 120, 750, 24) == 1
+  expect copies_for(drawing, 120, 750, 23) == 3
+}
+
+test "a gap across the whole section can stop more repeats" {
+  // It's 190 with two repeats, and widens with each one after that.
+  drawing = """
+    *=======T=====T=======*
+    H       |     |       H
+    H | | | | | | | | | | H
+    *=T=T=T=T=T=T=T=T=T=T=*
+              [ ]
+    """
+  expect copies_for(drawing, 190, 630, each(1, 1000)) == 2
+}
+
+test "if no repeats keep the limit, the gap is named" {
+  expect refusal_for("*=====*\nH     H\nH | | H\n*=T=T=*\n  [ ]", 100, 1000, 50)
+    == "line 1, column 1: no number of repeats brings the gap to the right of this upright within 100 mm"
+}
+
+test "the nearest repeats are refused if they leave a brace no room" {
+  // Eleven repeats give 26.5, and twelve give 23.9.
+  drawing = "*=T=T=*\nH |/| H\n*=T=T=*\n  [ ]"
+  expect refusal_for(drawing, 100, 505, 26) == "accepted"
+  expect refusal_for(drawing, 100, 505, 25).ends_with("has a panel of only 24 by 960 mm")
+}
+
+test "a missing section is named after a mistake in the drawing, and before one in the sizes" {
+  expect refusal_for("*=T=*\nH | H\n*=T=*", 100, each(200, 1), 50)
+    == "matching a gap needs a marked section to repeat"
+  expect refusal_for("*=T=*\nH | H  2000 up\n*=T=*", 100, 200, 50).contains("section")
+  expect refusal_for("*=T=*\nH | H\n*===*", 100, 200, 50).starts_with("line ")
+}
