@@ -5,9 +5,10 @@ part proofs/pair
 import ./fitting { all_bays, column_widths, metal_in }
 import ./gate { Column, Gate }
 import ./heights { fit_heights }
+import ./matching { no_section_to_match }
 import ./meeting { check_meeting, keeps_limit_across }
 import ./pattern { Leaf, bays_with }
-import ./plan { Opening, Plan, Repeats, plan_gate }
+import ./plan { Opening, Plan, Repeats, plan_gate, repeats_for }
 import ./problem { Problem }
 import ./section { Section, marked_section }
 import ./shop { Millimeters, Shop }
@@ -61,14 +62,20 @@ fn plan_leaf(sketch: Sketch, width: Int, height: Millimeters, repeats: Repeats) 
   plan_gate(sketch, opening, repeats)
 }
 
-// The leaves are equal, unless `wanted` says about how wide the left one should be.
-pub fn plan_pair(sketch: Sketch, opening: Opening, wanted: Millimeters?) -> Pair {
+// The leaves are equal, unless `wanted` says about how wide the left one should be. They have the
+// fewest repeats, unless there's a `gap` to match.
+pub fn plan_pair(
+  sketch: Sketch,
+  opening: Opening,
+  wanted: Millimeters?,
+  gap: Millimeters? = none,
+) -> Pair {
   claim if succeeds {
     result.opening == opening and result.left.shop == sketch.shop
   }
 
   claim if succeeds and wanted is none {
-    is_single_gate(sketch, opening.height, result.left, :fewest)
+    is_single_gate(sketch, opening.height, result.left, repeats_for(gap))
       and identical(result.left, result.right)
       and 0 <= result.meeting - sketch.shop.latch <= 1
   }
@@ -87,6 +94,7 @@ pub fn plan_pair(sketch: Sketch, opening: Opening, wanted: Millimeters?) -> Pair
     fail Problem { message: "unequal leaves need a marked section to repeat" }
   }
 
+  if gap is not none and section is none { fail no_section_to_match() }
   _ = fit_heights(sketch, drawn, opening.height)
   clearances = 2 * shop.hinge + shop.latch
   least = clearances + 2 * all_bays(column_widths(drawn, shop)).least_width()
@@ -96,13 +104,13 @@ pub fn plan_pair(sketch: Sketch, opening: Opening, wanted: Millimeters?) -> Pair
 
   room = opening.width - clearances
   (left, meeting, right) = if wanted is some(size) and section is some(marked) {
-    (one, other) = split(drawn, marked, shop, room, size)
+    (one, other) = split(drawn, marked, shop, room, size, gap)
     first = plan_leaf(sketch, one.width, opening.height, :exactly(one.copies))
     second = plan_leaf(sketch, other.width, opening.height, :exactly(other.copies))
     proof unequal_leaves_match(drawn, marked, one, first, other, second)
     (first, Int(shop.latch), second)
   } else {
-    leaf = plan_leaf(sketch, room / 2, opening.height, :fewest)
+    leaf = plan_leaf(sketch, room / 2, opening.height, repeats_for(gap))
     proof equal_leaves_match(leaf)
     (leaf, shop.latch + room % 2, leaf)
   }

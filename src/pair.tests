@@ -32,3 +32,18 @@ test "what refuses a leaf is named before the meeting" {
   expect pair_refusal(rows, 700).contains("the gap to the right of this upright")
   expect pair_refusal(rows, 400).ends_with("has a panel of only 23 by 440 mm")
 }
+
+test "equal leaves match a gap as a single gate does, and keep their width" {
+  (gap, copies) = each((82, 7), (80, 8), (110, 6))
+  pair = pair_of(two_bars, 1991, gap: gap)
+  expect [pair.left, pair.right].all(
+    leaf => leaf.fit.copies == copies and leaf.opening.width == 1000
+  )
+  expect pair.meeting == 11
+}
+
+test "a pair needs a section to match a gap" {
+  width = each(800, 1)  // It's named before an opening that's too narrow.
+  expect refusal(() => { _ = pair_of(two_bars[..3], width, gap: 80) })
+    == "matching a gap needs a marked section to repeat"
+}

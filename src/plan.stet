@@ -39,6 +39,10 @@ pub type Repeats =
   | exactly(Int)
   | nearest(Millimeters)  // of those that keep the limit, whichever has the nearest average gap
 
+pub fn repeats_for(gap: Millimeters?) -> Repeats {
+  if gap is some(size) { :nearest(size) } else { :fewest }
+}
+
 pub fn plan_gate(sketch: Sketch, opening: Opening, repeats: Repeats = :fewest) -> Plan {
   claim if succeeds {
     identical(result.shop, sketch.shop) and result.opening == opening

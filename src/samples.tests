@@ -28,6 +28,11 @@ pub fn plan_of(rows: [Str], width: Millimeters, height: Millimeters) -> Plan {
   plan_gate(sketch_of(rows), Opening { width, height })
 }
 
-pub fn pair_of(rows: [Str], width: Millimeters, left: Millimeters? = none) -> Pair {
-  plan_pair(sketch_of(rows), Opening { width, height: 1000 }, left)
+pub fn pair_of(
+  rows: [Str],
+  width: Millimeters,
+  left: Millimeters? = none,
+  gap: Millimeters? = none,
+) -> Pair {
+  plan_pair(sketch_of(rows), Opening { width, height: 1000 }, left, gap)
 }

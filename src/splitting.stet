@@ -2,9 +2,11 @@
 // can move the split, and so widen a gap. So every total is tried, without building its leaves.
 import ./fitting { Bays, cannot_close }
 import ./gate { Gate }
+import ./matching { sections_to_add }
 import ./pattern { Leaf, Pattern, Tally, bays_with }
+import ./problem { Place }
 import ./section { Section }
-import ./shop { Shop }
+import ./shop { Millimeters, Shop }
 import ./soundness { is_sound }
 import ./spacing { air_before }
 
@@ -69,8 +71,26 @@ fn left_copies(pattern: Pattern, total: Int, room: Int, wanted: Int) -> Int {
   low
 }
 
-// `room` is what the two leaves have to add up to. It has to be enough for one copy in each.
-pub fn split(drawn: Gate, section: Section, shop: Shop, room: Int, wanted: Int) -> (Leaf, Leaf) {
+fn leaves_of(pattern: Pattern, total: Int, room: Int, wanted: Int) -> (Leaf, Leaf) {
+  copies = left_copies(pattern, total, room, wanted)
+  width = left_width(pattern.bays(copies), pattern.bays(total - copies), room)
+  (Leaf { width, copies }, Leaf { width: room - width, copies: total - copies })
+}
+
+fn wide_gap_in(pattern: Pattern, leaves: (Leaf, Leaf), limit: Int) -> Place? {
+  pattern.wide_gap(leaves.0, limit) else pattern.wide_gap(leaves.1, limit)
+}
+
+// `room` is what the two leaves have to add up to. It has to be enough for one copy in each. Of the
+// totals that keep the limit, this takes the first, or the one whose average is nearest to `gap`.
+pub fn split(
+  drawn: Gate,
+  section: Section,
+  shop: Shop,
+  room: Int,
+  wanted: Int,
+  gap: Millimeters?,
+) -> (Leaf, Leaf) {
   proved require is_sound(drawn) and section.suits(drawn)
   claim if succeeds {
     result.0.copies >= 1 and result.1.copies >= 1 and result.0.width + result.1.width == room
@@ -87,19 +107,23 @@ pub fn split(drawn: Gate, section: Section, shop: Shop, room: Int, wanted: Int) 
   }
 
   pattern = Pattern(drawn, section, shop)
+  fewest = pattern.bays(1).plus(1, pattern.bays(1))
+  if gap is some(size) {
+    nearest = sections_to_add(fewest, pattern.section, room, size, added => {
+      wide_gap_in(pattern, leaves_of(pattern, 2 + added, room, wanted), shop.max_gap) is none
+    })
+
+    // If no total keeps the limit, the loop below says what's in the way.
+    if nearest is some(added) { return leaves_of(pattern, 2 + added, room, wanted) }
+  }
+
   var total = 2
   loop {
-    copies = left_copies(pattern, total, room, wanted)
-    (left_bays, right_bays) = (pattern.bays(copies), pattern.bays(total - copies))
-    left = Leaf { width: left_width(left_bays, right_bays, room), copies }
-    right = Leaf { width: room - left.width, copies: total - copies }
-    wide_gap = pattern.wide_gap(left, shop.max_gap) else pattern.wide_gap(right, shop.max_gap)
-    place = wide_gap else return (left, right)
-
-    if left_bays.least_width() + right_bays.least_width() + pattern.section.least_width() > room {
+    leaves = leaves_of(pattern, total, room, wanted)
+    place = wide_gap_in(pattern, leaves, shop.max_gap) else return leaves
+    total += 1
+    if fewest.plus(total - 2, pattern.section).least_width() > room {
       fail cannot_close(place, shop.max_gap)
     }
-
-    total += 1
   }
 }

@@ -6,9 +6,15 @@ import ./sketch
 const two_bars = "*=T=T=*\nH | | H\n*=T=T=*\n  [ ]"
 
 // Returns each leaf's width and repeats, when the two have to add up to `room`.
-fn leaves(drawing: Str, max_gap: Int, room: Int, wanted: Int) -> List<(Int, Int)> {
+fn leaves(
+  drawing: Str,
+  max_gap: Int,
+  room: Int,
+  wanted: Int,
+  gap: Millimeters? = none,
+) -> List<(Int, Int)> {
   file = "{drawing}\ntube 20\nbar 10\nmax-gap {max_gap}\nhinge 0\nlatch 0"
-  pair = plan_pair(sketch.read(file), Opening { width: room, height: 1000 }, wanted)
+  pair = plan_pair(sketch.read(file), Opening { width: room, height: 1000 }, wanted, gap)
   [pair.left, pair.right].map(leaf => (Int(leaf.opening.width), leaf.fit.copies))
 }
 
@@ -52,4 +58,21 @@ test "a gap across the whole section is judged with all of its copies" {
     """
   expect leaves(drawing, 190, 1260, 630) == [(630, 2), (630, 2)]
   expect leaves(drawing, 189, 1260, 630) fails Problem { .. }
+}
+
+test "the total whose average is nearest a gap is split as usual, and a tie takes the smaller" {
+  // A total of four gives gaps of 80, and five gives 70.
+  expect leaves(two_bars, 100, 780, 300, 75) == [(300, 1), (480, 3)]
+  expect leaves(two_bars, 100, 780, 300, 74) == [(270, 1), (510, 4)]
+}
+
+test "a total that would break the limit is passed over" {
+  expect leaves(two_bars, 80, 780, 300, each(80, 1_000_000)) == [(300, 1), (480, 3)]
+  expect leaves(two_bars, 79, 780, 300, each(80, 1_000_000)) == [(270, 1), (510, 4)]
+}
+
+test "each leaf has a repeat and each gap a millimeter, whatever gap is asked for" {
+  expect leaves(two_bars, 200, 780, 390, 1_000_000) == [(390, 1), (390, 1)]
+  expect leaves(two_bars, 100, 148, 74, 1) == [(74, 2), (74, 2)]
+  expect leaves(two_bars, 100, 147, 74, 1) == [(80, 2), (67, 1)]
 }
