@@ -1,9 +1,9 @@
-// ironbars FILE --width MM --height MM [--pair [--left MM]]
+// ironbars FILE --width MM --height MM [--pair [--left MM]] [--gap MM]
 import cli
 import io
 import system
 import ./pair { plan_pair }
-import ./plan { Opening, plan_gate }
+import ./plan { Opening, plan_gate, repeats_for }
 import ./report
 import ./shop { Millimeters }
 import ./sketch
@@ -15,10 +15,15 @@ data Options {
   height: Millimeters,  // the gate, from its lowest point to its highest
   pair: Bool,           // make two leaves: the drawing, and its mirror image
   left: Millimeters?,   // with --pair, make unequal leaves, the left about this wide
+  gap: Millimeters?,    // make the average gap as near to this as max-gap allows
 }
 
 Options is cli.Cli {
-  file as "FILE", width as "--width MM", height as "--height MM", left as "--left MM"
+  file as "FILE",
+  width as "--width MM",
+  height as "--height MM",
+  left as "--left MM",
+  gap as "--gap MM"
 }
 
 fn sheet_for(drawing: Str, options: Options) -> Text {
@@ -28,10 +33,10 @@ fn sheet_for(drawing: Str, options: Options) -> Text {
 
   opening = Opening { width: options.width, height: options.height }
   if options.pair {
-    return report.pair_sheet(plan_pair(sketch.read(drawing), opening, options.left))
+    return report.pair_sheet(plan_pair(sketch.read(drawing), opening, options.left, options.gap))
   }
 
-  report.sheet(plan_gate(sketch.read(drawing), opening))
+  report.sheet(plan_gate(sketch.read(drawing), opening, repeats_for(options.gap)))
 }
 
 fn main() -> u8 {
