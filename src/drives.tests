@@ -1,10 +1,13 @@
 // Draws many leaves, and checks each pair's sheet against a slow model. That tries every split of
 // every total, draws each leaf out in full as a single gate, and measures from the printed sheets.
+// Single gates that match a railing are checked against it too.
 import ./assembly { Part, check_assembly, entries_of, parts_of, welds_named, widest_gap }
 import ./pair { plan_pair }
 import ./plan { Opening, plan_gate }
 import ./problem { Problem }
 import ./report { pair_sheet, sheet }
+import ./samples
+import ./shop { Millimeters }
 import ./sketch
 
 // What a column holds in each of the six rows of a gate with two rails, from the top.
@@ -94,22 +97,55 @@ fn Drive.leaf(self, width: Int, copies: Int) -> Leaf? {
   Leaf { width, copies, sheet: text }
 }
 
-fn Drive.equal_leaves(self) -> (Leaf, Leaf)? {
-  var copies = 1
-  while 2 * (@metal(copies) + @gaps(copies)) <= @room() {
-    if @leaf(@room() / 2, copies) is some(leaf) { return (leaf, leaf) }
-    copies += 1
+// A number of repeats, with the sum and the count of the gaps that it gives.
+data Choice { repeats: Int, air: Int, gaps: Int }
+
+// Lists the choices that leave a millimeter for each gap, in the order to try them: from the fewest
+// repeats up, or from the average that's nearest to `gap`. The sort keeps the fewer first on a tie.
+fn choices(least: Int, gap: Millimeters?, choice: fn(Int) -> Choice) -> List<Choice> {
+  var found = List<Choice>()
+  loop {
+    next = choice(least + found.size)
+    if next.air < next.gaps { break }
+    found.push(next)
+  }
+
+  if gap is some(size) {
+    found.sort_with((a, b) => {
+      common = size * a.gaps * b.gaps
+      (a.air * b.gaps - common).abs() < (b.air * a.gaps - common).abs()
+    })
+  }
+
+  found
+}
+
+fn Drive.best_leaf(self, width: Int, gap: Millimeters?) -> Leaf? {
+  for choice in choices(1, gap, repeats => Choice {
+    repeats,
+    air: width - @metal(repeats),
+    gaps: @gaps(repeats),
+  }) {
+    if @leaf(width, choice.repeats) is some(leaf) { return leaf }
   }
 
   none
 }
 
-fn Drive.unequal_leaves(self, wanted: Int) -> (Leaf, Leaf)? {
-  var total = 2
-  loop {
-    air = @room() - @metal(1) - @metal(total - 1)
-    gaps = @gaps(1) + @gaps(total - 1)
-    if air < gaps { return none }
+fn Drive.equal_leaves(self, gap: Millimeters?) -> (Leaf, Leaf)? {
+  leaf = try @best_leaf(@room() / 2, gap)
+  (leaf, leaf)
+}
+
+fn Drive.unequal_leaves(self, wanted: Int, gap: Millimeters?) -> (Leaf, Leaf)? {
+  totals = choices(2, gap, repeats => Choice {
+    repeats,
+    air: @room() - @metal(1) - @metal(repeats - 1),
+    gaps: @gaps(1) + @gaps(repeats - 1),
+  })
+
+  for choice in totals {
+    (total, air, gaps) = (choice.repeats, choice.air, choice.gaps)
     splits = List.filled_by(total - 1, at => {
       share = air * @gaps(at + 1)
       (at + 1, @metal(at + 1) + share / gaps + if 2 * (share % gaps) >= gaps { 1 } else { 0 })
@@ -120,9 +156,9 @@ fn Drive.unequal_leaves(self, wanted: Int) -> (Leaf, Leaf)? {
         and @leaf(@room() - width, total - copies) is some(right) {
       return (left, right)
     }
-
-    total += 1
   }
+
+  none
 }
 
 // Hangs both leaves, measuring from the left one's hinge edge.
@@ -163,11 +199,11 @@ fn check_leaves(drive: Drive, text: Str, left: Leaf, right: Leaf) {
 
 type Outcome = built | bad_drawing | no_fit | wide_meeting
 
-fn check_drive(drive: Drive) -> Outcome {
+fn check_drive(drive: Drive, gap: Millimeters? = none) -> Outcome {
   var refusal = ""
   opening = Opening { width: drive.opening(), height }
   wanted = drive.wanted()
-  text = pair_sheet(plan_pair(sketch.read(drive.file(none)), opening, wanted)) catch problem {
+  text = pair_sheet(plan_pair(sketch.read(drive.file(none)), opening, wanted, gap)) catch problem {
     refusal = problem.message
     ""
   }
@@ -180,7 +216,12 @@ fn check_drive(drive: Drive) -> Outcome {
     }
   }
 
-  leaves = if wanted is some(size) { drive.unequal_leaves(size) } else { drive.equal_leaves() }
+  leaves = if wanted is some(size) {
+    drive.unequal_leaves(size, gap)
+  } else {
+    drive.equal_leaves(gap)
+  }
+
   (left, right) = leaves else {
     expect refusal.starts_with("no number of repeats") or refusal.contains("at least")
     return :no_fit
@@ -264,4 +305,29 @@ test "so is one with any two stiles and any section of one bar" {
 
   // That's how many end in each of the four ways.
   expect counts == [156, 168, 87, 101]
+}
+
+// Railings go from narrower than any gap to wider than the limit.
+fn railing(size: u8) -> Millimeters { 1 + Int(size) }
+
+test "so is any pair that matches a railing" (drive: Drive, size: u8) {
+  _ = check_drive(drive, railing(size))
+}
+
+test "a single gate that matches a railing is the one that the slow model finds" (
+  drive: Drive,
+  size: u8,
+) {
+  (drawing, opening) = (sketch.read(drive.file(none)), Opening { width: drive.opening(), height })
+  usual = samples.refusal(() => { _ = plan_gate(drawing, opening) })
+  text = sheet(plan_gate(drawing, opening, :nearest(railing(size)))) catch problem {
+    expect problem.describe() == usual
+    return
+  }
+
+  width = drive.opening() - drive.hinge() - drive.latch()
+  leaf = drive.best_leaf(width, railing(size)) else panic("the model finds no gate")
+  repeats = if leaf.copies > 1 { ", with the marked section {leaf.copies} times" } else { "" }
+  expect text == leaf.sheet.replace("mm high\n", "mm high{repeats}\n")
+  check_assembly(text, width, height, drive.max_gap())
 }
