@@ -6,8 +6,8 @@ import ./fitting { Fit, fills_opening, is_evenly_spaced, keeps_limit }
 import ./gate { Brace, Reach }
 import ./heights { Heights, fit_heights }
 import ./listing { column_edges, row_edges }
-import ./matching { nearest_copies, no_section_to_match }
-import ./pattern { Pattern }
+import ./matching { fits_in, matches_as_well, nearest_copies, no_section_to_match }
+import ./pattern { Leaf, Pattern, bays_with }
 import ./section { marked_section }
 import ./shop { Millimeters, Shop }
 import ./sketch { Sketch }
@@ -61,6 +61,23 @@ pub fn plan_gate(sketch: Sketch, opening: Opening, repeats: Repeats = :fewest) -
 
   claim if succeeds and repeats is :exactly(given) { result.fit.copies == given }
 
+  // No other repeats that fit, and that are judged to keep the limit, match the gap better.
+  claim if succeeds and repeats is :nearest(gap) {
+    sketch.brackets is some(brackets) and {
+      (drawn, shop) = (trace_gate(sketch), sketch.shop)
+      (section, width) = (marked_section(drawn, brackets), opening.width - shop.hinge - shop.latch)
+      every copies: Int {
+        other = bays_with(drawn, section, shop, copies)
+        if copies >= 1
+            and fits_in(other, width)
+            and Pattern(drawn, section, shop).wide_gap(Leaf { width, copies }, shop.max_gap)
+              is none {
+          matches_as_well(bays_with(drawn, section, shop, result.fit.copies), other, width, gap)
+        }
+      }
+    }
+  }
+
   // No brace has a panel that's narrower or lower than it is wide.
   claim if succeeds {
     every brace in result.fit.gate.braces {
@@ -93,8 +110,7 @@ pub fn plan_gate(sketch: Sketch, opening: Opening, repeats: Repeats = :fewest) -
     :nearest(gap) => {
       // If no number keeps the limit then this is none, and `fit` says what's in the way.
       marked = section else fail no_section_to_match()
-      width = opening.width - shop.hinge - shop.latch
-      nearest_copies(Pattern(drawn, marked, shop), width, gap, shop.max_gap)
+      nearest_copies(drawn, marked, shop, opening.width - shop.hinge - shop.latch, gap)
     }
   }
 
@@ -118,6 +134,16 @@ pub fn plan_gate(sketch: Sketch, opening: Opening, repeats: Repeats = :fewest) -
   }
 
   plan
+}
+
+// Matching a gap moves neither edge of the gate, and none of its rows.
+pub proof fn gap_keeps_sizes(sketch: Sketch, opening: Opening, gap: Millimeters) {
+  claim if plan_gate(sketch, opening) returns usual
+      and plan_gate(sketch, opening, :nearest(gap)) returns matched {
+    matched.heights == usual.heights
+      and matched.fit.edges.first()?.start == usual.fit.edges.first()?.start
+      and matched.fit.edges.last()?.end == usual.fit.edges.last()?.end
+  }
 }
 
 // Where a column is, measured from the gate's hinge edge.

@@ -2,7 +2,7 @@
 // can move the split, and so widen a gap. So every total is tried, without building its leaves.
 import ./fitting { Bays, cannot_close }
 import ./gate { Gate }
-import ./matching { sections_to_add }
+import ./matching { fits_in, Search, matches_as_well }
 import ./pattern { Leaf, Pattern, Tally, bays_with }
 import ./problem { Place }
 import ./section { Section }
@@ -81,6 +81,14 @@ fn wide_gap_in(pattern: Pattern, leaves: (Leaf, Leaf), limit: Int) -> Place? {
   pattern.wide_gap(leaves.0, limit) else pattern.wide_gap(leaves.1, limit)
 }
 
+// The gaps and uprights of both leaves, which are the same however the total is split.
+spec fn both_with(drawn: Gate, section: Section, shop: Shop, total: Int) -> Tally {
+  require section.last < drawn.columns.size
+
+  (one, other) = (bays_with(drawn, section, shop, 1), bays_with(drawn, section, shop, total - 1))
+  Tally { count: one.count + other.count, metal: one.metal + other.metal }
+}
+
 // `room` is what the two leaves have to add up to. It has to be enough for one copy in each. Of the
 // totals that keep the limit, this takes the first, or the one whose average is nearest to `gap`.
 pub fn split(
@@ -106,10 +114,29 @@ pub fn split(
     )
   }
 
+  // No other total that fits, and whose split is judged to keep the limit, matches the gap better.
+  claim if succeeds and gap is some(size) {
+    chosen = both_with(drawn, section, shop, result.0.copies + result.1.copies)
+    pattern = Pattern(drawn, section, shop)
+    every total: Int {
+      other = both_with(drawn, section, shop, total)
+      if total >= 2
+          and fits_in(other, room)
+          and wide_gap_in(pattern, leaves_of(pattern, total, room, wanted), shop.max_gap) is none {
+        matches_as_well(chosen, other, room, size)
+      }
+    }
+  }
+
   pattern = Pattern(drawn, section, shop)
   fewest = pattern.bays(1).plus(1, pattern.bays(1))
   if gap is some(size) {
-    nearest = sections_to_add(fewest, pattern.section, room, size, added => {
+    search = Search { fewest, section: pattern.section, room, gap: size }
+    prove every total: Int {
+      search.tally(total - 2) == both_with(drawn, section, shop, total)
+    }
+
+    nearest = search.sections_to_add(added => {
       wide_gap_in(pattern, leaves_of(pattern, 2 + added, room, wanted), shop.max_gap) is none
     })
 
