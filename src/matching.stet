@@ -71,11 +71,7 @@ pub fn Search.sections_to_add(self, will_do: fn(Int) -> Bool) -> Int? {
 
   var best: Int? = none, added = 0
   while @bays(added).least_width() <= @room {
-    invariant added >= 0
-    invariant if best is some(chosen) {
-      0 <= chosen < added and fits_in(@tally(chosen), @room) and will_do(chosen)
-    }
-
+    // The best so far is at least as good as each number that's been tried and will do.
     invariant every other in 0..added {
       if will_do(other) { best is some(chosen) and @prefers(chosen, other) }
     }

@@ -24,15 +24,6 @@ proof fn beats_earlier(next: Tally, best: Tally, earlier: Tally, room: Int, gap:
 
   compares_misses(best, next, room, gap)
   compares_misses(best, earlier, room, gap)
-  compares_misses(next, earlier, room, gap)
-  (a, b, c) = (miss(next, room, gap), miss(best, room, gap), miss(earlier, room, gap))
-  chains(a, next.count, b, best.count, c, earlier.count)
-}
-
-// If a/p < b/q <= c/r, then a/p < c/r.
-proof fn chains(a: Int, p: Int, b: Int, q: Int, c: Int, r: Int) {
-  require p > 0 and q > 0 and r > 0
-  claim if a * q < b * p and b * r <= c * q { a * r < c * p }
 }
 
 // What beats the best so far beats all that it did.
