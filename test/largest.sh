@@ -31,6 +31,13 @@ expect_line 'Gate     1000000 mm wide and 1000000 mm high, with the marked secti
 expect_line 'Opening  1000000 = hinge 0 + uprights 400003 + gaps 599997 + latch 0'
 expect_line 'Widest   4 at any height, with a limit of 4'
 
+# The narrowest gaps take the most repeats, and the widest are held to the limit.
+"$PROGRAM" fine.gate --width 1000000 --height 1000000 --gap 1 > out
+expect_line 'Gate     1000000 mm wide and 1000000 mm high, with the marked section 249998 times'
+
+"$PROGRAM" fine.gate --width 1000000 --height 1000000 --gap 1000000 > out
+expect_line 'Gate     1000000 mm wide and 1000000 mm high, with the marked section 199999 times'
+
 { echo "$settings"; cat <<'END'; } > leaf.gate
 H |   | H
 T=+===+=T
@@ -49,12 +56,21 @@ expect_line 'Left     299998 mm wide, with the marked section 59998 times'
 expect_line 'Opening  1000000 = hinges 0 + uprights 400004 + gaps 599996 + meeting 0'
 expect_line 'Widest   4 at any height, with a limit of 4'
 
+"$PROGRAM" leaf.gate --width 1000000 --height 1000000 --pair --gap 1 > out
+expect_line 'Right    500000 mm wide and mirrored, with the marked section 124998 times'
+
+# Each copy takes at least 4 and the ends take 14, so there is room for 249,996 in all.
+"$PROGRAM" leaf.gate --width 1000000 --height 1000000 --pair --left 300000 --gap 1 > out
+expect_line 'Opening  1000000 = hinges 0 + uprights 500002 + gaps 499998 + meeting 0'
+
 # No total closes the gap under the top rail, so all of them are tried.
 { echo "$settings"; printf '%s\n' '*=====*' 'H     H' 'H | | H' '*=T=T=*' '  [ ]'; } > open.gate
-code=0
-"$PROGRAM" open.gate --width 1000000 --height 1000 --pair --left 500000 2> out || code=$?
-[ "$code" = 1 ] || { echo "expected exit code 1, but got $code"; exit 1; }
-expect_line 'ironbars: open.gate: line 8, column 1: no number of repeats brings the gap to the right of this upright within 4 mm'
+for options in '--pair --left 500000' '--pair --left 500000 --gap 1' '--gap 1'; do
+  code=0
+  "$PROGRAM" open.gate --width 1000000 --height 1000 $options 2> out || code=$?
+  [ "$code" = 1 ] || { echo "expected exit code 1, but got $code"; exit 1; }
+  expect_line 'ironbars: open.gate: line 8, column 1: no number of repeats brings the gap to the right of this upright within 4 mm'
+done
 
 # A thousand bars pass through 300 rails.
 {
