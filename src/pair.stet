@@ -119,12 +119,13 @@ pub fn plan_pair(
   Pair { opening, left, meeting, right }
 }
 
-// Matching a gap leaves equal leaves as wide as they were, and so their meeting too.
+// Matching a gap doesn't change the width of equal leaves, their meeting or their rows.
 pub proof fn gap_keeps_leaves(sketch: Sketch, opening: Opening, gap: Millimeters) {
   claim if plan_pair(sketch, opening, none) returns usual
       and plan_pair(sketch, opening, none, gap) returns matched {
     width_of(matched.left) == width_of(usual.left)
       and width_of(matched.right) == width_of(usual.right)
       and matched.meeting == usual.meeting
+      and matched.left.heights == usual.left.heights
   }
 }
