@@ -149,6 +149,29 @@ Welds    181 = mitres 4 + butt joints 31 + holes 46 + finials 23 + scroll sides 
 Each leaf is measured from its own hinge side, so a rail and its mirror image share a mark. A mirrored
 brace slopes the other way but stays on the same face, so that the pair matches from the road.
 
+## Matching a railing
+`--gap MM` spaces the bars like those of a railing whose clear gap is MM, from 1 to 1,000,000. The
+marked section is repeated the number of times that brings the gate's average gap nearest to MM,
+whether that's narrower or wider, and on a tie the fewer. The average is that of the `Gaps` line, so
+short bars count. The drawing needs a marked section.
+
+    tmp/main examples/garden.gate --width 1000 --height 1200 --gap 82
+
+prints the usual sheet, which now begins:
+
+```
+Gate     960 mm wide and 1200 mm high, with the marked section 7 times
+Opening  1000 = hinge 30 + uprights 192 + gaps 768 + latch 10
+Gaps     85, 86, 85, 85, 86, 85, 85, 86, 85
+Widest   86 at any height, with a limit of 100
+```
+
+`max-gap` still holds. Repeats that would break it are passed over for the nearest that keep it, so
+with `--gap 110` this gate gets gaps of 98, and not 114.
+
+With `--pair`, equal leaves' repeats are chosen in the same way. With `--left` too, it's the total of
+repeats that's chosen, by the average over both leaves, and that total is split as usual.
+
 ## Drawing a gate
 The hinges are on the left, and the drawing isn't to scale. `#` begins a comment.
 
@@ -169,8 +192,9 @@ The outermost upright on each side has to be one piece. It may be short, as on a
 brace with any part of a thin upright in its panel needs tube at each end, as the rail or the upright.
 
 The brackets go at two uprights that are drawn alike. What's between them is repeated as few times as
-keeps every gap within the limit, and rails and braces that span it are stretched. Then the uprights
-are spaced evenly. examples/dog-bars.gate has a section with short bars in it.
+keeps every gap within the limit, unless there's a `--gap` to match, and rails and braces that span it
+are stretched. Then the uprights are spaced evenly. examples/dog-bars.gate has a section with short
+bars in it.
 
 Each setting is a name and a whole number on its own line. Metal is measured as it's seen from the
 front.
@@ -225,10 +249,19 @@ For a pair:
   millimeter of each other.
 - **Each piece of each leaf is counted once** when like pieces are given a mark.
 
-Most of these are claims on `Plan`, `plan_gate`, `pieces_of`, `Pair`, `plan_pair` and
+With `--gap`:
+- **All of those rules still hold,** including the limit on gaps.
+- **It moves no edge and no row.** A single gate or a pair of equal leaves has the same width,
+  clearances and heights with it as without it.
+- **The average gap is the nearest,** for a single gate or equal leaves. Of the numbers of repeats that
+  leave a millimeter for each gap and are judged to keep the limit, none is nearer, and none that's
+  fewer is as near. The same goes for the total that's picked for `--left`. That a number is never
+  wrongly judged to break the limit is only tested.
+
+Most of these are claims on `Plan`, `plan_gate`, `pieces_of`, `Pair`, `plan_pair`, `split` and
 `meeting_is_narrow`. Their terms are in src/fidelity.stet, src/listing.stet, src/fit_up.stet,
-src/edges.stet, src/braces.stet, src/meeting.stet and src/pair.stet. They look up a symbol in the grid
-by `Sketch.at`, as the code does, and that is only tested.
+src/edges.stet, src/braces.stet, src/meeting.stet, src/matching.stet and src/pair.stet. They look up a
+symbol in the grid by `Sketch.at`, as the code does, and that is only tested.
 
 These are only tested:
 - Reading the file, and turning the list into the sheet's text, with its note on wide holes. For a
@@ -240,6 +273,7 @@ These are only tested:
 - That a gate which can be built is accepted, with the fewest repeats, and that a refusal names the
   right place. A program that refused everything would meet the proofs above.
 - That `--left` takes the first total of repeats that will do, and the split that's nearest the size.
+  With `--gap`, that its leaves are built with the total that was picked.
 - That it doesn't crash or hang. Indexes and arithmetic are checked as it runs, and so is that each
   rail, brace, scroll and section ends to the right of where it begins.
 
@@ -247,8 +281,8 @@ The tests lay out every piece from the text of a printed sheet, and measure the 
 gaps and welds. They do that for generated gates with bars, braces and scrolls, for every frame of
 three by three junctions in five mixes of stock, for every pair of edges seven rows high, for a braced
 panel in every mix of stock, and for garden.gate and dog-bars.gate with any one symbol changed.
-Generated pairs are compared with a slow model, which tries every split of every total and draws each
-leaf out in full.
+Generated pairs, and single gates with `--gap`, are compared with a slow model, which tries every split
+of every total and draws each leaf out in full.
 
 ## Limits
 - The shop has to check that a scroll or a finial has room in height and depth. Nothing here does,
@@ -259,4 +293,7 @@ leaf out in full.
   applies only on the hinge sides.
 - `--left` moves the meeting by whole repeats, with at least one in each leaf, so the left leaf can be
   far from the size that was asked for. The sheet gives its width.
+- `--gap` goes by whole repeats and keeps to `max-gap`, so the gaps can be far from the railing's. The
+  sheet lists them, with no warning. If the nearest repeats leave a brace too small a panel, an upright
+  loose or a pair's meeting too wide, the gate is refused, and no other number is tried.
 - A drawing far beyond a real gate can take gigabytes, and time grows with the square of its rails.
