@@ -208,8 +208,8 @@ front.
 | `s-scroll`, `c-scroll`, `spiral` | the strip that a scroll takes, as a percentage of its width, if any is drawn |
 
 ## What's proved, and what's tested
-The proofs start from the grid of symbols and the settings that were read from the file, and end at
-the list of pieces that the sheet is written from. They hold for every drawing and opening that's
+The proofs start from the drawing, the settings and the options once they've been read, and end at the
+list of pieces that the sheet is written from. They hold for every drawing and opening that's
 accepted.
 
 - **A bar that passes through stays one piece.** At every `+`, and every copy of it, one listed
@@ -222,19 +222,20 @@ accepted.
 - **The widths add up.** The uprights are placed in whole millimeters, at their stock's width and
   without touching, from exactly the hinge clearance to exactly the latch clearance. Each gap between
   neighboring columns is less than a millimeter from their average.
-- **A piece loses just the thickness of what it stops against.** It ends exactly at the face of a
-  piece that covers its whole end. At a mitre, both pieces reach the outer corner.
+- **An upright or a rail loses just the thickness of what it stops against.** It ends exactly at the
+  face of a piece that covers its whole end. At a mitre, both pieces reach the outer corner.
 - **No two uprights or rails take up the same space,** except where a hole or a mitre cuts one away.
   All are within the gate's width and height, and a row with a note such as `150 up` is where it says.
 - **All that's drawn is on the list.** Each `|`, `H`, `-`, `=`, `^`, slash and scroll belongs to a
   piece of that stock or shape. Repeating keeps the columns in order, copies what's in the section,
   stretches what spans it and moves what's after it. The list has one piece for each part of the
   result, and each is counted once when like pieces are given a mark.
-- **A brace fits its panel.** It's the diagonal, rounded down. The panel is at least as wide and high
-  as the brace is wide, and holds no rail, no tube and no other brace that slopes the same way. If
-  any part of a thin upright is in it, an upright or a rail of tube is at each end of the brace.
-- **A scroll fills its gap,** at the middle of its row, and its strip is the shop's percentage of that
-  gap, rounded up. Its middle is above the gate's bottom and below its top.
+- **A brace fits its panel,** the clear rectangle between its two corners. Its length is the panel's
+  diagonal, rounded down. The panel is at least as wide and high as the brace is wide, and holds no
+  rail, no tube and no other brace that slopes the same way. If any part of a thin upright is in the
+  panel, the brace meets tube at each end.
+- **A scroll is as wide as its gap,** and its strip is the shop's percentage of that width, rounded up.
+  It's centered on its row, which is above the gate's bottom and below its top.
 - **No sheet is printed for a drawing that's refused.**
 
 For a pair:
@@ -253,10 +254,9 @@ With `--gap`:
 - **All of those rules still hold,** including the limit on gaps.
 - **It moves no edge and no row.** A single gate or a pair of equal leaves has the same width,
   clearances and heights with it as without it.
-- **The average gap is the nearest,** for a single gate or equal leaves. Of the numbers of repeats that
-  leave a millimeter for each gap and are judged to keep the limit, none is nearer, and none that's
-  fewer is as near. The same goes for the total that's picked for `--left`. That a number is never
-  wrongly judged to break the limit is only tested.
+- **The average gap is the nearest,** and a tie goes to the fewer repeats. The search first rules out
+  repeats that don't fit or that break the limit. It's proved to pick the nearest of the rest, and with
+  `--left` the nearest total. That it never wrongly rules one out for the limit is only tested.
 
 Most of these are claims on `Plan`, `plan_gate`, `pieces_of`, `Pair`, `plan_pair`, `split` and
 `meeting_is_narrow`. Their terms are in src/fidelity.stet, src/listing.stet, src/fit_up.stet,
@@ -264,12 +264,15 @@ src/edges.stet, src/braces.stet, src/meeting.stet, src/matching.stet and src/pai
 symbol in the grid by `Sketch.at`, as the code does, and that is only tested.
 
 These are only tested:
-- Reading the file, and turning the list into the sheet's text, with its note on wide holes. For a
-  pair, that includes giving the sheet the left leaf's pieces and the right's mirrored ones.
+- Reading the file and the command line, and passing the options on. A program that ignored `--gap`
+  or `--left` could meet the proofs above.
+- Writing the sheet from the list, including the figures in its `Opening`, `Gaps` and `Widest` lines and
+  its note on wide holes. For a pair, that includes mirroring the right leaf's pieces and not the left's.
 - The angles of mitres and points, which way a mitre slopes, and the count of welds.
 - That a brace has an upright and a rail at each end, that a scroll has nothing in its way, and that
   no brace or scroll is added to those drawn.
-- That the frame is all joined together, and that rows with no note are spaced evenly.
+- That the frame is all joined together, that it reaches the full `--height`, and that rows with no note
+  are spaced evenly.
 - That a gate which can be built is accepted, with the fewest repeats, and that a refusal names the
   right place. A program that refused everything would meet the proofs above.
 - That `--left` takes the first total of repeats that will do, and the split that's nearest the size.
