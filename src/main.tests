@@ -131,9 +131,12 @@ test "output that's lost exits with 3" with scenarios {
 }
 
 // The drawing's first row is on line 7 of the file.
+fn leaf_file(rows: [Str]) -> Text {
+  "tube 40\nbar 14\nbrace 25\nmax-gap 100\nhinge 30\nlatch 10\n{rows.join("\n")}\n"
+}
+
 fn check_leaf(rows: [Str], width: Int, height: Int, expected: CommandResult) {
-  file = "tube 40\nbar 14\nbrace 25\nmax-gap 100\nhinge 30\nlatch 10\n{rows.join("\n")}\n"
-  scenarios.run(main, autostart: false, files: [("leaf", file)], () => {
+  scenarios.run(main, autostart: false, files: [("leaf", leaf_file(rows))], () => {
     expect run_command("leaf --width {width} --height {height}") == expected
   })
 }
@@ -228,6 +231,76 @@ test "a stepped gate with a break in an inner bar is accepted" with scenarios {
 
     """
   check_sheet(rows, 340, 700, sheet)
+}
+
+const open_break = "this upright has a break that's open to the gate's side"
+
+test "a break above a stepped gate's short stile is refused" with scenarios {
+  rows: List<Str> = [
+    "*=T=T=*",
+    "H | | |",
+    "H | |",
+    "H | |",
+    "H | | |",
+    "H | | T=*  300 up",
+    "H | | | H",
+    "*=T=T=T=*",
+    "  [ ]",
+  ]
+  check_refused(rows, 1000, 1200, "line 9, column 7: {open_break}")
+}
+
+test "so is one that's open for only half its height, in a pair" with scenarios {
+  rows: List<Str> = [
+    "  *=T=T=*",
+    "  | | | H",
+    "H   | | H",
+    "H | | | H",
+    "*=T=T=T=*",
+    "    [ ]",
+  ]
+  expect run_on(leaf_file(rows), "--width 2000 --height 1200 --pair")
+    == refused("line 9, column 3: {open_break}")
+}
+
+test "a break that a short stile just covers is measured as a gap" with scenarios {
+  rows: List<Str> = [
+    "*=T=T=*",
+    "H | | |",
+    "H | | | H",
+    "H | |   H",
+    "H | | | H",
+    "*=T=T=T=*",
+    "  [ ]",
+  ]
+  sheet = """
+    Gate     560 mm wide and 1200 mm high, with the marked section 6 times
+    Opening  600 = hinge 30 + uprights 192 + gaps 368 + latch 10
+    Gaps     41, 41, 41, 41, 40, 41, 41, 41, 41
+    Widest   96 at any height, with a limit of 100
+
+    Mark  Count  Piece    Stock    Length  Ends
+    A         1  rail     40 tube     479  mitre 45°, mitre 19.3°
+    B         1  rail     40 tube     560  mitre 45°, mitre 45°
+    C         1  upright  40 tube    1200  mitre 45°, mitre 45°
+    D         7  upright  14 bar     1120  square, square
+    E         1  upright  14 bar      488  square, mitre 70.7°
+    F         1  upright  14 bar      224  square, square
+    G         1  upright  40 tube     712  mitre 45°, square
+
+    Places, from the gate's bottom left to each piece's
+    A  1160 up  0 across
+    B     0 up  0 across
+    C     0 up  0 across
+    D    40 up  81, 136, 191, 246, 300, 355, 410 across
+    E   712 up  465 across
+    F    40 up  465 across
+    G     0 up  520 across
+
+    Welds    19 = mitres 4 + butt joints 15
+
+    """
+  check_sheet(rows, 600, 1200, sheet)
 }
 
 test "a brace on thin bars can't end in thin corners" with scenarios {
