@@ -189,6 +189,30 @@ fn check_edges(parts: [Part], width: Int) {
   expect uprights.count(upright => upright.right == width) == 1
 }
 
+// Lengthens an upright through each rail that it stops against, since it counts in that rail's row.
+fn Part.with_its_rails(self, rails: [Part]) -> Part {
+  in_line = rails.filter(rail => rail.left <= @left and @right <= rail.right)
+  Part {
+    ..self,
+    bottom: in_line.first_where(rail => rail.top == @bottom)?.bottom else @bottom,
+    top: in_line.first_where(rail => rail.bottom == @top)?.top else @top,
+  }
+}
+
+// At every height from one upright to another that's above it, an upright stands on each side.
+fn check_breaks(parts: [Part]) {
+  rails = parts.filter(part => not part.is_upright)
+  uprights = parts.filter(part => part.is_upright).map(part => part.with_its_rails(rails))
+  for height in Set.of(uprights.map(part => part.top)) {
+    standing = uprights.filter(part => part.bottom <= height < part.top).map(part => part.left)
+    below = Set.of(uprights.filter(part => part.top <= height).map(part => part.left))
+    for upper in uprights.filter(part => part.bottom > height and below.has(part.left)) {
+      if standing.has(upper.left) { continue }
+      expect standing.any(left => left < upper.left) and standing.any(left => left > upper.left)
+    }
+  }
+}
+
 pub fn welds_named(sheet: Str, name: Str) -> Int {
   listed = sheet.cut_text("\nWelds").1 else panic("a sheet counts its welds")
   numbers_in(listed.cut_text(name).1 else return 0)[0]
@@ -342,6 +366,7 @@ pub fn check_assembly(sheet: Str, width: Int, height: Int, max_gap: Int) {
   expect (parts.map(part => part.bottom).min(), parts.map(part => part.top).max()) == (0, height)
   check_gaps(sheet, parts, max_gap)
   check_edges(parts, width)
+  check_breaks(parts)
   check_joints(sheet, parts)
   check_mitres(parts)
   check_finials(sheet, parts)

@@ -1,6 +1,7 @@
 // Keeps the gate's two edges whole. A break in an inner upright is measured as a gap, but one at an
 // edge has nothing beyond it to measure to.
 import ./fidelity { has_all_that_is_drawn, has_upright_metal }
+import ./gaps { has_metal }
 import ./gate { Column, Gate, are_in_order }
 import ./sketch { Cell, Sketch }
 import ./soundness { is_sound, junction_in }
@@ -9,6 +10,27 @@ import ./soundness { is_sound, junction_in }
 pub spec fn has_whole_edges(columns: [Column]) -> Bool {
   every index, column in columns {
     if index == 0 or index == columns.size - 1 { column.uprights.size == 1 }
+  }
+}
+
+// Says that this level is below one of the column's pieces and above another, and not in any.
+spec fn is_broken_at(column: Column, level: Int) -> Bool {
+  not has_metal(column, level)
+    and (any upper in column.uprights { 2 * upper.bottom < level })
+    and any lower in column.uprights { level < 2 * lower.top }
+}
+
+spec fn has_upright_each_side(columns: [Column], index: Int, level: Int) -> Bool {
+  (any left, column in columns { left < index and has_metal(column, level) })
+    and any right, column in columns { index < right and has_metal(column, level) }
+}
+
+// Says that each break has an upright on each side of it, for its whole height.
+pub spec fn has_no_open_break(columns: [Column]) -> Bool {
+  every index, column in columns {
+    every level: Int {
+      if is_broken_at(column, level) { has_upright_each_side(columns, index, level) }
+    }
   }
 }
 
@@ -36,10 +58,10 @@ fn is_metal(cell: Cell) -> Bool { cell is :upright(_) | :mark(_) }
 fn first_break(sketch: Sketch, column: Int) -> Int? {
   claim if result is none { is_drawn_whole(sketch, column) }
 
-  has_metal = List.filled_by(sketch.rows.size, row => is_metal(sketch.at(row, column)))
-  top = try has_metal.find(true)
-  bottom = try has_metal.find_last_where(it => it)
-  top + try has_metal[top..bottom].find(false)
+  is_drawn = List.filled_by(sketch.rows.size, row => is_metal(sketch.at(row, column)))
+  top = try is_drawn.find(true)
+  bottom = try is_drawn.find_last_where(it => it)
+  top + try is_drawn[top..bottom].find(false)
 }
 
 // Fails at the first break, in reading order, in the leftmost or the rightmost column of uprights.

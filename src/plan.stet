@@ -1,6 +1,6 @@
 // A gate whose columns and rows all have their places.
 import ./braces { check_brace_ends, check_panels, has_clear_panels, has_weldable_braces }
-import ./edges { has_whole_edges }
+import ./edges { has_no_open_break, has_whole_edges }
 import ./fidelity { has_all_that_is_drawn, has_drawn_columns }
 import ./fitting { Fit, fills_opening, is_evenly_spaced, keeps_limit }
 import ./gate { Brace, Reach }
@@ -25,7 +25,7 @@ pub type Plan {
   pub readonly heights: Heights,
 }
   claim is_sound(@fit.gate) and has_clear_panels(@fit.gate)
-  claim has_whole_edges(@fit.gate.columns)
+  claim has_whole_edges(@fit.gate.columns) and has_no_open_break(@fit.gate.columns)
   claim has_weldable_braces(@fit.gate)
   claim fills_opening(@fit, @shop, @opening.width) and are_apart(@fit.edges)
   claim is_evenly_spaced(@fit, @shop, @opening.width)
