@@ -24,6 +24,7 @@
 9. Each leaf of a pair keeps every rule of a single gate, and each of its pieces is listed exactly once.
 10. `--gap` only chooses the repeats. It changes no clearance and no height, nor the width of a single
     gate or of equal leaves.
+11. On any sheet, a break has an upright on each side of it for its whole height.
 
 ## Other rules
 - Sizes go up to 1,000,000 mm. `bar` has to be thinner than `tube`, and a scroll's percentage is at
@@ -31,9 +32,11 @@
 - A file holds one leaf, with at most one section, which is used at least once.
 - Each column of the drawing keeps to one stock, and so do each row's rails. A rail ends at a junction
   mark, marks can't touch, and every upright and rail has to be joined to the rest.
-- A break in the leftmost or rightmost column of uprights is refused at its first missing symbol, and
-  of several, the first in reading order is named. A symbol that can't be read where it is, such as a
-  mark with no upright, is named before a break. A break in an inner upright is measured as a gap.
+- A break that's open to the gate's side is refused at its first missing symbol, and of several, the
+  first in reading order is named. A symbol that can't be read where it is, such as a mark with no
+  upright, is named before a break. Any other break is measured as a gap.
+- Beside a break, an upright that stops against a rail counts for that rail's thickness too. A finial
+  doesn't count, and nor does the other leaf of a pair.
 - A tube can't pass through a tube. A thin bar can pass through a thin rail, and the sheet warns of it.
 - The hinge clearance, and a single gate's latch clearance, are used as the shop states them, even
   above the limit. The space above or below a short outermost upright isn't measured, except at the

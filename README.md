@@ -188,8 +188,10 @@ The hinges are on the left, and the drawing isn't to scale. `#` begins a comment
 | `[` `]` | on a line above or below the drawing, the section to repeat |
 | `150 up` `150 down` | after a row, the distance from the gate's bottom to its underside, or from the gate's top to its top. Other rows are spaced evenly. |
 
-The outermost upright on each side has to be one piece. It may be short, as on a stepped gate. A
-brace with any part of a thin upright in its panel needs tube at each end, as the rail or the upright.
+The outermost upright on each side has to be one piece. It may be short, as on a stepped gate. An inner
+one may have a break, from the end of one piece to the end of the next below it, but only where an
+upright stands on each side for the break's whole height. A brace with any part of a thin upright in
+its panel needs tube at each end, as the rail or the upright.
 
 The brackets go at two uprights that are drawn alike. What's between them is repeated as few times as
 keeps every gap within the limit, unless there's a `--gap` to match, and rails and braces that span it
@@ -218,7 +220,9 @@ accepted.
 - **No gap is over the limit.** At any height, two listed uprights with only air between them are at
   most `max-gap` apart. Only the two stiles, the tubes at the gate's edges, are let off, where they
   stand alone above all the rails or below them all, as horns or feet.
-- **The edges are whole.** The outermost upright on each side is one piece.
+- **The edges are whole.** The outermost upright on each side is one piece, and a break in any other
+  has an upright on each side of it for its whole height. One that stops against a rail counts for that
+  rail's thickness too.
 - **The widths add up.** The uprights are placed in whole millimeters, at their stock's width and
   without touching, from exactly the hinge clearance to exactly the latch clearance. Each gap between
   neighboring columns is less than a millimeter from their average.
@@ -282,8 +286,9 @@ These are only tested:
 
 The tests lay out every piece from the text of a printed sheet, and measure the joints, holes, angles,
 gaps and welds. They do that for generated gates with bars, braces and scrolls, for every frame of
-three by three junctions in five mixes of stock, for every pair of edges seven rows high, for a braced
-panel in every mix of stock, and for garden.gate and dog-bars.gate with any one symbol changed.
+three by three junctions in five mixes of stock, for every pair of edges seven rows high, for short and
+broken uprights beside a tube, for a braced panel in every mix of stock, and for garden.gate and
+dog-bars.gate with any one symbol changed.
 Generated pairs, and single gates with `--gap`, are compared with a slow model, which tries every split
 of every total and draws each leaf out in full.
 
@@ -291,8 +296,7 @@ of every total and draws each leaf out in full.
 - The shop has to check that a scroll or a finial has room in height and depth. Nothing here does,
   beyond its own row, and one in a brace's panel is accepted.
 - `max-gap` is only measured between two uprights. It doesn't cover the hinge and latch clearances, or
-  the space above or below a short outermost upright. That space takes in any break in the next
-  upright, at a height where nothing stands beyond it. A pair's meeting is measured, so there this
+  the space above or below a short outermost upright. A pair's meeting is measured, so there this
   applies only on the hinge sides.
 - `--left` moves the meeting by whole repeats, with at least one in each leaf, so the left leaf can be
   far from the size that was asked for. The sheet gives its width.

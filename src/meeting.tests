@@ -44,10 +44,15 @@ test "a hinge stile that stands alone between two rails isn't" {
     "T=T",
     "H |",
     "H",
-    "H | H",
-    "T=T=T",
+    "H   | H",
+    "T===T=T",
   ]
-  expect meeting_refusal(rows, 298) == too_wide(4, 5, 158)
+  expect meeting_refusal(rows, 298) == too_wide(4, 7, 158)
+}
+
+test "the other leaf doesn't close a break that's open to the meeting" {
+  expect meeting_refusal(["T=T", "H |", "H", "H | H", "T=T=T"], 298)
+    == "line 3, column 3: this upright has a break that's open to the gate's side"
 }
 
 test "nor is the horn of a middle tube" {

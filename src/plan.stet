@@ -1,6 +1,6 @@
 // A gate whose columns and rows all have their places.
 import ./braces { check_brace_ends, check_panels, has_clear_panels, has_weldable_braces }
-import ./edges { has_no_open_break, has_whole_edges }
+import ./edges { has_no_open_break, has_whole_edges, repeats_open_no_break }
 import ./fidelity { has_all_that_is_drawn, has_drawn_columns }
 import ./fitting { Fit, fills_opening, is_evenly_spaced, keeps_limit }
 import ./gate { Brace, Reach }
@@ -123,6 +123,10 @@ pub fn plan_gate(sketch: Sketch, opening: Opening, repeats: Repeats = :fewest) -
   check_panels(fit.gate)
   check_brace_ends(fit.gate)
   proof neighbors_are_enough(fit.edges)
+  if section is some(marked) {
+    proof repeats_open_no_break(marked, drawn.columns, fit.copies, fit.gate.columns)
+  }
+
   plan = Plan { shop, opening, fit, heights }
   for brace in plan.fit.gate.braces {
     panel = plan.panel(brace)

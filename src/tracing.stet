@@ -2,7 +2,7 @@
 part proofs/tracing
 
 import ./braces { trace_braces }
-import ./edges { check_edges, edges_are_whole, has_whole_edges }
+import ./edges { check_edges, edges_are_whole, has_no_open_break, has_whole_edges }
 import ./fidelity {
   has_all_that_is_drawn, has_drawn_bars_and_finials, has_drawn_scrolls, has_drawn_columns,
   has_drawn_rails, has_upright_metal, is_as_drawn, is_within,
@@ -328,6 +328,7 @@ pub fn trace_gate(sketch: Sketch) -> Gate {
 
   claim if succeeds { has_all_that_is_drawn(sketch, result) }
   claim if succeeds { is_sound(result) and has_whole_edges(result.columns) }
+  claim if succeeds { has_no_open_break(result.columns) }
   claim if succeeds { result.row_count == sketch.rows.size }
 
   check_cells(sketch)

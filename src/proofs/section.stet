@@ -62,6 +62,37 @@ proof fn keeps_neighbors(section: Section, copies: Int, bay: Int) {
       and section.source(copies, bay) + 1 == section.last)
 }
 
+// Each copy of a column has all that's drawn to its left on its left, and the same on its right.
+pub proof fn keeps_sides(
+  section: Section,
+  drawn: [Column],
+  copies: Int,
+  columns: [Column],
+  index: Int,
+) {
+  require section.last < drawn.size and copies >= 1 and 0 <= index < columns.size
+  require section.repeats_columns(drawn, copies, columns)
+  claim every at, column in drawn {
+    (if at < section.source(copies, index) {
+      any left in 0..index { columns[left] == column }
+    })
+      and if at > section.source(copies, index) {
+        any right in index + 1..columns.size { columns[right] == column }
+      }
+  }
+
+  source_in_copy(section, copies, 0)
+  source_in_copy(section, copies, copies - 1)
+  if section.first <= index < section.first + section.shift(copies) {
+    source_in_copy(section, copies, section.copy_at(copies, index))
+  }
+
+  prove every at, column in drawn {
+    (if at < section.last { columns[at] == column })
+      and if at >= section.first { columns[at + section.shift(copies - 1)] == column }
+  }
+}
+
 proof fn copies_inside(section: Section, gate: Gate, rail: Rail, copies: Int, n: Int) {
   require section.suits(gate) and is_sound_rail(gate.columns, rail)
   require section.holds(rail.reach) and 0 <= n < copies
