@@ -81,11 +81,7 @@ pub proof fn keeps_sides(
       }
   }
 
-  source_in_copy(section, copies, 0)
   source_in_copy(section, copies, copies - 1)
-  if section.first <= index < section.first + section.shift(copies) {
-    source_in_copy(section, copies, section.copy_at(copies, index))
-  }
 
   prove every at, column in drawn {
     (if at < section.last { columns[at] == column })
