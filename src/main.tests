@@ -122,6 +122,23 @@ test "a bad command line or a missing file exits with 2" with scenarios {
   })
 }
 
+test "the help says how each size is measured" with scenarios {
+  help = """
+    usage: ironbars [options] FILE
+    Fits a gate drawing to an opening, and lists every piece to cut and weld.
+      --width MM   the opening, from post to post (1 to 1000000) (required)
+      --height MM  the gate from bottom to top, without its finials (1 to 1000000) (required)
+      --pair       make two leaves: the drawing, and its mirror image
+      --left MM    with --pair, make unequal leaves, the left about this wide (1 to 1000000)
+      --gap MM     make the average gap as near to this as max-gap allows (1 to 1000000)
+      -h, --help
+
+    """
+  with_tool(() => {
+    expect run_command("--help") == CommandResult { stdout: help }
+  })
+}
+
 test "output that's lost exits with 3" with scenarios {
   with_tool(() => {
     process = start_command("wicket --width 446 --height 1000")
