@@ -12,7 +12,7 @@ import ./sketch
 data Options {
   file: cli.File,
   width: Millimeters,   // the opening, from post to post
-  height: Millimeters,  // the gate, from its lowest point to its highest
+  height: Millimeters,  // the gate from bottom to top, without its finials
   pair: Bool,           // make two leaves: the drawing, and its mirror image
   left: Millimeters?,   // with --pair, make unequal leaves, the left about this wide
   gap: Millimeters?,    // make the average gap as near to this as max-gap allows
