@@ -148,8 +148,8 @@ test "output that's lost exits with 3" with scenarios {
 }
 
 // The drawing's first row is on line 7 of the file.
-fn leaf_file(rows: [Str]) -> Text {
-  "tube 40\nbar 14\nbrace 25\nmax-gap 100\nhinge 30\nlatch 10\n{rows.join("\n")}\n"
+fn leaf_file(rows: [Str], max_gap: Int = 100) -> Text {
+  "tube 40\nbar 14\nbrace 25\nmax-gap {max_gap}\nhinge 30\nlatch 10\n{rows.join("\n")}\n"
 }
 
 fn check_leaf(rows: [Str], width: Int, height: Int, expected: CommandResult) {
@@ -444,6 +444,95 @@ test "a brace with no upright in its panel may end in thin corners" with scenari
 
     """
   check_sheet(rows, 600, 900, sheet)
+}
+
+test "a brace is welded to a short bar if it's over any of its tip" with scenarios {
+  (tip, welds) = each(
+    (516, "7 = mitres 4 + butt joints 1 + brace ends 2"),
+    (517, "8 = mitres 4 + butt joints 1 + brace ends 2 + brace crossings 1"),
+    (590, "8 = mitres 4 + butt joints 1 + brace ends 2 + brace crossings 1"),
+  )
+
+  rows: List<Str> = [
+    "*=====*",
+    "H    /H",
+    "H   / H",
+    "H  |  H  {tip} up",
+    "H /|  H",
+    "H/ |  H",
+    "*==T==*",
+  ]
+  sheet = """
+    Gate     174 mm wide and 1200 mm high
+    Opening  214 = hinge 30 + uprights 94 + gaps 80 + latch 10
+    Gaps     40, 40
+    Widest   94 at any height, with a limit of 110
+
+    Mark  Count  Piece              Stock     Length  Ends
+    A         2  rail               40 tube      174  mitre 45°, mitre 45°
+    B         2  upright            40 tube     1200  mitre 45°, mitre 45°
+    C         1  upright            14 bar       {tip - 40}  square, square
+    D         1  brace /, in front  25 brace    1123  each a point, 4.8° at rail and 85.2° at upright
+
+    Places, from the gate's bottom left to each piece's
+    A  1160 up  0 across
+    A     0 up  0 across
+    B     0 up  0, 134 across
+    C    40 up  80 across
+    D    40 up  40 across
+
+    Welds    {welds}
+
+    """
+  expect run_on(leaf_file(rows, max_gap: 110), "--width 214 --height 1200")
+    == CommandResult { stdout: sheet }
+}
+
+test "and if it just touches a corner, in each leaf of a pair" with scenarios {
+  rows: List<Str> = [
+    `*==T==*`,
+    `H\ |  H`,
+    `H \|  H`,
+    `H  |  H  688 up`,
+    `H   \ H`,
+    `H    \H`,
+    `*=====*`,
+  ]
+  sheet = """
+    Gate     a pair, 1208 mm high
+    Left     174 mm wide
+    Right    174 mm wide and mirrored
+    Opening  418 = hinges 60 + uprights 188 + gaps 160 + meeting 10
+    Gaps     left, from its hinge: 40, 40
+    Gaps     right, from its hinge: 40, 40
+    Widest   94 at any height, with a limit of 110
+
+    Mark  Count  Piece            Stock     Length  Ends
+    A         4  rail             40 tube      174  mitre 45°, mitre 45°
+    B         4  upright          40 tube     1208  mitre 45°, mitre 45°
+    C         2  upright          14 bar       480  square, square
+    D         1  brace \\, behind  25 brace    1131  each a point, 4.8° at rail and 85.2° at upright
+    E         1  brace /, behind  25 brace    1131  each a point, 4.8° at rail and 85.2° at upright
+
+    Places in the left leaf, from its bottom left to each piece's
+    A  1168 up  0 across
+    A     0 up  0 across
+    B     0 up  0, 134 across
+    C   688 up  80 across
+    D    40 up  40 across
+
+    Places in the right leaf, from its bottom right to each piece's
+    A  1168 up  0 across
+    A     0 up  0 across
+    B     0 up  0, 134 across
+    C   688 up  80 across
+    E    40 up  40 across
+
+    Welds    16 = mitres 8 + butt joints 2 + brace ends 4 + brace crossings 2
+
+    """
+  expect run_on(leaf_file(rows, max_gap: 110), "--width 418 --height 1208 --pair")
+    == CommandResult { stdout: sheet }
 }
 
 test "a hole in an upright tube gets no note" with scenarios {
