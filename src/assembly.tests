@@ -301,15 +301,16 @@ fn is_solid(parts: [Part], across: Int, up: Int) -> Bool {
   parts.any(part => part.left <= across < part.right and part.bottom <= up < part.top)
 }
 
-// Says whether the ends of an upright's center line are on opposite sides of a brace's.
+// A brace's center line misses an upright only if all four of its corners are clear to one side.
 fn Diagonal.crosses(self, upright: Part) -> Bool {
   (start, end) = if @rises { (@bottom, @top) } else { (@top, @bottom) }
-  sides = [upright.bottom, upright.top].map(height => {
-    2 * (height - start) * (@right - @left)
-      - (upright.left + upright.right - 2 * @left) * (end - start)
+  sides = [upright.bottom, upright.top].flat_map(up => {
+    [upright.left, upright.right].map(
+      across => (up - start) * (@right - @left) - (across - @left) * (end - start)
+    )
   })
 
-  sides[0] <= 0 <= sides[1]
+  not (sides.all(side => side < 0) or sides.all(side => side > 0))
 }
 
 // A brace sits in a corner at each end, and there's nothing in its panel but thin uprights. If it
