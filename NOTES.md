@@ -25,6 +25,7 @@
 10. `--gap` only chooses the repeats. It changes no clearance and no height, nor the width of a single
     gate or of equal leaves.
 11. On any sheet, a break has an upright on each side of it for its whole height.
+12. Each thin upright under a brace's center line is one weld.
 
 ## Other rules
 - Sizes go up to 1,000,000 mm. `bar` has to be thinner than `tube`, and a scroll's percentage is at
@@ -58,8 +59,11 @@
 - A scroll can't have a finial in its gap, in its own row. Nor can it be in the gate's top or bottom
   row, where it would stick out past the height that was ordered.
 - A brace lies against the thin bars, in front if it's drawn `/` and behind if it's drawn `\`, and is
-  welded to each one that its center line crosses once it's fitted. Its panel can't hold a rail, a tube
-  or a brace that slopes the same way, or be narrower or lower than the brace is wide.
+  welded to each piece that its center line passes over once it's fitted. That's judged exactly, at any
+  part of the piece's width, and touching a corner counts. The brace's own width doesn't count, nor does
+  a finial, and the uprights at its two ends have only the brace's end welds.
+- A brace's panel can't hold a rail, a tube or a brace that slopes the same way, or be narrower or lower
+  than the brace is wide.
 - A brace that has a thin upright in its panel, and a corner of two thin bars at either end, is refused
   at its top corner. One whose panel holds no upright may end in thin corners, even where it crosses
   another brace. A finial doesn't count as part of its upright for this.

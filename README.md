@@ -287,8 +287,8 @@ These are only tested:
 The tests lay out every piece from the text of a printed sheet, and measure the joints, holes, angles,
 gaps and welds. They do that for generated gates with bars, braces and scrolls, for every frame of
 three by three junctions in five mixes of stock, for every pair of edges seven rows high, for short and
-broken uprights beside a tube, for a braced panel in every mix of stock, and for garden.gate and
-dog-bars.gate with any one symbol changed.
+broken uprights beside a tube, for a braced panel in every mix of stock, for a short bar's tip at each
+millimeter past a brace, and for garden.gate and dog-bars.gate with any one symbol changed.
 Generated pairs, and single gates with `--gap`, are compared with a slow model, which tries every split
 of every total and draws each leaf out in full.
 

@@ -41,21 +41,27 @@ fn Welds.add_junction(edit self, junction: Junction) {
   }
 }
 
-// Counts the bars whose center line the brace's crosses. It may pass over or under a short one.
+// Counts the pieces that the brace's center line passes over, if only at a corner. It may pass
+// above or below a short one.
 fn count_crossings(plan: Plan, brace: Brace) -> Int {
   panel = plan.panel(brace)
   var crossings = 0
   for index in brace.reach.from + 1..brace.reach.to {
-    // Heights are multiplied by `scale`, to keep them whole.
-    scale = 2 * panel.across.size()
+    // How far the bar's two sides are from the brace's low end.
     bar = plan.column_span(index)
-    from_left = bar.start + bar.end - 2 * panel.across.start
-    from_low_end = if brace.slope is :rising { from_left } else { scale - from_left }
-    height = panel.up.start * scale + from_low_end * panel.up.size()
+    (near, far) = if brace.slope is :rising {
+      (bar.start - panel.across.start, bar.end - panel.across.start)
+    } else {
+      (panel.across.end - bar.end, panel.across.end - bar.start)
+    }
+
+    // The line's height at each of them. Heights are multiplied by `scale`, to keep them whole.
+    scale = panel.across.size()
+    low = panel.up.start * scale + near * panel.up.size()
+    high = panel.up.start * scale + far * panel.up.size()
     crossings += plan.fit.gate.columns[index].uprights.count(upright => {
-      plan.heights.at(upright.bottom).start * scale
-        <= height
-        <= plan.heights.at(upright.top).end * scale
+      plan.heights.at(upright.bottom).start * scale <= high
+        and low <= plan.heights.at(upright.top).end * scale
     })
   }
 

@@ -25,18 +25,18 @@ test "a scroll is welded at both sides" {
 }
 
 test "a brace is welded at its ends and to each bar that it really crosses" {
-  (short_bar, crossings) = each((260, 1), (280, 2))
+  (short_bar, crossings) = each((228, 1), (229, 2), (260, 2), (280, 2))
   short_row = "H | | H {short_bar} up"
   rows: List<Str> = ["*===T=*", "H   |/H", "H   | H", "H  /| H", short_row, "H/| | H", "*=T=T=*"]
 
-  // The brace is 267 up where it passes the short bar.
+  // The brace is 228.3 up where it reaches the short bar.
   welds = count_welds(plan_of(rows, 250, 800))
   expect welds.brace_ends == 2
   expect welds.brace_crossings == crossings
 }
 
 test "a falling brace is low on the right, so that's where it crosses a short bar" {
-  (short_bar, crossings) = each((260, 1), (280, 2))
+  (short_bar, crossings) = each((228, 1), (229, 2), (260, 2), (280, 2))
   short_row = "H | | H {short_bar} up"
   rows: List<Str> = [`*=T===*`, `H\|   H`, `H |   H`, `H |\  H`, short_row, `H | |\H`, `*=T=T=*`]
 
