@@ -1162,14 +1162,26 @@ test "a railing that's wider than the limit gets the widest gaps that keep it" w
 }
 
 test "--gap needs a section" with scenarios {
-  (options, why) = each(
-    ("", "matching a gap needs"),
-    (" --pair", "matching a gap needs"),
-    (" --pair --left 200", "unequal leaves need"),
+  (options, why, ending) = each(
+    ("", "matching a gap needs", "; it fits without --gap"),
+    (" --pair", "matching a gap needs", "; it fits without --gap"),
+    (" --pair --left 200", "unequal leaves need", ""),
   )
 
   expect run_on(plain.replace("[ ]", ""), "--width 400 --height 900 --gap 95{options}")
-    == refused("{why} a marked section to repeat")
+    == refused("{why} a marked section to repeat{ending}")
+}
+
+test "a gate that's only refused for --gap says so" with scenarios {
+  rows: List<Str> = [
+    "*=T=T=*",
+    "H |/| H",
+    "*=T=T=*",
+    "  [ ]",
+  ]
+  why = "line 7, column 3: the brace from this corner has a panel of only 24 by 1120 mm"
+  expect run_on(leaf_file(rows), "--width 1000 --height 1200 --gap 25")
+    == refused("{why}; it fits without --gap")
 }
 
 test "--gap takes a whole number from 1 to 1,000,000" with scenarios {
