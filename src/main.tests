@@ -1,5 +1,6 @@
 // These tests run the real main on a simulated machine.
 import server/scenarios { CommandResult, run_command, start_command }
+import ./samples { refusal }
 
 const wicket = """
   tube 40
@@ -1188,4 +1189,63 @@ test "--gap takes a whole number from 1 to 1,000,000" with scenarios {
   gap = each("0", "-5", "1000001", "82.5", "wide", "99999999999999999999")
   answer = run_on(garden, "--width 1000 --height 1200 --gap {gap}")
   expect answer.exit_code == 2 and answer.stdout == "" and answer.stderr.contains("--gap")
+}
+
+// Drawings that some options can make a gate of and others can't, and two that none can.
+table Awkward  | drawn: Str {
+  narrow_panel | "*=T=T=*\nH |/| H\n*=T=T=*\n  [ ]"
+  no_section   | "*=T=*\nH | H\n*=T=*"
+  spears       | "  | |\n*=+=+=*\nH | | H\n*=T=T=*\n  [ ]"
+  loose_copies | "*=====T=====*\nH     |     H\nH H | | | H H\nT-T-T | T-T-T\nH H | | | H H\n  [       ]"
+  open_top     | "*=====*\nH     H\nH | | H\n*=T=T=*\n  [ ]"
+  misdrawn     | "*=T=T=*\nH | | H\n*===T=*\n  [ ]"
+}
+
+// Runs a command with --gap and without it. Returns true if only the one with --gap is refused.
+fn check_blame(
+  drawn: Str,
+  width: Millimeters,
+  is_pair: Bool,
+  left: Millimeters?,
+  gap: Millimeters,
+) -> Bool {
+  (file, opening) = (leaf_file([drawn]), Opening { width, height: 1200 })
+  var options = "--width {width} --height 1200{if is_pair { " --pair" } else { "" }}"
+  if left is some(size) { options += " --left {size}" }
+  (usual, matched) = (run_on(file, options), run_on(file, "{options} --gap {gap}"))
+  expect not usual.stderr.contains("--gap")
+
+  why = refusal(() => {
+    if is_pair {
+      _ = plan_pair(sketch.read(file), opening, left, gap)
+    } else {
+      _ = plan_gate(sketch.read(file), opening, :nearest(gap))
+    }
+  })
+
+  if why == "accepted" {
+    expect matched.exit_code == 0 and matched.stderr == ""
+    return false
+  }
+
+  is_to_blame = usual.exit_code == 0
+  expect matched == refused(if is_to_blame { "{why}; it fits without --gap" } else { why })
+  is_to_blame
+}
+
+test "any refusal says that it fits without --gap just if the same command does" with scenarios {
+  var blamed = Set<Awkward>()
+  for drawing in Awkward.all {
+    for width in [100, 330, 420, 640, 1000] {
+      kinds: List<(Bool, Millimeters?)> = [(false, none), (true, none), (true, width / 3)]
+      for (is_pair, left) in kinds {
+        for gap in [1, 4, 25, 100] {
+          if check_blame(drawing.drawn, width, is_pair, left, gap) { blamed.add(drawing) }
+        }
+      }
+    }
+  }
+
+  // The spears' meeting is only ever narrower with --gap, which can't take fewer repeats.
+  expect blamed.keys() == [:narrow_panel, :no_section, :loose_copies]
 }
