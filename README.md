@@ -172,6 +172,9 @@ with `--gap 110` this gate gets gaps of 98, and not 114.
 With `--pair`, equal leaves' repeats are chosen in the same way. With `--left` too, it's the total of
 repeats that's chosen, by the average over both leaves, and that total is split as usual.
 
+If a gate is refused with `--gap`, and the same command without it would print a sheet, the message
+ends with `; it fits without --gap`.
+
 ## Drawing a gate
 The hinges are on the left, and the drawing isn't to scale. `#` begins a comment.
 
@@ -278,7 +281,8 @@ These are only tested:
 - That the frame is all joined together, that it reaches the full `--height`, and that rows with no note
   are spaced evenly.
 - That a gate which can be built is accepted, with the fewest repeats, and that a refusal names the
-  right place. A program that refused everything would meet the proofs above.
+  right place and says when the gate fits without `--gap`. A program that refused everything would meet
+  the proofs above.
 - That `--left` takes the first total of repeats that will do, and the split that's nearest the size.
   With `--gap`, that its leaves are built with the total that was picked.
 - That it doesn't crash or hang. Indexes and arithmetic are checked as it runs, and so is that each

@@ -39,9 +39,16 @@ fn sheet_for(drawing: Str, options: Options) -> Text {
   report.sheet(plan_gate(sketch.read(drawing), opening, repeats_for(options.gap)))
 }
 
+// Says whether a command that was refused would have printed a sheet if it had no --gap.
+fn fits_without_gap(drawing: Str, options: Options) -> Bool {
+  if options.gap is none { return false }
+  _ = sheet_for(drawing, Options { ..options, gap: none }) catch _ { return false }
+  true
+}
+
 fn main() -> u8 {
-  // No list is printed for a drawing that's refused.
-  claim before io.write_stdout(_) { sheet_for returned _ }
+  // No list is printed for a drawing that's refused, even if it would fit with other options.
+  claim before io.write_stdout(_) { sheet_for returned _ and sheet_for never failed }
 
   options = cli.read<Options>("ironbars") catch e { return cli.report(e) }
   if options.left is some(left) {
@@ -56,7 +63,8 @@ fn main() -> u8 {
 
   text = io.read_text(options.file.path()) catch e { return io.report(2, "ironbars: {e}") }
   sheet = sheet_for(text, options) catch problem {
-    message = "{options.file.text()}: {problem.describe()}"
+    var message = "{options.file.text()}: {problem.describe()}"
+    if fits_without_gap(text, options) { message += "; it fits without --gap" }
     return io.report(1, "ironbars: {system.unquoted_line(message)}")
   }
 

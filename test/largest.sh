@@ -72,6 +72,13 @@ for options in '--pair --left 500000' '--pair --left 500000 --gap 1' '--gap 1'; 
   expect_line 'ironbars: open.gate: line 8, column 1: no number of repeats brings the gap to the right of this upright within 4 mm'
 done
 
+# The most repeats leave these braces no room, so the gate is planned again without --gap.
+sed 's/^brace 1/brace 2/; s/^max-gap 4/max-gap 6/' fine.gate > braced.gate
+code=0
+"$PROGRAM" braced.gate --width 1000000 --height 1000000 --gap 1 2> out || code=$?
+[ "$code" = 1 ] || { echo "expected exit code 1, but got $code"; exit 1; }
+expect_line 'ironbars: braced.gate: line 12, column 5: the brace from this corner has a panel of only 1 by 399998 mm; it fits without --gap'
+
 # A thousand bars pass through 300 rails.
 {
   echo "$settings"
