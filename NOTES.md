@@ -1,11 +1,7 @@
 # Notes
 
 ## Open questions
-- **What should `--gap` do when the nearest repeats would break `max-gap`?** The ticket doesn't mention
-  the limit, and rule 2 outranks it. So those repeats are passed over, and the nearest that keep the
-  limit are used. The garden gate in 1000 mm with `--gap 110` gets gaps of 98, and not 114. The sheet
-  shows the gaps and the limit, but has no warning, since the ticket allows no new line. Would the
-  shop rather have a refusal?
+None.
 
 ## Rules that must always hold
 1. A bar that passes through a rail stays one piece, and the rail gets a hole where it crosses.
@@ -77,9 +73,9 @@
   the left leaf then is from the size. If the opening fills up first, a gap that was too wide at the
   last total is named.
 - `--gap` takes the repeats whose exact average gap is nearest the size, and on a tie the fewer, out of
-  those that leave 1 mm for each gap and keep the limit. With `--left` it takes the total in that way,
-  by the average over both leaves, and judges each total by its one split. If none will do, the refusal
-  is the one that's given without `--gap`.
+  those that leave 1 mm for each gap and keep the limit. It gives no warning if it passed over nearer
+  ones. With `--left` it takes the total in that way, by the average over both leaves, and judges each
+  total by its one split. If none will do, the refusal is the one that's given without `--gap`.
 - Only a leaf's own gaps make `--gap` pass over a number of repeats. If the one that it takes leaves a
   brace too small a panel, an upright loose or the meeting too wide, the gate is refused.
 - `--gap` and `--left` need a marked section. A missing one is named after a mistake in the drawing,

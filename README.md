@@ -302,6 +302,8 @@ of every total and draws each leaf out in full.
 - `max-gap` is only measured between two uprights. It doesn't cover the hinge and latch clearances, or
   the space above or below a short outermost upright. A pair's meeting is measured, so there this
   applies only on the hinge sides.
+- A symbol lost from an inner upright is read as a break, and repeats are added to close it.
+- Equal leaves whose `latch` equals `max-gap` are refused when an odd millimeter goes to the meeting.
 - `--left` moves the meeting by whole repeats, with at least one in each leaf, so the left leaf can be
   far from the size that was asked for. The sheet gives its width.
 - `--gap` goes by whole repeats and keeps to `max-gap`, so the gaps can be far from the railing's. The
