@@ -26,23 +26,24 @@ Options is cli.Cli {
   gap as "--gap MM"
 }
 
-fn sheet_for(drawing: Str, options: Options) -> Text {
+// The gap is passed apart from the other options, so that a command can be tried without it.
+fn sheet_for(drawing: Str, options: Options, gap: Millimeters?) -> Text {
   claim if succeeds {
     if options.pair { plan_pair returned _ } else { plan_gate returned _ }
   }
 
   opening = Opening { width: options.width, height: options.height }
   if options.pair {
-    return report.pair_sheet(plan_pair(sketch.read(drawing), opening, options.left, options.gap))
+    return report.pair_sheet(plan_pair(sketch.read(drawing), opening, options.left, gap))
   }
 
-  report.sheet(plan_gate(sketch.read(drawing), opening, repeats_for(options.gap)))
+  report.sheet(plan_gate(sketch.read(drawing), opening, repeats_for(gap)))
 }
 
 // Says whether a command that was refused would have printed a sheet if it had no --gap.
 fn fits_without_gap(drawing: Str, options: Options) -> Bool {
   if options.gap is none { return false }
-  _ = sheet_for(drawing, Options { ..options, gap: none }) catch _ { return false }
+  _ = sheet_for(drawing, options, none) catch _ { return false }
   true
 }
 
@@ -62,7 +63,7 @@ fn main() -> u8 {
   }
 
   text = io.read_text(options.file.path()) catch e { return io.report(2, "ironbars: {e}") }
-  sheet = sheet_for(text, options) catch problem {
+  sheet = sheet_for(text, options, options.gap) catch problem {
     var message = "{options.file.text()}: {problem.describe()}"
     if fits_without_gap(text, options) { message += "; it fits without --gap" }
     return io.report(1, "ironbars: {system.unquoted_line(message)}")
