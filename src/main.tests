@@ -1180,7 +1180,7 @@ test "a gate that's only refused for --gap says so" with scenarios {
     "*=T=T=*",
     "  [ ]",
   ]
-  why = "line 7, column 3: the brace from this corner has a panel of only 24 by 1120 mm"
+  why = "line 7, column 5: the brace from this corner has a panel of only 24 by 1120 mm"
   expect run_on(leaf_file(rows), "--width 1000 --height 1200 --gap 25")
     == refused("{why}; it fits without --gap")
 }
@@ -1248,4 +1248,103 @@ test "any refusal says that it fits without --gap just if the same command does"
 
   // The spears' meeting is only ever narrower with --gap, which can't take fewer repeats.
   expect blamed.keys() == [:narrow_panel, :no_section, :loose_copies]
+}
+
+const thin_corners = "the brace from this corner lies on thin bars, so it needs tube at each end"
+
+const two_braces = """
+  *===T===T=*
+  H   |   | H
+  T---+-T-+-T
+  H  /| |/| H
+  H / | | | H
+  H/  |/| | H
+  T---+-T-+-T
+  H   |   | H
+  *===T===T=*
+      [   ]
+  """
+
+test "a refusal names the brace in the section, and not the sound one beside it" with scenarios {
+  expect run_on(leaf_file([two_braces]), "--width {each(300, 1000)} --height 1200")
+    == refused("line 9, column 9: {thin_corners}")
+}
+
+test "the gate is built once the brace that was named is rubbed out" with scenarios {
+  sheet = """
+    Gate     960 mm wide and 1200 mm high, with the marked section 7 times
+    Opening  1000 = hinge 30 + uprights 290 + gaps 670 + latch 10
+    Gaps     42, 42, 42, 42, 41, 42, 42, 42, 42, 42, 42, 42, 41, 42, 42, 42
+    Widest   98 at any height, with a limit of 100
+
+    Mark  Count  Piece              Stock     Length  Ends
+    A         2  rail               40 tube      960  mitre 45°, mitre 45°
+    B         2  rail               14 bar       880  square, square
+    C         2  upright            40 tube     1200  mitre 45°, mitre 45°
+    D         8  upright            14 bar      1120  square, square
+    E         7  upright            14 bar       546  square, square
+    F         1  brace /, in front  25 brace     547  each a point, 4.4° at rail and 85.6° at upright
+
+    Holes for 14 bar, to their centers from the left or bottom end
+    B  49, 161, 272, 384, 496, 608, 719, 831 (as wide as the stock: punch hot, or use deeper bar)
+
+    Places, from the gate's bottom left to each piece's
+    A  1160 up  0 across
+    A     0 up  0 across
+    B   873 up  40 across
+    B   313 up  40 across
+    C     0 up  0, 920 across
+    D    40 up  82, 194, 305, 417, 529, 641, 752, 864 across
+    E   327 up  138, 250, 361, 473, 585, 697, 808 across
+    F   327 up  40 across
+
+    Welds    56 = mitres 4 + butt joints 34 + holes 16 + brace ends 2
+
+    """
+  check_sheet([two_braces.replace("|/|", "| |")], 1000, 1200, sheet)
+}
+
+test "a repeated brace that falls is refused at its top corner" with scenarios {
+  rows: List<Str> = [
+    `*=T===T=*`,
+    `H |   | H`,
+    `T-+-T-+-T`,
+    `H |\| | H`,
+    `H | | | H`,
+    `H | |\| H`,
+    `T-+-T-+-T`,
+    `H |   | H`,
+    `*=T===T=*`,
+    `  [   ]`,
+  ]
+  check_refused(rows, 1000, 1200, "line 9, column 3: {thin_corners}")
+}
+
+test "a repeated brace with a tube in its panel is refused at its top corner" with scenarios {
+  rows: List<Str> = [
+    "*=T=====T=*",
+    "H |    /| H",
+    "H |   / | H",
+    "H |  /  | H",
+    "H | /   | H",
+    "H |/  H | H",
+    "*=T===T=T=*",
+    "  [     ]",
+  ]
+  why = "the brace from this corner has a rail or a tube in its panel"
+  check_refused(rows, 1000, 1200, "line 7, column 9: {why}")
+}
+
+test "a repeated brace that shares its panel is refused at its top corner" with scenarios {
+  rows: List<Str> = [
+    "*=T=T=T=T=*",
+    "H | |/|/| H",
+    "H | | | | H",
+    "H |/|/| | H",
+    "*=T=T=T=T=*",
+    "  [     ]",
+  ]
+  why = "the brace from this corner shares its panel with one that slopes the same way"
+  expect run_on(leaf_file(rows), "--width 3000 --height 1200 --pair --left 1000")
+    == refused("line 7, column 9: {why}")
 }
