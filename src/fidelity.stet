@@ -1,6 +1,7 @@
 // Says what it takes for a gate to have all that's in its drawing.
 import ./gate { Brace, Column, Gate, Rail, Reach, Scroll }
 import ./junction { is_read_from }
+import ./problem { Place }
 import ./sketch { Sketch, Slope }
 
 pub spec fn has_upright_metal(sketch: Sketch, row: Int, drawn_at: Int) -> Bool {
@@ -160,6 +161,14 @@ pub spec fn has_drawn_braces(sketch: Sketch, columns: [Column], braces: [Brace])
         has_brace_at(columns, braces, row, drawn_at, slope)
       }
     }
+}
+
+// Says that this place in the file is the junction mark at the brace's top end.
+pub spec fn is_top_corner(sketch: Sketch, columns: [Column], brace: Brace, place: Place) -> Bool {
+  (row, drawn_at) = (place.line - sketch.first_line, place.column - 1)
+  row == brace.top
+    and sketch.at(row, drawn_at) is :mark(_)
+    and is_on(columns, brace, row + 1, drawn_at + brace.slope.step)
 }
 
 pub spec fn has_all_that_is_drawn(sketch: Sketch, gate: Gate) -> Bool {

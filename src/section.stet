@@ -229,6 +229,11 @@ pub spec fn Section.repeats_braces(self, drawn: [Brace], copies: Int, braces: [B
   }
 }
 
+spec fn Section.is_copy_of(self, drawn: Brace, copies: Int, brace: Brace) -> Bool {
+  brace == (Brace { ..drawn, reach: brace.reach })
+    and any n in 0..@times(drawn.reach, copies) { @is_placed(drawn.reach, copies, n, brace.reach) }
+}
+
 pub spec fn Section.repeats_scrolls(self, drawn: [Scroll], copies: Int, scrolls: [Scroll]) -> Bool {
   scrolls.size == drawn.sum(scroll => @times(scroll.reach, copies)) and every one in drawn {
     every n in 0..@times(one.reach, copies) {
@@ -302,6 +307,13 @@ pub fn Section.repeat(self, gate: Gate, copies: Int) -> Gate {
   claim every column in gate.columns { result.columns.has(column) }
   claim @repeats(gate, copies, result)
   claim is_sound(result)
+
+  // Each copy of a brace is named by the corner of the one that was drawn.
+  claim every brace in result.braces {
+    any one in gate.braces {
+      @is_copy_of(one, copies, brace) and result.brace_place(brace) == gate.brace_place(one)
+    }
+  }
 
   repeated = Gate {
     ..gate,

@@ -5,7 +5,7 @@ import ./braces { trace_braces }
 import ./edges { check_edges, edges_are_whole, has_no_open_break, has_whole_edges }
 import ./fidelity {
   has_all_that_is_drawn, has_drawn_bars_and_finials, has_drawn_scrolls, has_drawn_columns,
-  has_drawn_rails, has_upright_metal, is_as_drawn, is_within,
+  has_drawn_rails, has_upright_metal, is_as_drawn, is_top_corner, is_within,
 }
 import ./gate { Column, Gate, Rail, Reach, Scroll, Upright, are_in_order, column_number }
 import ./junction { Junction, is_read_from, junction_at }
@@ -330,6 +330,11 @@ pub fn trace_gate(sketch: Sketch) -> Gate {
   claim if succeeds { is_sound(result) and has_whole_edges(result.columns) }
   claim if succeeds { has_no_open_break(result.columns) }
   claim if succeeds { result.row_count == sketch.rows.size }
+  claim if succeeds {
+    every brace in result.braces {
+      is_top_corner(sketch, result.columns, brace, result.brace_place(brace))
+    }
+  }
 
   check_cells(sketch)
   columns = trace_columns(sketch)
