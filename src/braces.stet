@@ -1,7 +1,9 @@
 // Recovers the diagonal braces. A brace goes from one corner of a panel to the opposite one. It
 // lies against the thin bars that it crosses, a \ behind them and a / in front, so the two never
 // meet.
-import ./fidelity { has_brace_at, has_drawn_braces, has_drawn_columns, is_on, shows_slope }
+import ./fidelity {
+  has_brace_at, has_drawn_braces, has_drawn_columns, is_on, is_top_corner, shows_slope,
+}
 import ./gate { Brace, Column, Gate, Rail, Reach, are_in_order, column_number }
 import ./junction { junction_at }
 import ./sketch { Cell, Sketch, Slope }
@@ -53,6 +55,7 @@ fn brace_from(sketch: Sketch, columns: [Column], row: Int, column: Int, slope: S
     result.slope == slope
       and sketch.shop.brace == result.size
       and row < result.bottom
+      and is_top_corner(sketch, columns, result, sketch.place(result.top, result.drawn_at))
       and every below in row..result.bottom {
         is_on(columns, result, below, column + (below - row) * slope.step)
       }
@@ -72,7 +75,7 @@ fn brace_from(sketch: Sketch, columns: [Column], row: Int, column: Int, slope: S
     to: column_number(columns, max(start, end)),
   }
 
-  Brace { top, bottom, reach, slope, size }
+  Brace { drawn_at: start, top, bottom, reach, slope, size }
 }
 
 // Lists the slashes in reading order. An X is one of each slope.
@@ -103,6 +106,11 @@ fn slashes_in(sketch: Sketch) -> List<(Int, Int, Slope)> {
 pub fn trace_braces(sketch: Sketch, columns: [Column]) -> List<Brace> {
   proved require are_in_order(columns) and has_drawn_columns(sketch, columns)
   claim if succeeds { has_drawn_braces(sketch, columns, result) }
+  claim if succeeds {
+    every brace in result {
+      is_top_corner(sketch, columns, brace, sketch.place(brace.top, brace.drawn_at))
+    }
+  }
 
   var braces = List<Brace>(), followed = Set<(Int, Int, Slope)>()
   slashes = slashes_in(sketch)

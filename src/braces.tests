@@ -21,8 +21,8 @@ test "a brace is followed behind bars and across another brace" {
   ]
   reach = Reach { from: 0, to: 3 }
   expect gate_of(rows).braces == [
-    Brace { top: 0, bottom: 8, reach, slope: :falling, size: 25 },
-    Brace { top: 0, bottom: 8, reach, slope: :rising, size: 25 },
+    Brace { drawn_at: 0, top: 0, bottom: 8, reach, slope: :falling, size: 25 },
+    Brace { drawn_at: 8, top: 0, bottom: 8, reach, slope: :rising, size: 25 },
   ]
   expect panel_refusal(rows) == "accepted"
 

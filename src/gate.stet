@@ -54,7 +54,14 @@ pub data Rail { row: Int, reach: Reach, stock: Stock }
 pub data Scroll { row: Int, reach: Reach, shape: ScrollShape, percent: Int }
 
 // A brace's panel lies between the rails in two rows, and the uprights in two columns.
-pub data Brace { top: Int, bottom: Int, reach: Reach, slope: Slope, size: Millimeters }
+pub data Brace {
+  drawn_at: Int,  // the column of the drawing that has its top corner, for messages
+  top: Int,
+  bottom: Int,
+  reach: Reach,
+  slope: Slope,
+  size: Millimeters,
+}
 
 // The rails are listed from the top down, and then from the left.
 pub data Gate {
@@ -70,9 +77,10 @@ pub fn Gate.place(self, row: Int, column: Int) -> Place {
   Place { line: @first_line + row, column: @columns[column].drawn_at + 1 }
 }
 
-// The corner at the brace's top end.
+// The corner at the brace's top end, as it's drawn. The gate's column there can't give that, since
+// the upright between two copies of a section stands for those at both brackets.
 pub fn Gate.brace_place(self, brace: Brace) -> Place {
-  @place(brace.top, if brace.slope is :falling { brace.reach.from } else { brace.reach.to })
+  Place { line: @first_line + brace.top, column: brace.drawn_at + 1 }
 }
 
 // Fails unless the uprights and rails are all joined into one frame.
