@@ -22,6 +22,8 @@ None.
     gate or of equal leaves.
 11. On any sheet, a break has an upright on each side of it for its whole height.
 12. Each thin upright under a brace's center line is one weld.
+13. A refusal that says "the brace from this corner" gives the junction mark at that brace's top end, as
+    it's drawn in the file, whichever copy or leaf is at fault.
 
 ## Other rules
 - Sizes go up to 1,000,000 mm. `bar` has to be thinner than `tube`, and a scroll's percentage is at

@@ -241,6 +241,8 @@ accepted.
   diagonal, rounded down. The panel is at least as wide and high as the brace is wide, and holds no
   rail, no tube and no other brace that slopes the same way. If any part of a thin upright is in the
   panel, the brace meets tube at each end.
+- **A brace keeps the place of its top corner,** the junction mark as it's drawn in the file, and so does
+  each copy of it. That a refusal picks the right brace and prints that place is only tested.
 - **A scroll is as wide as its gap,** and its strip is the shop's percentage of that width, rounded up.
   It's centered on its row, which is above the gate's bottom and below its top.
 - **No sheet is printed for a drawing that's refused.**
@@ -293,6 +295,7 @@ gaps and welds. They do that for generated gates with bars, braces and scrolls, 
 three by three junctions in five mixes of stock, for every pair of edges seven rows high, for short and
 broken uprights beside a tube, for a braced panel in every mix of stock, for a short bar's tip at each
 millimeter past a brace, and for garden.gate and dog-bars.gate with any one symbol changed.
+Each refusal of "the brace from this corner" is tried with both slopes, before, in and after the section.
 Generated pairs, and single gates with `--gap`, are compared with a slow model, which tries every split
 of every total and draws each leaf out in full.
 
