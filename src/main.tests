@@ -2,6 +2,36 @@
 import server/scenarios { CommandResult, run_command, start_command }
 import ./samples { refusal }
 
+// Runs the scene on a machine that has this text in a file called leaf.
+fn with_leaf(file: Str, scene: fn()) {
+  scenarios.run(main, autostart: false, files: [("leaf", file)], scene)
+}
+
+fn run_on(file: Str, options: Str) -> CommandResult {
+  var answer = CommandResult {}
+  with_leaf(file, () => { answer = run_command("leaf {options}") })
+  answer
+}
+
+fn printed(sheet: Str) -> CommandResult { CommandResult { stdout: sheet } }
+
+fn refused(why: Str) -> CommandResult {
+  CommandResult { exit_code: 1, stderr: "ironbars: leaf: {why}\n" }
+}
+
+fn misused(why: Str) -> CommandResult {
+  CommandResult { exit_code: 2, stderr: "ironbars: {why} (see --help)\n" }
+}
+
+// The drawing's first row is on line 7 of the file.
+fn leaf_file(rows: [Str], max_gap: Int = 100) -> Text {
+  "tube 40\nbar 14\nbrace 25\nmax-gap {max_gap}\nhinge 30\nlatch 10\n{rows.join("\n")}\n"
+}
+
+const garden: Str = embed "../examples/garden.gate"
+const drive: Str = embed "../examples/drive.gate"
+const dog_bars: Str = embed "../examples/dog-bars.gate"
+
 const wicket = """
   tube 40
   bar 14
@@ -48,8 +78,6 @@ const wicket_sheet = """
 
   """
 
-const garden: Str = embed "../examples/garden.gate"
-
 const garden_sheet = """
   Gate     960 mm wide and 1200 mm high, with the marked section 6 times
   Opening  1000 = hinge 30 + uprights 178 + gaps 782 + latch 10
@@ -84,43 +112,27 @@ const garden_sheet = """
 
   """
 
-fn with_tool(scene: fn()) {
-  scenarios.run(main, autostart: false, files: [("wicket", wicket), ("garden", garden)], scene)
-}
-
 test "the sheet for a small gate" with scenarios {
-  with_tool(() => {
-    expect run_command("wicket --width 446 --height 1000") == CommandResult { stdout: wicket_sheet }
-  })
+  expect run_on(wicket, "--width 446 --height 1000") == printed(wicket_sheet)
 }
 
 test "the README's example" with scenarios {
-  with_tool(() => {
-    expect run_command("garden --width 1000 --height 1200")
-      == CommandResult { stdout: garden_sheet }
-  })
+  expect run_on(garden, "--width 1000 --height 1200") == printed(garden_sheet)
 }
 
 test "a gate that can't be built exits with 1, and prints no list" with scenarios {
-  with_tool(() => {
-    expect run_command("wicket --width 100 --height 1000") == CommandResult {
-      exit_code: 1,
-      stderr: "ironbars: wicket: the gate needs an opening of at least 151 mm\n",
-    }
-  })
+  expect run_on(wicket, "--width 100 --height 1000")
+    == refused("the gate needs an opening of at least 151 mm")
 }
 
 test "a bad command line or a missing file exits with 2" with scenarios {
-  with_tool(() => {
+  with_leaf(wicket, () => {
     expect run_command("x --width 446 --height 1000")
       == CommandResult { exit_code: 2, stderr: "ironbars: \"x\": no such file or folder\n" }
-    expect run_command("wicket --width 0 --height 1000") == CommandResult {
-      exit_code: 2,
-      stderr: "ironbars: --width must be 1 to 1000000 (see --help)\n",
-    }
-
-    expect run_command("wicket --width 446").exit_code == 2
   })
+
+  expect run_on(wicket, "--width 0 --height 1000") == misused("--width must be 1 to 1000000")
+  expect run_on(wicket, "--width 446").exit_code == 2
 }
 
 test "the help says how each size is measured" with scenarios {
@@ -135,36 +147,15 @@ test "the help says how each size is measured" with scenarios {
       -h, --help
 
     """
-  with_tool(() => {
-    expect run_command("--help") == CommandResult { stdout: help }
-  })
+  with_leaf(wicket, () => { expect run_command("--help") == printed(help) })
 }
 
 test "output that's lost exits with 3" with scenarios {
-  with_tool(() => {
-    process = start_command("wicket --width 446 --height 1000")
+  with_leaf(wicket, () => {
+    process = start_command("leaf --width 446 --height 1000")
     process.close_output()
     expect process.wait_for_exit(1m) == 3
   })
-}
-
-// The drawing's first row is on line 7 of the file.
-fn leaf_file(rows: [Str], max_gap: Int = 100) -> Text {
-  "tube 40\nbar 14\nbrace 25\nmax-gap {max_gap}\nhinge 30\nlatch 10\n{rows.join("\n")}\n"
-}
-
-fn check_leaf(rows: [Str], width: Int, height: Int, expected: CommandResult) {
-  scenarios.run(main, autostart: false, files: [("leaf", leaf_file(rows))], () => {
-    expect run_command("leaf --width {width} --height {height}") == expected
-  })
-}
-
-fn check_sheet(rows: [Str], width: Int, height: Int, sheet: Str) {
-  check_leaf(rows, width, height, CommandResult { stdout: sheet })
-}
-
-fn check_refused(rows: [Str], width: Int, height: Int, why: Str) {
-  check_leaf(rows, width, height, CommandResult { exit_code: 1, stderr: "ironbars: leaf: {why}\n" })
 }
 
 test "a row that has lost its last H is refused" with scenarios {
@@ -178,11 +169,8 @@ test "a row that has lost its last H is refused" with scenarios {
     "*=T=T=*",
     "  [ ]",
   ]
-  check_refused(
-    rows,
-    1000,
-    1200,
-    "line 10, column 7: an outermost upright has to be one piece, and this one has a break",
+  expect run_on(leaf_file(rows), "--width 1000 --height 1200") == refused(
+    "line 10, column 7: an outermost upright has to be one piece, and this one has a break"
   )
 }
 
@@ -198,11 +186,8 @@ test "a break in a stile is refused even if rails frame it" with scenarios {
     "*=T=T=*",
     "  [ ]",
   ]
-  check_refused(
-    rows,
-    1000,
-    1200,
-    "line 10, column 1: an outermost upright has to be one piece, and this one has a break",
+  expect run_on(leaf_file(rows), "--width 1000 --height 1200") == refused(
+    "line 10, column 1: an outermost upright has to be one piece, and this one has a break"
   )
 }
 
@@ -248,7 +233,7 @@ test "a stepped gate with a break in an inner bar is accepted" with scenarios {
     Welds    11 = mitres 5 + butt joints 6
 
     """
-  check_sheet(rows, 340, 700, sheet)
+  expect run_on(leaf_file(rows), "--width 340 --height 700") == printed(sheet)
 }
 
 const open_break = "this upright has a break that's open to the gate's side"
@@ -265,7 +250,8 @@ test "a break above a stepped gate's short stile is refused" with scenarios {
     "*=T=T=T=*",
     "  [ ]",
   ]
-  check_refused(rows, 1000, 1200, "line 9, column 7: {open_break}")
+  expect run_on(leaf_file(rows), "--width 1000 --height 1200")
+    == refused("line 9, column 7: {open_break}")
 }
 
 test "so is one that's open for only half its height, in a pair" with scenarios {
@@ -318,7 +304,7 @@ test "a break that a short stile just covers is measured as a gap" with scenario
     Welds    19 = mitres 4 + butt joints 15
 
     """
-  check_sheet(rows, 600, 1200, sheet)
+  expect run_on(leaf_file(rows), "--width 600 --height 1200") == printed(sheet)
 }
 
 test "a brace on thin bars can't end in thin corners" with scenarios {
@@ -336,11 +322,8 @@ test "a brace on thin bars can't end in thin corners" with scenarios {
     "*=T=T=T=T=*",
     "    [ ]",
   ]
-  check_refused(
-    rows,
-    1000,
-    1200,
-    "line 9, column 9: the brace from this corner lies on thin bars, so it needs tube at each end",
+  expect run_on(leaf_file(rows), "--width 1000 --height 1200") == refused(
+    "line 9, column 9: the brace from this corner lies on thin bars, so it needs tube at each end"
   )
 }
 
@@ -354,11 +337,8 @@ test "nor can just one of its ends" with scenarios {
     `H | | | H`,
     `*=T=T=T=*`,
   ]
-  check_refused(
-    rows,
-    500,
-    900,
-    "line 7, column 3: the brace from this corner lies on thin bars, so it needs tube at each end",
+  expect run_on(leaf_file(rows), "--width 500 --height 900") == refused(
+    "line 7, column 3: the brace from this corner lies on thin bars, so it needs tube at each end"
   )
 }
 
@@ -399,7 +379,7 @@ test "a brace needs only one tube at each end, and holes in a thin rail get a no
     Welds    18 = mitres 4 + butt joints 8 + holes 3 + brace ends 2 + brace crossings 1
 
     """
-  check_sheet(rows, 500, 900, sheet)
+  expect run_on(leaf_file(rows), "--width 500 --height 900") == printed(sheet)
 }
 
 test "a brace with no upright in its panel may end in thin corners" with scenarios {
@@ -444,7 +424,7 @@ test "a brace with no upright in its panel may end in thin corners" with scenari
     Welds    30 = mitres 4 + butt joints 12 + holes 8 + brace ends 6
 
     """
-  check_sheet(rows, 600, 900, sheet)
+  expect run_on(leaf_file(rows), "--width 600 --height 900") == printed(sheet)
 }
 
 test "a brace is welded to a short bar if it's over any of its tip" with scenarios {
@@ -485,8 +465,7 @@ test "a brace is welded to a short bar if it's over any of its tip" with scenari
     Welds    {welds}
 
     """
-  expect run_on(leaf_file(rows, max_gap: 110), "--width 214 --height 1200")
-    == CommandResult { stdout: sheet }
+  expect run_on(leaf_file(rows, max_gap: 110), "--width 214 --height 1200") == printed(sheet)
 }
 
 test "and if it just touches a corner, in each leaf of a pair" with scenarios {
@@ -532,8 +511,7 @@ test "and if it just touches a corner, in each leaf of a pair" with scenarios {
     Welds    16 = mitres 8 + butt joints 2 + brace ends 4 + brace crossings 2
 
     """
-  expect run_on(leaf_file(rows, max_gap: 110), "--width 418 --height 1208 --pair")
-    == CommandResult { stdout: sheet }
+  expect run_on(leaf_file(rows, max_gap: 110), "--width 418 --height 1208 --pair") == printed(sheet)
 }
 
 test "a hole in an upright tube gets no note" with scenarios {
@@ -572,10 +550,8 @@ test "a hole in an upright tube gets no note" with scenarios {
     Welds    17 = mitres 4 + butt joints 12 + holes 1
 
     """
-  check_sheet(rows, 500, 900, sheet)
+  expect run_on(leaf_file(rows), "--width 500 --height 900") == printed(sheet)
 }
-
-const drive: Str = embed "../examples/drive.gate"
 
 const braced = """
   tube    30
@@ -593,19 +569,6 @@ const braced = """
   H | |\\H
   *=T=T=*
   """
-
-fn run_on(drawing: Str, options: Str) -> CommandResult {
-  var answer = CommandResult {}
-  scenarios.run(main, autostart: false, files: [("leaf", drawing)], () => {
-    answer = run_command("leaf {options}")
-  })
-
-  answer
-}
-
-fn refused(why: Str) -> CommandResult {
-  CommandResult { exit_code: 1, stderr: "ironbars: leaf: {why}\n" }
-}
 
 test "one sheet covers two equal leaves" with scenarios {
   sheet = """
@@ -653,7 +616,7 @@ test "one sheet covers two equal leaves" with scenarios {
     Welds    188 = mitres 4 + butt joints 32 + holes 48 + finials 24 + scroll sides 52 + brace ends 4 + brace crossings 24
 
     """
-  expect run_on(drive, "--width 3000 --height 1200 --pair") == CommandResult { stdout: sheet }
+  expect run_on(drive, "--width 3000 --height 1200 --pair") == printed(sheet)
 }
 
 test "a mirrored brace stays behind, and the meeting takes the odd millimeter" with scenarios {
@@ -690,7 +653,7 @@ test "a mirrored brace stays behind, and the meeting takes the odd millimeter" w
     Welds    24 = mitres 8 + butt joints 8 + brace ends 4 + brace crossings 4
 
     """
-  expect run_on(braced, "--width 821 --height 900 --pair") == CommandResult { stdout: sheet }
+  expect run_on(braced, "--width 821 --height 900 --pair") == printed(sheet)
 }
 
 test "a pair's widest gap and its note on horns cover the meeting" with scenarios {
@@ -754,7 +717,7 @@ test "a pair's widest gap and its note on horns cover the meeting" with scenario
     Welds    24 = mitres 8 + butt joints 14 + holes 2
 
     """
-  expect run_on(stepped, "--width 920 --height 1100 --pair") == CommandResult { stdout: sheet }
+  expect run_on(stepped, "--width 920 --height 1100 --pair") == printed(sheet)
 }
 
 test "spears that leave too much across the meeting are refused" with scenarios {
@@ -766,8 +729,6 @@ test "so is a meeting that only its odd millimeter takes over the limit" with sc
   expect run_on(braced.replace("latch   6", "latch   100"), "--width 915 --height 900 --pair")
     == refused("line 8, column 7: the gap across the meeting would be 101 mm, and max-gap is 100")
 }
-
-const dog_bars: Str = embed "../examples/dog-bars.gate"
 
 test "unequal leaves have matching gaps" with scenarios {
   sheet = """
@@ -818,8 +779,7 @@ test "unequal leaves have matching gaps" with scenarios {
     Welds    181 = mitres 4 + butt joints 31 + holes 46 + finials 23 + scroll sides 50 + brace ends 4 + brace crossings 23
 
     """
-  expect run_on(drive, "--width 3000 --height 1200 --pair --left 1000")
-    == CommandResult { stdout: sheet }
+  expect run_on(drive, "--width 3000 --height 1200 --pair --left 1000") == printed(sheet)
 }
 
 test "of two splits that are as near, the narrower left leaf is taken" with scenarios {
@@ -866,8 +826,7 @@ test "of two splits that are as near, the narrower left leaf is taken" with scen
     Welds    126 = mitres 4 + butt joints 66 + holes 38 + finials 18
 
     """
-  expect run_on(dog_bars, "--width 2400 --height 1000 --pair --left 1212")
-    == CommandResult { stdout: sheet }
+  expect run_on(dog_bars, "--width 2400 --height 1000 --pair --left 1212") == printed(sheet)
 }
 
 test "unequal leaves need a section" with scenarios {
@@ -883,8 +842,7 @@ test "--left needs --pair, and a size below --width" with scenarios {
     ("--pair --left 0", "--left must be 1 to 1000000"),
   )
 
-  expect run_on(drive, "--width 3000 --height 1200 {options}")
-    == CommandResult { exit_code: 2, stderr: "ironbars: {why} (see --help)\n" }
+  expect run_on(drive, "--width 3000 --height 1200 {options}") == misused(why)
 }
 
 const plain = """
@@ -934,7 +892,7 @@ test "the garden gate gets one more repeat to match a railing" with scenarios {
     Welds    66 = mitres 4 + butt joints 10 + holes 16 + finials 8 + scroll sides 18 + brace ends 2 + brace crossings 8
 
     """
-  expect run_on(garden, "--width 1000 --height 1200 --gap 82") == CommandResult { stdout: sheet }
+  expect run_on(garden, "--width 1000 --height 1200 --gap 82") == printed(sheet)
 }
 
 test "a gap that's narrower than the railing's is taken if it's nearer" with scenarios {
@@ -971,7 +929,7 @@ test "a gap that's narrower than the railing's is taken if it's nearer" with sce
     Welds    73 = mitres 4 + butt joints 11 + holes 18 + finials 9 + scroll sides 20 + brace ends 2 + brace crossings 9
 
     """
-  expect run_on(garden, "--width 1000 --height 1200 --gap 80") == CommandResult { stdout: sheet }
+  expect run_on(garden, "--width 1000 --height 1200 --gap 80") == printed(sheet)
 }
 
 test "of two averages that are as near, the fewer repeats are taken" with scenarios {
@@ -995,7 +953,7 @@ test "of two averages that are as near, the fewer repeats are taken" with scenar
     Welds    12 = mitres 4 + butt joints 8
 
     """
-  expect run_on(plain, "--width 619 --height 900 --gap 87") == CommandResult { stdout: sheet }
+  expect run_on(plain, "--width 619 --height 900 --gap 87") == printed(sheet)
 }
 
 test "the average gap counts short bars" with scenarios {
@@ -1027,7 +985,7 @@ test "the average gap counts short bars" with scenarios {
     Welds    57 = mitres 2 + butt joints 30 + holes 17 + finials 8
 
     """
-  expect run_on(dog_bars, "--width 1000 --height 1000 --gap 35") == CommandResult { stdout: sheet }
+  expect run_on(dog_bars, "--width 1000 --height 1000 --gap 35") == printed(sheet)
 }
 
 test "equal leaves match a railing" with scenarios {
@@ -1076,8 +1034,7 @@ test "equal leaves match a railing" with scenarios {
     Welds    216 = mitres 4 + butt joints 36 + holes 56 + finials 28 + scroll sides 60 + brace ends 4 + brace crossings 28
 
     """
-  expect run_on(drive, "--width 3001 --height 1200 --pair --gap 80")
-    == CommandResult { stdout: sheet }
+  expect run_on(drive, "--width 3001 --height 1200 --pair --gap 80") == printed(sheet)
 }
 
 test "unequal leaves match a railing by their average over both" with scenarios {
@@ -1129,8 +1086,7 @@ test "unequal leaves match a railing by their average over both" with scenarios 
     Welds    202 = mitres 4 + butt joints 34 + holes 52 + finials 26 + scroll sides 56 + brace ends 4 + brace crossings 26
 
     """
-  expect run_on(drive, "--width 3000 --height 1200 --pair --left 1000 --gap 85")
-    == CommandResult { stdout: sheet }
+  expect run_on(drive, "--width 3000 --height 1200 --pair --left 1000 --gap 85") == printed(sheet)
 }
 
 test "each gap keeps a millimeter" with scenarios {
@@ -1154,12 +1110,12 @@ test "each gap keeps a millimeter" with scenarios {
     Welds    12 = mitres 4 + butt joints 8
 
     """
-  expect run_on(plain, "--width 155 --height 900 --gap 1") == CommandResult { stdout: sheet }
+  expect run_on(plain, "--width 155 --height 900 --gap 1") == printed(sheet)
 }
 
 test "a railing that's wider than the limit gets the widest gaps that keep it" with scenarios {
   expect run_on(garden, "--width 1000 --height 1200 --gap {each(110, 1_000_000)}")
-    == CommandResult { stdout: garden_sheet }
+    == printed(garden_sheet)
 }
 
 test "--gap needs a section" with scenarios {
@@ -1301,7 +1257,8 @@ test "the gate is built once the brace that was named is rubbed out" with scenar
     Welds    56 = mitres 4 + butt joints 34 + holes 16 + brace ends 2
 
     """
-  check_sheet([two_braces.replace("|/|", "| |")], 1000, 1200, sheet)
+  expect run_on(leaf_file([two_braces.replace("|/|", "| |")]), "--width 1000 --height 1200")
+    == printed(sheet)
 }
 
 test "a repeated brace that falls is refused at its top corner" with scenarios {
@@ -1317,7 +1274,8 @@ test "a repeated brace that falls is refused at its top corner" with scenarios {
     `*=T===T=*`,
     `  [   ]`,
   ]
-  check_refused(rows, 1000, 1200, "line 9, column 3: {thin_corners}")
+  expect run_on(leaf_file(rows), "--width 1000 --height 1200")
+    == refused("line 9, column 3: {thin_corners}")
 }
 
 test "a repeated brace with a tube in its panel is refused at its top corner" with scenarios {
@@ -1332,7 +1290,7 @@ test "a repeated brace with a tube in its panel is refused at its top corner" wi
     "  [     ]",
   ]
   why = "the brace from this corner has a rail or a tube in its panel"
-  check_refused(rows, 1000, 1200, "line 7, column 9: {why}")
+  expect run_on(leaf_file(rows), "--width 1000 --height 1200") == refused("line 7, column 9: {why}")
 }
 
 test "a repeated brace that shares its panel is refused at its top corner" with scenarios {
