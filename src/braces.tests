@@ -1,4 +1,4 @@
-import ./samples { drawing_refusal, gate_of, plan_of, refusal }
+import ./samples { braced_bay, drawing_refusal, gate_of, plan_of, refusal }
 import ./sketch
 
 fn reaches(rows: [Str], width: Int) -> List<(Int, Int)> {
@@ -31,7 +31,7 @@ test "a brace is followed behind bars and across another brace" {
 }
 
 test "a brace inside the section is repeated" {
-  expect reaches(["*=T=T=*", "H |/| H", "*=T=T=*", "  [ ]"], 600) == [(1, 2), (2, 3), (3, 4)]
+  expect reaches(braced_bay, 600) == [(1, 2), (2, 3), (3, 4)]
 }
 
 test "a brace before the section stays, and one after it moves along" {
@@ -57,7 +57,7 @@ test "a brace has to run from corner to corner" {
 }
 
 test "a brace needs the shop's size for it" {
-  file = "*=*\nH/H\n*=*\n{samples.shop_lines.replace("brace 25", "")}"
+  file = "*=*\nH/H\n*=*\n{samples.usual_shop.replace("brace 25", "")}"
   expect refusal(() => { _ = trace_braces(sketch.read(file), []) })
     == "line 2, column 2: this brace needs the setting brace"
 }

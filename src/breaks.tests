@@ -4,6 +4,7 @@ import ./pair { plan_pair }
 import ./plan { Opening, plan_gate }
 import ./problem { Place, Problem }
 import ./report { sheet }
+import ./samples { shop_lines }
 import ./sketch
 
 const row_count = 9
@@ -45,7 +46,7 @@ fn file_of(columns: [Text]) -> Text {
     file += "{line}\n"
   }
 
-  file + "tube 40\nbar 13\nmax-gap 2000\nhinge 30\nlatch 10\n"
+  file + shop_lines(bar: 13, max_gap: 2000)
 }
 
 // Says that one of these columns has a piece that goes from this row down to the next.

@@ -3,8 +3,7 @@ import ./assembly { check_assembly }
 import ./plan { Opening, plan_gate }
 import ./problem { Place }
 import ./report { sheet }
-import ./samples { sketch_of }
-import ./shop { Shop }
+import ./samples { shop_lines, sketch_of }
 import ./sketch { Sketch }
 
 // What the panel's middle column holds, from the top. A dot is whichever rail runs there. The panel
@@ -55,8 +54,7 @@ fn Panel.cell(self, row: Int, column: Int) -> Str {
 
 fn Panel.sketch(self) -> Sketch {
   rows = List.filled_by(11, row => List.filled_by(11, column => @cell(row, column)).join(""))
-  drawn = sketch_of(rows.map(row => row[..]))
-  Sketch { ..drawn, shop: Shop { ..drawn.shop, max_gap: 1000 } }
+  sketch_of(rows.map(row => row[..]), shop_lines(max_gap: 1000))
 }
 
 // Returns the top corner of the first brace that lies on a thin bar and has a thin corner.

@@ -2,6 +2,7 @@
 import ./assembly { check_assembly, welds_named }
 import ./plan { Opening, plan_gate }
 import ./report { sheet }
+import ./samples { shop_lines }
 import ./sketch
 
 // The bar, from the top. Its tip is in row 4, and a broken one begins again 10 mm below that.
@@ -27,7 +28,7 @@ fn Panel.cell(self, row: Int, column: Int) -> Str {
 }
 
 fn Panel.file(self) -> Text {
-  var file = "tube 40\nbar 14\nbrace 25\nmax-gap 110\nhinge 30\nlatch 10\n"
+  var file = shop_lines(max_gap: 110)
   for row in 0..=8 {
     for column in 0..=8 { file += @cell(row, column) }
     if row == 4 { file += " {@tip} up" }

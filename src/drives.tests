@@ -6,7 +6,7 @@ import ./pair { plan_pair }
 import ./plan { Opening, plan_gate }
 import ./problem { Problem }
 import ./report { pair_sheet, sheet }
-import ./samples
+import ./samples { shop_lines }
 import ./shop { Millimeters }
 import ./sketch
 
@@ -78,7 +78,7 @@ fn Drive.file(self, copies: Int?) -> Text {
   open = 2 * (@before.size + 1)
   close = open + 2 * (@rest.size + 1)
   var file =
-    "bar {@bar()}\ntube {@tube()}\nmax-gap {@max_gap()}\nhinge {@hinge()}\nlatch {@latch()}\n"
+    shop_lines(tube: @tube(), bar: @bar(), max_gap: @max_gap(), hinge: @hinge(), latch: @latch())
   for row in 0..6 {
     text = @row(row)
     file += "{text[..open]}{text[open..close].repeat(copies else 1)}{text[close..]}\n"

@@ -3,7 +3,7 @@ import ./assembly { check_assembly }
 import ./plan { Opening, plan_gate }
 import ./problem { Place }
 import ./report { sheet }
-import ./samples { drawing_refusal }
+import ./samples { drawing_refusal, shop_lines }
 import ./sketch
 
 // Draws a column from the top, with a row for each bit. Rails reach it in rows 1 and 5.
@@ -23,7 +23,7 @@ fn file_of(left: Str, right: Str) -> Text {
     file += "{first}{rails[0]}{if rails.has("=") { "T" } else { "H" }}{rails[1]}{last}\n"
   }
 
-  file + "tube 40\nbar 13\nmax-gap 1000\nhinge 30\nlatch 10\n"
+  file + shop_lines(bar: 13, max_gap: 1000)
 }
 
 // Returns the line of the first blank that has metal both above and below it.

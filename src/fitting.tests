@@ -1,12 +1,5 @@
 import ./plan { Opening, plan_gate }
-import ./samples { plan_of, refusal }
-import ./sketch
-
-const two_bars: List<Str> = [
-  "*=T=T=*",
-  "H | | H",
-  "*=T=T=*",
-]
+import ./samples { no_section, open_top, plan_of, refusal, shop_lines, sketch_of, two_bars }
 
 fn fit_of(rows: [Str], opening: Millimeters) -> Fit { plan_of(rows, opening, 1000).fit }
 
@@ -15,12 +8,12 @@ fn fit_refusal(rows: [Str], opening: Millimeters) -> Text {
 }
 
 test "the gate reaches from the hinge clearance to the latch clearance" {
-  expect fit_of(two_bars, 448).edges.map(span => (span.start, span.end))
+  expect fit_of(no_section, 448).edges.map(span => (span.start, span.end))
     == [(30, 70), (170, 184), (284, 298), (398, 438)]
 }
 
 test "one millimeter over the limit is refused" {
-  expect fit_refusal(two_bars, 449)
+  expect fit_refusal(no_section, 449)
     == "line 1, column 1: the gap to the right of this upright would be 101 mm, and max-gap is 100"
 }
 
@@ -47,16 +40,15 @@ test "the limit applies between pickets of tube, above the rails and below them"
 }
 
 test "an opening that the metal alone would fill is refused" {
-  expect fit_refusal(two_bars, 151) == "accepted"
-  expect fit_refusal(two_bars, each(150, 1)) == "the gate needs an opening of at least 151 mm"
+  expect fit_refusal(no_section, 151) == "accepted"
+  expect fit_refusal(no_section, each(150, 1)) == "the gate needs an opening of at least 151 mm"
 }
 
 test "the section is repeated as few times as keeps the limit" {
-  rows = two_bars + ["  [ ]"]
-  expect fit_of(rows, 448).copies == 1
-  expect fit_of(rows, each(449, 562)).copies == 2
-  expect fit_of(rows, 563).copies == 3
-  expect fit_of(rows, 1_000_000).copies == 8769
+  expect fit_of(two_bars, 448).copies == 1
+  expect fit_of(two_bars, each(449, 562)).copies == 2
+  expect fit_of(two_bars, 563).copies == 3
+  expect fit_of(two_bars, 1_000_000).copies == 8769
 }
 
 test "short bars don't count toward closing the gaps above them" {
@@ -73,27 +65,20 @@ test "short bars don't count toward closing the gaps above them" {
 }
 
 test "a gap that repeating can't close is refused" {
-  rows: List<Str> = [
-    "*=====*",
-    "H     H",
-    "H | | H",
-    "*=T=T=*",
-    "  [ ]",
-  ]
-  expect fit_refusal(rows, each(1000, 1_000_000))
+  expect fit_refusal(open_top, each(1000, 1_000_000))
     == "line 1, column 1: no number of repeats brings the gap to the right of this upright within 100 mm"
 }
 
 // Fits a drawing in thin metal, which takes the most repeats, to the widest opening.
 fn widest_refusal(rows: [Str], max_gap: Int) -> Text {
-  file = "{rows.join("\n")}\ntube 2\nbar 1\nmax-gap {max_gap}\nhinge 0\nlatch 0"
+  drawn = sketch_of(rows, shop_lines(tube: 2, bar: 1, max_gap: max_gap, hinge: 0, latch: 0))
   refusal(() => {
-    _ = plan_gate(sketch.read(file), Opening { width: 1_000_000, height: 1000 })
+    _ = plan_gate(drawn, Opening { width: 1_000_000, height: 1000 })
   })
 }
 
 test "such a gap is refused promptly, even if it's only just over the limit" {
-  expect widest_refusal(["*=====*", "H     H", "H | | H", "*=T=T=*", "  [ ]"], 999_990)
+  expect widest_refusal(open_top, 999_990)
     == "line 1, column 1: no number of repeats brings the gap to the right of this upright within 999990 mm"
 }
 
@@ -137,7 +122,7 @@ test "copies that nothing holds are refused" {
 }
 
 test "a number of repeats that's given is used as it is, and judged" {
-  marked = samples.sketch_of(two_bars + ["  [ ]"])
+  marked = sketch_of(two_bars)
   opening = Opening { width: 563, height: 1000 }
   expect plan_gate(marked, opening, repeats: :exactly(5)).fit.edges.size == 8
   expect refusal(() => { _ = plan_gate(marked, opening, repeats: :exactly(2)) })

@@ -3,6 +3,7 @@
 import ./assembly { check_assembly, parts_of }
 import ./plan { Opening, plan_gate }
 import ./report { sheet }
+import ./samples { shop_lines }
 import ./sketch
 
 // The junctions are on a grid of three by three. Each number has a bit for each of its items: the
@@ -43,7 +44,7 @@ fn Frame.symbol(self, row: Int, column: Int) -> Str {
 }
 
 fn Frame.file(self) -> Text {
-  var file = "tube 40\nbar 13\nmax-gap 1000\nhinge 30\nlatch 10\n"
+  var file = shop_lines(bar: 13, max_gap: 1000)
   for row in 0..3 {
     var level = "", below = ""
     for column in 0..3 {

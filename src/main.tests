@@ -1,6 +1,6 @@
 // These tests run the real main on a simulated machine.
 import server/scenarios { CommandResult, run_command, start_command }
-import ./samples { refusal }
+import ./samples { braced_bay, dog_bars, drive, garden, no_section, refusal, shop_lines, two_bars }
 
 // Runs the scene on a machine that has this text in a file called leaf.
 fn with_leaf(file: Str, scene: fn()) {
@@ -24,27 +24,16 @@ fn misused(why: Str) -> CommandResult {
 }
 
 // The drawing's first row is on line 7 of the file.
-fn leaf_file(rows: [Str], max_gap: Int = 100) -> Text {
-  "tube 40\nbar 14\nbrace 25\nmax-gap {max_gap}\nhinge 30\nlatch 10\n{rows.join("\n")}\n"
-}
+fn leaf_file(rows: [Str], shop: Str = shop_lines()) -> Text { "{shop}{rows.join("\n")}\n" }
 
-const garden: Str = embed "../examples/garden.gate"
-const drive: Str = embed "../examples/drive.gate"
-const dog_bars: Str = embed "../examples/dog-bars.gate"
-
-const wicket = """
-  tube 40
-  bar 14
-  max-gap 100
-  hinge 30
-  latch 10
-    |
-  *=+=T=* 100 down
-  H | | H
-  T=+=T=T 300 up
-  H | | H
-  *=T=T=*
-  """
+const wicket: Text = leaf_file([
+  "  |",
+  "*=+=T=* 100 down",
+  "H | | H",
+  "T=+=T=T 300 up",
+  "H | | H",
+  "*=T=T=*",
+])
 
 const wicket_sheet = """
   Gate     406 mm wide and 1000 mm high
@@ -465,7 +454,8 @@ test "a brace is welded to a short bar if it's over any of its tip" with scenari
     Welds    {welds}
 
     """
-  expect run_on(leaf_file(rows, max_gap: 110), "--width 214 --height 1200") == printed(sheet)
+  expect run_on(leaf_file(rows, shop_lines(max_gap: 110)), "--width 214 --height 1200")
+    == printed(sheet)
 }
 
 test "and if it just touches a corner, in each leaf of a pair" with scenarios {
@@ -511,7 +501,8 @@ test "and if it just touches a corner, in each leaf of a pair" with scenarios {
     Welds    16 = mitres 8 + butt joints 2 + brace ends 4 + brace crossings 2
 
     """
-  expect run_on(leaf_file(rows, max_gap: 110), "--width 418 --height 1208 --pair") == printed(sheet)
+  expect run_on(leaf_file(rows, shop_lines(max_gap: 110)), "--width 418 --height 1208 --pair")
+    == printed(sheet)
 }
 
 test "a hole in an upright tube gets no note" with scenarios {
@@ -553,22 +544,19 @@ test "a hole in an upright tube gets no note" with scenarios {
   expect run_on(leaf_file(rows), "--width 500 --height 900") == printed(sheet)
 }
 
-const braced = """
-  tube    30
-  bar     12
-  brace   20
-  max-gap 100
-  hinge   25
-  latch   6
+fn light_shop(latch: Int = 6) -> Text {
+  shop_lines(tube: 30, bar: 12, brace: 20, hinge: 25, latch: latch)
+}
 
-  *=T=T=*
-  H\\| | H
-  H | | H
-  H |\\| H
-  H | | H
-  H | |\\H
-  *=T=T=*
-  """
+const braced: List<Str> = [
+  `*=T=T=*`,
+  `H\| | H`,
+  `H | | H`,
+  `H |\| H`,
+  `H | | H`,
+  `H | |\H`,
+  `*=T=T=*`,
+]
 
 test "one sheet covers two equal leaves" with scenarios {
   sheet = """
@@ -653,25 +641,21 @@ test "a mirrored brace stays behind, and the meeting takes the odd millimeter" w
     Welds    24 = mitres 8 + butt joints 8 + brace ends 4 + brace crossings 4
 
     """
-  expect run_on(braced, "--width 821 --height 900 --pair") == printed(sheet)
+  expect run_on(leaf_file(braced, light_shop()), "--width 821 --height 900 --pair")
+    == printed(sheet)
 }
 
 test "a pair's widest gap and its note on horns cover the meeting" with scenarios {
-  stepped = """
-    # A horn at the hinge, and a step down to the latch.
-    tube    40
-    bar     12
-    max-gap 300
-    hinge   25
-    latch   8
-
-    H
-    T=T=*    100 down
-    H | H
-    T=+=T=*  500 up
-    H | H H
-    *=T=T=*
-    """
+  // It has a horn at the hinge, and a step down to the latch.
+  rows: List<Str> = [
+    "H",
+    "T=T=*    100 down",
+    "H | H",
+    "T=+=T=*  500 up",
+    "H | H H",
+    "*=T=T=*",
+  ]
+  stepped = leaf_file(rows, shop_lines(bar: 12, max_gap: 300, hinge: 25, latch: 8))
   sheet = """
     Gate     a pair, 1100 mm high
     Left     431 mm wide
@@ -726,8 +710,8 @@ test "spears that leave too much across the meeting are refused" with scenarios 
 }
 
 test "so is a meeting that only its odd millimeter takes over the limit" with scenarios {
-  expect run_on(braced.replace("latch   6", "latch   100"), "--width 915 --height 900 --pair")
-    == refused("line 8, column 7: the gap across the meeting would be 101 mm, and max-gap is 100")
+  expect run_on(leaf_file(braced, light_shop(latch: 100)), "--width 915 --height 900 --pair")
+    == refused("line 7, column 7: the gap across the meeting would be 101 mm, and max-gap is 100")
 }
 
 test "unequal leaves have matching gaps" with scenarios {
@@ -831,8 +815,10 @@ test "of two splits that are as near, the narrower left leaf is taken" with scen
 
 test "unequal leaves need a section" with scenarios {
   (width, left) = each((821, 300), (2, 1))  // It's named before an opening that's too narrow.
-  expect run_on(braced, "--width {width} --height 900 --pair --left {left}")
-    == refused("unequal leaves need a marked section to repeat")
+  expect run_on(
+    leaf_file(braced, light_shop()),
+    "--width {width} --height 900 --pair --left {left}",
+  ) == refused("unequal leaves need a marked section to repeat")
 }
 
 test "--left needs --pair, and a size below --width" with scenarios {
@@ -844,19 +830,6 @@ test "--left needs --pair, and a size below --width" with scenarios {
 
   expect run_on(drive, "--width 3000 --height 1200 {options}") == misused(why)
 }
-
-const plain = """
-  tube    30
-  bar     12
-  max-gap 100
-  hinge   25
-  latch   6
-
-  *=T=T=*
-  H | | H
-  *=T=T=*
-    [ ]
-  """
 
 test "the garden gate gets one more repeat to match a railing" with scenarios {
   sheet = """
@@ -953,7 +926,8 @@ test "of two averages that are as near, the fewer repeats are taken" with scenar
     Welds    12 = mitres 4 + butt joints 8
 
     """
-  expect run_on(plain, "--width 619 --height 900 --gap 87") == printed(sheet)
+  expect run_on(leaf_file(two_bars, light_shop()), "--width 619 --height 900 --gap 87")
+    == printed(sheet)
 }
 
 test "the average gap counts short bars" with scenarios {
@@ -1110,7 +1084,8 @@ test "each gap keeps a millimeter" with scenarios {
     Welds    12 = mitres 4 + butt joints 8
 
     """
-  expect run_on(plain, "--width 155 --height 900 --gap 1") == printed(sheet)
+  expect run_on(leaf_file(two_bars, light_shop()), "--width 155 --height 900 --gap 1")
+    == printed(sheet)
 }
 
 test "a railing that's wider than the limit gets the widest gaps that keep it" with scenarios {
@@ -1125,19 +1100,13 @@ test "--gap needs a section" with scenarios {
     (" --pair --left 200", "unequal leaves need", ""),
   )
 
-  expect run_on(plain.replace("[ ]", ""), "--width 400 --height 900 --gap 95{options}")
+  expect run_on(leaf_file(no_section, light_shop()), "--width 400 --height 900 --gap 95{options}")
     == refused("{why} a marked section to repeat{ending}")
 }
 
 test "a gate that's only refused for --gap says so" with scenarios {
-  rows: List<Str> = [
-    "*=T=T=*",
-    "H |/| H",
-    "*=T=T=*",
-    "  [ ]",
-  ]
   why = "line 7, column 5: the brace from this corner has a panel of only 24 by 1120 mm"
-  expect run_on(leaf_file(rows), "--width 1000 --height 1200 --gap 25")
+  expect run_on(leaf_file(braced_bay), "--width 1000 --height 1200 --gap 25")
     == refused("{why}; it fits without --gap")
 }
 

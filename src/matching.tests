@@ -1,17 +1,14 @@
 import ./plan { Opening, plan_gate }
-import ./samples { refusal }
-import ./sketch
-
-const two_bars = "*=T=T=*\nH | | H\n*=T=T=*\n  [ ]"
+import ./samples { braced_bay, growing_gap, open_top, refusal, round_shop, sketch_of, two_bars }
 
 // Returns the repeats that a gate of this width gets.
-fn copies_for(drawing: Str, max_gap: Int, width: Millimeters, gap: Millimeters) -> Int {
-  file = "{drawing}\ntube 20\nbar 10\nbrace 25\nmax-gap {max_gap}\nhinge 0\nlatch 0"
-  plan_gate(sketch.read(file), Opening { width, height: 1000 }, :nearest(gap)).fit.copies
+fn copies_for(rows: [Str], max_gap: Int, width: Millimeters, gap: Millimeters) -> Int {
+  drawn = sketch_of(rows, round_shop(max_gap))
+  plan_gate(drawn, Opening { width, height: 1000 }, :nearest(gap)).fit.copies
 }
 
-fn refusal_for(drawing: Str, max_gap: Int, width: Millimeters, gap: Millimeters) -> Text {
-  refusal(() => { _ = copies_for(drawing, max_gap, width, gap) })
+fn refusal_for(rows: [Str], max_gap: Int, width: Millimeters, gap: Millimeters) -> Text {
+  refusal(() => { _ = copies_for(rows, max_gap, width, gap) })
 }
 
 test "the nearest average is taken, whether it's wider or narrower, and on a tie the fewer" {
@@ -41,53 +38,51 @@ test "repeats that would break the limit are passed over" {
 
 test "short bars count toward the average, and the limit holds above them" {
   // Three repeats give 50, and 110 above a short bar. Four give 38 and 86.
-  drawing = "*=T===T=*\nH |   | H\nH | | | H\n*=T=T=T=*\n  [   ]"
-  expect copies_for(drawing, 110, 510, 50) == 3
-  expect copies_for(drawing, 109, 510, 50) == 4
+  rows: List<Str> = [
+    "*=T===T=*",
+    "H |   | H",
+    "H | | | H",
+    "*=T=T=T=*",
+    "  [   ]",
+  ]
+  expect copies_for(rows, 110, 510, 50) == 3
+  expect copies_for(rows, 109, 510, 50) == 4
 }
 
 test "one repeat can keep the limit where two don't" {
   // The averages are 30, 22.7 and 17.7. The gap from one copy to the next takes four bays, so the
   // widest are 110, 121 and 101.
-  drawing = """
-    *=T=T=T=T=T=T=T=T=T=T=T=T=====T=====*
-    H | | | | | | | | | | | |     |     H
-    H | | | | | | | | | | | | | | | | | H
-    *=T=T=T=T=T=T=T=T=T=T=T=T=T=T=T=T=T=*
-                              [       ]
-    """
-  expect copies_for(drawing, 121, 750, each(23, 24)) == 2
-  expect copies_for(drawing, 120, 750, 24) == 1
-  expect copies_for(drawing, 120, 750, 23) == 3
+  rows: List<Str> = [
+    "*=T=T=T=T=T=T=T=T=T=T=T=T=====T=====*",
+    "H | | | | | | | | | | | |     |     H",
+    "H | | | | | | | | | | | | | | | | | H",
+    "*=T=T=T=T=T=T=T=T=T=T=T=T=T=T=T=T=T=*",
+    "                          [       ]",
+  ]
+  expect copies_for(rows, 121, 750, each(23, 24)) == 2
+  expect copies_for(rows, 120, 750, 24) == 1
+  expect copies_for(rows, 120, 750, 23) == 3
 }
 
 test "a gap across the whole section can stop more repeats" {
   // It's 190 with two repeats, and widens with each one after that.
-  drawing = """
-    *=======T=====T=======*
-    H       |     |       H
-    H | | | | | | | | | | H
-    *=T=T=T=T=T=T=T=T=T=T=*
-              [ ]
-    """
-  expect copies_for(drawing, 190, 630, each(1, 1000)) == 2
+  expect copies_for(growing_gap, 190, 630, each(1, 1000)) == 2
 }
 
 test "if no repeats keep the limit, the gap is named" {
-  expect refusal_for("*=====*\nH     H\nH | | H\n*=T=T=*\n  [ ]", 100, 1000, 50)
+  expect refusal_for(open_top, 100, 1000, 50)
     == "line 1, column 1: no number of repeats brings the gap to the right of this upright within 100 mm"
 }
 
 test "the nearest repeats are refused if they leave a brace no room" {
   // Eleven repeats give 26.5, and twelve give 23.9.
-  drawing = "*=T=T=*\nH |/| H\n*=T=T=*\n  [ ]"
-  expect refusal_for(drawing, 100, 505, 26) == "accepted"
-  expect refusal_for(drawing, 100, 505, 25).ends_with("has a panel of only 24 by 960 mm")
+  expect refusal_for(braced_bay, 100, 505, 26) == "accepted"
+  expect refusal_for(braced_bay, 100, 505, 25).ends_with("has a panel of only 24 by 960 mm")
 }
 
 test "a missing section is named after a mistake in the drawing, and before one in the sizes" {
-  expect refusal_for("*=T=*\nH | H\n*=T=*", 100, each(200, 1), 50)
+  expect refusal_for(["*=T=*", "H | H", "*=T=*"], 100, each(200, 1), 50)
     == "matching a gap needs a marked section to repeat"
-  expect refusal_for("*=T=*\nH | H  2000 up\n*=T=*", 100, 200, 50).contains("section")
-  expect refusal_for("*=T=*\nH | H\n*===*", 100, 200, 50).starts_with("line ")
+  expect refusal_for(["*=T=*", "H | H  2000 up", "*=T=*"], 100, 200, 50).contains("section")
+  expect refusal_for(["*=T=*", "H | H", "*===*"], 100, 200, 50).starts_with("line ")
 }

@@ -1,11 +1,4 @@
-import ./samples { pair_of, plan_of, refusal }
-
-const two_bars: List<Str> = [
-  "*=T=T=*",
-  "H | | H",
-  "*=T=T=*",
-  "  [ ]",
-]
+import ./samples { no_section, pair_of, plan_of, refusal, two_bars }
 
 fn pair_refusal(rows: [Str], width: Int) -> Text {
   refusal(() => { _ = pair_of(rows, width) })
@@ -44,6 +37,6 @@ test "equal leaves match a gap as a single gate does, and keep their width" {
 
 test "a pair needs a section to match a gap" {
   width = each(800, 1)  // It's named before an opening that's too narrow.
-  expect refusal(() => { _ = pair_of(two_bars[..3], width, gap: 80) })
+  expect refusal(() => { _ = pair_of(no_section, width, gap: 80) })
     == "matching a gap needs a marked section to repeat"
 }

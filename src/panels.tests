@@ -3,6 +3,7 @@
 import ./assembly { Diagonal, Ornament, check_assembly, diagonals_of, ornaments_of, parts_of }
 import ./plan { Opening, plan_gate }
 import ./report { sheet }
+import ./samples { shop_lines }
 import ./sketch
 
 // What's drawn in each row of a panel's two inner columns. There are rails in rows 0, 4 and 10, a
@@ -55,7 +56,7 @@ fn Order.middle(self) -> Panel {
 // A short rail by the hinge gives the scrolls' row a thickness. The pin sets the short bars'
 // height.
 fn Order.file(self) -> Text {
-  var file = "tube 40\nbar 13\nbrace 10\nmax-gap 250\nhinge 30\nlatch 10\n"
+  var file = shop_lines(bar: 13, brace: 10, max_gap: 250)
   file += "s-scroll 450\nc-scroll 233\nspiral 701\n"
   for row in 0..=10 {
     (start, end) = match row {

@@ -2,8 +2,8 @@
 // The refusal has to name the corner where that brace's top was drawn.
 import ./pair { plan_pair }
 import ./plan { Opening, plan_gate, repeats_for }
-import ./samples { plan_of, refusal, sketch_of }
-import ./shop { Millimeters, Shop }
+import ./samples { plan_of, refusal, shop_lines, sketch_of }
+import ./shop { Millimeters }
 import ./sketch { Sketch, Slope }
 
 table Fault  | why: Str {
@@ -67,8 +67,7 @@ fn Row.sketch(self) -> Sketch {
 
   (open, close) = (@bar_column(@open), @bar_column(@close))
   rows.push("[".pad_start(open) + "]".pad_start(close - open))
-  drawn = sketch_of(rows.map(row => row[..]))
-  Sketch { ..drawn, shop: Shop { ..drawn.shop, brace: 45 } }
+  sketch_of(rows.map(row => row[..]), shop_lines(brace: 45))
 }
 
 // Of two braces that share a panel, the one on the right is refused.

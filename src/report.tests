@@ -1,7 +1,7 @@
 // Draws many gates, and checks that the pieces on each one's sheet go together.
 import ./assembly { check_assembly, parts_of }
 import ./plan { Opening, plan_gate }
-import ./samples { plan_of }
+import ./samples { dog_bars, garden, plan_of, shop_lines }
 import ./sketch
 
 // What a column holds in each of the nine rows of a gate with three rails, from the top. A dot is
@@ -51,8 +51,13 @@ fn Order.columns(self, copies: Int) -> List<Design> {
 fn Order.file(self, copies: Int, is_marked: Bool) -> Text {
   columns = [@stile.drawn] + @columns(copies).map(design => design.drawn) + [@stile.drawn]
   bar = 8 + @sizes.0 / 4
-  var file = "bar {bar}\ntube {bar + 1 + @sizes.1}\nmax-gap {@max_gap()}\n"
-  file += "hinge {@sizes.3}\nlatch {@sizes.4}\n"
+  var file = shop_lines(
+    tube: bar + 1 + @sizes.1,
+    bar: bar,
+    max_gap: @max_gap(),
+    hinge: @sizes.3,
+    latch: @sizes.4,
+  )
   for row in 0..9 {
     fill = if row == 5 and @has_thin_rail { "-" } else if row is 2 | 5 | 8 { "=" } else { " " }
     file += columns.map(column => column[row..row + 1].replace(".", fill)).join(fill) + "\n"
@@ -122,15 +127,13 @@ test "the sheet says when a piece's mitres slope the same way" {
     .contains("rail     40 tube     160  mitre 45°, mitre 45°, sloping the same way\n")
 }
 
-const garden: Str = embed "../examples/garden.gate"
-const dog_bars: Str = embed "../examples/dog-bars.gate"
-const symbols = ` H|=-+T*^SC@/\X[]5`
-
 test "the sheet owns up to the space between horns, which is over the limit" {
   text = sheet_for(dog_bars, 1000, 1200) else panic("the example can be built")
   expect text.lines()[3]
     == "Widest   99 at any height, with a limit of 100, apart from 870 between horns or feet"
 }
+
+const symbols = ` H|=-+T*^SC@/\X[]5`
 
 fn drawing_start(example: Str) -> Int {
   2 + (example.find_bytes("\n\n") else panic("a blank line comes before the drawing"))

@@ -1,4 +1,4 @@
-// Helpers that the tests share.
+// The settings, drawings and helpers that the tests share.
 import ./gate { Gate }
 import ./pair { Pair, plan_pair }
 import ./plan { Opening, Plan, plan_gate }
@@ -7,11 +7,68 @@ import ./shop { Millimeters }
 import ./sketch { Sketch }
 import ./tracing
 
-pub const shop_lines =
-  "tube 40\nbar 14\nmax-gap 100\nhinge 30\nlatch 10\nbrace 25\ns-scroll 450\nspiral 700"
+// Writes a shop's settings on six lines. A test names only those that it changes.
+pub fn shop_lines(
+  tube: Int = 40,
+  bar: Int = 14,
+  brace: Int = 25,
+  max_gap: Int = 100,
+  hinge: Int = 30,
+  latch: Int = 10,
+) -> Text {
+  "tube {tube}\nbar {bar}\nbrace {brace}\nmax-gap {max_gap}\nhinge {hinge}\nlatch {latch}\n"
+}
+
+// This shop makes no C scrolls.
+pub const usual_shop: Text = shop_lines() + "s-scroll 450\nspiral 700"
+
+// With round sizes and no clearances, the gaps are easy to work out by hand.
+pub fn round_shop(max_gap: Int) -> Text {
+  shop_lines(tube: 20, bar: 10, max_gap: max_gap, hinge: 0, latch: 0)
+}
+
+pub const garden: Str = embed "../examples/garden.gate"
+pub const drive: Str = embed "../examples/drive.gate"
+pub const dog_bars: Str = embed "../examples/dog-bars.gate"
+
+pub const no_section: List<Str> = [
+  "*=T=T=*",
+  "H | | H",
+  "*=T=T=*",
+]
+
+pub const two_bars: List<Str> = no_section + ["  [ ]"]
+
+// No number of copies closes the gap under the top rail.
+pub const open_top: List<Str> = [
+  "*=====*",
+  "H     H",
+  "H | | H",
+  "*=T=T=*",
+  "  [ ]",
+]
+
+// The middle gap under the top rail lies across the whole section, so it widens with each copy.
+pub const growing_gap: List<Str> = [
+  "*=======T=====T=======*",
+  "H       |     |       H",
+  "H | | | | | | | | | | H",
+  "*=T=T=T=T=T=T=T=T=T=T=*",
+  "          [ ]",
+]
+
+// Each copy narrows the brace's panel.
+pub const braced_bay: List<Str> = [
+  "*=T=T=*",
+  "H |/| H",
+  "*=T=T=*",
+  "  [ ]",
+]
 
 // The drawing comes first, so that its row 1 is the file's line 1.
-pub fn sketch_of(rows: [Str]) -> Sketch { sketch.read("{rows.join("\n")}\n{shop_lines}") }
+pub fn sketch_of(rows: [Str], shop: Str = usual_shop) -> Sketch {
+  sketch.read("{rows.join("\n")}\n{shop}")
+}
 
 pub fn refusal(action: fn() fails Problem) -> Text {
   action() catch problem { return problem.describe() }

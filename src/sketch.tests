@@ -1,4 +1,4 @@
-import ./samples { refusal, shop_lines, sketch_of }
+import ./samples { refusal, sketch_of, usual_shop }
 
 fn file_refusal(file: Str) -> Text {
   refusal(() => { _ = read(file) })
@@ -14,7 +14,7 @@ test "each character is a cell, and the paper around them is blank" {
 }
 
 test "comments, a byte-order mark and Windows line ends are skipped" {
-  drawn = read("\u{feff}# Café gate\r\n{shop_lines} # mm\r\n\r\n H  # a stile\r\n")
+  drawn = read("\u{feff}# Café gate\r\n{usual_shop} # mm\r\n\r\n H  # a stile\r\n")
   expect drawn.rows == [Row { cells: [:blank, :upright(:tube)] }]
   expect drawn.place(0, 1) == Place { line: 11, column: 2 }
 }
@@ -25,7 +25,7 @@ test "a stray character is refused where it stands" {
 }
 
 test "a file holds exactly one drawing" {
-  expect file_refusal(shop_lines) == "there's no drawing"
+  expect file_refusal(usual_shop) == "there's no drawing"
   expect file_refusal("H\n\nH")
     == "line 3, column 1: a file holds one drawing, with no other lines between its rows"
 }

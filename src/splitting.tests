@@ -1,20 +1,18 @@
 import ./pair { plan_pair }
 import ./plan { Opening }
 import ./problem { Problem }
-import ./sketch
-
-const two_bars = "*=T=T=*\nH | | H\n*=T=T=*\n  [ ]"
+import ./samples { growing_gap, round_shop, sketch_of, two_bars }
 
 // Returns each leaf's width and repeats, when the two have to add up to `room`.
 fn leaves(
-  drawing: Str,
+  rows: [Str],
   max_gap: Int,
   room: Int,
   wanted: Int,
   gap: Millimeters? = none,
 ) -> List<(Int, Int)> {
-  file = "{drawing}\ntube 20\nbar 10\nmax-gap {max_gap}\nhinge 0\nlatch 0"
-  pair = plan_pair(sketch.read(file), Opening { width: room, height: 1000 }, wanted, gap)
+  drawn = sketch_of(rows, round_shop(max_gap))
+  pair = plan_pair(drawn, Opening { width: room, height: 1000 }, wanted, gap)
   [pair.left, pair.right].map(leaf => (Int(leaf.opening.width), leaf.fit.copies))
 }
 
@@ -42,22 +40,21 @@ test "the last total that the opening can hold is tried" {
 
 test "a leaf with one repeat has no gap from one copy to the next" {
   // That gap would take four bays, and the others take three.
-  drawing = "*=====T=====*\nH     |     H\nH | | | | | H\n*=T=T=T=T=T=*\n  [       ]"
-  expect leaves(drawing, 170, 780, 390) == [(390, 1), (390, 1)]
+  rows: List<Str> = [
+    "*=====T=====*",
+    "H     |     H",
+    "H | | | | | H",
+    "*=T=T=T=T=T=*",
+    "  [       ]",
+  ]
+  expect leaves(rows, 170, 780, 390) == [(390, 1), (390, 1)]
 }
 
 test "a gap across the whole section is judged with all of its copies" {
   // It's 190 with two repeats in each leaf. With fewer, the gaps above the outer short bars are
   // wider.
-  drawing = """
-    *=======T=====T=======*
-    H       |     |       H
-    H | | | | | | | | | | H
-    *=T=T=T=T=T=T=T=T=T=T=*
-              [ ]
-    """
-  expect leaves(drawing, 190, 1260, 630) == [(630, 2), (630, 2)]
-  expect leaves(drawing, 189, 1260, 630) fails Problem { .. }
+  expect leaves(growing_gap, 190, 1260, 630) == [(630, 2), (630, 2)]
+  expect leaves(growing_gap, 189, 1260, 630) fails Problem { .. }
 }
 
 test "the total whose average is nearest a gap is split as usual, and a tie takes the smaller" {
