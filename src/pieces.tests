@@ -1,4 +1,4 @@
-import ./samples { plan_of }
+import ./samples { plan_of, wicket }
 
 fn lengths(pieces: [Piece]) -> List<Int> { pieces.map(piece => piece.cut.length) }
 
@@ -7,15 +7,7 @@ fn panel_refusal(width: Int, height: Int) -> Text {
 }
 
 test "a piece loses the thickness of what it stops against, and none at a mitre or a hole" {
-  rows: List<Str> = [
-    "  |",
-    "*=+=T=* 100 down",
-    "H | | H",
-    "T=+=T=T 300 up",
-    "H | | H",
-    "*=T=T=*",
-  ]
-  pieces = pieces_of(plan_of(rows, 448, 1000))
+  pieces = pieces_of(plan_of(wicket, 448, 1000))
 
   // The three rails, a stile, the whole bar, the two halves of the other, and a stile.
   expect lengths(pieces) == [408, 328, 408, 900, 960, 520, 260, 900]

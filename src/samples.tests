@@ -27,9 +27,23 @@ pub fn round_shop(max_gap: Int) -> Text {
   shop_lines(tube: 20, bar: 10, max_gap: max_gap, hinge: 0, latch: 0)
 }
 
+pub fn light_shop(latch: Int = 6) -> Text {
+  shop_lines(tube: 30, bar: 12, brace: 20, hinge: 25, latch: latch)
+}
+
 pub const garden: Str = embed "../examples/garden.gate"
 pub const drive: Str = embed "../examples/drive.gate"
 pub const dog_bars: Str = embed "../examples/dog-bars.gate"
+
+// One bar passes through two rails, and the other stops at each.
+pub const wicket: List<Str> = [
+  "  |",
+  "*=+=T=* 100 down",
+  "H | | H",
+  "T=+=T=T 300 up",
+  "H | | H",
+  "*=T=T=*",
+]
 
 pub const no_section: List<Str> = [
   "*=T=T=*",
