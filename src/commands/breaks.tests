@@ -2,8 +2,8 @@
 import server/scenarios
 import ../main { leaf_file, printed, refused, run_on }
 
-const broken_edge = "an outermost upright has to be one piece, and this one has a break"
-const open_break = "this upright has a break that's open to the gate's side"
+pub const broken_edge = "an outermost upright has to be one piece, and this one has a break"
+pub const open_break = "this upright has a break that's open to the gate's side"
 
 test "a row that has lost its last H is refused" with scenarios {
   rows: List<Str> = [
