@@ -1,22 +1,75 @@
-// Draws a whole tube, and on either side of it uprights that are short or broken in any way.
+// Draws a whole tube, and on either side of it uprights that are short or broken in any way. The
+// gate has to be built just if no break is open to its side.
 import ./assembly { check_assembly }
 import ./pair { plan_pair }
 import ./plan { Opening, plan_gate }
 import ./problem { Place, Problem }
 import ./report { sheet }
-import ./samples { shop_lines }
-import ./sketch
+import ./samples { sketch_of, shop_lines, with_rail }
+import ./sketch { Sketch }
 
-const row_count = 9
-
-// Draws a column from the top, with a row for each bit. Rails reach it in rows 0, 4 and 8.
-fn column_of(bits: Int) -> Text {
+// Draws a column from the top, with a row for each bit, and a mark where a rail reaches it.
+fn column_of(bits: Int, rows: Int, rail_rows: [Int], upright: Str) -> Text {
   List
-    .filled_by(row_count, row => {
-      if ((bits >> row) & 1) == 0 { " " } else if row % 4 == 0 { "T" } else { "|" }
+    .filled_by(rows, row => {
+      if ((bits >> row) & 1) == 0 { " " } else if rail_rows.has(row) { "T" } else { upright }
     })
     .join("")
 }
+
+// Draws the columns side by side. A mark that's alone in its row is on the whole tube.
+fn side_by_side(columns: [Text]) -> Sketch {
+  rows = List.filled_by(columns[0].size, row => {
+    text = columns.map(column => column[row..row + 1]).join(" ")
+    with_rail(text) else text.replace("T", "H")
+  })
+
+  sketch_of(rows.map(row => row[..]), shop_lines(bar: 13, max_gap: 2000))
+}
+
+// Returns the line of the first blank that has metal both above and below it.
+fn first_missing(edge: Str) -> Int? {
+  1 + edge.size - edge.trim_start().size + try edge.trim().find(' ')
+}
+
+fn check_edges(left: Str, right: Str) {
+  breaks = [(left, 1), (right, 5)].filter_map(((edge, column)) => {
+    Place { line: try first_missing(edge), column }
+  })
+
+  // A mark with no upright is a mistake of its own, and either may be named.
+  has_bare_mark = [left, right].any(edge => edge.contains(" T "))
+  is_right = breaks.is_empty() and not has_bare_mark and left.has('T') and right.has('T')
+  opening = Opening { width: 641, height: 900 }
+  text = sheet(plan_gate(side_by_side([left, "HTHHHTH", right]), opening)) catch problem {
+    expect not is_right
+    if problem.message.contains("break") {
+      expect problem.place == breaks.min_by(place => place.line)
+    } else {
+      expect breaks.is_empty() or has_bare_mark
+    }
+
+    return
+  }
+
+  expect is_right
+  check_assembly(text, 601, 900, 2000)
+}
+
+test "a gate is built just if each edge is one piece that a rail holds" {
+  (left_stock, right_stock) = each(("H", "|"), ("|", "H"))
+  for left_bits in 1..128 {
+    for right_bits in 1..128 {
+      check_edges(
+        column_of(left_bits, 7, [1, 5], left_stock),
+        column_of(right_bits, 7, [1, 5], right_stock),
+      )
+    }
+  }
+}
+
+// The tests below have inner uprights too, so their drawings are taller, with three rails.
+const row_count = 9
 
 // Says that each piece has some length and a rail to hold it, and doesn't run into another rail.
 fn is_well_drawn(column: Str) -> Bool {
@@ -27,27 +80,11 @@ fn is_well_drawn(column: Str) -> Bool {
     )
 }
 
-const shapes: List<Text> = List.filled_by(512, column_of).filter(column => is_well_drawn(column))
+const shapes: List<Text> = List
+  .filled_by(512, bits => column_of(bits, row_count, [0, 4, 8], "|"))
+  .filter(column => is_well_drawn(column))
 
 const whole_tube = "THHHTHHHT"
-
-// A rail runs from its row's first mark to the last. The drawing's first row is the file's.
-fn file_of(columns: [Text]) -> Text {
-  var file = ""
-  for row in 0..row_count {
-    text = columns.map(column => column[row..row + 1]).join(" ")
-    (from, to) = (text.find('T') else 0, text.find_last('T') else 0)
-    line = if from == to {
-      text.replace("T", "H")
-    } else {
-      "{text[..from]}{text[from..to].replace(" ", "=")}{text[to..]}"
-    }
-
-    file += "{line}\n"
-  }
-
-  file + shop_lines(bar: 13, max_gap: 2000)
-}
 
 // Says that one of these columns has a piece that goes from this row down to the next.
 fn stands_under(columns: [Text], row: Int) -> Bool {
@@ -73,7 +110,7 @@ fn first_open_break(columns: [Text]) -> Place? {
 
 // Returns true if the gate is built, alone and as a pair.
 fn check_gate(columns: [Text]) -> Bool {
-  drawing = sketch.read(file_of(columns))
+  drawing = side_by_side(columns)
   (single, double) = (Opening { width: 641, height: 900 }, Opening { width: 1272, height: 900 })
   if first_open_break(columns) is some(expected) {
     check_refused(expected, () => { _ = plan_gate(drawing, single) })

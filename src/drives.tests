@@ -6,7 +6,7 @@ import ./pair { plan_pair }
 import ./plan { Opening, plan_gate }
 import ./problem { Problem }
 import ./report { pair_sheet, sheet }
-import ./samples { shop_lines }
+import ./samples { shop_lines, with_rail }
 import ./shop { Millimeters }
 import ./sketch
 
@@ -20,6 +20,10 @@ table Design | drawn: Str | is_tube: Bool {
   dog_bar    | "   |T "   | false
   short_tube | "   HT "   | true
   post       | "HTHHTH"   | true
+}
+
+fn Design.without_rail(self, row: Int) -> Text {
+  @drawn[row..row + 1].replace("+", "|").replace("T", if @is_tube { "H" } else { "|" })
 }
 
 type Designs = List<Design> where it.size <= 2
@@ -59,19 +63,13 @@ fn Drive.metal(self, copies: Int) -> Int {
 
 fn Drive.gaps(self, copies: Int) -> Int { @columns(copies).size - 1 }
 
-// A rail runs from the row's first mark to its last.
+// In a row that has no rail, a mark is drawn as the rest of its upright is.
 fn Drive.row(self, row: Int) -> Text {
-  text = @columns(1).map(design => design.drawn[row..row + 1]).join(" ")
-  marks = text.replace("+", "T")
-  (some(from), some(to)) = (marks.find('T'), marks.find_last('T')) else return text
-  if from == to {
-    return text.replace("+", "|").replace("T", if @has_tube_at(from) { "H" } else { "|" })
+  columns = @columns(1)
+  with_rail(columns.map(design => design.drawn[row..row + 1]).join(" ")) else {
+    columns.map(design => design.without_rail(row)).join(" ")
   }
-
-  "{text[..from]}T{text[from + 1..to].replace(" ", "=")}T{text[to + 1..]}"
 }
-
-fn Drive.has_tube_at(self, drawn_at: Int) -> Bool { @columns(1)[drawn_at / 2].is_tube }
 
 // Draws the section `copies` times over, or once and marked if that's none.
 fn Drive.file(self, copies: Int?) -> Text {

@@ -79,6 +79,15 @@ pub const braced_bay: List<Str> = [
   "  [ ]",
 ]
 
+// Draws a tube rail that stops at the row's first mark and its last. Returns none if the row has
+// fewer than two marks.
+pub fn with_rail(row: Str) -> Text? {
+  marks = row.replace("+", "T")
+  (from, to) = (try marks.find('T'), try marks.find_last('T'))
+  if from == to { return none }
+  "{row[..from]}T{row[from + 1..to].replace(" ", "=")}T{row[to + 1..]}"
+}
+
 // The drawing comes first, so that its row 1 is the file's line 1.
 pub fn sketch_of(rows: [Str], shop: Str = usual_shop) -> Sketch {
   sketch.read("{rows.join("\n")}\n{shop}")
