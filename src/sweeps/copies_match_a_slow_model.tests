@@ -1,14 +1,14 @@
 // Draws many leaves, and checks each pair's sheet against a slow model. That tries every split of
 // every total, draws each leaf out in full as a single gate, and measures from the printed sheets.
 // Single gates that match a railing are checked against it too.
-import ./assembly { Part, check_assembly, entries_of, parts_of, welds_named, widest_gap }
-import ./pair { plan_pair }
-import ./plan { Opening, plan_gate }
-import ./problem { Problem }
-import ./report { pair_sheet, sheet }
-import ./samples { shop_lines, with_rail }
-import ./shop { Millimeters }
-import ./sketch
+import ../assembly { Part, check_assembly, entries_of, parts_of, welds_named, widest_gap }
+import ../pair { plan_pair }
+import ../plan { Opening, plan_gate }
+import ../problem { Problem }
+import ../report { pair_sheet, sheet }
+import ../samples { shop_lines, with_rail }
+import ../shop { Millimeters }
+import ../sketch
 
 // What a column holds in each of the six rows of a gate with two rails, from the top.
 table Design | drawn: Str | is_tube: Bool {

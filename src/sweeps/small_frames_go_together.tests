@@ -1,10 +1,10 @@
 // Draws every small frame, however odd, and checks that the pieces on its sheet go together. These
 // have what ordinary gates seldom do, such as thin rails through tubes and mitres that zigzag.
-import ./assembly { check_assembly, parts_of }
-import ./plan { Opening, plan_gate }
-import ./report { sheet }
-import ./samples { shop_lines }
-import ./sketch
+import ../assembly { check_assembly, parts_of }
+import ../plan { Opening, plan_gate }
+import ../report { sheet }
+import ../samples { shop_lines }
+import ../sketch
 
 // The junctions are on a grid of three by three. Each number has a bit for each of its items: the
 // six links that go down from a junction, the six that go right, the rows and then the columns that

@@ -1,10 +1,10 @@
 // Draws many gates that have braces and scrolls before, in, across and after the section. Each has
 // to be on the sheet, in the panel where it was drawn.
-import ./assembly { Diagonal, Ornament, check_assembly, diagonals_of, ornaments_of, parts_of }
-import ./plan { Opening, plan_gate }
-import ./report { sheet }
-import ./samples { shop_lines }
-import ./sketch
+import ../assembly { Diagonal, Ornament, check_assembly, diagonals_of, ornaments_of, parts_of }
+import ../plan { Opening, plan_gate }
+import ../report { sheet }
+import ../samples { shop_lines }
+import ../sketch
 
 // What's drawn in each row of a panel's two inner columns. There are rails in rows 0, 4 and 10, a
 // scroll in row 2, and braces between the lower rails. `scroll_bays` is how many the scroll fills.

@@ -1,10 +1,10 @@
 // Draws a row of braced panels with one that's at fault, and marks each run of them as the section.
 // The refusal has to name the corner where that brace's top was drawn.
-import ./pair { plan_pair }
-import ./plan { Opening, plan_gate, repeats_for }
-import ./samples { plan_of, refusal, shop_lines, sketch_of }
-import ./shop { Millimeters }
-import ./sketch { Sketch, Slope }
+import ../pair { plan_pair }
+import ../plan { Opening, plan_gate, repeats_for }
+import ../samples { plan_of, refusal, shop_lines, sketch_of }
+import ../shop { Millimeters }
+import ../sketch { Sketch, Slope }
 
 table Fault  | why: Str {
   too_narrow | "has a panel of only"

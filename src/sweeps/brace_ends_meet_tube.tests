@@ -1,10 +1,10 @@
 // Draws a braced panel in every mix of stock, with a thin bar that's in it, beside it or absent.
-import ./assembly { check_assembly }
-import ./plan { Opening, plan_gate }
-import ./problem { Place }
-import ./report { sheet }
-import ./samples { shop_lines, sketch_of }
-import ./sketch { Sketch }
+import ../assembly { check_assembly }
+import ../plan { Opening, plan_gate }
+import ../problem { Place }
+import ../report { sheet }
+import ../samples { shop_lines, sketch_of }
+import ../sketch { Sketch }
 
 // What the panel's middle column holds, from the top. A dot is whichever rail runs there. The panel
 // is between rows 2 and 8.

@@ -1,12 +1,12 @@
 // Draws a whole tube, and on either side of it uprights that are short or broken in any way. The
 // gate has to be built just if no break is open to its side.
-import ./assembly { check_assembly }
-import ./pair { plan_pair }
-import ./plan { Opening, plan_gate }
-import ./problem { Place, Problem }
-import ./report { sheet }
-import ./samples { sketch_of, shop_lines, with_rail }
-import ./sketch { Sketch }
+import ../assembly { check_assembly }
+import ../pair { plan_pair }
+import ../plan { Opening, plan_gate }
+import ../problem { Place, Problem }
+import ../report { sheet }
+import ../samples { sketch_of, shop_lines, with_rail }
+import ../sketch { Sketch }
 
 // Draws a column from the top, with a row for each bit, and a mark where a rail reaches it.
 fn column_of(bits: Int, rows: Int, rail_rows: [Int], upright: Str) -> Text {

@@ -1,9 +1,9 @@
 // Draws a short or broken bar in a brace's panel, and moves its tip a millimeter at a time.
-import ./assembly { check_assembly, welds_named }
-import ./plan { Opening, plan_gate }
-import ./report { sheet }
-import ./samples { shop_lines }
-import ./sketch
+import ../assembly { check_assembly, welds_named }
+import ../plan { Opening, plan_gate }
+import ../report { sheet }
+import ../samples { shop_lines }
+import ../sketch
 
 // The bar, from the top. Its tip is in row 4, and a broken one begins again 10 mm below that.
 table Bar  | drawn: Str {
