@@ -77,7 +77,7 @@ fn widest_refusal(rows: [Str], max_gap: Int) -> Text {
   })
 }
 
-test "such a gap is refused promptly, even if it's only just over the limit" {
+test "a gap that can't be closed is refused promptly, even if it's only just over the limit" {
   expect widest_refusal(open_top, 999_990)
     == "line 1, column 1: no number of repeats brings the gap to the right of this upright within 999990 mm"
 }

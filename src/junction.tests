@@ -49,4 +49,4 @@ test "a mark that the lines don't bear out is refused" {
   expect joint_refusal(" |", "=TT", " |") == "two junction marks touch; draw the metal between them"
 }
 
-test "other cells aren't junctions" { expect joint_of(" H", " H", " H") is none }
+test "a cell with no mark isn't a junction" { expect joint_of(" H", " H", " H") is none }

@@ -39,7 +39,7 @@ test "hinge stiles that stand alone as horns or feet are let off, if they're tub
   expect meeting_refusal(["T=T", middle, "T=T", stile], 318) == answer.replace("line 2", "line 1")
 }
 
-test "a hinge stile that stands alone between two rails isn't" {
+test "a hinge stile that stands alone between two rails isn't let off" {
   rows: List<Str> = [
     "T=T",
     "H |",
@@ -50,12 +50,7 @@ test "a hinge stile that stands alone between two rails isn't" {
   expect meeting_refusal(rows, 298) == too_wide(4, 7, 158)
 }
 
-test "the other leaf doesn't close a break that's open to the meeting" {
-  expect meeting_refusal(["T=T", "H |", "H", "H | H", "T=T=T"], 298)
-    == "line 3, column 3: this upright has a break that's open to the gate's side"
-}
-
-test "nor is the horn of a middle tube" {
+test "the horn of a middle tube isn't let off at the meeting" {
   rows: List<Str> = [
     "  H",
     "T=T=T",
@@ -63,4 +58,9 @@ test "nor is the horn of a middle tube" {
     "T=T=T",
   ]
   expect meeting_refusal(rows, 350) == too_wide(2, 5, 110)
+}
+
+test "the other leaf doesn't close a break that's open to the meeting" {
+  expect meeting_refusal(["T=T", "H |", "H", "H | H", "T=T=T"], 298)
+    == "line 3, column 3: this upright has a break that's open to the gate's side"
 }

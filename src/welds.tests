@@ -40,6 +40,6 @@ test "a falling brace is low on the right, so that's where it crosses a short ba
   short_row = "H | | H {short_bar} up"
   rows: List<Str> = [`*=T===*`, `H\|   H`, `H |   H`, `H |\  H`, short_row, `H | |\H`, `*=T=T=*`]
 
-  // This is the gate above, seen from behind.
+  // This is the rising brace's gate, seen from behind.
   expect count_welds(plan_of(rows, 250, 800)).brace_crossings == crossings
 }

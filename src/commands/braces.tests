@@ -37,7 +37,7 @@ test "a brace on thin bars can't end in thin corners" with scenarios {
     == refused("line 9, column 9: {thin_corners}")
 }
 
-test "nor can just one of its ends" with scenarios {
+test "a brace on thin bars can't have even one end in a thin corner" with scenarios {
   rows: List<Str> = [
     `*=T=T=T=*`,
     `H |\| | H`,
@@ -178,7 +178,8 @@ test "a brace is welded to a short bar if it's over any of its tip" with scenari
     == printed(sheet)
 }
 
-test "and if it just touches a corner, in each leaf of a pair" with scenarios {
+test "a brace is welded to a bar whose corner it just touches, in each leaf of a pair"
+    with scenarios {
   rows: List<Str> = [
     `*==T==*`,
     `H\ |  H`,
@@ -230,7 +231,7 @@ test "a refusal names the brace in the section, and not the sound one beside it"
     == refused("line 9, column 9: {thin_corners}")
 }
 
-test "the gate is built once the brace that was named is rubbed out" with scenarios {
+test "a gate is built once the brace that its refusal names is rubbed out" with scenarios {
   sheet = """
     Gate     960 mm wide and 1200 mm high, with the marked section 7 times
     Opening  1000 = hinge 30 + uprights 290 + gaps 670 + latch 10

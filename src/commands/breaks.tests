@@ -52,7 +52,7 @@ test "a break above a stepped gate's short stile is refused" with scenarios {
     == refused("line 9, column 7: {open_break}")
 }
 
-test "so is one that's open for only half its height, in a pair" with scenarios {
+test "a break that's open for only half its height is refused, in a pair" with scenarios {
   rows: List<Str> = [
     "  *=T=T=*",
     "  | | | H",

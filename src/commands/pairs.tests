@@ -164,7 +164,7 @@ test "spears that leave too much across the meeting are refused" with scenarios 
     == refused("line 12, column 13: the gap across the meeting would be 278 mm, and max-gap is 100")
 }
 
-test "so is a meeting that only its odd millimeter takes over the limit" with scenarios {
+test "a meeting that only its odd millimeter takes over the limit is refused" with scenarios {
   expect run_on(leaf_file(braced, light_shop(latch: 100)), "--width 915 --height 900 --pair")
     == refused("line 7, column 7: the gap across the meeting would be 101 mm, and max-gap is 100")
 }

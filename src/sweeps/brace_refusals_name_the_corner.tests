@@ -117,7 +117,7 @@ test "a brace is refused at its top corner, wherever it is and however it's repe
   }
 }
 
-test "the corner is the same whichever copy is at fault" {
+test "a brace's refusal names the same corner whichever copy is at fault" {
   (slash, column) = each(("/", 5), (`\`, 3))
   drawn = sketch_of(["*=T=T=*", "H |{slash}| H", "*=T=T=*", "  [ ]"])
 

@@ -278,7 +278,7 @@ test "any pair is the two single gates that the slow model finds" (drive: Drive)
   _ = check_drive(drive)
 }
 
-test "so is one with any two stiles and any section of one bar" {
+test "a pair with any two stiles and any section of one bar is what the slow model finds" {
   left = each(none, some(u8(90)))
   var counts = [0, 0, 0, 0]
   for hinge_side in Design.all {
@@ -308,7 +308,7 @@ test "so is one with any two stiles and any section of one bar" {
 // Railings go from narrower than any gap to wider than the limit.
 fn railing(size: u8) -> Millimeters { 1 + Int(size) }
 
-test "so is any pair that matches a railing" (drive: Drive, size: u8) {
+test "any pair that matches a railing is what the slow model finds" (drive: Drive, size: u8) {
   _ = check_drive(drive, railing(size))
 }
 

@@ -143,7 +143,10 @@ test "a drawing with one slip is refused, or else still goes together" {
   expect accepted == harmless
 }
 
-test "so does a drawing with several" (is_garden: Bool, slips: List<(u8, u8)>) {
+test "a drawing with several slips is refused, or else still goes together" (
+  is_garden: Bool,
+  slips: List<(u8, u8)>,
+) {
   example = if is_garden { garden } else { dog_bars }
   start = drawing_start(example)
   placed = slips.map(((at, symbol)) => {

@@ -159,7 +159,7 @@ fn side_of(uprights: Uprights) -> List<Text> {
   })
 }
 
-test "so are several on each side, which may cover a break between them" (
+test "several uprights on each side are built just if together they cover each break" (
   left: Uprights,
   right: Uprights,
 ) {

@@ -94,7 +94,7 @@ test "every small frame goes together, or is refused for a piece that's loose" {
   expect accepted == 412
 }
 
-test "so does one with any mix of stock and marks" (
+test "a small frame with any mix of stock and marks goes together, or is refused" (
   uprights: u8,
   rails: u8,
   tubes: u8,
