@@ -1,6 +1,6 @@
 // A gate whose columns and rows all have their places.
 import ./braces { check_brace_ends, check_panels, has_clear_panels, has_weldable_braces }
-import ./edges { has_no_open_break, has_whole_edges, repeats_open_no_break }
+import ./breaks { has_no_open_break, has_whole_edges, repeats_open_no_break }
 import ./fidelity { has_all_that_is_drawn, has_drawn_columns }
 import ./fitting { Fit, fills_opening, is_evenly_spaced, keeps_limit }
 import ./gate { Brace, Reach }

@@ -2,14 +2,14 @@
 part proofs/tracing
 
 import ./braces { trace_braces }
-import ./edges { check_edges, edges_are_whole, has_no_open_break, has_whole_edges }
+import ./breaks { check_breaks, breaks_are_closed, has_no_open_break, has_whole_edges }
 import ./fidelity {
   has_all_that_is_drawn, has_drawn_bars_and_finials, has_drawn_scrolls, has_drawn_columns,
   has_drawn_rails, has_upright_metal, is_as_drawn, is_top_corner, is_within,
 }
 import ./gate { Column, Gate, Rail, Reach, Scroll, Upright, are_in_order, column_number }
 import ./junction { Junction, is_read_from, junction_at }
-import ./problem { Problem }
+import ./problem { Place, Problem }
 import ./runs { Run, Step, is_linked, is_unbroken, runs }
 import ./shop { Stock }
 import ./sketch { Cell, Sketch }
@@ -19,55 +19,60 @@ import ./soundness {
   is_sound_upright, junction_in, lets_rail_by, starts_rail,
 }
 
-// Fails if a line of metal runs into something that it can't, without a junction mark.
-fn check_neighbors(sketch: Sketch, row: Int, column: Int) {
-  claim if succeeds { is_attached(sketch, row, column) }
+// The ways in which a symbol can be wrong for those next to it.
+table Fault    | message: Str {
+  into_rail    | "this upright meets a rail with no junction mark"
+  into_scroll  | "this upright runs into a scroll"
+  into_brace   | "this upright runs into a brace; where they cross, draw the upright"
+  above_finial | "an upright can't go on above a finial"
+  lone_upright | "this upright isn't joined to the rest of the gate"
+  loose_rail   | "a rail has to end at a junction mark"
+  loose_finial | "a finial has to stand on the end of an upright"
+}
+
+fn fault_at(sketch: Sketch, row: Int, column: Int) -> Fault? {
+  claim if result is none { is_attached(sketch, row, column) }
 
   cell = sketch.at(row, column)
-  place = sketch.place(row, column)
   sides = [-1, 1]
   if cell is :upright(_) {
     for side in sides {
       next = sketch.at(row + side, column)
-      if next is :rail(_) {
-        fail place.problem("this upright meets a rail with no junction mark")
-      }
+      if next is :rail(_) { return :into_rail }
 
       // Otherwise a symbol that's drawn over a bar would quietly cut it in two.
-      if next is :scroll(_) { fail place.problem("this upright runs into a scroll") }
-      if next is :brace(_) | :crossing {
-        fail place.problem("this upright runs into a brace; where they cross, draw the upright")
-      }
+      if next is :scroll(_) { return :into_scroll }
+      if next is :brace(_) | :crossing { return :into_brace }
     }
 
-    if sketch.at(row + 1, column) is :finial {
-      fail place.problem("an upright can't go on above a finial")
-    }
-
+    if sketch.at(row + 1, column) is :finial { return :above_finial }
     if sides.all(side => sketch.at(row + side, column) is not :upright(_) | :mark(_)) {
-      check_edges(sketch)  // If it's a break that left this symbol on its own, name the break.
-      fail place.problem("this upright isn't joined to the rest of the gate")
+      return :lone_upright
     }
   }
 
   if cell is :rail(_)
       and sides.any(side => sketch.at(row, column + side) is not :rail(_) | :mark(_)) {
-    fail place.problem("a rail has to end at a junction mark")
+    return :loose_rail
   }
 
-  if cell is :finial and sketch.at(row + 1, column) is not :upright(_) {
-    fail place.problem("a finial has to stand on the end of an upright")
-  }
+  if cell is :finial and sketch.at(row + 1, column) is not :upright(_) { return :loose_finial }
+  none
 }
 
-fn check_cells(sketch: Sketch) {
-  claim if succeeds {
+// Returns the first fault in reading order.
+fn first_fault(sketch: Sketch) -> (Fault, Place)? {
+  claim if result is none {
     every row: Int, column: Int { is_attached(sketch, row, column) }
   }
 
   for row, drawn in sketch.rows {
-    for column in 0..drawn.cells.size { check_neighbors(sketch, row, column) }
+    for column in 0..drawn.cells.size {
+      if fault_at(sketch, row, column) is some(fault) { return (fault, sketch.place(row, column)) }
+    }
   }
+
+  none
 }
 
 fn upright_step(cell: Cell, junction: Junction?) -> Step {
@@ -336,9 +341,14 @@ pub fn trace_gate(sketch: Sketch) -> Gate {
     }
   }
 
-  check_cells(sketch)
+  if first_fault(sketch) is some((fault, place)) {
+    // A break can leave an upright's symbol alone, and then the break is the mistake to name.
+    if fault is :lone_upright { check_breaks(sketch) }
+    fail place.problem(fault.message)
+  }
+
   columns = trace_columns(sketch)
-  check_edges(sketch)
+  check_breaks(sketch)
   proof finds_bars_and_finials(sketch, columns)
   var rails = List<Rail>(), scrolls = List<Scroll>()
   for row in 0..sketch.rows.size {
@@ -363,7 +373,7 @@ pub fn trace_gate(sketch: Sketch) -> Gate {
     first_line: sketch.first_line,
   }
 
-  proof edges_are_whole(sketch, gate)
+  proof breaks_are_closed(sketch, gate)
   gate.check_held_together()
   gate
 }

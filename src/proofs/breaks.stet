@@ -1,6 +1,6 @@
-// Shows that a drawing whose edges were checked gives a gate with no open break, however often its
+// Shows that a drawing whose breaks were checked gives a gate with no open break, however often its
 // section is repeated.
-part of edges
+part of breaks
 
 // Says that an upright is drawn from this row down to the next.
 spec fn is_drawn_under(sketch: Sketch, row: Int, column: Int) -> Bool {
@@ -22,7 +22,7 @@ spec fn is_drawn_closed(sketch: Sketch, column: Int) -> Bool {
   }
 }
 
-pub spec fn has_no_drawn_notch(sketch: Sketch) -> Bool {
+pub spec fn has_no_drawn_open_break(sketch: Sketch) -> Bool {
   every column: Int { is_drawn_closed(sketch, column) }
 }
 
@@ -34,7 +34,7 @@ spec fn are_drawn_under(sketch: Sketch, row: Int, sides: Sides?) -> Bool {
 
 // No rail goes on past an outermost upright, so none cuts it in two.
 proof fn is_one_piece(sketch: Sketch, gate: Gate, index: Int) {
-  require has_no_drawn_notch(sketch) and has_all_that_is_drawn(sketch, gate)
+  require has_no_drawn_open_break(sketch) and has_all_that_is_drawn(sketch, gate)
   require is_sound(gate) and are_in_order(gate.columns)
   require gate.columns.size > 0 and (index == 0 or index == gate.columns.size - 1)
   claim gate.columns[index].uprights.size == 1
@@ -61,7 +61,7 @@ proof fn is_one_piece(sketch: Sketch, gate: Gate, index: Int) {
 
 // An upright that's drawn under a row stands at both the row's level and the one below.
 proof fn is_enclosed(sketch: Sketch, gate: Gate, index: Int, level: Int) {
-  require has_no_drawn_notch(sketch) and has_drawn_columns(sketch, gate.columns)
+  require has_no_drawn_open_break(sketch) and has_drawn_columns(sketch, gate.columns)
   require are_in_order(gate.columns)
   require 0 <= index < gate.columns.size and is_broken_at(gate.columns[index], level)
   claim has_upright_each_side(gate.columns, index, level)
@@ -82,8 +82,8 @@ proof fn is_enclosed(sketch: Sketch, gate: Gate, index: Int, level: Int) {
   }
 }
 
-pub proof fn edges_are_whole(sketch: Sketch, gate: Gate) {
-  require has_no_drawn_notch(sketch) and has_all_that_is_drawn(sketch, gate)
+pub proof fn breaks_are_closed(sketch: Sketch, gate: Gate) {
+  require has_no_drawn_open_break(sketch) and has_all_that_is_drawn(sketch, gate)
   require is_sound(gate) and are_in_order(gate.columns)
   claim has_whole_edges(gate.columns) and has_no_open_break(gate.columns)
 

@@ -1,6 +1,7 @@
-// Keeps the gate's two edges whole. A break between two uprights is measured as a gap, but one with
-// no upright beyond it has nothing to measure to.
-part proofs/edges
+// Refuses a break that's open to the gate's side. A break is the space from one piece of a column
+// to the next below it. With an upright on each side it's measured as a gap, but otherwise there's
+// nothing to measure to. So an outermost upright can have no break at all.
+part proofs/breaks
 
 import ./fidelity { has_all_that_is_drawn, has_drawn_columns, has_upright_metal }
 import ./gaps { has_metal }
@@ -75,8 +76,8 @@ fn first_open_break(sketch: Sketch, sides: [Sides?], column: Int) -> Int? {
 }
 
 // Fails at the first break, in reading order, that lacks an upright on one side at any height.
-pub fn check_edges(sketch: Sketch) {
-  claim if succeeds { has_no_drawn_notch(sketch) }
+pub fn check_breaks(sketch: Sketch) {
+  claim if succeeds { has_no_drawn_open_break(sketch) }
 
   left = sketch.rows.filter_map(row => row.cells.find_where(is_metal)).min() else return
   right = sketch.rows.filter_map(row => row.cells.find_last_where(is_metal)).max() else return
