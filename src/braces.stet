@@ -9,7 +9,7 @@ import ./junction { junction_at }
 import ./sketch { Cell, Sketch, Slope }
 import ./soundness { has_rail_in, is_sound }
 
-fn is_part_of(cell: Cell, slope: Slope) -> Bool { cell == :brace(slope) or cell is :crossing }
+fn is_part_of(cell: Cell, slope: Slope) -> Bool { cell == :brace(slope) or cell is :both_braces }
 
 // Fails unless the junction here has an inside corner that opens in the given direction.
 fn check_corner(sketch: Sketch, row: Int, column: Int, opens_down: Bool, opens_right: Bool) {

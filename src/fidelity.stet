@@ -125,7 +125,7 @@ pub spec fn has_drawn_scrolls(
 }
 
 pub spec fn shows_slope(sketch: Sketch, row: Int, drawn_at: Int, slope: Slope) -> Bool {
-  sketch.at(row, drawn_at) == :brace(slope) or sketch.at(row, drawn_at) is :crossing
+  sketch.at(row, drawn_at) == :brace(slope) or sketch.at(row, drawn_at) is :both_braces
 }
 
 // Says that this cell is on the diagonal from one of the brace's corners to the other.

@@ -99,7 +99,7 @@ fn joint_for(mark: Mark, arms: Arms, place: Place) -> Joint {
     }
     :stops if upright_goes_on and not rail_goes_on => :rail_stops
     :stops if rail_goes_on and not upright_goes_on => :upright_stops
-    // At a crossing or a corner either one could stop, so a thin upright does, or else the rail.
+    // If both go on or both end, either could stop, so a thin upright does, or else the rail.
     :stops => if upright is :bar { :upright_stops } else { :rail_stops }
     :corner => {
       if upright_goes_on or rail_goes_on {

@@ -26,7 +26,7 @@ test "the piece that ends at a T stops against the one that goes on" {
   expect joint_of(" H", "=T", " H") == :rail_stops
 }
 
-test "at a crossing or a square corner, a thin upright stops, and otherwise the rail does" {
+test "at a T where both go on or both end, a thin upright stops, and otherwise the rail does" {
   expect joint_of(" |", "=T=", " |") == :upright_stops
   expect joint_of(" H", "-T-", " H") == :rail_stops
   expect joint_of(" H", "=T=", " H") == :rail_stops

@@ -53,33 +53,33 @@ fn angle_of(along: Int, across: Int) -> Angle {
   tenths.round().to_int() else panic("an angle is finite")
 }
 
-// A place where a piece crosses a row or a column, whose metal takes up `span` of the piece's line.
-data Crossing { span: Span, meeting: Meeting }
+// A row or a column that a piece reaches, whose metal takes up `span` of the piece's line.
+data Station { span: Span, treatment: Treatment }
 
-// What happens to a piece at a crossing. A mitre falls if it slopes down to the right.
-type Meeting = untouched | drilled | stopped | mitred(falls: Bool)
+// What's done to a piece at a station. A mitre falls if it slopes down to the right.
+type Treatment = untouched | drilled | stopped | mitred(falls: Bool)
 
-// Says that a crossing is at these edges, and is for a piece that `stops` stops and `drills`
+// Says that a station is at these edges, and is for a piece that `stops` stops and `drills`
 // drills.
-spec fn is_crossing(
-  crossing: Crossing,
+spec fn is_station(
+  station: Station,
   edges: Edges,
   joint: Joint?,
   stops: Joint,
   drills: Joint,
 ) -> Bool {
-  crossing.span.start == edges.low
-    and crossing.span.end == edges.high
-    and (crossing.meeting is :stopped) == (joint == stops)
-    and (crossing.meeting is :drilled) == (joint == drills)
-    and (crossing.meeting is :mitred(_)) == (joint == :mitre)
+  station.span.start == edges.low
+    and station.span.end == edges.high
+    and (station.treatment is :stopped) == (joint == stops)
+    and (station.treatment is :drilled) == (joint == drills)
+    and (station.treatment is :mitred(_)) == (joint == :mitre)
 }
 
-fn mitre_at(junction: Junction) -> Meeting {
+fn mitre_at(junction: Junction) -> Treatment {
   :mitred(falls: (junction.arms.down is none) == (junction.arms.right is none))
 }
 
-fn upright_meeting(junction: Junction?) -> Meeting {
+fn upright_treatment(junction: Junction?) -> Treatment {
   met = junction else return :untouched
   match met.joint {
     :upright_through | :rail_stops => :untouched
@@ -89,7 +89,7 @@ fn upright_meeting(junction: Junction?) -> Meeting {
   }
 }
 
-fn rail_meeting(junction: Junction?) -> Meeting {
+fn rail_treatment(junction: Junction?) -> Treatment {
   met = junction else return :untouched
   match met.joint {
     :rail_through | :upright_stops => :untouched
@@ -101,48 +101,45 @@ fn rail_meeting(junction: Junction?) -> Meeting {
 
 // A piece that stops against another ends at its near face, and so loses its thickness. Any other
 // reaches the far face.
-fn extent(first: Crossing, last: Crossing) -> Span {
+fn extent(first: Station, last: Station) -> Span {
   Span {
-    start: if first.meeting is :stopped { first.span.end } else { first.span.start },
-    end: if last.meeting is :stopped { last.span.start } else { last.span.end },
+    start: if first.treatment is :stopped { first.span.end } else { first.span.start },
+    end: if last.treatment is :stopped { last.span.start } else { last.span.end },
   }
 }
 
 // A mitre runs from the outer corner to the inner one, so it's 45 degrees only between equal
 // widths.
-fn end_at(crossing: Crossing, width: Int) -> End {
-  if crossing.meeting is :mitred(_) {
-    :mitre(angle_of(crossing.span.size(), width))
+fn end_at(station: Station, width: Int) -> End {
+  if station.treatment is :mitred(_) {
+    :mitre(angle_of(station.span.size(), width))
   } else {
     :square
   }
 }
 
-// Returns the cut for a piece that has these crossings in order, and where the piece starts.
-fn cut_along(crossings: [Crossing], kind: Kind, width: Int) -> (Cut, Int) {
-  claim every crossing in crossings {
-    if crossing.meeting is :drilled {
-      any hole in result.0.holes {
-        hole == crossing.span.start + crossing.span.end - 2 * result.1
-      }
+// Returns the cut for a piece that has these stations in order, and where the piece starts.
+fn cut_along(stations: [Station], kind: Kind, width: Int) -> (Cut, Int) {
+  claim every station in stations {
+    if station.treatment is :drilled {
+      any hole in result.0.holes { hole == station.span.start + station.span.end - 2 * result.1 }
     }
   }
 
   claim every hole in result.0.holes {
-    any crossing in crossings {
-      crossing.meeting is :drilled
-        and hole == crossing.span.start + crossing.span.end - 2 * result.1
+    any station in stations {
+      station.treatment is :drilled and hole == station.span.start + station.span.end - 2 * result.1
     }
   }
 
-  (first, last) = (crossings[0], crossings[crossings.size - 1])
+  (first, last) = (stations[0], stations[stations.size - 1])
   span = extent(first, last)
-  holes = crossings.filter(crossing => crossing.meeting is :drilled)
+  holes = stations.filter(station => station.treatment is :drilled)
   cut = Cut {
     kind,
     length: span.size(),
     ends: (end_at(first, width), end_at(last, width)),
-    has_parallel_mitres: first.meeting is :mitred(_) and first.meeting == last.meeting,
+    has_parallel_mitres: first.treatment is :mitred(_) and first.treatment == last.treatment,
     holes: holes.map(hole => hole.span.start + hole.span.end - 2 * span.start),
   }
 
@@ -154,13 +151,13 @@ fn upright_piece(plan: Plan, index: Int, upright: Upright) -> Piece {
   claim is_piece_for_upright(plan, index, upright, result)
 
   column = plan.fit.gate.columns[index]
-  var crossings = List<Crossing>()
+  var stations = List<Station>()
   for row in reverse upright.top..upright.bottom + 1 {
-    invariant crossings.size == upright.bottom + 1 - row
-    invariant every at, crossing in crossings {
+    invariant stations.size == upright.bottom + 1 - row
+    invariant every at, station in stations {
       done = upright.bottom - at
-      is_crossing(
-        crossing,
+      is_station(
+        station,
         row_edges(plan, done),
         joint_at(plan, done, index),
         :upright_stops,
@@ -168,15 +165,15 @@ fn upright_piece(plan: Plan, index: Int, upright: Upright) -> Piece {
       )
     }
 
-    crossings.push(Crossing {
+    stations.push(Station {
       span: plan.heights.at(row),
-      meeting: upright_meeting(column.junctions[row]),
+      treatment: upright_treatment(column.junctions[row]),
     })
   }
 
   prove every row in upright.top..=upright.bottom {
-    is_crossing(
-      crossings[upright.bottom - row],
+    is_station(
+      stations[upright.bottom - row],
       row_edges(plan, row),
       joint_at(plan, row, index),
       :upright_stops,
@@ -184,7 +181,7 @@ fn upright_piece(plan: Plan, index: Int, upright: Upright) -> Piece {
     )
   }
 
-  (cut, up) = cut_along(crossings, :upright(column.stock), plan.shop.width(column.stock))
+  (cut, up) = cut_along(stations, :upright(column.stock), plan.shop.width(column.stock))
   Piece {
     cut: Cut { ..cut, has_finial: upright.has_finial },
     across: plan.column_span(index).start,
@@ -195,13 +192,13 @@ fn upright_piece(plan: Plan, index: Int, upright: Upright) -> Piece {
 fn rail_piece(plan: Plan, rail: Rail) -> Piece {
   claim is_piece_for_rail(plan, rail, result)
 
-  var crossings = List<Crossing>()
+  var stations = List<Station>()
   for index in rail.reach.from..rail.reach.to + 1 {
-    invariant crossings.size == index - rail.reach.from
-    invariant every at, crossing in crossings {
+    invariant stations.size == index - rail.reach.from
+    invariant every at, station in stations {
       done = rail.reach.from + at
-      is_crossing(
-        crossing,
+      is_station(
+        station,
         column_edges(plan, done),
         joint_at(plan, rail.row, done),
         :rail_stops,
@@ -210,12 +207,12 @@ fn rail_piece(plan: Plan, rail: Rail) -> Piece {
     }
 
     junction = plan.fit.gate.columns[index].junctions[rail.row]
-    crossings.push(Crossing { span: plan.column_span(index), meeting: rail_meeting(junction) })
+    stations.push(Station { span: plan.column_span(index), treatment: rail_treatment(junction) })
   }
 
   prove every index in rail.reach.from..=rail.reach.to {
-    is_crossing(
-      crossings[index - rail.reach.from],
+    is_station(
+      stations[index - rail.reach.from],
       column_edges(plan, index),
       joint_at(plan, rail.row, index),
       :rail_stops,
@@ -223,7 +220,7 @@ fn rail_piece(plan: Plan, rail: Rail) -> Piece {
     )
   }
 
-  (cut, across) = cut_along(crossings, :rail(rail.stock), plan.shop.width(rail.stock))
+  (cut, across) = cut_along(stations, :rail(rail.stock), plan.shop.width(rail.stock))
   Piece { cut, across, up: plan.heights.at(rail.row).start }
 }
 

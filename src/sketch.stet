@@ -19,7 +19,7 @@ pub type Cell =
   | finial
   | scroll(ScrollShape)
   | brace(Slope)
-  | crossing  // of two braces
+  | both_braces  // one of each slope
 
 table cell_for(symbol: Char) -> Cell? {
   ' '  => :blank
@@ -36,7 +36,7 @@ table cell_for(symbol: Char) -> Cell? {
   '@'  => :scroll(:spiral)
   '\\' => :brace(:falling)
   '/'  => :brace(:rising)
-  'X'  => :crossing
+  'X'  => :both_braces
   else => none
 }
 

@@ -42,7 +42,7 @@ fn fault_at(sketch: Sketch, row: Int, column: Int) -> Fault? {
 
       // Otherwise a symbol that's drawn over a bar would quietly cut it in two.
       if next is :scroll(_) { return :into_scroll }
-      if next is :brace(_) | :crossing { return :into_brace }
+      if next is :brace(_) | :both_braces { return :into_brace }
     }
 
     if sketch.at(row + 1, column) is :finial { return :above_finial }
@@ -76,16 +76,16 @@ fn first_fault(sketch: Sketch) -> (Fault, Place)? {
 }
 
 fn upright_step(cell: Cell, junction: Junction?) -> Step {
-  if junction is some(meeting) {
-    return if meeting.joint.cuts_upright { :cut } else { :metal }
+  if junction is some(met) {
+    return if met.joint.cuts_upright { :cut } else { :metal }
   }
 
   if cell is :upright(_) { :metal } else { :empty }
 }
 
 fn rail_step(cell: Cell, junction: Junction?) -> Step {
-  if junction is some(meeting) {
-    return if meeting.joint.cuts_rail { :cut } else { :metal }
+  if junction is some(met) {
+    return if met.joint.cuts_rail { :cut } else { :metal }
   }
 
   if cell is :rail(_) { :metal } else { :empty }

@@ -43,7 +43,7 @@ fn Welds.add_junction(edit self, junction: Junction) {
 
 // Counts the pieces that the brace's center line passes over, if only at a corner. It may pass
 // above or below a short one.
-fn count_crossings(plan: Plan, brace: Brace) -> Int {
+fn count_brace_crossings(plan: Plan, brace: Brace) -> Int {
   panel = plan.panel(brace)
   var crossings = 0
   for index in brace.reach.from + 1..brace.reach.to {
@@ -80,7 +80,7 @@ pub fn count_welds(plan: Plan) -> Welds {
 
   for brace in plan.fit.gate.braces {
     welds.brace_ends += 2
-    welds.brace_crossings += count_crossings(plan, brace)
+    welds.brace_crossings += count_brace_crossings(plan, brace)
   }
 
   welds
