@@ -144,7 +144,8 @@ pub fn ornaments_of(sheet: Str) -> List<Ornament> {
   })
 }
 
-// Measures across the gate just above every edge, with or without the stiles' horns and feet.
+// Measures across the gate just above each part's bottom and top, with or without the stiles' horns
+// and feet.
 pub fn widest_gap(parts: [Part], skips_horns: Bool) -> Int {
   rails = parts.filter(part => not part.is_upright)
   width = parts.map(part => part.right).max()

@@ -314,7 +314,7 @@ fn is_tube_corner(gate: Gate, row: Int, index: Int) -> Bool {
   (arms.up else arms.down) == :tube or (arms.left else arms.right) == :tube
 }
 
-// A brace that lies on the faces of thin bars would only touch a corner of thin bars along an edge.
+// A brace that lies on the faces of thin bars would only touch a corner of thin bars along a line.
 pub fn check_brace_ends(gate: Gate) {
   proved require is_sound(gate)
   claim if succeeds { has_weldable_braces(gate) }

@@ -6,8 +6,8 @@ import ./gaps { has_metal, is_gap }
 import ./gate { Column, Rail, Upright }
 import ./junction { Junction }
 import ./listing {
-  Edges, Standing, center_from, column_edges, is_piece_for_rail, is_piece_for_upright, joint_at,
-  lists_each_piece, row_edges, uprights_in,
+  Bounds, Standing, center_from, column_bounds, is_piece_for_rail, is_piece_for_upright, joint_at,
+  lists_each_piece, row_bounds, uprights_in,
 }
 import ./meeting { is_gap_across, is_hinge_horn, is_last_at }
 import ./pair { Pair }
@@ -17,42 +17,42 @@ import ./sketch { Sketch }
 import ./soundness { are_stacked, comes_before, has_rail_in, junction_in }
 
 // Where an upright or a rail begins and ends.
-pub spec fn lengthwise(piece: Piece) -> Edges {
+pub spec fn lengthwise(piece: Piece) -> Bounds {
   low = if piece.cut.kind is :upright(_) { piece.up } else { piece.across }
-  Edges { low, high: low + piece.cut.length }
+  Bounds { low, high: low + piece.cut.length }
 }
 
 // Where its two sides are.
-pub spec fn crosswise(plan: Plan, piece: Piece) -> Edges {
+pub spec fn crosswise(plan: Plan, piece: Piece) -> Bounds {
   low = if piece.cut.kind is :upright(_) { piece.across } else { piece.up }
   is_tube = piece.cut.kind is :upright(:tube) | :rail(:tube)
-  Edges { low, high: low + if is_tube { plan.shop.tube } else { plan.shop.bar } }
+  Bounds { low, high: low + if is_tube { plan.shop.tube } else { plan.shop.bar } }
 }
 
 pub spec fn stands_in(plan: Plan, piece: Piece, index: Int) -> Bool {
-  piece.cut.kind is :upright(_) and crosswise(plan, piece) == column_edges(plan, index)
+  piece.cut.kind is :upright(_) and crosswise(plan, piece) == column_bounds(plan, index)
 }
 
 pub spec fn lies_in(plan: Plan, piece: Piece, row: Int) -> Bool {
-  piece.cut.kind is :rail(_) and crosswise(plan, piece) == row_edges(plan, row)
+  piece.cut.kind is :rail(_) and crosswise(plan, piece) == row_bounds(plan, row)
 }
 
-spec fn covers(piece: Piece, edges: Edges) -> Bool {
-  lengthwise(piece).low <= edges.low and edges.high <= lengthwise(piece).high
+spec fn covers(piece: Piece, bounds: Bounds) -> Bool {
+  lengthwise(piece).low <= bounds.low and bounds.high <= lengthwise(piece).high
 }
 
-spec fn goes_past(piece: Piece, edges: Edges) -> Bool {
-  lengthwise(piece).low < edges.low and edges.high < lengthwise(piece).high
+spec fn goes_past(piece: Piece, bounds: Bounds) -> Bool {
+  lengthwise(piece).low < bounds.low and bounds.high < lengthwise(piece).high
 }
 
-spec fn has_hole_at(piece: Piece, edges: Edges) -> Bool {
-  any hole in piece.cut.holes { hole == center_from(lengthwise(piece).low, edges) }
+spec fn has_hole_at(piece: Piece, bounds: Bounds) -> Bool {
+  any hole in piece.cut.holes { hole == center_from(lengthwise(piece).low, bounds) }
 }
 
 // Says that one upright and one rail each go on past both sides of the other. A thin upright goes
 // through a hole in the rail, and otherwise the rail is thin and goes through one in the upright.
 pub spec fn cross_whole(plan: Plan, pieces: [Piece], row: Int, index: Int) -> Bool {
-  (across, up) = (column_edges(plan, index), row_edges(plan, row))
+  (across, up) = (column_bounds(plan, index), row_bounds(plan, row))
   any upright in pieces {
     stands_in(plan, upright, index) and goes_past(upright, up) and any rail in pieces {
       lies_in(plan, rail, row)
@@ -66,20 +66,20 @@ pub spec fn cross_whole(plan: Plan, pieces: [Piece], row: Int, index: Int) -> Bo
   }
 }
 
-// Says that a piece has a mitred end, whose long point is at the far one of these edges.
-spec fn is_mitred_at(piece: Piece, edges: Edges, is_first_end: Bool) -> Bool {
-  covers(piece, edges)
+// Says that a piece has a mitred end, whose long point is at the far one of these bounds.
+spec fn is_mitred_at(piece: Piece, bounds: Bounds, is_first_end: Bool) -> Bool {
+  covers(piece, bounds)
     and if is_first_end {
-      piece.cut.ends.0 is :mitre(_) and lengthwise(piece).low == edges.low
+      piece.cut.ends.0 is :mitre(_) and lengthwise(piece).low == bounds.low
     } else {
-      piece.cut.ends.1 is :mitre(_) and lengthwise(piece).high == edges.high
+      piece.cut.ends.1 is :mitre(_) and lengthwise(piece).high == bounds.high
     }
 }
 
 // Says that the pieces meet as a junction asks. One that stops ends exactly at the face of another,
 // which is there across the whole of its end.
 pub spec fn is_made(plan: Plan, pieces: [Piece], row: Int, index: Int, met: Junction) -> Bool {
-  (across, up) = (column_edges(plan, index), row_edges(plan, row))
+  (across, up) = (column_bounds(plan, index), row_bounds(plan, row))
   match met.joint {
     :upright_through | :rail_through => cross_whole(plan, pieces, row, index)
     :upright_stops => (any rail in pieces { lies_in(plan, rail, row) and covers(rail, across) })
@@ -133,7 +133,9 @@ pub proof fn passing_bars_stay_whole(
   }
 }
 
-spec fn overlap(one: Edges, other: Edges) -> Bool { one.low < other.high and other.low < one.high }
+spec fn overlap(one: Bounds, other: Bounds) -> Bool {
+  one.low < other.high and other.low < one.high
+}
 
 // Says that two uprights or two rails don't overlap, and that an upright only overlaps a rail in
 // the square of a hole or a mitre, where one of them is cut away.
@@ -184,8 +186,8 @@ spec fn is_inside(plan: Plan, piece: Piece, width: Int, height: Int) -> Bool {
   }
 }
 
-// Says that an upright or a rail has metal in the millimeter above `height`, between these edges.
-spec fn is_in_the_way(plan: Plan, piece: Piece, height: Int, across: Edges) -> Bool {
+// Says that an upright or a rail has metal in the millimeter above `height`, between these bounds.
+spec fn is_in_the_way(plan: Plan, piece: Piece, height: Int, across: Bounds) -> Bool {
   (along, beside) = (lengthwise(piece), crosswise(plan, piece))
   match piece.cut.kind {
     :upright(_) => along.low <= height < along.high and overlap(beside, across)
@@ -219,7 +221,7 @@ spec fn are_stiles(plan: Plan, left: Piece, right: Piece) -> Bool {
 // Says that two uprights have clear air between them at this height. The stiles' horns and feet
 // don't count.
 spec fn leave_gap(plan: Plan, pieces: [Piece], left: Piece, right: Piece, height: Int) -> Bool {
-  gap = Edges { low: crosswise(plan, left).high, high: crosswise(plan, right).low }
+  gap = Bounds { low: crosswise(plan, left).high, high: crosswise(plan, right).low }
   stands_at(left, height)
     and stands_at(right, height)
     and (every piece in pieces { not is_in_the_way(plan, piece, height, gap) })
@@ -239,8 +241,8 @@ pub spec fn has_no_wide_gap(plan: Plan, pieces: [Piece]) -> Bool {
 }
 
 // The space from an upright to its leaf's latch edge.
-spec fn toward_meeting(leaf: Plan, piece: Piece) -> Edges {
-  Edges {
+spec fn toward_meeting(leaf: Plan, piece: Piece) -> Bounds {
+  Bounds {
     low: crosswise(leaf, piece).high,
     high: leaf.opening.width - leaf.shop.hinge - leaf.shop.latch,
   }

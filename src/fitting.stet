@@ -7,24 +7,24 @@ import ./shop { Millimeters, Shop }
 import ./soundness { is_sound }
 import ./spacing { Span, gap_after, is_near_share, spread }
 
-// `edges` says where each of the gate's columns is, measured from the hinge post.
-pub data Fit { gate: Gate, edges: List<Span>, copies: Int }
+// `spans` says where each of the gate's columns is, measured from the hinge post.
+pub data Fit { gate: Gate, spans: List<Span>, copies: Int }
 
-pub fn Fit.width_of(self, gap: Gap) -> Int { @edges[gap.right].start - @edges[gap.left].end }
+pub fn Fit.width_of(self, gap: Gap) -> Int { @spans[gap.right].start - @spans[gap.left].end }
 
 // The columns have their stock's width and don't touch, and with the gaps and the two clearances
 // they add up to the opening.
 pub spec fn fills_opening(fit: Fit, shop: Shop, opening: Int) -> Bool {
-  count = fit.edges.size
+  count = fit.spans.size
   count == fit.gate.columns.size
     and count >= 2
-    and fit.edges[0].start == shop.hinge
-    and fit.edges[count - 1].end + shop.latch == opening
+    and fit.spans[0].start == shop.hinge
+    and fit.spans[count - 1].end + shop.latch == opening
     and (every i in 0..count {
-      fit.edges[i].end - fit.edges[i].start
+      fit.spans[i].end - fit.spans[i].start
         == if fit.gate.columns[i].stock is :tube { shop.tube } else { shop.bar }
     })
-    and (every i in 0..count - 1 { gap_after(fit.edges, i) >= 1 })
+    and (every i in 0..count - 1 { gap_after(fit.spans, i) >= 1 })
 }
 
 pub spec fn metal_in(columns: [Column], shop: Shop) -> Int {
@@ -33,15 +33,15 @@ pub spec fn metal_in(columns: [Column], shop: Shop) -> Int {
 
 // Says that each gap between neighboring columns is less than a millimeter from their average.
 pub spec fn is_evenly_spaced(fit: Fit, shop: Shop, opening: Int) -> Bool {
-  gaps = fit.edges.size - 1
+  gaps = fit.spans.size - 1
   air = opening - shop.hinge - shop.latch - metal_in(fit.gate.columns, shop)
-  every i in 0..gaps { (gap_after(fit.edges, i) * gaps - air).abs() < gaps }
+  every i in 0..gaps { (gap_after(fit.spans, i) * gaps - air).abs() < gaps }
 }
 
 pub spec fn keeps_limit(fit: Fit, limit: Int) -> Bool {
-  fit.edges.size == fit.gate.columns.size and every level: Int, left: Int, right: Int {
+  fit.spans.size == fit.gate.columns.size and every level: Int, left: Int, right: Int {
     if 0 <= level < 2 * fit.gate.row_count and is_gap(fit.gate, level, left, right) {
-      fit.edges[right].start - fit.edges[left].end <= limit
+      fit.spans[right].start - fit.spans[left].end <= limit
     }
   }
 }
@@ -171,14 +171,14 @@ pub fn fit(drawn: Gate, section: Section?, shop: Shop, opening: Millimeters, rep
     gate = if section is some(marked) { marked.repeat(drawn, copies) } else { drawn }
     widths = column_widths(gate, shop)
     whole = all_bays(widths)
-    edges = spread(widths, room) else {
+    spans = spread(widths, room) else {
       least = shop.hinge + whole.least_width() + shop.latch
       fail Problem { message: "the gate needs an opening of at least {least} mm" }
     }
 
     // Rounding adds less than a millimeter to a gap's exact share, and the limit is a whole number,
     // so if every share is within it then so is every gap.
-    gap = first_wide_gap(gate, widths, room, shop.max_gap) else return Fit { gate, edges, copies }
+    gap = first_wide_gap(gate, widths, room, shop.max_gap) else return Fit { gate, spans, copies }
 
     place = gate.place(gap.level / 2, gap.left)
     bays = bays_in(gap, widths)

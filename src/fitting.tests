@@ -8,7 +8,7 @@ fn fit_refusal(rows: [Str], opening: Millimeters) -> Text {
 }
 
 test "the gate reaches from the hinge clearance to the latch clearance" {
-  expect fit_of(no_section, 448).edges.map(span => (span.start, span.end))
+  expect fit_of(no_section, 448).spans.map(span => (span.start, span.end))
     == [(30, 70), (170, 184), (284, 298), (398, 438)]
 }
 
@@ -124,7 +124,7 @@ test "copies that nothing holds are refused" {
 test "a number of repeats that's given is used as it is, and judged" {
   marked = sketch_of(two_bars)
   opening = Opening { width: 563, height: 1000 }
-  expect plan_gate(marked, opening, repeats: :exactly(5)).fit.edges.size == 8
+  expect plan_gate(marked, opening, repeats: :exactly(5)).fit.spans.size == 8
   expect refusal(() => { _ = plan_gate(marked, opening, repeats: :exactly(2)) })
     == "line 1, column 1: the gap to the right of this upright would be 101 mm, and max-gap is 100"
 }

@@ -6,16 +6,16 @@ import ./pieces { Cut, End, Piece }
 import ./plan { Plan }
 import ./soundness { junction_in }
 
-// Two edges, measured from the gate's bottom corner on the hinge side.
-pub spec data Edges { low: Int, high: Int }
+// Where something begins and ends, measured from the gate's bottom corner on the hinge side.
+pub spec data Bounds { low: Int, high: Int }
 
-pub spec fn column_edges(plan: Plan, index: Int) -> Edges {
-  span = plan.fit.edges.get(index) else return Edges { low: 0, high: 0 }
-  Edges { low: span.start - plan.shop.hinge, high: span.end - plan.shop.hinge }
+pub spec fn column_bounds(plan: Plan, index: Int) -> Bounds {
+  span = plan.fit.spans.get(index) else return Bounds { low: 0, high: 0 }
+  Bounds { low: span.start - plan.shop.hinge, high: span.end - plan.shop.hinge }
 }
 
-pub spec fn row_edges(plan: Plan, row: Int) -> Edges {
-  Edges { low: plan.heights.span(row).start, high: plan.heights.span(row).end }
+pub spec fn row_bounds(plan: Plan, row: Int) -> Bounds {
+  Bounds { low: plan.heights.span(row).start, high: plan.heights.span(row).end }
 }
 
 pub spec fn joint_at(plan: Plan, row: Int, index: Int) -> Joint? {
@@ -28,9 +28,9 @@ spec fn suits_joint(end: End, joint: Joint?) -> Bool {
 }
 
 // An upright loses the thickness of a rail that it stops against, and nothing at any other end.
-pub spec fn upright_edges(plan: Plan, index: Int, upright: Upright) -> Edges {
-  (bottom, top) = (row_edges(plan, upright.bottom), row_edges(plan, upright.top))
-  Edges {
+pub spec fn upright_bounds(plan: Plan, index: Int, upright: Upright) -> Bounds {
+  (bottom, top) = (row_bounds(plan, upright.bottom), row_bounds(plan, upright.top))
+  Bounds {
     low: if joint_at(plan, upright.bottom, index) == :upright_stops {
       bottom.high
     } else {
@@ -40,9 +40,9 @@ pub spec fn upright_edges(plan: Plan, index: Int, upright: Upright) -> Edges {
   }
 }
 
-pub spec fn rail_edges(plan: Plan, rail: Rail) -> Edges {
-  (left, right) = (column_edges(plan, rail.reach.from), column_edges(plan, rail.reach.to))
-  Edges {
+pub spec fn rail_bounds(plan: Plan, rail: Rail) -> Bounds {
+  (left, right) = (column_bounds(plan, rail.reach.from), column_bounds(plan, rail.reach.to))
+  Bounds {
     low: if joint_at(plan, rail.row, rail.reach.from) == :rail_stops {
       left.high
     } else {
@@ -56,20 +56,20 @@ pub spec fn rail_edges(plan: Plan, rail: Rail) -> Edges {
   }
 }
 
-// The middle of these edges, in half millimeters from `start`.
-pub spec fn center_from(start: Int, edges: Edges) -> Int { edges.low + edges.high - 2 * start }
+// The middle of these bounds, in half millimeters from `start`.
+pub spec fn center_from(start: Int, bounds: Bounds) -> Int { bounds.low + bounds.high - 2 * start }
 
 // Says that an upright has a hole centered on each rail that goes through it, and no others.
 pub spec fn is_drilled_for_rails(plan: Plan, index: Int, upright: Upright, piece: Piece) -> Bool {
   (every row in upright.top..=upright.bottom {
     if joint_at(plan, row, index) == :rail_through {
-      any hole in piece.cut.holes { hole == center_from(piece.up, row_edges(plan, row)) }
+      any hole in piece.cut.holes { hole == center_from(piece.up, row_bounds(plan, row)) }
     }
   })
     and every hole in piece.cut.holes {
       any row in upright.top..=upright.bottom {
         joint_at(plan, row, index) == :rail_through
-          and hole == center_from(piece.up, row_edges(plan, row))
+          and hole == center_from(piece.up, row_bounds(plan, row))
       }
     }
 }
@@ -77,13 +77,15 @@ pub spec fn is_drilled_for_rails(plan: Plan, index: Int, upright: Upright, piece
 pub spec fn is_drilled_for_uprights(plan: Plan, rail: Rail, piece: Piece) -> Bool {
   (every index in rail.reach.from..=rail.reach.to {
     if joint_at(plan, rail.row, index) == :upright_through {
-      any hole in piece.cut.holes { hole == center_from(piece.across, column_edges(plan, index)) }
+      any hole in piece.cut.holes {
+        hole == center_from(piece.across, column_bounds(plan, index))
+      }
     }
   })
     and every hole in piece.cut.holes {
       any index in rail.reach.from..=rail.reach.to {
         joint_at(plan, rail.row, index) == :upright_through
-          and hole == center_from(piece.across, column_edges(plan, index))
+          and hole == center_from(piece.across, column_bounds(plan, index))
       }
     }
 }
@@ -91,9 +93,9 @@ pub spec fn is_drilled_for_uprights(plan: Plan, rail: Rail, piece: Piece) -> Boo
 pub spec fn is_piece_for_upright(plan: Plan, index: Int, upright: Upright, piece: Piece) -> Bool {
   plan.fit.gate.columns.get(index) is some(column)
     and piece.cut.kind == :upright(column.stock)
-    and piece.across == column_edges(plan, index).low
-    and piece.up == upright_edges(plan, index, upright).low
-    and piece.up + piece.cut.length == upright_edges(plan, index, upright).high
+    and piece.across == column_bounds(plan, index).low
+    and piece.up == upright_bounds(plan, index, upright).low
+    and piece.up + piece.cut.length == upright_bounds(plan, index, upright).high
     and suits_joint(piece.cut.ends.0, joint_at(plan, upright.bottom, index))
     and suits_joint(piece.cut.ends.1, joint_at(plan, upright.top, index))
     and piece.cut.has_finial == upright.has_finial
@@ -102,9 +104,9 @@ pub spec fn is_piece_for_upright(plan: Plan, index: Int, upright: Upright, piece
 
 pub spec fn is_piece_for_rail(plan: Plan, rail: Rail, piece: Piece) -> Bool {
   piece.cut.kind == :rail(rail.stock)
-    and piece.up == row_edges(plan, rail.row).low
-    and piece.across == rail_edges(plan, rail).low
-    and piece.across + piece.cut.length == rail_edges(plan, rail).high
+    and piece.up == row_bounds(plan, rail.row).low
+    and piece.across == rail_bounds(plan, rail).low
+    and piece.across + piece.cut.length == rail_bounds(plan, rail).high
     and suits_joint(piece.cut.ends.0, joint_at(plan, rail.row, rail.reach.from))
     and suits_joint(piece.cut.ends.1, joint_at(plan, rail.row, rail.reach.to))
     and not piece.cut.has_finial
@@ -113,15 +115,15 @@ pub spec fn is_piece_for_rail(plan: Plan, rail: Rail, piece: Piece) -> Bool {
 
 // A brace is as long as the diagonal of its clear panel, less any part of a millimeter.
 pub spec fn is_piece_for_brace(plan: Plan, brace: Brace, piece: Piece) -> Bool {
-  width = column_edges(plan, brace.reach.to).low - piece.across
-  height = row_edges(plan, brace.top).low - piece.up
+  width = column_bounds(plan, brace.reach.to).low - piece.across
+  height = row_bounds(plan, brace.top).low - piece.up
   length = piece.cut.length
   piece.cut.kind is :brace(slope, face, size)
     and slope == brace.slope
     and (face is :front) == (brace.slope is :rising)
     and size == brace.size
-    and piece.across == column_edges(plan, brace.reach.from).high
-    and piece.up == row_edges(plan, brace.bottom).high
+    and piece.across == column_bounds(plan, brace.reach.from).high
+    and piece.up == row_bounds(plan, brace.bottom).high
     and length * length <= width * width + height * height < (length + 1) * (length + 1)
 }
 
@@ -129,9 +131,9 @@ pub spec fn is_piece_for_brace(plan: Plan, brace: Brace, piece: Piece) -> Bool {
 pub spec fn is_piece_for_scroll(plan: Plan, scroll: Scroll, piece: Piece) -> Bool {
   piece.cut.kind is :scroll(shape, width)
     and shape == scroll.shape
-    and piece.across == column_edges(plan, scroll.reach.from).high
-    and piece.across + width == column_edges(plan, scroll.reach.to).low
-    and center_from(piece.up, row_edges(plan, scroll.row)).abs() <= 1
+    and piece.across == column_bounds(plan, scroll.reach.from).high
+    and piece.across + width == column_bounds(plan, scroll.reach.to).low
+    and center_from(piece.up, row_bounds(plan, scroll.row)).abs() <= 1
     and 0 <= 100 * piece.cut.length - width * scroll.percent < 100
 }
 

@@ -21,7 +21,7 @@ pub spec fn is_hinge_horn(gate: Gate, level: Int, index: Int) -> Bool {
 
 // How far a column is from its leaf's latch edge.
 pub spec fn setback(leaf: Fit, index: Int) -> Int {
-  (leaf.edges.last()?.end else 0) - (leaf.edges.get(index)?.end else 0)
+  (leaf.spans.last()?.end else 0) - (leaf.spans.get(index)?.end else 0)
 }
 
 // Says whether the shop's limit applies between a column of each leaf, at this level.
@@ -53,7 +53,7 @@ fn to_latch_edge(leaf: Fit, level: Int) -> Space? {
   last = try leaf.gate.columns.find_last_where(column => stands_at(column, level))
   is_hinge_stile = last == 0 and leaf.gate.columns[0].stock is :tube
   Space {
-    width: leaf.edges[leaf.edges.size - 1].end - leaf.edges[last].end,
+    width: leaf.spans[leaf.spans.size - 1].end - leaf.spans[last].end,
     is_let_off: is_hinge_stile and is_outside_rails(leaf.gate, level),
   }
 }

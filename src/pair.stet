@@ -27,12 +27,12 @@ pub type Pair {
   claim @left.shop.hinge + width_of(@left) + @meeting + width_of(@right) + @right.shop.hinge
     == @opening.width
   claim keeps_limit_across(@left.fit, @meeting, @right.fit, @left.shop.max_gap)
-  claim have_matching_gaps(@left.fit.edges, @right.fit.edges)
+  claim have_matching_gaps(@left.fit.spans, @right.fit.spans)
   claim identical(@left.shop, @right.shop) and @left.heights == @right.heights
 
 // From a leaf's first upright to its last, as they're placed.
 pub spec fn width_of(leaf: Plan) -> Int {
-  leaf.fit.edges[leaf.fit.edges.size - 1].end - leaf.fit.edges[0].start
+  leaf.fit.spans[leaf.fit.spans.size - 1].end - leaf.fit.spans[0].start
 }
 
 // Says that the gaps between neighboring columns, in both leaves, are all within a millimeter.

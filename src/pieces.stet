@@ -6,8 +6,8 @@ import ./fit_up {
 import ./gate { Brace, Rail, Scroll, Upright }
 import ./junction { Joint, Junction }
 import ./listing {
-  Edges, column_edges, joint_at, row_edges, is_piece_for_brace, is_piece_for_rail, is_mirror_image,
-  is_piece_for_scroll, is_piece_for_upright, lists_each_piece, uprights_in,
+  Bounds, column_bounds, joint_at, row_bounds, is_piece_for_brace, is_piece_for_rail,
+  is_mirror_image, is_piece_for_scroll, is_piece_for_upright, lists_each_piece, uprights_in,
 }
 import ./plan { Plan }
 import ./shop { ScrollShape, Stock }
@@ -59,17 +59,17 @@ data Station { span: Span, treatment: Treatment }
 // What's done to a piece at a station. A mitre falls if it slopes down to the right.
 type Treatment = untouched | drilled | stopped | mitred(falls: Bool)
 
-// Says that a station is at these edges, and is for a piece that `stops` stops and `drills`
+// Says that a station is at these bounds, and is for a piece that `stops` stops and `drills`
 // drills.
 spec fn is_station(
   station: Station,
-  edges: Edges,
+  bounds: Bounds,
   joint: Joint?,
   stops: Joint,
   drills: Joint,
 ) -> Bool {
-  station.span.start == edges.low
-    and station.span.end == edges.high
+  station.span.start == bounds.low
+    and station.span.end == bounds.high
     and (station.treatment is :stopped) == (joint == stops)
     and (station.treatment is :drilled) == (joint == drills)
     and (station.treatment is :mitred(_)) == (joint == :mitre)
@@ -158,7 +158,7 @@ fn upright_piece(plan: Plan, index: Int, upright: Upright) -> Piece {
       done = upright.bottom - at
       is_station(
         station,
-        row_edges(plan, done),
+        row_bounds(plan, done),
         joint_at(plan, done, index),
         :upright_stops,
         :rail_through,
@@ -174,7 +174,7 @@ fn upright_piece(plan: Plan, index: Int, upright: Upright) -> Piece {
   prove every row in upright.top..=upright.bottom {
     is_station(
       stations[upright.bottom - row],
-      row_edges(plan, row),
+      row_bounds(plan, row),
       joint_at(plan, row, index),
       :upright_stops,
       :rail_through,
@@ -199,7 +199,7 @@ fn rail_piece(plan: Plan, rail: Rail) -> Piece {
       done = rail.reach.from + at
       is_station(
         station,
-        column_edges(plan, done),
+        column_bounds(plan, done),
         joint_at(plan, rail.row, done),
         :rail_stops,
         :upright_through,
@@ -213,7 +213,7 @@ fn rail_piece(plan: Plan, rail: Rail) -> Piece {
   prove every index in rail.reach.from..=rail.reach.to {
     is_station(
       stations[index - rail.reach.from],
-      column_edges(plan, index),
+      column_bounds(plan, index),
       joint_at(plan, rail.row, index),
       :rail_stops,
       :upright_through,

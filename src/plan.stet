@@ -5,7 +5,7 @@ import ./fidelity { has_all_that_is_drawn, has_drawn_columns }
 import ./fitting { Fit, fills_opening, is_evenly_spaced, keeps_limit }
 import ./gate { Brace, Reach }
 import ./heights { Heights, fit_heights }
-import ./listing { column_edges, row_edges }
+import ./listing { column_bounds, row_bounds }
 import ./matching { fits_in, matches_as_well, nearest_copies, no_section_to_match }
 import ./pattern { Leaf, Pattern, bays_with }
 import ./section { marked_section }
@@ -27,7 +27,7 @@ pub type Plan {
   claim is_sound(@fit.gate) and has_clear_panels(@fit.gate)
   claim has_whole_edges(@fit.gate.columns) and has_no_open_break(@fit.gate.columns)
   claim has_weldable_braces(@fit.gate)
-  claim fills_opening(@fit, @shop, @opening.width) and are_apart(@fit.edges)
+  claim fills_opening(@fit, @shop, @opening.width) and are_apart(@fit.spans)
   claim is_evenly_spaced(@fit, @shop, @opening.width)
   claim keeps_limit(@fit, @shop.max_gap)
   claim @heights.suit(@fit.gate, @shop) and @heights.fill(@opening.height)
@@ -81,9 +81,9 @@ pub fn plan_gate(sketch: Sketch, opening: Opening, repeats: Repeats = :fewest) -
   // No brace has a panel that's narrower or lower than it is wide.
   claim if succeeds {
     every brace in result.fit.gate.braces {
-      column_edges(result, brace.reach.to).low - column_edges(result, brace.reach.from).high
+      column_bounds(result, brace.reach.to).low - column_bounds(result, brace.reach.from).high
           >= brace.size
-        and row_edges(result, brace.top).low - row_edges(result, brace.bottom).high >= brace.size
+        and row_bounds(result, brace.top).low - row_bounds(result, brace.bottom).high >= brace.size
     }
   }
 
@@ -122,7 +122,7 @@ pub fn plan_gate(sketch: Sketch, opening: Opening, repeats: Repeats = :fewest) -
   fit.gate.check_held_together()
   check_panels(fit.gate)
   check_brace_ends(fit.gate)
-  proof neighbors_are_enough(fit.edges)
+  proof neighbors_are_enough(fit.spans)
   if section is some(marked) {
     proof repeats_open_no_break(marked, drawn.columns, fit.copies, fit.gate.columns)
   }
@@ -145,15 +145,15 @@ pub proof fn gap_keeps_sizes(sketch: Sketch, opening: Opening, gap: Millimeters)
   claim if plan_gate(sketch, opening) returns usual
       and plan_gate(sketch, opening, :nearest(gap)) returns matched {
     matched.heights == usual.heights
-      and matched.fit.edges.first()?.start == usual.fit.edges.first()?.start
-      and matched.fit.edges.last()?.end == usual.fit.edges.last()?.end
+      and matched.fit.spans.first()?.start == usual.fit.spans.first()?.start
+      and matched.fit.spans.last()?.end == usual.fit.spans.last()?.end
   }
 }
 
 // Where a column is, measured from the gate's hinge edge.
 pub fn Plan.column_span(self, column: Int) -> Span {
-  edges = @fit.edges[column]
-  Span { start: edges.start - @shop.hinge, end: edges.end - @shop.hinge }
+  span = @fit.spans[column]
+  Span { start: span.start - @shop.hinge, end: span.end - @shop.hinge }
 }
 
 // The clear space between two columns.

@@ -148,10 +148,10 @@ fn widest_text(spaces: [Space], limit: Int) -> Text {
   text
 }
 
-fn metal_of(fit: Fit) -> Int { fit.edges.sum(span => span.size()) }
+fn metal_of(fit: Fit) -> Int { fit.spans.sum(span => span.size()) }
 
 fn bays_of(fit: Fit) -> List<Int> {
-  List.filled_by(fit.edges.size - 1, at => fit.edges[at + 1].start - fit.edges[at].end)
+  List.filled_by(fit.spans.size - 1, at => fit.spans[at + 1].start - fit.spans[at].end)
 }
 
 fn repeats_text(fit: Fit) -> Text {

@@ -1,6 +1,6 @@
 // Spaces strips of metal evenly, in whole millimeters.
 
-// Where a strip's two edges are.
+// Where a strip begins and ends.
 pub data Span { start: Int, end: Int }
 
 pub fn Span.size(self) -> Int { @end - @start }

@@ -15,49 +15,49 @@ proof fn finds_uprights(columns: [Column]) {
 
 proof fn columns_are_apart(plan: Plan, left: Int, right: Int) {
   require 0 <= left < right < plan.fit.gate.columns.size
-  claim column_edges(plan, left).low
-    < column_edges(plan, left).high
-    < column_edges(plan, right).low
-    < column_edges(plan, right).high
+  claim column_bounds(plan, left).low
+    < column_bounds(plan, left).high
+    < column_bounds(plan, right).low
+    < column_bounds(plan, right).high
 }
 
 proof fn rows_are_apart(plan: Plan, upper: Int, lower: Int) {
   require upper < lower and plan.heights.has(upper) and plan.heights.has(lower)
-  claim row_edges(plan, lower).low
-    <= row_edges(plan, lower).high
-    < row_edges(plan, upper).low
-    <= row_edges(plan, upper).high
+  claim row_bounds(plan, lower).low
+    <= row_bounds(plan, lower).high
+    < row_bounds(plan, upper).low
+    <= row_bounds(plan, upper).high
 }
 
 // Says how an upright's ends compare with one of its rows.
 spec fn spans_row(plan: Plan, piece: Piece, index: Int, upright: Upright, row: Int) -> Bool {
-  (edges, up, joint) = (lengthwise(piece), row_edges(plan, row), joint_at(plan, row, index))
+  (bounds, up, joint) = (lengthwise(piece), row_bounds(plan, row), joint_at(plan, row, index))
   stands_in(plan, piece, index)
     and (if row < upright.bottom {
-      edges.low < up.low
+      bounds.low < up.low
     } else {
-      edges.low == if joint == :upright_stops { up.high } else { up.low }
+      bounds.low == if joint == :upright_stops { up.high } else { up.low }
     })
     and (if row > upright.top {
-      edges.high > up.high
+      bounds.high > up.high
     } else {
-      edges.high == if joint == :upright_stops { up.low } else { up.high }
+      bounds.high == if joint == :upright_stops { up.low } else { up.high }
     })
 }
 
 spec fn spans_column(plan: Plan, piece: Piece, rail: Rail, index: Int) -> Bool {
-  (edges, across, joint) =
-    (lengthwise(piece), column_edges(plan, index), joint_at(plan, rail.row, index))
+  (bounds, across, joint) =
+    (lengthwise(piece), column_bounds(plan, index), joint_at(plan, rail.row, index))
   lies_in(plan, piece, rail.row)
     and (if index > rail.reach.from {
-      edges.low < across.low
+      bounds.low < across.low
     } else {
-      edges.low == if joint == :rail_stops { across.high } else { across.low }
+      bounds.low == if joint == :rail_stops { across.high } else { across.low }
     })
     and (if index < rail.reach.to {
-      edges.high > across.high
+      bounds.high > across.high
     } else {
-      edges.high == if joint == :rail_stops { across.low } else { across.high }
+      bounds.high == if joint == :rail_stops { across.low } else { across.high }
     })
 }
 
@@ -298,21 +298,21 @@ spec fn is_at_level(plan: Plan, height: Int, level: Int) -> Bool {
   row = level.floor_div(2)
   plan.heights.has(row)
     and if level == 2 * row {
-      row_edges(plan, row).low <= height < row_edges(plan, row).high
+      row_bounds(plan, row).low <= height < row_bounds(plan, row).high
     } else {
       plan.heights.has(row + 1)
-        and row_edges(plan, row + 1).high <= height < row_edges(plan, row).low
+        and row_bounds(plan, row + 1).high <= height < row_bounds(plan, row).low
     }
 }
 
 spec fn level_of(plan: Plan, height: Int, top: Int, bottom: Int) -> Int {
   require top <= bottom and plan.heights.has(top) and plan.heights.has(bottom)
-  require row_edges(plan, bottom).low <= height < row_edges(plan, top).high
+  require row_bounds(plan, bottom).low <= height < row_bounds(plan, top).high
   decreases bottom - top
   claim 2 * top <= result <= 2 * bottom and is_at_level(plan, height, result)
 
-  if height >= row_edges(plan, top).low { return 2 * top }
-  if height >= row_edges(plan, top + 1).high { return 2 * top + 1 }
+  if height >= row_bounds(plan, top).low { return 2 * top }
+  if height >= row_bounds(plan, top + 1).high { return 2 * top + 1 }
   level_of(plan, height, top + 1, bottom)
 }
 
@@ -337,10 +337,17 @@ proof fn reaches_level(plan: Plan, one: Standing, piece: Piece, height: Int, lev
 
 // A column that has metal at some level has it at each height there. In the row of a rail that its
 // upright stops against, that metal is the rail's.
-proof fn fills_level(plan: Plan, pieces: [Piece], index: Int, height: Int, level: Int, gap: Edges) {
+proof fn fills_level(
+  plan: Plan,
+  pieces: [Piece],
+  index: Int,
+  height: Int,
+  level: Int,
+  gap: Bounds,
+) {
   require lists_each_piece(plan, pieces) and is_at_level(plan, height, level)
   require 0 <= index < plan.fit.gate.columns.size and has_metal(plan.fit.gate.columns[index], level)
-  require overlap(column_edges(plan, index), gap)
+  require overlap(column_bounds(plan, index), gap)
   claim any piece in pieces { is_in_the_way(plan, piece, height, gap) }
 
   row = level.floor_div(2)
@@ -382,7 +389,7 @@ proof fn gap_is_narrow(plan: Plan, pieces: [Piece], left: Piece, right: Piece, h
   if one.index < other.index {
     level = level_of(plan, height, one.upright.top, one.upright.bottom)
     reaches_level(plan, other, right, height, level)
-    gap = Edges { low: crosswise(plan, left).high, high: crosswise(plan, right).low }
+    gap = Bounds { low: crosswise(plan, left).high, high: crosswise(plan, right).low }
     prove every index in one.index + 1..other.index {
       not has_metal(plan.fit.gate.columns[index], level)
     } by {
@@ -425,7 +432,7 @@ proof fn stands_last(
   require lists_each_piece(leaf, pieces) and is_listed_upright(leaf, one, piece)
   require faces_meeting(leaf, pieces, piece, height) and is_at_level(leaf, height, level)
   claim is_last_at(leaf.fit.gate, level, one.index)
-  claim crosswise(leaf, piece) == column_edges(leaf, one.index)
+  claim crosswise(leaf, piece) == column_bounds(leaf, one.index)
   claim if is_hinge_horn(leaf.fit.gate, level, one.index) {
     is_hinge_horn_at(leaf, pieces, piece, height)
   }

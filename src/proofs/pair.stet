@@ -48,20 +48,20 @@ proof fn sums_metal(section: Section, drawn: Gate, copies: Int, columns: [Column
 // A gap that's less than a millimeter from the average is that average, rounded one way or the
 // other.
 proof fn rounds_gaps(plan: Plan, least: Int) {
-  spec gaps = plan.fit.edges.size - 1
+  spec gaps = plan.fit.spans.size - 1
 
   require least * gaps
     <= width_of(plan) - metal_in(plan.fit.gate.columns, plan.shop)
     <= (least + 1) * gaps
 
-  claim every at in 0..gaps { least <= gap_after(plan.fit.edges, at) <= least + 1 }
+  claim every at in 0..gaps { least <= gap_after(plan.fit.spans, at) <= least + 1 }
 }
 
 proof fn equal_leaves_match(plan: Plan) {
-  claim have_matching_gaps(plan.fit.edges, plan.fit.edges)
+  claim have_matching_gaps(plan.fit.spans, plan.fit.spans)
 
   air = width_of(plan) - metal_in(plan.fit.gate.columns, plan.shop)
-  rounds_gaps(plan, air.floor_div(plan.fit.edges.size - 1))
+  rounds_gaps(plan, air.floor_div(plan.fit.spans.size - 1))
 }
 
 spec fn is_built_for(drawn: Gate, section: Section, leaf: Leaf, plan: Plan) -> Bool {
@@ -88,7 +88,7 @@ proof fn unequal_leaves_match(
 
   require shares_air(left_bays, one.width, right_bays, other.width)
 
-  claim have_matching_gaps(left.fit.edges, right.fit.edges)
+  claim have_matching_gaps(left.fit.spans, right.fit.spans)
 
   // Each leaf has the metal that the split counted on, and so the air too.
   sums_metal(section, drawn, one.copies, left.fit.gate.columns, left.shop)

@@ -248,7 +248,8 @@ fn check_drive(drive: Drive, gap: Millimeters? = none) -> Outcome {
   :built
 }
 
-// Measures just above every edge, from the last upright before the meeting to the first after it.
+// Measures just above each part's bottom and top, from the last upright before the meeting to the
+// first after it.
 fn widest_across(parts: [Part], left_width: Int) -> Int {
   (uprights, rails) =
     (parts.filter(part => part.is_upright), parts.filter(part => not part.is_upright))
