@@ -11,38 +11,40 @@ import ./sketch
 // Fits a gate drawing to an opening, and lists every piece to cut and weld.
 data Options {
   file: cli.File,
-  width: Millimeters,   // the opening, from post to post
-  height: Millimeters,  // the gate from bottom to top, without its finials
-  pair: Bool,           // make two leaves: the drawing, and its mirror image
-  left: Millimeters?,   // with --pair, make unequal leaves, the left about this wide
-  gap: Millimeters?,    // make the average gap as near to this as max-gap allows
+  width: Millimeters,         // the opening, from post to post
+  height: Millimeters,        // the gate from bottom to top, without its finials
+  pair: Bool,                 // make two leaves: the drawing, and its mirror image
+  target_left: Millimeters?,  // with --pair, make unequal leaves, the left about this wide
+  target_gap: Millimeters?,   // make the average gap as near to this as max-gap allows
 }
 
 Options is cli.Cli {
   file as "FILE",
   width as "--width MM",
   height as "--height MM",
-  left as "--left MM",
-  gap as "--gap MM"
+  target_left as "--left MM",
+  target_gap as "--gap MM"
 }
 
 // The gap is passed apart from the other options, so that a command can be tried without it.
-fn sheet_for(drawing: Str, options: Options, gap: Millimeters?) -> Text {
+fn sheet_for(drawing: Str, options: Options, target_gap: Millimeters?) -> Text {
   claim if succeeds {
     if options.pair { plan_pair returned _ } else { plan_gate returned _ }
   }
 
   opening = Opening { width: options.width, height: options.height }
   if options.pair {
-    return report.pair_sheet(plan_pair(sketch.read(drawing), opening, options.left, gap))
+    return report.pair_sheet(
+      plan_pair(sketch.read(drawing), opening, options.target_left, target_gap)
+    )
   }
 
-  report.sheet(plan_gate(sketch.read(drawing), opening, repeats_for(gap)))
+  report.sheet(plan_gate(sketch.read(drawing), opening, repeats_for(target_gap)))
 }
 
 // Says whether a command that was refused would have printed a sheet if it had no --gap.
 fn fits_without_gap(drawing: Str, options: Options) -> Bool {
-  if options.gap is none { return false }
+  if options.target_gap is none { return false }
   _ = sheet_for(drawing, options, none) catch _ { return false }
   true
 }
@@ -52,18 +54,18 @@ fn main() -> u8 {
   claim before io.write_stdout(_) { sheet_for returned _ and sheet_for never failed }
 
   options = cli.read<Options>("ironbars") catch e { return cli.report(e) }
-  if options.left is some(left) {
+  if options.target_left is some(target_left) {
     if not options.pair {
       return cli.report(cli.invalid("ironbars", "--left needs --pair"))
     }
 
-    if left >= options.width {
+    if target_left >= options.width {
       return cli.report(cli.invalid("ironbars", "--left must be below --width"))
     }
   }
 
   text = io.read_text(options.file.path()) catch e { return io.report(2, "ironbars: {e}") }
-  sheet = sheet_for(text, options, options.gap) catch problem {
+  sheet = sheet_for(text, options, options.target_gap) catch problem {
     var message = "{options.file.text()}: {problem.describe()}"
     if fits_without_gap(text, options) { message += "; it fits without --gap" }
     return io.report(1, "ironbars: {system.unquoted_line(message)}")

@@ -18,17 +18,18 @@ pub fn no_section_to_match() -> Problem {
 pub spec fn fits_in(bays: Tally, room: Int) -> Bool { room - bays.metal >= bays.count }
 
 // Says that the first has the nearer average gap, or one as near with no more gaps. The averages
-// and `gap` are brought to a common denominator.
-pub spec fn matches_as_well(one: Tally, other: Tally, room: Int, gap: Int) -> Bool {
+// and `target_gap` are brought to a common denominator.
+pub spec fn matches_as_well(one: Tally, other: Tally, room: Int, target_gap: Int) -> Bool {
   opaque
-  wanted = gap * one.count * other.count
-  miss = ((room - one.metal) * other.count - wanted).abs()
-  other_miss = ((room - other.metal) * one.count - wanted).abs()
+  scaled_target = target_gap * one.count * other.count
+  miss = ((room - one.metal) * other.count - scaled_target).abs()
+  other_miss = ((room - other.metal) * one.count - scaled_target).abs()
   miss < other_miss or (miss == other_miss and one.count <= other.count)
 }
 
-// Sections are added to `fewest`, which fills `room` with an average gap that should be near `gap`.
-pub data Search { fewest: Bays, section: Bays, room: Int, gap: Millimeters }
+// Sections are added to `fewest`, which fills `room` with an average gap that should be near
+// `target_gap`.
+pub data Search { fewest: Bays, section: Bays, room: Int, target_gap: Millimeters }
 
 pub spec fn Search.tally(self, added: Int) -> Tally {
   Tally {
@@ -38,7 +39,7 @@ pub spec fn Search.tally(self, added: Int) -> Tally {
 }
 
 pub spec fn Search.prefers(self, one: Int, other: Int) -> Bool {
-  matches_as_well(@tally(one), @tally(other), @room, @gap)
+  matches_as_well(@tally(one), @tally(other), @room, @target_gap)
 }
 
 fn Search.bays(self, added: Int) -> Bays { @fewest.plus(added, @section) }
@@ -50,9 +51,9 @@ fn Search.is_nearer(self, more: Int, fewer: Int) -> Bool {
   claim result == not @prefers(fewer, more)
 
   (one, other) = (@bays(more), @bays(fewer))
-  proof compares_misses(@tally(fewer), @tally(more), @room, @gap)
-  (@room - one.metal - @gap * one.count).abs() * other.count
-    < (@room - other.metal - @gap * other.count).abs() * one.count
+  proof compares_misses(@tally(fewer), @tally(more), @room, @target_gap)
+  (@room - one.metal - @target_gap * one.count).abs() * other.count
+    < (@room - other.metal - @target_gap * other.count).abs() * one.count
 }
 
 // Returns how many sections to add for the nearest average, and on a tie the fewer. It's a number
@@ -91,7 +92,7 @@ pub fn nearest_copies(
   section: Section,
   shop: Shop,
   width: Int,
-  gap: Millimeters,
+  target_gap: Millimeters,
 ) -> Int? {
   proved require is_sound(drawn) and section.suits(drawn)
   claim every copies: Int {
@@ -100,12 +101,12 @@ pub fn nearest_copies(
         and fits_in(other, width)
         and Pattern(drawn, section, shop).wide_gap(Leaf { width, copies }, shop.max_gap) is none {
       result is some(chosen)
-        and matches_as_well(bays_with(drawn, section, shop, chosen), other, width, gap)
+        and matches_as_well(bays_with(drawn, section, shop, chosen), other, width, target_gap)
     }
   }
 
   pattern = Pattern(drawn, section, shop)
-  search = Search { fewest: pattern.bays(1), section: pattern.section, room: width, gap }
+  search = Search { fewest: pattern.bays(1), section: pattern.section, room: width, target_gap }
   prove every copies: Int {
     search.tally(copies - 1) == bays_with(drawn, section, shop, copies)
   }

@@ -2,18 +2,18 @@ import ./plan { Opening, plan_gate }
 import ./samples { braced_bay, growing_gap, open_top, refusal, round_shop, sketch_of, two_bars }
 
 // Returns the repeats that a gate of this width gets.
-fn copies_for(rows: [Str], max_gap: Int, width: Millimeters, gap: Millimeters) -> Int {
+fn copies_for(rows: [Str], max_gap: Int, width: Millimeters, target_gap: Millimeters) -> Int {
   drawn = sketch_of(rows, round_shop(max_gap))
-  plan_gate(drawn, Opening { width, height: 1000 }, :nearest(gap)).fit.copies
+  plan_gate(drawn, Opening { width, height: 1000 }, :nearest(target_gap)).fit.copies
 }
 
-fn refusal_for(rows: [Str], max_gap: Int, width: Millimeters, gap: Millimeters) -> Text {
-  refusal(() => { _ = copies_for(rows, max_gap, width, gap) })
+fn refusal_for(rows: [Str], max_gap: Int, width: Millimeters, target_gap: Millimeters) -> Text {
+  refusal(() => { _ = copies_for(rows, max_gap, width, target_gap) })
 }
 
 test "the nearest average is taken, whether it's wider or narrower, and on a tie the fewer" {
   // Two repeats give gaps of 110, three give 86 and four give 70.
-  expect [99, 98, 97, 86, 79, 78, 77].map(gap => copies_for(two_bars, 200, 510, gap))
+  expect [99, 98, 97, 86, 79, 78, 77].map(target_gap => copies_for(two_bars, 200, 510, target_gap))
     == [2, 2, 3, 3, 3, 3, 4]
 }
 
@@ -31,9 +31,9 @@ test "the section is used at least once, and each gap has a millimeter" {
 }
 
 test "repeats that would break the limit are passed over" {
-  gap = each(99, 110, 1_000_000)
-  expect copies_for(two_bars, 110, 510, gap) == 2
-  expect copies_for(two_bars, 109, 510, gap) == 3
+  target_gap = each(99, 110, 1_000_000)
+  expect copies_for(two_bars, 110, 510, target_gap) == 2
+  expect copies_for(two_bars, 109, 510, target_gap) == 3
 }
 
 test "short bars count toward the average, and the limit holds above them" {

@@ -62,25 +62,25 @@ fn plan_leaf(sketch: Sketch, width: Int, height: Millimeters, repeats: Repeats) 
   plan_gate(sketch, opening, repeats)
 }
 
-// The leaves are equal, unless `wanted` says about how wide the left one should be. They have the
-// fewest repeats, unless there's a `gap` to match.
+// The leaves are equal, unless `target_left` says about how wide the left one should be. They have
+// the fewest repeats, unless there's a `target_gap` to match.
 pub fn plan_pair(
   sketch: Sketch,
   opening: Opening,
-  wanted: Millimeters?,
-  gap: Millimeters? = none,
+  target_left: Millimeters?,
+  target_gap: Millimeters? = none,
 ) -> Pair {
   claim if succeeds {
     result.opening == opening and result.left.shop == sketch.shop
   }
 
-  claim if succeeds and wanted is none {
-    is_single_gate(sketch, opening.height, result.left, repeats_for(gap))
+  claim if succeeds and target_left is none {
+    is_single_gate(sketch, opening.height, result.left, repeats_for(target_gap))
       and identical(result.left, result.right)
       and 0 <= result.meeting - sketch.shop.latch <= 1
   }
 
-  claim if succeeds and wanted is not none {
+  claim if succeeds and target_left is not none {
     is_single_gate(sketch, opening.height, result.left, :exactly(result.left.fit.copies))
       and is_single_gate(sketch, opening.height, result.right, :exactly(result.right.fit.copies))
       and result.meeting == sketch.shop.latch
@@ -90,11 +90,11 @@ pub fn plan_pair(
   shop = sketch.shop
   drawn = trace_gate(sketch)
   section = if sketch.brackets is some(brackets) { marked_section(drawn, brackets) } else { none }
-  if wanted is not none and section is none {
+  if target_left is not none and section is none {
     fail Problem { message: "unequal leaves need a marked section to repeat" }
   }
 
-  if gap is not none and section is none { fail no_section_to_match() }
+  if target_gap is not none and section is none { fail no_section_to_match() }
   _ = fit_heights(sketch, drawn, opening.height)
   clearances = 2 * shop.hinge + shop.latch
   least = clearances + 2 * all_bays(column_widths(drawn, shop)).least_width()
@@ -103,14 +103,14 @@ pub fn plan_pair(
   }
 
   room = opening.width - clearances
-  (left, meeting, right) = if wanted is some(size) and section is some(marked) {
-    (one, other) = split(drawn, marked, shop, room, size, gap)
+  (left, meeting, right) = if target_left is some(size) and section is some(marked) {
+    (one, other) = split(drawn, marked, shop, room, size, target_gap)
     first = plan_leaf(sketch, one.width, opening.height, :exactly(one.copies))
     second = plan_leaf(sketch, other.width, opening.height, :exactly(other.copies))
     proof unequal_leaves_match(drawn, marked, one, first, other, second)
     (first, Int(shop.latch), second)
   } else {
-    leaf = plan_leaf(sketch, room / 2, opening.height, repeats_for(gap))
+    leaf = plan_leaf(sketch, room / 2, opening.height, repeats_for(target_gap))
     proof equal_leaves_match(leaf)
     (leaf, shop.latch + room % 2, leaf)
   }
@@ -120,9 +120,9 @@ pub fn plan_pair(
 }
 
 // Matching a gap doesn't change the width of equal leaves, their meeting or their rows.
-pub proof fn gap_keeps_leaves(sketch: Sketch, opening: Opening, gap: Millimeters) {
+pub proof fn gap_keeps_leaves(sketch: Sketch, opening: Opening, target_gap: Millimeters) {
   claim if plan_pair(sketch, opening, none) returns usual
-      and plan_pair(sketch, opening, none, gap) returns matched {
+      and plan_pair(sketch, opening, none, target_gap) returns matched {
     width_of(matched.left) == width_of(usual.left)
       and width_of(matched.right) == width_of(usual.right)
       and matched.meeting == usual.meeting

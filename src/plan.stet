@@ -39,8 +39,8 @@ pub type Repeats =
   | exactly(Int)
   | nearest(Millimeters)  // of those that keep the limit, whichever has the nearest average gap
 
-pub fn repeats_for(gap: Millimeters?) -> Repeats {
-  if gap is some(size) { :nearest(size) } else { :fewest }
+pub fn repeats_for(target_gap: Millimeters?) -> Repeats {
+  if target_gap is some(size) { :nearest(size) } else { :fewest }
 }
 
 pub fn plan_gate(sketch: Sketch, opening: Opening, repeats: Repeats = :fewest) -> Plan {
@@ -62,7 +62,7 @@ pub fn plan_gate(sketch: Sketch, opening: Opening, repeats: Repeats = :fewest) -
   claim if succeeds and repeats is :exactly(given) { result.fit.copies == given }
 
   // No other repeats that fit, and that are judged to keep the limit, match the gap better.
-  claim if succeeds and repeats is :nearest(gap) {
+  claim if succeeds and repeats is :nearest(target_gap) {
     sketch.brackets is some(brackets) and {
       (drawn, shop) = (trace_gate(sketch), sketch.shop)
       (section, width) = (marked_section(drawn, brackets), opening.width - shop.hinge - shop.latch)
@@ -72,7 +72,12 @@ pub fn plan_gate(sketch: Sketch, opening: Opening, repeats: Repeats = :fewest) -
             and fits_in(other, width)
             and Pattern(drawn, section, shop).wide_gap(Leaf { width, copies }, shop.max_gap)
               is none {
-          matches_as_well(bays_with(drawn, section, shop, result.fit.copies), other, width, gap)
+          matches_as_well(
+            bays_with(drawn, section, shop, result.fit.copies),
+            other,
+            width,
+            target_gap,
+          )
         }
       }
     }
@@ -107,10 +112,10 @@ pub fn plan_gate(sketch: Sketch, opening: Opening, repeats: Repeats = :fewest) -
   copies: Int? = match repeats {
     :fewest => none
     :exactly(given) => given
-    :nearest(gap) => {
+    :nearest(target_gap) => {
       // If no number keeps the limit then this is none, and `fit` says what's in the way.
       marked = section else fail no_section_to_match()
-      nearest_copies(drawn, marked, shop, opening.width - shop.hinge - shop.latch, gap)
+      nearest_copies(drawn, marked, shop, opening.width - shop.hinge - shop.latch, target_gap)
     }
   }
 
@@ -141,9 +146,9 @@ pub fn plan_gate(sketch: Sketch, opening: Opening, repeats: Repeats = :fewest) -
 }
 
 // Matching a gap moves neither edge of the gate, and none of its rows.
-pub proof fn gap_keeps_sizes(sketch: Sketch, opening: Opening, gap: Millimeters) {
+pub proof fn gap_keeps_sizes(sketch: Sketch, opening: Opening, target_gap: Millimeters) {
   claim if plan_gate(sketch, opening) returns usual
-      and plan_gate(sketch, opening, :nearest(gap)) returns matched {
+      and plan_gate(sketch, opening, :nearest(target_gap)) returns matched {
     matched.heights == usual.heights
       and matched.fit.spans.first()?.start == usual.fit.spans.first()?.start
       and matched.fit.spans.last()?.end == usual.fit.spans.last()?.end

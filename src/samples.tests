@@ -111,8 +111,8 @@ pub fn plan_of(rows: [Str], width: Millimeters, height: Millimeters) -> Plan {
 pub fn pair_of(
   rows: [Str],
   width: Millimeters,
-  left: Millimeters? = none,
-  gap: Millimeters? = none,
+  target_left: Millimeters? = none,
+  target_gap: Millimeters? = none,
 ) -> Pair {
-  plan_pair(sketch_of(rows), Opening { width, height: 1000 }, left, gap)
+  plan_pair(sketch_of(rows), Opening { width, height: 1000 }, target_left, target_gap)
 }

@@ -53,9 +53,9 @@ fn left_width(left: Bays, right: Bays, room: Int) -> Int {
   left.metal + share
 }
 
-// Returns how many of `total` copies bring the left leaf nearest to `wanted`, or on a tie the
+// Returns how many of `total` copies bring the left leaf nearest to `target_left`, or on a tie the
 // fewer.
-fn left_copies(pattern: Pattern, total: Int, room: Int, wanted: Int) -> Int {
+fn left_copies(pattern: Pattern, total: Int, room: Int, target_left: Int) -> Int {
   require total >= 2
   claim 1 <= result < total
 
@@ -65,14 +65,14 @@ fn left_copies(pattern: Pattern, total: Int, room: Int, wanted: Int) -> Int {
     middle = (low + high) / 2
     narrower = left_width(pattern.bays(middle), pattern.bays(total - middle), room)
     wider = left_width(pattern.bays(middle + 1), pattern.bays(total - middle - 1), room)
-    if wanted - narrower <= wider - wanted { high = middle } else { low = middle + 1 }
+    if target_left - narrower <= wider - target_left { high = middle } else { low = middle + 1 }
   }
 
   low
 }
 
-fn leaves_of(pattern: Pattern, total: Int, room: Int, wanted: Int) -> (Leaf, Leaf) {
-  copies = left_copies(pattern, total, room, wanted)
+fn leaves_of(pattern: Pattern, total: Int, room: Int, target_left: Int) -> (Leaf, Leaf) {
+  copies = left_copies(pattern, total, room, target_left)
   width = left_width(pattern.bays(copies), pattern.bays(total - copies), room)
   (Leaf { width, copies }, Leaf { width: room - width, copies: total - copies })
 }
@@ -90,14 +90,15 @@ spec fn both_with(drawn: Gate, section: Section, shop: Shop, total: Int) -> Tall
 }
 
 // `room` is what the two leaves have to add up to. It has to be enough for one copy in each. Of the
-// totals that keep the limit, this takes the first, or the one whose average is nearest to `gap`.
+// totals that keep the limit, this takes the first, or the one whose average is nearest to
+// `target_gap`.
 pub fn split(
   drawn: Gate,
   section: Section,
   shop: Shop,
   room: Int,
-  wanted: Int,
-  gap: Millimeters?,
+  target_left: Int,
+  target_gap: Millimeters?,
 ) -> (Leaf, Leaf) {
   proved require is_sound(drawn) and section.suits(drawn)
   claim if succeeds {
@@ -115,14 +116,15 @@ pub fn split(
   }
 
   // No other total that fits, and whose split is judged to keep the limit, matches the gap better.
-  claim if succeeds and gap is some(size) {
+  claim if succeeds and target_gap is some(size) {
     chosen = both_with(drawn, section, shop, result.0.copies + result.1.copies)
     pattern = Pattern(drawn, section, shop)
     every total: Int {
       other = both_with(drawn, section, shop, total)
       if total >= 2
           and fits_in(other, room)
-          and wide_gap_in(pattern, leaves_of(pattern, total, room, wanted), shop.max_gap) is none {
+          and wide_gap_in(pattern, leaves_of(pattern, total, room, target_left), shop.max_gap)
+            is none {
         matches_as_well(chosen, other, room, size)
       }
     }
@@ -130,23 +132,23 @@ pub fn split(
 
   pattern = Pattern(drawn, section, shop)
   fewest = pattern.bays(1).plus(1, pattern.bays(1))
-  if gap is some(size) {
-    search = Search { fewest, section: pattern.section, room, gap: size }
+  if target_gap is some(size) {
+    search = Search { fewest, section: pattern.section, room, target_gap: size }
     prove every total: Int {
       search.tally(total - 2) == both_with(drawn, section, shop, total)
     }
 
     nearest = search.sections_to_add(added => {
-      wide_gap_in(pattern, leaves_of(pattern, 2 + added, room, wanted), shop.max_gap) is none
+      wide_gap_in(pattern, leaves_of(pattern, 2 + added, room, target_left), shop.max_gap) is none
     })
 
     // If no total keeps the limit, the loop below says what's in the way.
-    if nearest is some(added) { return leaves_of(pattern, 2 + added, room, wanted) }
+    if nearest is some(added) { return leaves_of(pattern, 2 + added, room, target_left) }
   }
 
   var total = 2
   loop {
-    leaves = leaves_of(pattern, total, room, wanted)
+    leaves = leaves_of(pattern, total, room, target_left)
     place = wide_gap_in(pattern, leaves, shop.max_gap) else return leaves
     total += 1
     if fewest.plus(total - 2, pattern.section).least_width() > room {

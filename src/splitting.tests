@@ -8,11 +8,11 @@ fn leaves(
   rows: [Str],
   max_gap: Int,
   room: Int,
-  wanted: Int,
-  gap: Millimeters? = none,
+  target_left: Int,
+  target_gap: Millimeters? = none,
 ) -> List<(Int, Int)> {
   drawn = sketch_of(rows, round_shop(max_gap))
-  pair = plan_pair(drawn, Opening { width: room, height: 1000 }, wanted, gap)
+  pair = plan_pair(drawn, Opening { width: room, height: 1000 }, target_left, target_gap)
   [pair.left, pair.right].map(leaf => (Int(leaf.opening.width), leaf.fit.copies))
 }
 

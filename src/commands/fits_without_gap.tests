@@ -22,20 +22,20 @@ fn check_blame(
   drawn: Str,
   width: Millimeters,
   is_pair: Bool,
-  left: Millimeters?,
-  gap: Millimeters,
+  target_left: Millimeters?,
+  target_gap: Millimeters,
 ) -> Bool {
   (file, opening) = (leaf_file([drawn]), Opening { width, height: 1200 })
   var options = "--width {width} --height 1200{if is_pair { " --pair" } else { "" }}"
-  if left is some(size) { options += " --left {size}" }
-  (usual, matched) = (run_on(file, options), run_on(file, "{options} --gap {gap}"))
+  if target_left is some(size) { options += " --left {size}" }
+  (usual, matched) = (run_on(file, options), run_on(file, "{options} --gap {target_gap}"))
   expect not usual.stderr.contains("--gap")
 
   why = refusal(() => {
     if is_pair {
-      _ = plan_pair(sketch.read(file), opening, left, gap)
+      _ = plan_pair(sketch.read(file), opening, target_left, target_gap)
     } else {
-      _ = plan_gate(sketch.read(file), opening, :nearest(gap))
+      _ = plan_gate(sketch.read(file), opening, :nearest(target_gap))
     }
   })
 
@@ -71,9 +71,11 @@ test "any refusal says that it fits without --gap just if the same command does"
   for drawing in Awkward.all {
     for width in [100, 330, 420, 640, 1000] {
       kinds: List<(Bool, Millimeters?)> = [(false, none), (true, none), (true, width / 3)]
-      for (is_pair, left) in kinds {
-        for gap in [1, 4, 25, 100] {
-          if check_blame(drawing.drawn, width, is_pair, left, gap) { blamed.add(drawing) }
+      for (is_pair, target_left) in kinds {
+        for target_gap in [1, 4, 25, 100] {
+          if check_blame(drawing.drawn, width, is_pair, target_left, target_gap) {
+            blamed.add(drawing)
+          }
         }
       }
     }

@@ -1,29 +1,30 @@
 // Shows that comparing averages by cross-multiplying puts them in order.
 part of matching
 
-// How far the average gap is from `gap`, times the number of gaps.
-spec fn miss(bays: Tally, room: Int, gap: Int) -> Int {
-  (room - bays.metal - gap * bays.count).abs()
+// How far the average gap is from `target_gap`, times the number of gaps.
+spec fn miss(bays: Tally, room: Int, target_gap: Int) -> Int {
+  (room - bays.metal - target_gap * bays.count).abs()
 }
 
-proof fn compares_misses(one: Tally, other: Tally, room: Int, gap: Int) {
-  spec (first, second) = (miss(one, room, gap) * other.count, miss(other, room, gap) * one.count)
+proof fn compares_misses(one: Tally, other: Tally, room: Int, target_gap: Int) {
+  spec (first, second) =
+    (miss(one, room, target_gap) * other.count, miss(other, room, target_gap) * one.count)
 
   require one.count > 0 and other.count > 0
 
-  claim matches_as_well(one, other, room, gap)
+  claim matches_as_well(one, other, room, target_gap)
     == (first < second or (first == second and one.count <= other.count))
 }
 
-proof fn beats_earlier(next: Tally, best: Tally, earlier: Tally, room: Int, gap: Int) {
+proof fn beats_earlier(next: Tally, best: Tally, earlier: Tally, room: Int, target_gap: Int) {
   require next.count >= best.count > 0 and earlier.count > 0
-  claim if not matches_as_well(best, next, room, gap)
-      and matches_as_well(best, earlier, room, gap) {
-    matches_as_well(next, earlier, room, gap)
+  claim if not matches_as_well(best, next, room, target_gap)
+      and matches_as_well(best, earlier, room, target_gap) {
+    matches_as_well(next, earlier, room, target_gap)
   }
 
-  compares_misses(best, next, room, gap)
-  compares_misses(best, earlier, room, gap)
+  compares_misses(best, next, room, target_gap)
+  compares_misses(best, earlier, room, target_gap)
 }
 
 // What beats the best so far beats all that it did.
@@ -40,7 +41,7 @@ proof fn prefers_in_order(search: Search, best: Int, next: Int) {
       search.tally(best),
       search.tally(earlier),
       search.room,
-      search.gap,
+      search.target_gap,
     )
   }
 }

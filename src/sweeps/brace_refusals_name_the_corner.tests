@@ -77,24 +77,25 @@ fn Row.faulty_corner(self) -> Int {
 }
 
 // The first needs just one copy, and the left leaf of the last gets just one.
-table Order   | width: Millimeters | is_pair: Bool | left: Millimeters? | gap: Millimeters? {
-  as_drawn    | 440                | false         | none               | none
-  repeated    | 1500               | false         | none               | none
-  matched     | 1500               | false         | none               | 25
-  equal       | 2001               | true          | none               | none
-  equal_gap   | 2001               | true          | none               | 25
-  unequal     | 3000               | true          | 1000               | none
-  unequal_gap | 3000               | true          | 1000               | 25
-  least_left  | 2000               | true          | 1                  | none
+table Order | width: Millimeters | is_pair: Bool | target_left: Millimeters?
+    | target_gap: Millimeters? {
+  as_drawn    | 440  | false | none | none
+  repeated    | 1500 | false | none | none
+  matched     | 1500 | false | none | 25
+  equal       | 2001 | true  | none | none
+  equal_gap   | 2001 | true  | none | 25
+  unequal     | 3000 | true  | 1000 | none
+  unequal_gap | 3000 | true  | 1000 | 25
+  least_left  | 2000 | true  | 1    | none
 }
 
 fn Order.refusal_of(self, drawn: Sketch) -> Text {
   opening = Opening { width: @width, height: 1200 }
   refusal(() => {
     if @is_pair {
-      _ = plan_pair(drawn, opening, @left, @gap)
+      _ = plan_pair(drawn, opening, @target_left, @target_gap)
     } else {
-      _ = plan_gate(drawn, opening, repeats_for(@gap))
+      _ = plan_gate(drawn, opening, repeats_for(@target_gap))
     }
   })
 }
@@ -111,9 +112,9 @@ test "a brace is refused at its top corner, wherever it is and however it's repe
   }
 
   drawn = row.sketch()
-  wanted = "line 1, column {row.faulty_corner()}: the brace from this corner {row.fault.why}"
+  expected = "line 1, column {row.faulty_corner()}: the brace from this corner {row.fault.why}"
   for order in Order.all {
-    expect order.refusal_of(drawn).first_bytes(wanted.size) == wanted
+    expect order.refusal_of(drawn).first_bytes(expected.size) == expected
   }
 }
 

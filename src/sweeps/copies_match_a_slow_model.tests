@@ -37,7 +37,7 @@ data Drive {
   latch_side: Design,
   sizes: (u8, u8, u8, u8, u8),
   width: u16,
-  left: u8?,  // in 256ths of the opening
+  left_share: u8?,  // in 256ths of the opening
 }
 
 const height = 1000
@@ -49,7 +49,7 @@ fn Drive.hinge(self) -> Int { @sizes.3 % 40 }
 fn Drive.latch(self) -> Int { @sizes.4 % 70 }
 fn Drive.opening(self) -> Int { 1800 - Int(@width) % 1700 }
 fn Drive.room(self) -> Int { @opening() - 2 * @hinge() - @latch() }
-fn Drive.wanted(self) -> Int? { 1 + @opening() * Int(try @left) / 260 }
+fn Drive.target_left(self) -> Int? { 1 + @opening() * Int(try @left_share) / 260 }
 
 fn Drive.columns(self, copies: Int) -> List<Design> {
   var columns: List<Design> = [@hinge_side] + @before
@@ -99,8 +99,9 @@ fn Drive.leaf(self, width: Int, copies: Int) -> Leaf? {
 data Choice { repeats: Int, air: Int, gaps: Int }
 
 // Lists the choices that leave a millimeter for each gap, in the order to try them: from the fewest
-// repeats up, or from the average that's nearest to `gap`. The sort keeps the fewer first on a tie.
-fn choices(least: Int, gap: Millimeters?, choice: fn(Int) -> Choice) -> List<Choice> {
+// repeats up, or from the average that's nearest to `target_gap`. The sort keeps the fewer first on
+// a tie.
+fn choices(least: Int, target_gap: Millimeters?, choice: fn(Int) -> Choice) -> List<Choice> {
   var found = List<Choice>()
   loop {
     next = choice(least + found.size)
@@ -108,7 +109,7 @@ fn choices(least: Int, gap: Millimeters?, choice: fn(Int) -> Choice) -> List<Cho
     found.push(next)
   }
 
-  if gap is some(size) {
+  if target_gap is some(size) {
     found.sort_with((a, b) => {
       common = size * a.gaps * b.gaps
       (a.air * b.gaps - common).abs() < (b.air * a.gaps - common).abs()
@@ -118,8 +119,8 @@ fn choices(least: Int, gap: Millimeters?, choice: fn(Int) -> Choice) -> List<Cho
   found
 }
 
-fn Drive.best_leaf(self, width: Int, gap: Millimeters?) -> Leaf? {
-  for choice in choices(1, gap, repeats => Choice {
+fn Drive.best_leaf(self, width: Int, target_gap: Millimeters?) -> Leaf? {
+  for choice in choices(1, target_gap, repeats => Choice {
     repeats,
     air: width - @metal(repeats),
     gaps: @gaps(repeats),
@@ -130,13 +131,13 @@ fn Drive.best_leaf(self, width: Int, gap: Millimeters?) -> Leaf? {
   none
 }
 
-fn Drive.equal_leaves(self, gap: Millimeters?) -> (Leaf, Leaf)? {
-  leaf = try @best_leaf(@room() / 2, gap)
+fn Drive.equal_leaves(self, target_gap: Millimeters?) -> (Leaf, Leaf)? {
+  leaf = try @best_leaf(@room() / 2, target_gap)
   (leaf, leaf)
 }
 
-fn Drive.unequal_leaves(self, wanted: Int, gap: Millimeters?) -> (Leaf, Leaf)? {
-  totals = choices(2, gap, repeats => Choice {
+fn Drive.unequal_leaves(self, target_left: Int, target_gap: Millimeters?) -> (Leaf, Leaf)? {
+  totals = choices(2, target_gap, repeats => Choice {
     repeats,
     air: @room() - @metal(1) - @metal(repeats - 1),
     gaps: @gaps(1) + @gaps(repeats - 1),
@@ -149,7 +150,7 @@ fn Drive.unequal_leaves(self, wanted: Int, gap: Millimeters?) -> (Leaf, Leaf)? {
       (at + 1, @metal(at + 1) + share / gaps + if 2 * (share % gaps) >= gaps { 1 } else { 0 })
     })
 
-    (copies, width) = try splits.min_by(split => ((split.1 - wanted).abs(), split.1))
+    (copies, width) = try splits.min_by(split => ((split.1 - target_left).abs(), split.1))
     if @leaf(width, copies) is some(left)
         and @leaf(@room() - width, total - copies) is some(right) {
       return (left, right)
@@ -197,11 +198,13 @@ fn check_leaves(drive: Drive, text: Str, left: Leaf, right: Leaf) {
 
 type Outcome = built | bad_drawing | no_fit | wide_meeting
 
-fn check_drive(drive: Drive, gap: Millimeters? = none) -> Outcome {
+fn check_drive(drive: Drive, target_gap: Millimeters? = none) -> Outcome {
   var refusal = ""
   opening = Opening { width: drive.opening(), height }
-  wanted = drive.wanted()
-  text = pair_sheet(plan_pair(sketch.read(drive.file(none)), opening, wanted, gap)) catch problem {
+  target_left = drive.target_left()
+  text = pair_sheet(
+    plan_pair(sketch.read(drive.file(none)), opening, target_left, target_gap)
+  ) catch problem {
     refusal = problem.message
     ""
   }
@@ -214,10 +217,10 @@ fn check_drive(drive: Drive, gap: Millimeters? = none) -> Outcome {
     }
   }
 
-  leaves = if wanted is some(size) {
-    drive.unequal_leaves(size, gap)
+  leaves = if target_left is some(size) {
+    drive.unequal_leaves(size, target_gap)
   } else {
-    drive.equal_leaves(gap)
+    drive.equal_leaves(target_gap)
   }
 
   (left, right) = leaves else {
@@ -226,7 +229,7 @@ fn check_drive(drive: Drive, gap: Millimeters? = none) -> Outcome {
   }
 
   meeting = drive.opening() - 2 * drive.hinge() - left.width - right.width
-  expect meeting == drive.latch() + if wanted is none { drive.room() % 2 } else { 0 }
+  expect meeting == drive.latch() + if target_left is none { drive.room() % 2 } else { 0 }
 
   parts = hung(left, meeting, right)
   widest = widest_across(parts, left.width)
@@ -280,7 +283,7 @@ test "any pair is the two single gates that the slow model finds" (drive: Drive)
 }
 
 test "a pair with any two stiles and any section of one bar is what the slow model finds" {
-  left = each(none, some(u8(90)))
+  left_share = each(none, some(u8(90)))
   var counts = [0, 0, 0, 0]
   for hinge_side in Design.all {
     for first in Design.all {
@@ -295,7 +298,7 @@ test "a pair with any two stiles and any section of one bar is what the slow mod
             latch_side,
             sizes: (6, 25, 40, 30, 10),
             width: 599,
-            left,
+            left_share,
           }))
         ] += 1
       }
