@@ -12,7 +12,7 @@ import ./listing {
 import ./meeting { is_gap_across, is_hinge_horn, is_last_at }
 import ./pair { Pair }
 import ./pieces { Piece, pieces_of }
-import ./plan { Opening, Plan, Repeats, plan_gate }
+import ./plan { Opening, Plan, CopyChoice, plan_gate }
 import ./sketch { Sketch }
 import ./soundness { are_stacked, comes_before, has_rail_in, junction_in }
 
@@ -120,12 +120,12 @@ pub spec fn makes_every_joint(plan: Plan, pieces: [Piece]) -> Bool {
 pub proof fn passing_bars_stay_whole(
   sketch: Sketch,
   opening: Opening,
-  repeats: Repeats,
+  choice: CopyChoice,
   row: Int,
   drawn_at: Int,
 ) {
   require sketch.at(row, drawn_at) is :mark(:passes)
-  claim if plan_gate(sketch, opening, repeats) returns plan and pieces_of(plan) returns pieces {
+  claim if plan_gate(sketch, opening, choice) returns plan and pieces_of(plan) returns pieces {
     (any column in plan.fit.gate.columns { column.drawn_at == drawn_at })
       and every index, column in plan.fit.gate.columns {
         if column.drawn_at == drawn_at { cross_whole(plan, pieces, row, index) }

@@ -137,10 +137,16 @@ pub fn cannot_close(place: Place, limit: Int) -> Problem {
   )
 }
 
-// Repeats the section as few times as keeps every gap within the shop's limit, or exactly `repeats`
-// times if that's given.
-pub fn fit(drawn: Gate, section: Section?, shop: Shop, opening: Millimeters, repeats: Int?) -> Fit {
-  require if repeats is some(given) { given >= 1 and section is not none }
+// Repeats the section as few times as keeps every gap within the shop's limit, or exactly
+// `exact_copies` times if that's given.
+pub fn fit(
+  drawn: Gate,
+  section: Section?,
+  shop: Shop,
+  opening: Millimeters,
+  exact_copies: Int?,
+) -> Fit {
+  require if exact_copies is some(given) { given >= 1 and section is not none }
   proved require is_sound(drawn) and if section is some(marked) { marked.suits(drawn) }
   claim if succeeds { is_sound(result.gate) }
   claim if succeeds {
@@ -148,7 +154,7 @@ pub fn fit(drawn: Gate, section: Section?, shop: Shop, opening: Millimeters, rep
       and every column in result.gate.columns { drawn.columns.has(column) }
   }
 
-  claim if succeeds and repeats is some(given) { result.copies == given }
+  claim if succeeds and exact_copies is some(given) { result.copies == given }
   claim if succeeds {
     fills_opening(result, shop, opening) and is_evenly_spaced(result, shop, opening)
   }
@@ -166,7 +172,7 @@ pub fn fit(drawn: Gate, section: Section?, shop: Shop, opening: Millimeters, rep
   }
 
   room = Span { start: shop.hinge, end: opening - shop.latch }
-  var copies = repeats else 1
+  var copies = exact_copies else 1
   loop {
     gate = if section is some(marked) { marked.repeat(drawn, copies) } else { drawn }
     widths = column_widths(gate, shop)
@@ -182,7 +188,7 @@ pub fn fit(drawn: Gate, section: Section?, shop: Shop, opening: Millimeters, rep
 
     place = gate.place(gap.level / 2, gap.left)
     bays = bays_in(gap, widths)
-    (some(marked), none) = (section, repeats) else fail place.problem(
+    (some(marked), none) = (section, exact_copies) else fail place.problem(
       "the gap to the right of this upright would be {widest(bays, whole, room)} mm, "
         + "and max-gap is {shop.max_gap}"
     )

@@ -69,7 +69,7 @@ test "a gap that repeating can't close is refused" {
     == "line 1, column 1: no number of repeats brings the gap to the right of this upright within 100 mm"
 }
 
-// Fits a drawing in thin metal, which takes the most repeats, to the widest opening.
+// Fits a drawing in thin metal, which takes the most copies, to the widest opening.
 fn widest_refusal(rows: [Str], max_gap: Int) -> Text {
   drawn = sketch_of(rows, shop_lines(tube: 2, bar: 1, max_gap: max_gap, hinge: 0, latch: 0))
   refusal(() => {
@@ -121,10 +121,10 @@ test "copies that nothing holds are refused" {
     == "line 3, column 9: this upright isn't joined to the rest of the gate"
 }
 
-test "a number of repeats that's given is used as it is, and judged" {
+test "a number of copies that's given is used as it is, and judged" {
   marked = sketch_of(two_bars)
   opening = Opening { width: 563, height: 1000 }
-  expect plan_gate(marked, opening, repeats: :exactly(5)).fit.spans.size == 8
-  expect refusal(() => { _ = plan_gate(marked, opening, repeats: :exactly(2)) })
+  expect plan_gate(marked, opening, :exactly(5)).fit.spans.size == 8
+  expect refusal(() => { _ = plan_gate(marked, opening, :exactly(2)) })
     == "line 1, column 1: the gap to the right of this upright would be 101 mm, and max-gap is 100"
 }

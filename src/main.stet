@@ -3,7 +3,7 @@ import cli
 import io
 import system
 import ./pair { plan_pair }
-import ./plan { Opening, plan_gate, repeats_for }
+import ./plan { Opening, plan_gate, choice_for }
 import ./report
 import ./shop { Millimeters }
 import ./sketch
@@ -39,7 +39,7 @@ fn sheet_for(drawing: Str, options: Options, target_gap: Millimeters?) -> Text {
     )
   }
 
-  report.sheet(plan_gate(sketch.read(drawing), opening, repeats_for(target_gap)))
+  report.sheet(plan_gate(sketch.read(drawing), opening, choice_for(target_gap)))
 }
 
 // Says whether a command that was refused would have printed a sheet if it had no --gap.

@@ -1,5 +1,6 @@
-// Chooses the repeats that bring a gate's average gap nearest to a railing's. One more repeat can
-// widen a gap, so those that keep the limit needn't be in one run, and every number is tried.
+// Chooses the number of copies that brings a gate's average gap nearest to a railing's. One more
+// copy can widen a gap, so those that keep the limit needn't be in one run, and every number is
+// tried.
 part proofs/matching
 
 import ./fitting { Bays }
@@ -27,8 +28,8 @@ pub spec fn matches_as_well(one: Tally, other: Tally, room: Int, target_gap: Int
   miss < other_miss or (miss == other_miss and one.count <= other.count)
 }
 
-// Sections are added to `fewest`, which fills `room` with an average gap that should be near
-// `target_gap`.
+// Copies of the section are added to `fewest`, which fills `room` with an average gap that should
+// be near `target_gap`.
 pub data Search { fewest: Bays, section: Bays, room: Int, target_gap: Millimeters }
 
 pub spec fn Search.tally(self, added: Int) -> Tally {
@@ -44,7 +45,7 @@ pub spec fn Search.prefers(self, one: Int, other: Int) -> Bool {
 
 fn Search.bays(self, added: Int) -> Bays { @fewest.plus(added, @section) }
 
-// Says that adding `more` sections brings the average nearer than adding `fewer`. Nothing is
+// Says that adding `more` copies brings the average nearer than adding `fewer`. Nothing is
 // rounded.
 fn Search.is_nearer(self, more: Int, fewer: Int) -> Bool {
   proved require 0 <= fewer < more and @fewest.count > 0 and @section.count > 0
@@ -56,9 +57,9 @@ fn Search.is_nearer(self, more: Int, fewer: Int) -> Bool {
     < (@room - other.metal - @target_gap * other.count).abs() * one.count
 }
 
-// Returns how many sections to add for the nearest average, and on a tie the fewer. It's a number
+// Returns how many copies to add for the nearest average, and on a tie the fewer. It's a number
 // that leaves a millimeter for each gap and that `will_do`, or none if there's no such number.
-pub fn Search.sections_to_add(self, will_do: fn(Int) -> Bool) -> Int? {
+pub fn Search.copies_to_add(self, will_do: fn(Int) -> Bool) -> Int? {
   require @fewest.count > 0 and @section.count > 0 and @section.metal >= 0
   claim if result is some(chosen) {
     chosen >= 0 and fits_in(@tally(chosen), @room) and will_do(chosen)
@@ -86,7 +87,8 @@ pub fn Search.sections_to_add(self, will_do: fn(Int) -> Bool) -> Int? {
   best
 }
 
-// Returns the nearest repeats for a leaf of this width, or none if no number keeps the limit.
+// Returns the nearest number of copies for a leaf of this width, or none if no number keeps the
+// limit.
 pub fn nearest_copies(
   drawn: Gate,
   section: Section,
@@ -111,7 +113,7 @@ pub fn nearest_copies(
     search.tally(copies - 1) == bays_with(drawn, section, shop, copies)
   }
 
-  1 + try search.sections_to_add(added => {
+  1 + try search.copies_to_add(added => {
     pattern.wide_gap(Leaf { width, copies: 1 + added }, shop.max_gap) is none
   })
 }

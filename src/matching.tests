@@ -1,7 +1,7 @@
 import ./plan { Opening, plan_gate }
 import ./samples { braced_bay, growing_gap, open_top, refusal, round_shop, sketch_of, two_bars }
 
-// Returns the repeats that a gate of this width gets.
+// Returns the copies that a gate of this width gets.
 fn copies_for(rows: [Str], max_gap: Int, width: Millimeters, target_gap: Millimeters) -> Int {
   drawn = sketch_of(rows, round_shop(max_gap))
   plan_gate(drawn, Opening { width, height: 1000 }, :nearest(target_gap)).fit.copies
@@ -12,7 +12,7 @@ fn refusal_for(rows: [Str], max_gap: Int, width: Millimeters, target_gap: Millim
 }
 
 test "the nearest average is taken, whether it's wider or narrower, and on a tie the fewer" {
-  // Two repeats give gaps of 110, three give 86 and four give 70.
+  // Two copies give gaps of 110, three give 86 and four give 70.
   expect [99, 98, 97, 86, 79, 78, 77].map(target_gap => copies_for(two_bars, 200, 510, target_gap))
     == [2, 2, 3, 3, 3, 3, 4]
 }
@@ -30,14 +30,14 @@ test "the section is used at least once, and each gap has a millimeter" {
   expect refusal_for(two_bars, 200, 62, 1) == "the gate needs an opening of at least 63 mm"
 }
 
-test "repeats that would break the limit are passed over" {
+test "a number of copies that would break the limit is passed over" {
   target_gap = each(99, 110, 1_000_000)
   expect copies_for(two_bars, 110, 510, target_gap) == 2
   expect copies_for(two_bars, 109, 510, target_gap) == 3
 }
 
 test "short bars count toward the average, and the limit holds above them" {
-  // Three repeats give 50, and 110 above a short bar. Four give 38 and 86.
+  // Three copies give 50, and 110 above a short bar. Four give 38 and 86.
   rows: List<Str> = [
     "*=T===T=*",
     "H |   | H",
@@ -49,7 +49,7 @@ test "short bars count toward the average, and the limit holds above them" {
   expect copies_for(rows, 109, 510, 50) == 4
 }
 
-test "one repeat can keep the limit where two don't" {
+test "one copy can keep the limit where two don't" {
   // The averages are 30, 22.7 and 17.7. The gap from one copy to the next takes four bays, so the
   // widest are 110, 121 and 101.
   rows: List<Str> = [
@@ -64,18 +64,18 @@ test "one repeat can keep the limit where two don't" {
   expect copies_for(rows, 120, 750, 23) == 3
 }
 
-test "a gap across the whole section can stop more repeats" {
-  // It's 190 with two repeats, and widens with each one after that.
+test "a gap across the whole section can stop more copies" {
+  // It's 190 with two copies, and widens with each one after that.
   expect copies_for(growing_gap, 190, 630, each(1, 1000)) == 2
 }
 
-test "if no repeats keep the limit, the gap is named" {
+test "if no number of copies keeps the limit, the gap is named" {
   expect refusal_for(open_top, 100, 1000, 50)
     == "line 1, column 1: no number of repeats brings the gap to the right of this upright within 100 mm"
 }
 
-test "the nearest repeats are refused if they leave a brace no room" {
-  // Eleven repeats give 26.5, and twelve give 23.9.
+test "the nearest number of copies is refused if it leaves a brace no room" {
+  // Eleven copies give 26.5, and twelve give 23.9.
   expect refusal_for(braced_bay, 100, 505, 26) == "accepted"
   expect refusal_for(braced_bay, 100, 505, 25).ends_with("has a panel of only 24 by 960 mm")
 }

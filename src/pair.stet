@@ -8,7 +8,7 @@ import ./heights { fit_heights }
 import ./matching { no_section_to_match }
 import ./meeting { check_meeting, keeps_limit_across }
 import ./pattern { Leaf, bays_with }
-import ./plan { Opening, Plan, Repeats, plan_gate, repeats_for }
+import ./plan { Opening, Plan, CopyChoice, plan_gate, choice_for }
 import ./problem { Problem }
 import ./section { Section, marked_section }
 import ./shop { Millimeters, Shop }
@@ -47,23 +47,28 @@ spec fn are_near(one: [Span], other: [Span]) -> Bool {
 }
 
 // Says that a leaf is the single gate that's planned for its width, and so keeps all of its rules.
-spec fn is_single_gate(sketch: Sketch, height: Millimeters, leaf: Plan, repeats: Repeats) -> Bool {
+spec fn is_single_gate(
+  sketch: Sketch,
+  height: Millimeters,
+  leaf: Plan,
+  choice: CopyChoice,
+) -> Bool {
   leaf.opening.height == height
-    and plan_gate(sketch, leaf.opening, repeats) returns single
+    and plan_gate(sketch, leaf.opening, choice) returns single
     and identical(single, leaf)
 }
 
-fn plan_leaf(sketch: Sketch, width: Int, height: Millimeters, repeats: Repeats) -> Plan {
+fn plan_leaf(sketch: Sketch, width: Int, height: Millimeters, choice: CopyChoice) -> Plan {
   claim if succeeds {
-    width_of(result) == width and is_single_gate(sketch, height, result, repeats)
+    width_of(result) == width and is_single_gate(sketch, height, result, choice)
   }
 
   opening = Opening { width: sketch.shop.hinge + width + sketch.shop.latch, height }
-  plan_gate(sketch, opening, repeats)
+  plan_gate(sketch, opening, choice)
 }
 
 // The leaves are equal, unless `target_left` says about how wide the left one should be. They have
-// the fewest repeats, unless there's a `target_gap` to match.
+// the fewest copies, unless there's a `target_gap` to match.
 pub fn plan_pair(
   sketch: Sketch,
   opening: Opening,
@@ -75,7 +80,7 @@ pub fn plan_pair(
   }
 
   claim if succeeds and target_left is none {
-    is_single_gate(sketch, opening.height, result.left, repeats_for(target_gap))
+    is_single_gate(sketch, opening.height, result.left, choice_for(target_gap))
       and identical(result.left, result.right)
       and 0 <= result.meeting - sketch.shop.latch <= 1
   }
@@ -110,7 +115,7 @@ pub fn plan_pair(
     proof unequal_leaves_match(drawn, marked, one, first, other, second)
     (first, Int(shop.latch), second)
   } else {
-    leaf = plan_leaf(sketch, room / 2, opening.height, repeats_for(target_gap))
+    leaf = plan_leaf(sketch, room / 2, opening.height, choice_for(target_gap))
     proof equal_leaves_match(leaf)
     (leaf, shop.latch + room % 2, leaf)
   }

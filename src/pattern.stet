@@ -1,4 +1,4 @@
-// Judges the gaps of a leaf with any number of repeats, without building it.
+// Judges the gaps of a leaf with any number of copies, without building it.
 import ./fitting { Bays, all_bays, bays_in, column_widths, metal_in, section_bays, widest }
 import ./gaps { gaps_of }
 import ./gate { Gate }
@@ -69,7 +69,7 @@ pub fn Pattern.new(drawn: Gate, section: Section, shop: Shop) -> Pattern {
 
 pub fn Pattern.bays(self, copies: Int) -> Bays { @drawn.plus(copies - 1, @section) }
 
-// Returns the place of a gap that a single gate of this width and these repeats is refused for.
+// Returns the place of a gap that a single gate of this width and these copies is refused for.
 pub fn Pattern.wide_gap(self, leaf: Leaf, limit: Int) -> Place? {
   (whole, room) = (@bays(leaf.copies), Span { start: 0, end: leaf.width })
   for shape, place in if leaf.copies == 1 { @gaps_of_one } else { @gaps_of_two } {

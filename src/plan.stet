@@ -1,6 +1,6 @@
 // A gate whose columns and rows all have their places.
 import ./braces { check_brace_ends, check_panels, has_clear_panels, has_weldable_braces }
-import ./breaks { has_no_open_break, has_whole_edges, repeats_open_no_break }
+import ./breaks { has_no_open_break, has_whole_edges, copies_open_no_break }
 import ./fidelity { has_all_that_is_drawn, has_drawn_columns }
 import ./fitting { Fit, fills_opening, is_evenly_spaced, keeps_limit }
 import ./gate { Brace, Reach }
@@ -34,16 +34,16 @@ pub type Plan {
   claim @heights.surround_scrolls(@fit.gate, @opening.height)
 
 // How many times the marked section is repeated.
-pub type Repeats =
+pub type CopyChoice =
   | fewest  // as few as keep the limit
   | exactly(Int)
   | nearest(Millimeters)  // of those that keep the limit, whichever has the nearest average gap
 
-pub fn repeats_for(target_gap: Millimeters?) -> Repeats {
+pub fn choice_for(target_gap: Millimeters?) -> CopyChoice {
   if target_gap is some(size) { :nearest(size) } else { :fewest }
 }
 
-pub fn plan_gate(sketch: Sketch, opening: Opening, repeats: Repeats = :fewest) -> Plan {
+pub fn plan_gate(sketch: Sketch, opening: Opening, choice: CopyChoice = :fewest) -> Plan {
   claim if succeeds {
     identical(result.shop, sketch.shop) and result.opening == opening
   }
@@ -59,10 +59,10 @@ pub fn plan_gate(sketch: Sketch, opening: Opening, repeats: Repeats = :fewest) -
     result.heights == fit_heights(sketch, trace_gate(sketch), opening.height)
   }
 
-  claim if succeeds and repeats is :exactly(given) { result.fit.copies == given }
+  claim if succeeds and choice is :exactly(given) { result.fit.copies == given }
 
-  // No other repeats that fit, and that are judged to keep the limit, match the gap better.
-  claim if succeeds and repeats is :nearest(target_gap) {
+  // No other number that fits, and that is judged to keep the limit, matches the gap better.
+  claim if succeeds and choice is :nearest(target_gap) {
     sketch.brackets is some(brackets) and {
       (drawn, shop) = (trace_gate(sketch), sketch.shop)
       (section, width) = (marked_section(drawn, brackets), opening.width - shop.hinge - shop.latch)
@@ -109,7 +109,7 @@ pub fn plan_gate(sketch: Sketch, opening: Opening, repeats: Repeats = :fewest) -
   drawn = trace_gate(sketch)
   section = if sketch.brackets is some(brackets) { marked_section(drawn, brackets) } else { none }
   shop = sketch.shop
-  copies: Int? = match repeats {
+  copies: Int? = match choice {
     :fewest => none
     :exactly(given) => given
     :nearest(target_gap) => {
@@ -129,7 +129,7 @@ pub fn plan_gate(sketch: Sketch, opening: Opening, repeats: Repeats = :fewest) -
   check_brace_ends(fit.gate)
   proof neighbors_are_enough(fit.spans)
   if section is some(marked) {
-    proof repeats_open_no_break(marked, drawn.columns, fit.copies, fit.gate.columns)
+    proof copies_open_no_break(marked, drawn.columns, fit.copies, fit.gate.columns)
   }
 
   plan = Plan { shop, opening, fit, heights }

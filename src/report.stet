@@ -154,16 +154,16 @@ fn bays_of(fit: Fit) -> List<Int> {
   List.filled_by(fit.spans.size - 1, at => fit.spans[at + 1].start - fit.spans[at].end)
 }
 
-fn repeats_text(fit: Fit) -> Text {
+fn copies_text(fit: Fit) -> Text {
   if fit.copies > 1 { ", with the marked section {fit.copies} times" } else { "" }
 }
 
 fn fit_section(plan: Plan) -> Text {
   (shop, fit) = (plan.shop, plan.fit)
-  (metal, bays, repeats) = (metal_of(fit), bays_of(fit), repeats_text(fit))
+  (metal, bays, times) = (metal_of(fit), bays_of(fit), copies_text(fit))
   parts = "hinge {shop.hinge} + uprights {metal} + gaps {bays.sum()} + latch {shop.latch}"
   """
-    Gate     {plan.column_span(bays.size).end} mm wide and {plan.opening.height} mm high{repeats}
+    Gate     {plan.column_span(bays.size).end} mm wide and {plan.opening.height} mm high{times}
     Opening  {plan.opening.width} = {parts}
     Gaps     {listed(bays)}
     Widest   {widest_text(widest_in(fit), shop.max_gap)}
@@ -180,8 +180,8 @@ fn pair_fit_section(pair: Pair) -> Text {
   spaces = widest_in(left) + widest_in(right) + gaps_across(left, pair.meeting, right)
   """
     Gate     a pair, {pair.opening.height} mm high
-    Left     {pair.left.column_span(left_bays.size).end} mm wide{repeats_text(left)}
-    Right    {pair.right.column_span(right_bays.size).end} mm wide and mirrored{repeats_text(right)}
+    Left     {pair.left.column_span(left_bays.size).end} mm wide{copies_text(left)}
+    Right    {pair.right.column_span(right_bays.size).end} mm wide and mirrored{copies_text(right)}
     Opening  {pair.opening.width} = {parts}
     Gaps     left, from its hinge: {listed(left_bays)}
     Gaps     right, from its hinge: {listed(right_bays)}

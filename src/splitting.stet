@@ -1,4 +1,4 @@
-// Chooses the widths and repeats of two unequal leaves, so that their gaps match. One more repeat
+// Chooses the widths and copies of two unequal leaves, so that their gaps match. One more copy
 // can move the split, and so widen a gap. So every total is tried, without building its leaves.
 import ./fitting { Bays, cannot_close }
 import ./gate { Gate }
@@ -138,7 +138,7 @@ pub fn split(
       search.tally(total - 2) == both_with(drawn, section, shop, total)
     }
 
-    nearest = search.sections_to_add(added => {
+    nearest = search.copies_to_add(added => {
       wide_gap_in(pattern, leaves_of(pattern, 2 + added, room, target_left), shop.max_gap) is none
     })
 

@@ -3,7 +3,7 @@ import ./plan { Opening }
 import ./problem { Problem }
 import ./samples { growing_gap, round_shop, sketch_of, two_bars }
 
-// Returns each leaf's width and repeats, when the two have to add up to `room`.
+// Returns each leaf's width and copies, when the two have to add up to `room`.
 fn leaves(
   rows: [Str],
   max_gap: Int,
@@ -20,7 +20,7 @@ test "half a millimeter of air goes to the left leaf" {
   expect leaves(two_bars, 100, 421, 1) == [(211, 1), (210, 1)]
 }
 
-test "each leaf has a repeat, however narrow or wide the left one is asked to be" {
+test "each leaf has a copy, however narrow or wide the left one is asked to be" {
   expect leaves(two_bars, 100, 1050, 1) == [(360, 1), (690, 4)]
   expect leaves(two_bars, 100, 1050, 1049) == [(690, 4), (360, 1)]
 }
@@ -38,7 +38,7 @@ test "the last total that the opening can hold is tried" {
   }
 }
 
-test "a leaf with one repeat has no gap from one copy to the next" {
+test "a leaf with one copy has no gap from one copy to the next" {
   // That gap would take four bays, and the others take three.
   rows: List<Str> = [
     "*=====T=====*",
@@ -51,7 +51,7 @@ test "a leaf with one repeat has no gap from one copy to the next" {
 }
 
 test "a gap across the whole section is judged with all of its copies" {
-  // It's 190 with two repeats in each leaf. With fewer, the gaps above the outer short bars are
+  // It's 190 with two copies in each leaf. With fewer, the gaps above the outer short bars are
   // wider.
   expect leaves(growing_gap, 190, 1260, 630) == [(630, 2), (630, 2)]
   expect leaves(growing_gap, 189, 1260, 630) fails Problem { .. }
@@ -68,7 +68,7 @@ test "a total that would break the limit is passed over" {
   expect leaves(two_bars, 79, 780, 300, each(80, 1_000_000)) == [(270, 1), (510, 4)]
 }
 
-test "each leaf has a repeat and each gap a millimeter, whatever gap is asked for" {
+test "each leaf has a copy and each gap a millimeter, whatever gap is asked for" {
   expect leaves(two_bars, 200, 780, 390, 1_000_000) == [(390, 1), (390, 1)]
   expect leaves(two_bars, 100, 148, 74, 1) == [(74, 2), (74, 2)]
   expect leaves(two_bars, 100, 147, 74, 1) == [(80, 2), (67, 1)]

@@ -31,7 +31,7 @@ expect_line 'Gate     1000000 mm wide and 1000000 mm high, with the marked secti
 expect_line 'Opening  1000000 = hinge 0 + uprights 400003 + gaps 599997 + latch 0'
 expect_line 'Widest   4 at any height, with a limit of 4'
 
-# The narrowest gaps take the most repeats, and the widest are held to the limit.
+# The narrowest gaps take the most copies, and the widest are held to the limit.
 "$PROGRAM" fine.gate --width 1000000 --height 1000000 --gap 1 > out
 expect_line 'Gate     1000000 mm wide and 1000000 mm high, with the marked section 249998 times'
 
@@ -72,7 +72,7 @@ for options in '--pair --left 500000' '--pair --left 500000 --gap 1' '--gap 1'; 
   expect_line 'ironbars: open.gate: line 8, column 1: no number of repeats brings the gap to the right of this upright within 4 mm'
 done
 
-# The most repeats leave these braces no room, so the gate is planned again without --gap.
+# The most copies leave these braces no room, so the gate is planned again without --gap.
 sed 's/^brace 1/brace 2/; s/^max-gap 4/max-gap 6/' fine.gate > braced.gate
 code=0
 "$PROGRAM" braced.gate --width 1000000 --height 1000000 --gap 1 2> out || code=$?

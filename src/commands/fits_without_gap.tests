@@ -81,6 +81,6 @@ test "any refusal says that it fits without --gap just if the same command does"
     }
   }
 
-  // The spears' meeting is only ever narrower with --gap, which can't take fewer repeats.
+  // The spears' meeting is only ever narrower with --gap, which can't take fewer copies.
   expect blamed.keys() == [:narrow_panel, :no_section, :loose_copies]
 }

@@ -4,7 +4,7 @@ import ../main { leaf_file, printed, run_on }
 import ../samples { dog_bars, drive, garden, light_shop, two_bars }
 import ./sheets { garden_sheet }
 
-test "the garden gate gets one more repeat to match a railing" with scenarios {
+test "the garden gate gets one more copy to match a railing" with scenarios {
   sheet = """
     Gate     960 mm wide and 1200 mm high, with the marked section 7 times
     Opening  1000 = hinge 30 + uprights 192 + gaps 768 + latch 10
@@ -78,7 +78,7 @@ test "a gap that's narrower than the railing's is taken if it's nearer" with sce
   expect run_on(garden, "--width 1000 --height 1200 --gap 80") == printed(sheet)
 }
 
-test "of two averages that are as near, the fewer repeats are taken" with scenarios {
+test "of two averages that are as near, the fewer copies are taken" with scenarios {
   sheet = """
     Gate     588 mm wide and 900 mm high, with the marked section 3 times
     Opening  619 = hinge 25 + uprights 108 + gaps 480 + latch 6

@@ -102,7 +102,7 @@ pub proof fn breaks_are_closed(sketch: Sketch, gate: Gate) {
 }
 
 // Each copy of a column has a copy of all that's drawn to its left, and of all that's to its right.
-pub proof fn repeats_open_no_break(
+pub proof fn copies_open_no_break(
   section: Section,
   drawn: [Column],
   copies: Int,

@@ -1,7 +1,7 @@
 // Draws a row of braced panels with one that's at fault, and marks each run of them as the section.
 // The refusal has to name the corner where that brace's top was drawn.
 import ../pair { plan_pair }
-import ../plan { Opening, plan_gate, repeats_for }
+import ../plan { Opening, plan_gate, choice_for }
 import ../samples { plan_of, refusal, shop_lines, sketch_of }
 import ../shop { Millimeters }
 import ../sketch { Sketch, Slope }
@@ -95,7 +95,7 @@ fn Order.refusal_of(self, drawn: Sketch) -> Text {
     if @is_pair {
       _ = plan_pair(drawn, opening, @target_left, @target_gap)
     } else {
-      _ = plan_gate(drawn, opening, repeats_for(@target_gap))
+      _ = plan_gate(drawn, opening, choice_for(@target_gap))
     }
   })
 }

@@ -88,23 +88,27 @@ fn Drive.file(self, copies: Int?) -> Text {
 
 data Leaf { width: Int, copies: Int, sheet: Text }
 
-// Returns none if a single gate of this width and these repeats is refused.
+// Returns none if a single gate of this width and these copies is refused.
 fn Drive.leaf(self, width: Int, copies: Int) -> Leaf? {
   opening = Opening { width: @hinge() + width + @latch(), height }
   text = sheet(plan_gate(sketch.read(@file(copies)), opening)) catch _ { return none }
   Leaf { width, copies, sheet: text }
 }
 
-// A number of repeats, with the sum and the count of the gaps that it gives.
-data Choice { repeats: Int, air: Int, gaps: Int }
+// A number of copies, with the sum and the count of the gaps that it gives.
+data Candidate { copies: Int, air: Int, gaps: Int }
 
-// Lists the choices that leave a millimeter for each gap, in the order to try them: from the fewest
-// repeats up, or from the average that's nearest to `target_gap`. The sort keeps the fewer first on
-// a tie.
-fn choices(least: Int, target_gap: Millimeters?, choice: fn(Int) -> Choice) -> List<Choice> {
-  var found = List<Choice>()
+// Lists the candidates that leave a millimeter for each gap, in the order to try them: from the
+// fewest copies up, or from the average that's nearest to `target_gap`. The sort keeps the fewer
+// first on a tie.
+fn candidates(
+  least: Int,
+  target_gap: Millimeters?,
+  candidate: fn(Int) -> Candidate,
+) -> List<Candidate> {
+  var found = List<Candidate>()
   loop {
-    next = choice(least + found.size)
+    next = candidate(least + found.size)
     if next.air < next.gaps { break }
     found.push(next)
   }
@@ -120,12 +124,12 @@ fn choices(least: Int, target_gap: Millimeters?, choice: fn(Int) -> Choice) -> L
 }
 
 fn Drive.best_leaf(self, width: Int, target_gap: Millimeters?) -> Leaf? {
-  for choice in choices(1, target_gap, repeats => Choice {
-    repeats,
-    air: width - @metal(repeats),
-    gaps: @gaps(repeats),
+  for candidate in candidates(1, target_gap, copies => Candidate {
+    copies,
+    air: width - @metal(copies),
+    gaps: @gaps(copies),
   }) {
-    if @leaf(width, choice.repeats) is some(leaf) { return leaf }
+    if @leaf(width, candidate.copies) is some(leaf) { return leaf }
   }
 
   none
@@ -137,14 +141,14 @@ fn Drive.equal_leaves(self, target_gap: Millimeters?) -> (Leaf, Leaf)? {
 }
 
 fn Drive.unequal_leaves(self, target_left: Int, target_gap: Millimeters?) -> (Leaf, Leaf)? {
-  totals = choices(2, target_gap, repeats => Choice {
-    repeats,
-    air: @room() - @metal(1) - @metal(repeats - 1),
-    gaps: @gaps(1) + @gaps(repeats - 1),
+  totals = candidates(2, target_gap, copies => Candidate {
+    copies,
+    air: @room() - @metal(1) - @metal(copies - 1),
+    gaps: @gaps(1) + @gaps(copies - 1),
   })
 
-  for choice in totals {
-    (total, air, gaps) = (choice.repeats, choice.air, choice.gaps)
+  for candidate in totals {
+    (total, air, gaps) = (candidate.copies, candidate.air, candidate.gaps)
     splits = List.filled_by(total - 1, at => {
       share = air * @gaps(at + 1)
       (at + 1, @metal(at + 1) + share / gaps + if 2 * (share % gaps) >= gaps { 1 } else { 0 })
@@ -180,8 +184,8 @@ fn check_leaves(drive: Drive, text: Str, left: Leaf, right: Leaf) {
     expect listed.size == single.size and Set.of(listed) == Set.of(single)
 
     mirrored = if side == "right" { " and mirrored" } else { "" }
-    repeats = if leaf.copies > 1 { ", with the marked section {leaf.copies} times" } else { "" }
-    expect line_of(text, title) == "{leaf.width} mm wide{mirrored}{repeats}"
+    times = if leaf.copies > 1 { ", with the marked section {leaf.copies} times" } else { "" }
+    expect line_of(text, title) == "{leaf.width} mm wide{mirrored}{times}"
     expect line_of(text, "Gaps     {side}, from its hinge:") == line_of(leaf.sheet, "Gaps")
     gaps.append(line_of(leaf.sheet, "Gaps").split_text(", ").filter_map(gap => gap.to_int()))
   }
@@ -329,7 +333,7 @@ test "a single gate that matches a railing is the one that the slow model finds"
 
   width = drive.opening() - drive.hinge() - drive.latch()
   leaf = drive.best_leaf(width, railing(size)) else panic("the model finds no gate")
-  repeats = if leaf.copies > 1 { ", with the marked section {leaf.copies} times" } else { "" }
-  expect text == leaf.sheet.replace("mm high\n", "mm high{repeats}\n")
+  times = if leaf.copies > 1 { ", with the marked section {leaf.copies} times" } else { "" }
+  expect text == leaf.sheet.replace("mm high\n", "mm high{times}\n")
   check_assembly(text, width, height, drive.max_gap())
 }

@@ -96,7 +96,7 @@ fn check_order(order: Order) -> Bool {
   false
 }
 
-test "any gate goes together, with the fewest repeats that would do" (order: Order) {
+test "any gate goes together, with the fewest copies that would do" (order: Order) {
   _ = check_order(order)
 }
 
