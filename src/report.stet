@@ -1,4 +1,5 @@
-// Writes the sheet that goes to the workshop.
+// Writes the sheet that goes to the workshop. It has the same blocks for a single gate as for a
+// pair.
 import unicode
 import ./batching { Batch, batches_in_leaf, batches_of, shared_batches }
 import ./fitting { Fit }
@@ -9,6 +10,29 @@ import ./pieces { Angle, Cut, End, HalfMillimeters, Kind, pieces_of }
 import ./plan { Plan }
 import ./shop { Shop }
 import ./welds { Welds, count_welds }
+
+// How the sheet introduces a leaf's own lines.
+table Side | before_gaps: Str          | before_places: Str {
+  single   | ""                        | "Places, from the gate's bottom left"
+  left     | "left, from its hinge: "  | "Places in the left leaf, from its bottom left"
+  right    | "right, from its hinge: " | "Places in the right leaf, from its bottom right"
+}
+
+// `batches` has only the pieces that are in this leaf.
+data ListedLeaf { side: Side, plan: read Plan, batches: [Batch] }
+
+// All that a sheet is written from, including the words that differ for a pair.
+data Contents {
+  shop: read Shop,
+  opening: Int,
+  size_lines: Text,
+  hinge_clearance: Text,
+  latch_clearance: Text,
+  holes_from: Str,
+  leaves: List<ListedLeaf>,
+  across_meeting: List<Space> = [],
+  batches: [Batch],
+}
 
 fn listed(numbers: [Int]) -> Text { numbers.map(number => "{number}").join(", ") }
 
@@ -70,9 +94,7 @@ fn widest_text(spaces: [Space], limit: Int) -> Text {
   text
 }
 
-fn metal_of(fit: Fit) -> Int { fit.spans.sum(span => span.size()) }
-
-fn bays_of(fit: Fit) -> List<Int> {
+fn gap_widths(fit: Fit) -> List<Int> {
   List.filled_by(fit.spans.size - 1, at => fit.spans[at + 1].start - fit.spans[at].end)
 }
 
@@ -80,39 +102,26 @@ fn copies_text(fit: Fit) -> Text {
   if fit.copies > 1 { ", with the marked section {fit.copies} times" } else { "" }
 }
 
-fn fit_section(plan: Plan) -> Text {
-  (shop, fit) = (plan.shop, plan.fit)
-  (metal, bays, times) = (metal_of(fit), bays_of(fit), copies_text(fit))
-  parts = "hinge {shop.hinge} + uprights {metal} + gaps {bays.sum()} + latch {shop.latch}"
-  """
-    Gate     {plan.column_span(bays.size).end} mm wide and {plan.opening.height} mm high{times}
-    Opening  {plan.opening.width} = {parts}
-    Gaps     {listed(bays)}
-    Widest   {widest_text(widest_in(fit), shop.max_gap)}
+fn width_text(plan: Plan) -> Text { "{plan.column_span(plan.fit.spans.size - 1).end} mm wide" }
 
-    """
+fn fit_block(contents: Contents) -> Text {
+  var metal = 0, air = 0, gap_lines = "", spaces = copy contents.across_meeting
+  for leaf in contents.leaves {
+    widths = gap_widths(leaf.plan.fit)
+    metal += leaf.plan.fit.spans.sum(span => span.size())
+    air += widths.sum()
+    gap_lines += "Gaps     {leaf.side.before_gaps}{listed(widths)}\n"
+    spaces.append(widest_in(leaf.plan.fit))
+  }
+
+  parts = "{contents.hinge_clearance} + uprights {metal} + gaps {air} + {contents.latch_clearance}"
+  contents.size_lines
+    + "Opening  {contents.opening} = {parts}\n"
+    + gap_lines
+    + "Widest   {widest_text(spaces, contents.shop.max_gap)}\n"
 }
 
-fn pair_fit_section(pair: Pair) -> Text {
-  (shop, left, right) = (pair.left.shop, pair.left.fit, pair.right.fit)
-  (left_bays, right_bays) = (bays_of(left), bays_of(right))
-  metal = metal_of(left) + metal_of(right)
-  air = left_bays.sum() + right_bays.sum()
-  parts = "hinges {2 * shop.hinge} + uprights {metal} + gaps {air} + meeting {pair.meeting}"
-  spaces = widest_in(left) + widest_in(right) + gaps_across(left, pair.meeting, right)
-  """
-    Gate     a pair, {pair.opening.height} mm high
-    Left     {pair.left.column_span(left_bays.size).end} mm wide{copies_text(left)}
-    Right    {pair.right.column_span(right_bays.size).end} mm wide and mirrored{copies_text(right)}
-    Opening  {pair.opening.width} = {parts}
-    Gaps     left, from its hinge: {listed(left_bays)}
-    Gaps     right, from its hinge: {listed(right_bays)}
-    Widest   {widest_text(spaces, shop.max_gap)}
-
-    """
-}
-
-fn cut_section(batches: [Batch], shop: Shop) -> Text {
+fn cut_block(batches: [Batch], shop: Shop) -> Text {
   var rows: List<List<Text>> = [["Mark", "Count", "Piece", "Stock", "Length", "Ends"]]
   for batch in batches {
     (piece, stock) = names(batch.cut.kind, shop)
@@ -129,7 +138,7 @@ fn cut_section(batches: [Batch], shop: Shop) -> Text {
   unicode.format_table(rows, [:left, :right, :left, :left, :right])
 }
 
-fn hole_section(batches: [Batch], shop: Shop, side: Str) -> Text? {
+fn hole_block(batches: [Batch], shop: Shop, first_end: Str) -> Text? {
   var rows = List<List<Text>>()
   for batch in batches {
     holes = batch.cut.holes
@@ -140,23 +149,25 @@ fn hole_section(batches: [Batch], shop: Shop, side: Str) -> Text? {
   }
 
   if rows.is_empty() { return none }
-  "Holes for {shop.bar} bar, to their centers from the {side} or bottom end\n"
+  "Holes for {shop.bar} bar, to their centers from the {first_end} or bottom end\n"
     + unicode.format_table(rows, [])
 }
 
-fn place_section(heading: Str, batches: [Batch]) -> Text {
+fn place_block(leaf: ListedLeaf) -> Text {
   var rows = List<List<Text>>()
-  for batch in batches {
+  for batch in leaf.batches {
     note = if batch.cut.kind is :scroll(_, _) { " (the height is to its middle)" } else { "" }
     for up, level in batch.pieces.group_by(piece => piece.up) {
       rows.push([batch.mark, "{up} up", "{listed(level.map(piece => piece.across))} across{note}"])
     }
   }
 
-  "{heading} to each piece's\n" + unicode.format_table(rows, [:left, :right])
+  "{leaf.side.before_places} to each piece's\n" + unicode.format_table(rows, [:left, :right])
 }
 
-fn weld_section(welds: Welds) -> Text {
+fn weld_block(leaves: [ListedLeaf]) -> Text {
+  var welds = Welds {}
+  for leaf in leaves { welds = welds.plus(count_welds(leaf.plan)) }
   kinds = [
     (welds.mitres, "mitres"),
     (welds.butts, "butt joints"),
@@ -170,30 +181,54 @@ fn weld_section(welds: Welds) -> Text {
   "Welds    {welds.total()} = {parts.join(" + ")}\n"
 }
 
+fn sheet_of(contents: Contents) -> Text {
+  (batches, shop) = (contents.batches, contents.shop)
+  var blocks: List<Text> = [fit_block(contents), cut_block(batches, shop)]
+  if hole_block(batches, shop, contents.holes_from) is some(holes) { blocks.push(holes) }
+  blocks.append(contents.leaves.map(leaf => place_block(leaf)))
+  blocks.push(weld_block(contents.leaves))
+  blocks.join("\n")
+}
+
 pub fn sheet(plan: Plan) -> Text {
   batches = batches_of(pieces_of(plan))
-  var sections: List<Text> = [fit_section(plan), cut_section(batches, plan.shop)]
-  if hole_section(batches, plan.shop, "left") is some(holes) { sections.push(holes) }
-  sections.push(place_section("Places, from the gate's bottom left", batches))
-  sections.push(weld_section(count_welds(plan)))
-  sections.join("\n")
+  size = "{width_text(plan)} and {plan.opening.height} mm high"
+  sheet_of(Contents {
+    shop: plan.shop,
+    opening: plan.opening.width,
+    size_lines: "Gate     {size}{copies_text(plan.fit)}\n",
+    hinge_clearance: "hinge {plan.shop.hinge}",
+    latch_clearance: "latch {plan.shop.latch}",
+    holes_from: "left",
+    leaves: [ListedLeaf { side: :single, plan, batches }],
+    batches,
+  })
 }
 
 pub fn pair_sheet(pair: Pair) -> Text {
   (left, right) = (pieces_of(pair.left), pieces_of(pair.right).map(piece => piece.mirrored()))
-  (batches, shop) = (shared_batches(left, right), pair.left.shop)
-  var sections: List<Text> = [pair_fit_section(pair), cut_section(batches, shop)]
-  if hole_section(batches, shop, "hinge") is some(holes) { sections.push(holes) }
-  sections.append([
-    place_section("Places in the left leaf, from its bottom left", batches_in_leaf(batches, left)),
-    place_section(
-      "Places in the right leaf, from its bottom right",
-      batches_in_leaf(batches, right),
-    ),
-    weld_section(count_welds(pair.left).plus(count_welds(pair.right))),
-  ])
+  batches = shared_batches(left, right)
+  (in_left, in_right) = (batches_in_leaf(batches, left), batches_in_leaf(batches, right))
+  size_lines = """
+    Gate     a pair, {pair.opening.height} mm high
+    Left     {width_text(pair.left)}{copies_text(pair.left.fit)}
+    Right    {width_text(pair.right)} and mirrored{copies_text(pair.right.fit)}
 
-  sections.join("\n")
+    """
+  sheet_of(Contents {
+    shop: pair.left.shop,
+    opening: pair.opening.width,
+    size_lines,
+    hinge_clearance: "hinges {2 * pair.left.shop.hinge}",
+    latch_clearance: "meeting {pair.meeting}",
+    holes_from: "hinge",
+    leaves: [
+      ListedLeaf { side: :left, plan: pair.left, batches: in_left },
+      ListedLeaf { side: :right, plan: pair.right, batches: in_right },
+    ],
+    across_meeting: gaps_across(pair.left.fit, pair.meeting, pair.right.fit),
+    batches,
+  })
 }
 
 expect halves_text(295) == "147.5"
