@@ -67,6 +67,12 @@ pub fn section_bays(section: Section, widths: [Int]) -> Bays {
   Bays { count: section.last - section.first, metal: widths[section.first..section.last].sum() }
 }
 
+// Says that a gap lies across the whole section, and so takes in each new copy. The copies are
+// alike, so a gap that lies across the first lies across them all.
+pub fn grows_with(gap: Gap, section: Section) -> Bool {
+  gap.left < section.first and section.last < gap.right
+}
+
 // The most that a gap can measure when all of the gate's bays share `room` evenly, wherever the odd
 // millimeters fall.
 pub fn widest(gap: Bays, whole: Bays, room: Span) -> Int {
@@ -193,15 +199,10 @@ pub fn fit(
         + "and max-gap is {shop.max_gap}"
     )
 
-    // A gap that lies across the whole section takes in each new copy, so it never gets narrower.
-    is_across = gap.left < marked.first and marked.last < gap.right
-    needed = if is_across {
-      none
-    } else {
-      copies_to_close(bays, whole, section_bays(marked, widths), room, shop.max_gap)
-    }
+    if grows_with(gap, marked) { fail cannot_close(place, shop.max_gap) }
+    added = copies_to_close(bays, whole, section_bays(marked, widths), room, shop.max_gap)
+      else fail cannot_close(place, shop.max_gap)
 
-    added = needed else fail cannot_close(place, shop.max_gap)
     copies += added
   }
 }

@@ -1,5 +1,7 @@
 // Judges the gaps of a leaf with any number of copies, without building it.
-import ./fitting { Bays, all_bays, bays_in, column_widths, metal_in, section_bays, widest }
+import ./fitting {
+  Bays, all_bays, bays_in, column_widths, grows_with, metal_in, section_bays, widest,
+}
 import ./gaps { gaps_of }
 import ./gate { Gate }
 import ./problem { Place }
@@ -23,7 +25,7 @@ pub spec fn bays_with(drawn: Gate, section: Section, shop: Shop, copies: Int) ->
   }
 }
 
-// A gap across the whole section takes in each new copy. Any other keeps its bays.
+// A gap that doesn't grow with the section has the same bays however many copies there are.
 data GapShape { bays: Bays, grows: Bool }
 
 // What it takes to judge a leaf with any number of copies. A second copy adds the gaps that go from
@@ -41,14 +43,9 @@ fn gap_shapes(drawn: Gate, section: Section, copies: Int, shop: Shop) -> Map<Gap
 
   gate = section.repeat(drawn, copies)
   widths = column_widths(gate, shop)
-  end = section.first + copies * (section.last - section.first)
   var shapes = Map<GapShape, Place>()
   for gap in gaps_of(gate) {
-    shape = GapShape {
-      bays: bays_in(gap, widths),
-      grows: gap.left < section.first and end < gap.right,
-    }
-
+    shape = GapShape { bays: bays_in(gap, widths), grows: grows_with(gap, section) }
     _ = shapes.get_or_insert(shape, gate.place(gap.level / 2, gap.left))
   }
 
