@@ -1,11 +1,12 @@
-// Recovers the diagonal braces. A brace goes from one corner of a panel to the opposite one. It
-// lies against the thin bars that it crosses, a \ behind them and a / in front, so the two never
-// meet.
+// Recovers the diagonal braces, and checks that each suits its panel once the gate is fitted. A
+// brace goes from one corner of a panel to the opposite one. It lies against the thin bars that it
+// crosses, a \ behind them and a / in front, so the two never meet.
 import ./fidelity {
   has_brace_at, has_drawn_braces, has_drawn_columns, is_on, is_top_corner, shows_slope,
 }
 import ./gate { Brace, Column, Gate, Rail, Reach, are_in_order, column_number }
 import ./junction { junction_at }
+import ./plan { Plan }
 import ./sketch { Cell, Sketch, Slope }
 import ./soundness { has_rail_in, is_sound }
 
@@ -331,6 +332,18 @@ pub fn check_brace_ends(gate: Gate) {
         and is_tube_corner(gate, right_row, brace.reach.to)) {
       fail gate.brace_place(brace)
         .problem("the brace from this corner lies on thin bars, so it needs tube at each end")
+    }
+  }
+}
+
+// Fails if a panel is narrower or lower than its brace is wide.
+pub fn check_panel_sizes(plan: Plan) {
+  for brace in plan.fit.gate.braces {
+    panel = plan.panel(brace)
+    (width, height) = (panel.across.size(), panel.up.size())
+    if min(width, height) < brace.size {
+      fail plan.fit.gate.brace_place(brace)
+        .problem("the brace from this corner has a panel of only {width} by {height} mm")
     }
   }
 }

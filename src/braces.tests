@@ -7,6 +7,10 @@ fn reaches(rows: [Str], width: Int) -> List<(Int, Int)> {
 
 fn panel_refusal(rows: [Str]) -> Text { refusal(() => check_panels(gate_of(rows))) }
 
+fn size_refusal(width: Int, height: Int) -> Text {
+  refusal(() => { _ = plan_of(["*=*", "H/H", "*=*"], width, height) })
+}
+
 test "a brace is followed behind bars and across another brace" {
   rows: List<Str> = [
     `*=T===T=*`,
@@ -119,6 +123,13 @@ test "a gate is only planned if its panels are clear" {
   rows: List<Str> = [`*=T=T=*`, `H\|\| H`, `H | | H`, `H |\|\H`, `*=T=T=*`]
   expect refusal(() => { _ = reaches(rows, 448) }) == panel_refusal(rows)
   expect panel_refusal(rows) != "accepted"
+}
+
+test "a panel that's narrower or lower than its brace is wide is refused" {
+  too_small = "line 1, column 3: the brace from this corner has a panel of only"
+  expect size_refusal(144, 160) == "{too_small} 24 by 80 mm"
+  expect size_refusal(180, 104) == "{too_small} 60 by 24 mm"
+  expect size_refusal(145, 105) == "accepted"
 }
 
 test "a finial in a brace's panel doesn't call for tube at its ends" {

@@ -2,10 +2,6 @@ import ./samples { plan_of, wicket }
 
 fn lengths(pieces: [Piece]) -> List<Int> { pieces.map(piece => piece.cut.length) }
 
-fn panel_refusal(width: Int, height: Int) -> Text {
-  samples.refusal(() => { _ = plan_of(["*=*", "H/H", "*=*"], width, height) })
-}
-
 test "a piece loses the thickness of what it stops against, and none at a mitre or a hole" {
   pieces = pieces_of(plan_of(wicket, 448, 1000))
 
@@ -78,13 +74,6 @@ test "a brace is the diagonal of its panel, with a point at each end" {
 
   // This one's diagonal is 100.8.
   expect pieces_of(plan_of(["*=*", "H/H", "*=*"], 180, 161)).last()?.cut.length == 100
-}
-
-test "a panel that's narrower or lower than its brace is wide is refused" {
-  too_small = "line 1, column 3: the brace from this corner has a panel of only"
-  expect panel_refusal(144, 160) == "{too_small} 24 by 80 mm"
-  expect panel_refusal(180, 104) == "{too_small} 60 by 24 mm"
-  expect panel_refusal(145, 105) == "accepted"
 }
 
 test "in a mirrored leaf only the braces change, and each stays on its face" {

@@ -1,5 +1,7 @@
 // A gate whose columns and rows all have their places.
-import ./braces { check_brace_ends, check_panels, has_clear_panels, has_weldable_braces }
+import ./braces {
+  check_brace_ends, check_panel_sizes, check_panels, has_clear_panels, has_weldable_braces,
+}
 import ./breaks { has_no_open_break, has_whole_edges, copies_open_no_break }
 import ./fidelity { has_all_that_is_drawn, has_drawn_columns }
 import ./fitting { Fit, fills_opening, is_evenly_spaced, keeps_limit }
@@ -133,15 +135,7 @@ pub fn plan_gate(sketch: Sketch, opening: Opening, choice: CopyChoice = :fewest)
   }
 
   plan = Plan { shop, opening, fit, heights }
-  for brace in plan.fit.gate.braces {
-    panel = plan.panel(brace)
-    if min(panel.across.size(), panel.up.size()) < brace.size {
-      fail plan.fit.gate.brace_place(brace).problem(
-        "the brace from this corner has a panel of only {panel.across.size()} by {panel.up.size()} mm"
-      )
-    }
-  }
-
+  check_panel_sizes(plan)
   plan
 }
 
