@@ -6,6 +6,7 @@ import ./fidelity {
 }
 import ./gate { Brace, Column, Gate, Rail, Reach, are_in_order, column_number }
 import ./junction { junction_at }
+import ./listing { column_bounds, row_bounds }
 import ./plan { Plan }
 import ./sketch { Cell, Sketch, Slope }
 import ./soundness { has_rail_in, is_sound }
@@ -336,8 +337,18 @@ pub fn check_brace_ends(gate: Gate) {
   }
 }
 
-// Fails if a panel is narrower or lower than its brace is wide.
+// Says that no brace has a panel that's narrower or lower than it is wide.
+pub spec fn has_roomy_panels(plan: Plan) -> Bool {
+  every brace in plan.fit.gate.braces {
+    column_bounds(plan, brace.reach.to).low - column_bounds(plan, brace.reach.from).high
+        >= brace.size
+      and row_bounds(plan, brace.top).low - row_bounds(plan, brace.bottom).high >= brace.size
+  }
+}
+
 pub fn check_panel_sizes(plan: Plan) {
+  claim if succeeds { has_roomy_panels(plan) }
+
   for brace in plan.fit.gate.braces {
     panel = plan.panel(brace)
     (width, height) = (panel.across.size(), panel.up.size())

@@ -2,6 +2,7 @@
 // once each piece is cut to its length and laid at its place, however those were worked out.
 part proofs/fit_up
 
+import ./fitting { CopyChoice }
 import ./gaps { has_metal, is_gap }
 import ./gate { Column, Rail, Upright }
 import ./junction { Junction }
@@ -12,7 +13,7 @@ import ./listing {
 import ./meeting { is_gap_across, is_hinge_horn, is_last_at }
 import ./pair { Pair }
 import ./pieces { Piece, pieces_of }
-import ./plan { Opening, Plan, CopyChoice, plan_gate }
+import ./plan { Opening, Plan, plan_gate }
 import ./sketch { Sketch }
 import ./soundness { are_stacked, comes_before, has_rail_in, junction_in }
 

@@ -1,11 +1,23 @@
 // Fits a gate to the width of its opening.
 import ./gaps { Gap, gaps_of, is_gap }
 import ./gate { Column, Gate }
+import ./matching { is_nearest, nearest_copies }
+import ./pattern { Leaf }
 import ./problem { Place, Problem }
 import ./section { Section }
 import ./shop { Millimeters, Shop }
 import ./soundness { is_sound }
 import ./spacing { Span, gap_after, is_near_share, spread }
+
+// How the number of copies of the marked section is chosen.
+pub type CopyChoice =
+  | fewest  // as few as keep the limit
+  | exactly(Int)
+  | nearest(Millimeters)  // of those that keep the limit, whichever has the nearest average gap
+
+pub fn choice_for(target_gap: Millimeters?) -> CopyChoice {
+  if target_gap is some(size) { :nearest(size) } else { :fewest }
+}
 
 // `spans` says where each of the gate's columns is, measured from the hinge post.
 pub data Fit { gate: Gate, spans: List<Span>, copies: Int }
@@ -143,16 +155,17 @@ pub fn cannot_close(place: Place, limit: Int) -> Problem {
   )
 }
 
-// Repeats the section as few times as keeps every gap within the shop's limit, or exactly
-// `exact_copies` times if that's given.
+// Repeats the section as often as `choice` says, and spaces the columns evenly. Fails unless every
+// gap is within the shop's limit.
 pub fn fit(
   drawn: Gate,
   section: Section?,
   shop: Shop,
   opening: Millimeters,
-  exact_copies: Int?,
+  choice: CopyChoice,
 ) -> Fit {
-  require if exact_copies is some(given) { given >= 1 and section is not none }
+  require choice is :fewest or section is not none
+  require if choice is :exactly(given) { given >= 1 }
   proved require is_sound(drawn) and if section is some(marked) { marked.suits(drawn) }
   claim if succeeds { is_sound(result.gate) }
   claim if succeeds {
@@ -160,7 +173,17 @@ pub fn fit(
       and every column in result.gate.columns { drawn.columns.has(column) }
   }
 
-  claim if succeeds and exact_copies is some(given) { result.copies == given }
+  claim if succeeds and choice is :exactly(given) { result.copies == given }
+  claim if succeeds and choice is :nearest(target_gap) and section is some(marked) {
+    is_nearest(
+      drawn,
+      marked,
+      shop,
+      Leaf { width: opening - shop.hinge - shop.latch, copies: result.copies },
+      target_gap,
+    )
+  }
+
   claim if succeeds {
     fills_opening(result, shop, opening) and is_evenly_spaced(result, shop, opening)
   }
@@ -178,7 +201,17 @@ pub fn fit(
   }
 
   room = Span { start: shop.hinge, end: opening - shop.latch }
-  var copies = exact_copies else 1
+  settled: Int? = match choice {
+    :fewest => none
+    :exactly(given) => given
+    // If no number keeps the limit then this is none, and the loop says what's in the way.
+    :nearest(target_gap) => {
+      marked = section else panic("matching a gap needs a section")
+      nearest_copies(drawn, marked, shop, room.size(), target_gap)
+    }
+  }
+
+  var copies = settled else 1
   loop {
     gate = if section is some(marked) { marked.repeat(drawn, copies) } else { drawn }
     widths = column_widths(gate, shop)
@@ -194,7 +227,7 @@ pub fn fit(
 
     place = gate.place(gap.level / 2, gap.left)
     bays = bays_in(gap, widths)
-    (some(marked), none) = (section, exact_copies) else fail place.problem(
+    (some(marked), none) = (section, settled) else fail place.problem(
       "the gap to the right of this upright would be {widest(bays, whole, room)} mm, "
         + "and max-gap is {shop.max_gap}"
     )

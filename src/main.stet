@@ -2,8 +2,9 @@
 import cli
 import io
 import system
+import ./fitting { CopyChoice, choice_for }
 import ./pair { plan_pair }
-import ./plan { Opening, plan_gate, choice_for }
+import ./plan { Opening, plan_gate }
 import ./report
 import ./shop { Millimeters }
 import ./sketch
@@ -26,26 +27,24 @@ Options is cli.Cli {
   target_gap as "--gap MM"
 }
 
-// The gap is passed apart from the other options, so that a command can be tried without it.
-fn sheet_for(drawing: Str, options: Options, target_gap: Millimeters?) -> Text {
+// The choice is passed apart from the options, so that a command can be tried without its --gap.
+fn sheet_for(drawing: Str, options: Options, choice: CopyChoice) -> Text {
   claim if succeeds {
     if options.pair { plan_pair returned _ } else { plan_gate returned _ }
   }
 
   opening = Opening { width: options.width, height: options.height }
   if options.pair {
-    return report.pair_sheet(
-      plan_pair(sketch.read(drawing), opening, options.target_left, target_gap)
-    )
+    return report.pair_sheet(plan_pair(sketch.read(drawing), opening, options.target_left, choice))
   }
 
-  report.sheet(plan_gate(sketch.read(drawing), opening, choice_for(target_gap)))
+  report.sheet(plan_gate(sketch.read(drawing), opening, choice))
 }
 
 // Says whether a command that was refused would have printed a sheet if it had no --gap.
 fn fits_without_gap(drawing: Str, options: Options) -> Bool {
   if options.target_gap is none { return false }
-  _ = sheet_for(drawing, options, none) catch _ { return false }
+  _ = sheet_for(drawing, options, :fewest) catch _ { return false }
   true
 }
 
@@ -65,7 +64,7 @@ fn main() -> u8 {
   }
 
   text = io.read_text(options.file.path()) catch e { return io.report(2, "ironbars: {e}") }
-  sheet = sheet_for(text, options, options.target_gap) catch problem {
+  sheet = sheet_for(text, options, choice_for(options.target_gap)) catch problem {
     var message = "{options.file.text()}: {problem.describe()}"
     if fits_without_gap(text, options) { message += "; it fits without --gap" }
     return io.report(1, "ironbars: {system.unquoted_line(message)}")

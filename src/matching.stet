@@ -28,6 +28,28 @@ pub spec fn matches_as_well(one: Tally, other: Tally, room: Int, target_gap: Int
   miss < other_miss or (miss == other_miss and one.count <= other.count)
 }
 
+// Says that no other number of copies that fits this leaf, and that is judged to keep the limit,
+// matches the gap better.
+pub spec fn is_nearest(
+  drawn: Gate,
+  section: Section,
+  shop: Shop,
+  leaf: Leaf,
+  target_gap: Int,
+) -> Bool {
+  require is_sound(drawn) and section.suits(drawn)
+
+  (chosen, width) = (bays_with(drawn, section, shop, leaf.copies), leaf.width)
+  every copies: Int {
+    other = bays_with(drawn, section, shop, copies)
+    if copies >= 1
+        and fits_in(other, width)
+        and Pattern(drawn, section, shop).wide_gap(Leaf { width, copies }, shop.max_gap) is none {
+      matches_as_well(chosen, other, width, target_gap)
+    }
+  }
+}
+
 // Copies of the section are added to `fewest`, which fills `room` with an average gap that should
 // be near `target_gap`.
 pub data Search { fewest: Bays, section: Bays, room: Int, target_gap: Millimeters }

@@ -2,13 +2,13 @@
 // one is only mirrored as its pieces are listed.
 part proofs/pair
 
-import ./fitting { all_bays, column_widths, metal_in }
+import ./fitting { CopyChoice, all_bays, column_widths, metal_in }
 import ./gate { Column, Gate }
 import ./heights { fit_heights }
 import ./matching { no_section_to_match }
 import ./meeting { check_meeting, keeps_limit_across }
 import ./pattern { Leaf, bays_with }
-import ./plan { Opening, Plan, CopyChoice, plan_gate, choice_for }
+import ./plan { Opening, Plan, plan_gate }
 import ./problem { Problem }
 import ./section { Section, marked_section }
 import ./shop { Millimeters, Shop }
@@ -67,20 +67,21 @@ fn plan_leaf(sketch: Sketch, width: Int, height: Millimeters, choice: CopyChoice
   plan_gate(sketch, opening, choice)
 }
 
-// The leaves are equal, unless `target_left` says about how wide the left one should be. They have
-// the fewest copies, unless there's a `target_gap` to match.
+// The leaves are equal, unless `target_left` says about how wide the left one should be. Then
+// `choice` is for their total of copies.
 pub fn plan_pair(
   sketch: Sketch,
   opening: Opening,
   target_left: Millimeters?,
-  target_gap: Millimeters? = none,
+  choice: CopyChoice = :fewest,
 ) -> Pair {
+  require target_left is none or choice is not :exactly(_)
   claim if succeeds {
     result.opening == opening and result.left.shop == sketch.shop
   }
 
   claim if succeeds and target_left is none {
-    is_single_gate(sketch, opening.height, result.left, choice_for(target_gap))
+    is_single_gate(sketch, opening.height, result.left, choice)
       and identical(result.left, result.right)
       and 0 <= result.meeting - sketch.shop.latch <= 1
   }
@@ -99,7 +100,7 @@ pub fn plan_pair(
     fail Problem { message: "unequal leaves need a marked section to repeat" }
   }
 
-  if target_gap is not none and section is none { fail no_section_to_match() }
+  if choice is :nearest(_) and section is none { fail no_section_to_match() }
   _ = fit_heights(sketch, drawn, opening.height)
   clearances = 2 * shop.hinge + shop.latch
   least = clearances + 2 * all_bays(column_widths(drawn, shop)).least_width()
@@ -109,13 +110,13 @@ pub fn plan_pair(
 
   room = opening.width - clearances
   (left, meeting, right) = if target_left is some(size) and section is some(marked) {
-    (one, other) = split(drawn, marked, shop, room, size, target_gap)
+    (one, other) = split(drawn, marked, shop, room, size, choice)
     first = plan_leaf(sketch, one.width, opening.height, :exactly(one.copies))
     second = plan_leaf(sketch, other.width, opening.height, :exactly(other.copies))
     proof unequal_leaves_match(drawn, marked, one, first, other, second)
     (first, Int(shop.latch), second)
   } else {
-    leaf = plan_leaf(sketch, room / 2, opening.height, choice_for(target_gap))
+    leaf = plan_leaf(sketch, room / 2, opening.height, choice)
     proof equal_leaves_match(leaf)
     (leaf, shop.latch + room % 2, leaf)
   }
@@ -127,7 +128,7 @@ pub fn plan_pair(
 // Matching a gap doesn't change the width of equal leaves, their meeting or their rows.
 pub proof fn gap_keeps_leaves(sketch: Sketch, opening: Opening, target_gap: Millimeters) {
   claim if plan_pair(sketch, opening, none) returns usual
-      and plan_pair(sketch, opening, none, target_gap) returns matched {
+      and plan_pair(sketch, opening, none, :nearest(target_gap)) returns matched {
     width_of(matched.left) == width_of(usual.left)
       and width_of(matched.right) == width_of(usual.right)
       and matched.meeting == usual.meeting

@@ -28,7 +28,7 @@ test "what refuses a leaf is named before the meeting" {
 
 test "equal leaves match a gap as a single gate does, and keep their width" {
   (target_gap, copies) = each((82, 7), (80, 8), (110, 6))
-  pair = pair_of(two_bars, 1991, target_gap: target_gap)
+  pair = pair_of(two_bars, 1991, choice: :nearest(target_gap))
   expect [pair.left, pair.right].all(
     leaf => leaf.fit.copies == copies and leaf.opening.width == 1000
   )
@@ -37,6 +37,6 @@ test "equal leaves match a gap as a single gate does, and keep their width" {
 
 test "a pair needs a section to match a gap" {
   width = each(800, 1)  // It's named before an opening that's too narrow.
-  expect refusal(() => { _ = pair_of(no_section, width, target_gap: 80) })
+  expect refusal(() => { _ = pair_of(no_section, width, choice: :nearest(80)) })
     == "matching a gap needs a marked section to repeat"
 }

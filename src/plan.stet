@@ -1,15 +1,15 @@
 // A gate whose columns and rows all have their places.
 import ./braces {
-  check_brace_ends, check_panel_sizes, check_panels, has_clear_panels, has_weldable_braces,
+  check_brace_ends, check_panel_sizes, check_panels, has_clear_panels, has_roomy_panels,
+  has_weldable_braces,
 }
 import ./breaks { has_no_open_break, has_whole_edges, copies_open_no_break }
 import ./fidelity { has_all_that_is_drawn, has_drawn_columns }
-import ./fitting { Fit, fills_opening, is_evenly_spaced, keeps_limit }
+import ./fitting { CopyChoice, Fit, fills_opening, is_evenly_spaced, keeps_limit }
 import ./gate { Brace, Reach }
 import ./heights { Heights, fit_heights }
-import ./listing { column_bounds, row_bounds }
-import ./matching { fits_in, matches_as_well, nearest_copies, no_section_to_match }
-import ./pattern { Leaf, Pattern, bays_with }
+import ./matching { is_nearest, no_section_to_match }
+import ./pattern { Leaf }
 import ./section { marked_section }
 import ./shop { Millimeters, Shop }
 import ./sketch { Sketch }
@@ -35,16 +35,6 @@ pub type Plan {
   claim @heights.suit(@fit.gate, @shop) and @heights.fill(@opening.height)
   claim @heights.surround_scrolls(@fit.gate, @opening.height)
 
-// How many times the marked section is repeated.
-pub type CopyChoice =
-  | fewest  // as few as keep the limit
-  | exactly(Int)
-  | nearest(Millimeters)  // of those that keep the limit, whichever has the nearest average gap
-
-pub fn choice_for(target_gap: Millimeters?) -> CopyChoice {
-  if target_gap is some(size) { :nearest(size) } else { :fewest }
-}
-
 pub fn plan_gate(sketch: Sketch, opening: Opening, choice: CopyChoice = :fewest) -> Plan {
   claim if succeeds {
     identical(result.shop, sketch.shop) and result.opening == opening
@@ -63,37 +53,15 @@ pub fn plan_gate(sketch: Sketch, opening: Opening, choice: CopyChoice = :fewest)
 
   claim if succeeds and choice is :exactly(given) { result.fit.copies == given }
 
-  // No other number that fits, and that is judged to keep the limit, matches the gap better.
   claim if succeeds and choice is :nearest(target_gap) {
     sketch.brackets is some(brackets) and {
       (drawn, shop) = (trace_gate(sketch), sketch.shop)
-      (section, width) = (marked_section(drawn, brackets), opening.width - shop.hinge - shop.latch)
-      every copies: Int {
-        other = bays_with(drawn, section, shop, copies)
-        if copies >= 1
-            and fits_in(other, width)
-            and Pattern(drawn, section, shop).wide_gap(Leaf { width, copies }, shop.max_gap)
-              is none {
-          matches_as_well(
-            bays_with(drawn, section, shop, result.fit.copies),
-            other,
-            width,
-            target_gap,
-          )
-        }
-      }
+      leaf = Leaf { width: opening.width - shop.hinge - shop.latch, copies: result.fit.copies }
+      is_nearest(drawn, marked_section(drawn, brackets), shop, leaf, target_gap)
     }
   }
 
-  // No brace has a panel that's narrower or lower than it is wide.
-  claim if succeeds {
-    every brace in result.fit.gate.braces {
-      column_bounds(result, brace.reach.to).low - column_bounds(result, brace.reach.from).high
-          >= brace.size
-        and row_bounds(result, brace.top).low - row_bounds(result, brace.bottom).high >= brace.size
-    }
-  }
-
+  claim if succeeds { has_roomy_panels(result) }
   claim if succeeds { has_drawn_columns(sketch, result.fit.gate.columns) }
 
   // The gate has all that's drawn, with the marked section repeated.
@@ -111,18 +79,9 @@ pub fn plan_gate(sketch: Sketch, opening: Opening, choice: CopyChoice = :fewest)
   drawn = trace_gate(sketch)
   section = if sketch.brackets is some(brackets) { marked_section(drawn, brackets) } else { none }
   shop = sketch.shop
-  copies: Int? = match choice {
-    :fewest => none
-    :exactly(given) => given
-    :nearest(target_gap) => {
-      // If no number keeps the limit then this is none, and `fit` says what's in the way.
-      marked = section else fail no_section_to_match()
-      nearest_copies(drawn, marked, shop, opening.width - shop.hinge - shop.latch, target_gap)
-    }
-  }
-
+  if choice is :nearest(_) and section is none { fail no_section_to_match() }
   heights = fit_heights(sketch, drawn, opening.height)
-  fit = fitting.fit(drawn, section, shop, opening.width, copies)
+  fit = fitting.fit(drawn, section, shop, opening.width, choice)
   heights.check_scrolls(fit.gate, opening.height)
 
   // Repeating can add a loose upright, or put a tube in a brace's way, so these check the result.

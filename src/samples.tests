@@ -1,4 +1,5 @@
 // The settings, drawings and helpers that the tests share.
+import ./fitting { CopyChoice }
 import ./gate { Gate }
 import ./pair { Pair, plan_pair }
 import ./plan { Opening, Plan, plan_gate }
@@ -112,7 +113,7 @@ pub fn pair_of(
   rows: [Str],
   width: Millimeters,
   target_left: Millimeters? = none,
-  target_gap: Millimeters? = none,
+  choice: CopyChoice = :fewest,
 ) -> Pair {
-  plan_pair(sketch_of(rows), Opening { width, height: 1000 }, target_left, target_gap)
+  plan_pair(sketch_of(rows), Opening { width, height: 1000 }, target_left, choice)
 }

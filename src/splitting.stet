@@ -1,12 +1,12 @@
 // Chooses the widths and copies of two unequal leaves, so that their gaps match. One more copy
 // can move the split, and so widen a gap. So every total is tried, without building its leaves.
-import ./fitting { Bays, cannot_close }
+import ./fitting { Bays, CopyChoice, cannot_close }
 import ./gate { Gate }
 import ./matching { fits_in, Search, matches_as_well }
 import ./pattern { Leaf, Pattern, Tally, bays_with }
 import ./problem { Place }
 import ./section { Section }
-import ./shop { Millimeters, Shop }
+import ./shop { Shop }
 import ./soundness { is_sound }
 import ./spacing { air_before }
 
@@ -90,17 +90,16 @@ spec fn both_with(drawn: Gate, section: Section, shop: Shop, total: Int) -> Tall
 }
 
 // `room` is what the two leaves have to add up to. It has to be enough for one copy in each. Of the
-// totals that keep the limit, this takes the first, or the one whose average is nearest to
-// `target_gap`.
+// totals that keep the limit, this takes the one that `choice` asks for.
 pub fn split(
   drawn: Gate,
   section: Section,
   shop: Shop,
   room: Int,
   target_left: Int,
-  target_gap: Millimeters?,
+  choice: CopyChoice,
 ) -> (Leaf, Leaf) {
-  proved require is_sound(drawn) and section.suits(drawn)
+  proved require is_sound(drawn) and section.suits(drawn) and choice is not :exactly(_)
   claim if succeeds {
     result.0.copies >= 1 and result.1.copies >= 1 and result.0.width + result.1.width == room
   }
@@ -116,7 +115,7 @@ pub fn split(
   }
 
   // No other total that fits, and whose split is judged to keep the limit, matches the gap better.
-  claim if succeeds and target_gap is some(size) {
+  claim if succeeds and choice is :nearest(target_gap) {
     chosen = both_with(drawn, section, shop, result.0.copies + result.1.copies)
     pattern = Pattern(drawn, section, shop)
     every total: Int {
@@ -125,15 +124,15 @@ pub fn split(
           and fits_in(other, room)
           and wide_gap_in(pattern, leaves_of(pattern, total, room, target_left), shop.max_gap)
             is none {
-        matches_as_well(chosen, other, room, size)
+        matches_as_well(chosen, other, room, target_gap)
       }
     }
   }
 
   pattern = Pattern(drawn, section, shop)
   fewest = pattern.bays(1).plus(1, pattern.bays(1))
-  if target_gap is some(size) {
-    search = Search { fewest, section: pattern.section, room, target_gap: size }
+  if choice is :nearest(target_gap) {
+    search = Search { fewest, section: pattern.section, room, target_gap }
     prove every total: Int {
       search.tally(total - 2) == both_with(drawn, section, shop, total)
     }

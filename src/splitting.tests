@@ -9,10 +9,10 @@ fn leaves(
   max_gap: Int,
   room: Int,
   target_left: Int,
-  target_gap: Millimeters? = none,
+  choice: CopyChoice = :fewest,
 ) -> List<(Int, Int)> {
   drawn = sketch_of(rows, round_shop(max_gap))
-  pair = plan_pair(drawn, Opening { width: room, height: 1000 }, target_left, target_gap)
+  pair = plan_pair(drawn, Opening { width: room, height: 1000 }, target_left, choice)
   [pair.left, pair.right].map(leaf => (Int(leaf.opening.width), leaf.fit.copies))
 }
 
@@ -59,17 +59,17 @@ test "a gap across the whole section is judged with all of its copies" {
 
 test "the total whose average is nearest a gap is split as usual, and a tie takes the smaller" {
   // A total of four gives gaps of 80, and five gives 70.
-  expect leaves(two_bars, 100, 780, 300, 75) == [(300, 1), (480, 3)]
-  expect leaves(two_bars, 100, 780, 300, 74) == [(270, 1), (510, 4)]
+  expect leaves(two_bars, 100, 780, 300, :nearest(75)) == [(300, 1), (480, 3)]
+  expect leaves(two_bars, 100, 780, 300, :nearest(74)) == [(270, 1), (510, 4)]
 }
 
 test "a total that would break the limit is passed over" {
-  expect leaves(two_bars, 80, 780, 300, each(80, 1_000_000)) == [(300, 1), (480, 3)]
-  expect leaves(two_bars, 79, 780, 300, each(80, 1_000_000)) == [(270, 1), (510, 4)]
+  expect leaves(two_bars, 80, 780, 300, :nearest(each(80, 1_000_000))) == [(300, 1), (480, 3)]
+  expect leaves(two_bars, 79, 780, 300, :nearest(each(80, 1_000_000))) == [(270, 1), (510, 4)]
 }
 
 test "each leaf has a copy and each gap a millimeter, whatever gap is asked for" {
-  expect leaves(two_bars, 200, 780, 390, 1_000_000) == [(390, 1), (390, 1)]
-  expect leaves(two_bars, 100, 148, 74, 1) == [(74, 2), (74, 2)]
-  expect leaves(two_bars, 100, 147, 74, 1) == [(80, 2), (67, 1)]
+  expect leaves(two_bars, 200, 780, 390, :nearest(1_000_000)) == [(390, 1), (390, 1)]
+  expect leaves(two_bars, 100, 148, 74, :nearest(1)) == [(74, 2), (74, 2)]
+  expect leaves(two_bars, 100, 147, 74, :nearest(1)) == [(80, 2), (67, 1)]
 }

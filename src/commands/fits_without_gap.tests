@@ -33,7 +33,7 @@ fn check_blame(
 
   why = refusal(() => {
     if is_pair {
-      _ = plan_pair(sketch.read(file), opening, target_left, target_gap)
+      _ = plan_pair(sketch.read(file), opening, target_left, :nearest(target_gap))
     } else {
       _ = plan_gate(sketch.read(file), opening, :nearest(target_gap))
     }

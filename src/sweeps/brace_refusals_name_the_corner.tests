@@ -1,7 +1,8 @@
 // Draws a row of braced panels with one that's at fault, and marks each run of them as the section.
 // The refusal has to name the corner where that brace's top was drawn.
+import ../fitting { CopyChoice }
 import ../pair { plan_pair }
-import ../plan { Opening, plan_gate, choice_for }
+import ../plan { Opening, plan_gate }
 import ../samples { plan_of, refusal, shop_lines, sketch_of }
 import ../shop { Millimeters }
 import ../sketch { Sketch, Slope }
@@ -77,25 +78,24 @@ fn Row.faulty_corner(self) -> Int {
 }
 
 // The first needs just one copy, and the left leaf of the last gets just one.
-table Order | width: Millimeters | is_pair: Bool | target_left: Millimeters?
-    | target_gap: Millimeters? {
-  as_drawn    | 440  | false | none | none
-  repeated    | 1500 | false | none | none
-  matched     | 1500 | false | none | 25
-  equal       | 2001 | true  | none | none
-  equal_gap   | 2001 | true  | none | 25
-  unequal     | 3000 | true  | 1000 | none
-  unequal_gap | 3000 | true  | 1000 | 25
-  least_left  | 2000 | true  | 1    | none
+table Order   | width: Millimeters | is_pair: Bool | target_left: Millimeters? | choice: CopyChoice {
+  as_drawn    | 440                | false         | none                      | :fewest
+  repeated    | 1500               | false         | none                      | :fewest
+  matched     | 1500               | false         | none                      | :nearest(25)
+  equal       | 2001               | true          | none                      | :fewest
+  equal_gap   | 2001               | true          | none                      | :nearest(25)
+  unequal     | 3000               | true          | 1000                      | :fewest
+  unequal_gap | 3000               | true          | 1000                      | :nearest(25)
+  least_left  | 2000               | true          | 1                         | :fewest
 }
 
 fn Order.refusal_of(self, drawn: Sketch) -> Text {
   opening = Opening { width: @width, height: 1200 }
   refusal(() => {
     if @is_pair {
-      _ = plan_pair(drawn, opening, @target_left, @target_gap)
+      _ = plan_pair(drawn, opening, @target_left, @choice)
     } else {
-      _ = plan_gate(drawn, opening, choice_for(@target_gap))
+      _ = plan_gate(drawn, opening, @choice)
     }
   })
 }

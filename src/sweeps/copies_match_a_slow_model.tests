@@ -2,6 +2,7 @@
 // every total, draws each leaf out in full as a single gate, and measures from the printed sheets.
 // Single gates that match a railing are checked against it too.
 import ../assembly { Part, check_assembly, entries_of, parts_of, welds_named, widest_gap }
+import ../fitting { choice_for }
 import ../pair { plan_pair }
 import ../plan { Opening, plan_gate }
 import ../problem { Problem }
@@ -207,7 +208,7 @@ fn check_drive(drive: Drive, target_gap: Millimeters? = none) -> Outcome {
   opening = Opening { width: drive.opening(), height }
   target_left = drive.target_left()
   text = pair_sheet(
-    plan_pair(sketch.read(drive.file(none)), opening, target_left, target_gap)
+    plan_pair(sketch.read(drive.file(none)), opening, target_left, choice_for(target_gap))
   ) catch problem {
     refusal = problem.message
     ""
