@@ -6,14 +6,9 @@ part proofs/matching
 import ./fitting { Bays }
 import ./gate { Gate }
 import ./pattern { Leaf, Pattern, Tally, bays_with }
-import ./problem { Problem }
 import ./section { Section }
 import ./shop { Millimeters, Shop }
 import ./soundness { is_sound }
-
-pub fn no_section_to_match() -> Problem {
-  Problem { message: "matching a gap needs a marked section to repeat" }
-}
 
 // Says that there's a millimeter for each gap.
 pub spec fn fits_in(bays: Tally, room: Int) -> Bool { room - bays.metal >= bays.count }

@@ -2,20 +2,18 @@
 // one is only mirrored as its pieces are listed.
 part proofs/pair
 
+import ./draft { Draft, draft_gate }
 import ./fitting { CopyChoice, all_bays, column_widths, metal_in }
 import ./gate { Column, Gate }
-import ./heights { fit_heights }
-import ./matching { no_section_to_match }
 import ./meeting { check_meeting, keeps_limit_across }
 import ./pattern { Leaf, bays_with }
-import ./plan { Opening, Plan, plan_gate }
+import ./plan { Opening, Plan, plan_draft, plan_gate }
 import ./problem { Problem }
-import ./section { Section, marked_section }
+import ./section { Section }
 import ./shop { Millimeters, Shop }
 import ./sketch { Sketch }
 import ./spacing { Span, gap_after }
 import ./splitting { shares_air, split }
-import ./tracing { trace_gate }
 
 // A leaf's own opening is the one that it would fill as a single gate.
 pub type Pair {
@@ -58,13 +56,10 @@ spec fn is_single_gate(
     and identical(single, leaf)
 }
 
-fn plan_leaf(sketch: Sketch, width: Int, height: Millimeters, choice: CopyChoice) -> Plan {
-  claim if succeeds {
-    width_of(result) == width and is_single_gate(sketch, height, result, choice)
-  }
+fn plan_leaf(draft: Draft, width: Int, choice: CopyChoice) -> Plan {
+  claim if succeeds { width_of(result) == width }
 
-  opening = Opening { width: sketch.shop.hinge + width + sketch.shop.latch, height }
-  plan_gate(sketch, opening, choice)
+  plan_draft(draft, draft.shop.hinge + width + draft.shop.latch, choice)
 }
 
 // The leaves are equal, unless `target_left` says about how wide the left one should be. Then
@@ -92,16 +87,8 @@ pub fn plan_pair(
       and result.meeting == sketch.shop.latch
   }
 
-  // As for a single gate, a fault in the drawing or its height is named before one in the width.
-  shop = sketch.shop
-  drawn = trace_gate(sketch)
-  section = if sketch.brackets is some(brackets) { marked_section(drawn, brackets) } else { none }
-  if target_left is not none and section is none {
-    fail Problem { message: "unequal leaves need a marked section to repeat" }
-  }
-
-  if choice is :nearest(_) and section is none { fail no_section_to_match() }
-  _ = fit_heights(sketch, drawn, opening.height)
+  draft = draft_gate(sketch, opening.height, choice, has_unequal_leaves: target_left is not none)
+  (drawn, shop) = (draft.drawn, draft.shop)
   clearances = 2 * shop.hinge + shop.latch
   least = clearances + 2 * all_bays(column_widths(drawn, shop)).least_width()
   if opening.width < least {
@@ -109,14 +96,14 @@ pub fn plan_pair(
   }
 
   room = opening.width - clearances
-  (left, meeting, right) = if target_left is some(size) and section is some(marked) {
+  (left, meeting, right) = if target_left is some(size) and draft.section is some(marked) {
     (one, other) = split(drawn, marked, shop, room, size, choice)
-    first = plan_leaf(sketch, one.width, opening.height, :exactly(one.copies))
-    second = plan_leaf(sketch, other.width, opening.height, :exactly(other.copies))
+    first = plan_leaf(draft, one.width, :exactly(one.copies))
+    second = plan_leaf(draft, other.width, :exactly(other.copies))
     proof unequal_leaves_match(drawn, marked, one, first, other, second)
     (first, Int(shop.latch), second)
   } else {
-    leaf = plan_leaf(sketch, room / 2, opening.height, choice)
+    leaf = plan_leaf(draft, room / 2, choice)
     proof equal_leaves_match(leaf)
     (leaf, shop.latch + room % 2, leaf)
   }

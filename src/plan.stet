@@ -4,11 +4,12 @@ import ./braces {
   has_weldable_braces,
 }
 import ./breaks { has_no_open_break, has_whole_edges, copies_open_no_break }
+import ./draft { Draft, draft_gate }
 import ./fidelity { has_all_that_is_drawn, has_drawn_columns }
 import ./fitting { CopyChoice, Fit, fills_opening, is_evenly_spaced, keeps_limit }
 import ./gate { Brace, Reach }
 import ./heights { Heights, fit_heights }
-import ./matching { is_nearest, no_section_to_match }
+import ./matching { is_nearest }
 import ./pattern { Leaf }
 import ./section { marked_section }
 import ./shop { Millimeters, Shop }
@@ -76,24 +77,25 @@ pub fn plan_gate(sketch: Sketch, opening: Opening, choice: CopyChoice = :fewest)
       }
   }
 
-  drawn = trace_gate(sketch)
-  section = if sketch.brackets is some(brackets) { marked_section(drawn, brackets) } else { none }
-  shop = sketch.shop
-  if choice is :nearest(_) and section is none { fail no_section_to_match() }
-  heights = fit_heights(sketch, drawn, opening.height)
-  fit = fitting.fit(drawn, section, shop, opening.width, choice)
-  heights.check_scrolls(fit.gate, opening.height)
+  plan_draft(draft_gate(sketch, opening.height, choice), opening.width, choice)
+}
+
+// Fits a draft to an opening of this width, and checks the gate that results.
+pub fn plan_draft(draft: Draft, width: Millimeters, choice: CopyChoice) -> Plan {
+  fit = fitting.fit(draft.drawn, draft.section, draft.shop, width, choice)
+  draft.heights.check_scrolls(fit.gate, draft.height)
 
   // Repeating can add a loose upright, or put a tube in a brace's way, so these check the result.
   fit.gate.check_held_together()
   check_panels(fit.gate)
   check_brace_ends(fit.gate)
   proof neighbors_are_enough(fit.spans)
-  if section is some(marked) {
-    proof copies_open_no_break(marked, drawn.columns, fit.copies, fit.gate.columns)
+  if draft.section is some(marked) {
+    proof copies_open_no_break(marked, draft.drawn.columns, fit.copies, fit.gate.columns)
   }
 
-  plan = Plan { shop, opening, fit, heights }
+  opening = Opening { width, height: draft.height }
+  plan = Plan { shop: draft.shop, opening, fit, heights: draft.heights }
   check_panel_sizes(plan)
   plan
 }
