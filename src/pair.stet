@@ -2,12 +2,11 @@
 // one is only mirrored as its pieces are listed.
 part proofs/pair
 
-import ./draft { Draft, draft_gate }
 import ./fitting { CopyChoice, all_bays, column_widths, metal_in }
 import ./gate { Column, Gate }
 import ./meeting { check_meeting, keeps_limit_across }
 import ./pattern { Leaf, bays_with }
-import ./plan { Opening, Plan, plan_draft, plan_gate }
+import ./plan { Draft, Opening, Plan, draft_gate, plan_draft, plan_gate }
 import ./problem { Problem }
 import ./section { Section }
 import ./shop { Millimeters, Shop }
@@ -56,10 +55,11 @@ spec fn is_single_gate(
     and identical(single, leaf)
 }
 
-fn plan_leaf(draft: Draft, width: Int, choice: CopyChoice) -> Plan {
+fn plan_leaf(take draft: Draft, width: Int, choice: CopyChoice) -> Plan {
   claim if succeeds { width_of(result) == width }
 
-  plan_draft(draft, draft.shop.hinge + width + draft.shop.latch, choice)
+  opening = draft.shop.hinge + width + draft.shop.latch
+  plan_draft(draft, opening, choice)
 }
 
 // The leaves are equal, unless `target_left` says about how wide the left one should be. Then
@@ -88,16 +88,17 @@ pub fn plan_pair(
   }
 
   draft = draft_gate(sketch, opening.height, choice, has_unequal_leaves: target_left is not none)
-  (drawn, shop) = (draft.drawn, draft.shop)
+  shop = sketch.shop
   clearances = 2 * shop.hinge + shop.latch
-  least = clearances + 2 * all_bays(column_widths(drawn, shop)).least_width()
+  least = clearances + 2 * all_bays(column_widths(draft.drawn, shop)).least_width()
   if opening.width < least {
     fail Problem { message: "the gate needs an opening of at least {least} mm, as a pair" }
   }
 
   room = opening.width - clearances
   (left, meeting, right) = if target_left is some(size) and draft.section is some(marked) {
-    (one, other) = split(drawn, marked, shop, room, size, choice)
+    spec drawn = draft.drawn
+    (one, other) = split(draft.drawn, marked, shop, room, size, choice)
     first = plan_leaf(draft, one.width, :exactly(one.copies))
     second = plan_leaf(draft, other.width, :exactly(other.copies))
     proof unequal_leaves_match(drawn, marked, one, first, other, second)

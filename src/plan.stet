@@ -4,14 +4,14 @@ import ./braces {
   has_weldable_braces,
 }
 import ./breaks { has_no_open_break, has_whole_edges, copies_open_no_break }
-import ./draft { Draft, draft_gate }
 import ./fidelity { has_all_that_is_drawn, has_drawn_columns }
 import ./fitting { CopyChoice, Fit, fills_opening, is_evenly_spaced, keeps_limit }
-import ./gate { Brace, Reach }
+import ./gate { Brace, Gate, Reach }
 import ./heights { Heights, fit_heights }
 import ./matching { is_nearest }
 import ./pattern { Leaf }
-import ./section { marked_section }
+import ./problem { Problem }
+import ./section { Section, marked_section }
 import ./shop { Millimeters, Shop }
 import ./sketch { Sketch }
 import ./soundness { is_sound }
@@ -20,6 +20,42 @@ import ./tracing { trace_gate }
 
 // What was measured on the customer's site.
 pub data Opening { width: Millimeters, height: Millimeters }
+
+// All that can be settled before the width is looked at. A single gate and a pair both start from
+// one, so both name a mistake in the drawing first, then a missing section, and then the height.
+pub type Draft {
+  pub readonly shop: Shop,
+  pub readonly drawn: Gate,
+  pub readonly section: Section?,
+  pub readonly height: Millimeters,
+  pub readonly heights: Heights,
+}
+  claim is_sound(@drawn) and if @section is some(marked) { marked.suits(@drawn) }
+  claim has_whole_edges(@drawn.columns) and has_no_open_break(@drawn.columns)
+  claim @heights.suit(@drawn, @shop) and @heights.fill(@height)
+
+// `choice` and `has_unequal_leaves` only say whether the drawing needs a section.
+pub fn draft_gate(
+  sketch: Sketch,
+  height: Millimeters,
+  choice: CopyChoice,
+  has_unequal_leaves: Bool = false,
+) -> Draft {
+  drawn = trace_gate(sketch)
+  section = if sketch.brackets is some(brackets) { marked_section(drawn, brackets) } else { none }
+  if section is none {
+    if has_unequal_leaves {
+      fail Problem { message: "unequal leaves need a marked section to repeat" }
+    }
+
+    if choice is :nearest(_) {
+      fail Problem { message: "matching a gap needs a marked section to repeat" }
+    }
+  }
+
+  heights = fit_heights(sketch, drawn, height)
+  Draft { shop: sketch.shop, drawn, section, height, heights }
+}
 
 pub type Plan {
   pub readonly shop: Shop,
@@ -80,22 +116,24 @@ pub fn plan_gate(sketch: Sketch, opening: Opening, choice: CopyChoice = :fewest)
   plan_draft(draft_gate(sketch, opening.height, choice), opening.width, choice)
 }
 
-// Fits a draft to an opening of this width, and checks the gate that results.
-pub fn plan_draft(draft: Draft, width: Millimeters, choice: CopyChoice) -> Plan {
-  fit = fitting.fit(draft.drawn, draft.section, draft.shop, width, choice)
-  draft.heights.check_scrolls(fit.gate, draft.height)
+// Fits a draft to an opening of this width, and checks the gate that results. It takes the draft,
+// so that a large drawing is freed before those checks.
+pub fn plan_draft(take draft: Draft, width: Millimeters, choice: CopyChoice) -> Plan {
+  Draft { shop, drawn, section, height, heights } = take draft
+  fit = fitting.fit(drawn, section, shop, width, choice)
+  heights.check_scrolls(fit.gate, height)
 
   // Repeating can add a loose upright, or put a tube in a brace's way, so these check the result.
   fit.gate.check_held_together()
   check_panels(fit.gate)
   check_brace_ends(fit.gate)
   proof neighbors_are_enough(fit.spans)
-  if draft.section is some(marked) {
-    proof copies_open_no_break(marked, draft.drawn.columns, fit.copies, fit.gate.columns)
+  if section is some(marked) {
+    proof copies_open_no_break(marked, drawn.columns, fit.copies, fit.gate.columns)
   }
 
-  opening = Opening { width, height: draft.height }
-  plan = Plan { shop: draft.shop, opening, fit, heights: draft.heights }
+  opening = Opening { width, height }
+  plan = Plan { shop, opening, fit, heights }
   check_panel_sizes(plan)
   plan
 }
