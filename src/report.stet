@@ -6,7 +6,7 @@ import ./fitting { Fit }
 import ./gaps { Space, between_horns_or_feet, gaps_of, widest_limited }
 import ./meeting { gaps_across }
 import ./pair { Pair }
-import ./pieces { Angle, Cut, End, HalfMillimeters, Kind, pieces_of }
+import ./pieces { Angle, Cut, End, HalfMillimeters, Kind, Piece, pieces_of }
 import ./plan { Plan }
 import ./shop { Shop }
 import ./welds { Welds, count_welds }
@@ -18,8 +18,8 @@ table Side | before_gaps: Str          | before_places: Str {
   right    | "right, from its hinge: " | "Places in the right leaf, from its bottom right"
 }
 
-// `batches` has only the pieces that are in this leaf.
-data ListedLeaf { side: Side, plan: read Plan, batches: [Batch] }
+// A leaf of a pair says which pieces are its own. A single gate has them all.
+data ListedLeaf { side: Side, plan: read Plan, own_pieces: [Piece]? = none }
 
 // All that a sheet is written from, including the words that differ for a pair.
 data Contents {
@@ -153,16 +153,16 @@ fn hole_block(batches: [Batch], shop: Shop, first_end: Str) -> Text? {
     + unicode.format_table(rows, [])
 }
 
-fn place_block(leaf: ListedLeaf) -> Text {
+fn place_block(side: Side, batches: [Batch]) -> Text {
   var rows = List<List<Text>>()
-  for batch in leaf.batches {
+  for batch in batches {
     note = if batch.cut.kind is :scroll(_, _) { " (the height is to its middle)" } else { "" }
     for up, level in batch.pieces.group_by(piece => piece.up) {
       rows.push([batch.mark, "{up} up", "{listed(level.map(piece => piece.across))} across{note}"])
     }
   }
 
-  "{leaf.side.before_places} to each piece's\n" + unicode.format_table(rows, [:left, :right])
+  "{side.before_places} to each piece's\n" + unicode.format_table(rows, [:left, :right])
 }
 
 fn weld_block(leaves: [ListedLeaf]) -> Text {
@@ -185,7 +185,14 @@ fn sheet_of(contents: Contents) -> Text {
   (batches, shop) = (contents.batches, contents.shop)
   var blocks: List<Text> = [fit_block(contents), cut_block(batches, shop)]
   if hole_block(batches, shop, contents.holes_from) is some(holes) { blocks.push(holes) }
-  blocks.append(contents.leaves.map(leaf => place_block(leaf)))
+  for leaf in contents.leaves {
+    if leaf.own_pieces is some(pieces) {
+      blocks.push(place_block(leaf.side, batches_in_leaf(batches, pieces)))
+    } else {
+      blocks.push(place_block(leaf.side, batches))
+    }
+  }
+
   blocks.push(weld_block(contents.leaves))
   blocks.join("\n")
 }
@@ -200,7 +207,7 @@ pub fn sheet(plan: Plan) -> Text {
     hinge_clearance: "hinge {plan.shop.hinge}",
     latch_clearance: "latch {plan.shop.latch}",
     holes_from: "left",
-    leaves: [ListedLeaf { side: :single, plan, batches }],
+    leaves: [ListedLeaf { side: :single, plan }],
     batches,
   })
 }
@@ -208,7 +215,6 @@ pub fn sheet(plan: Plan) -> Text {
 pub fn pair_sheet(pair: Pair) -> Text {
   (left, right) = (pieces_of(pair.left), pieces_of(pair.right).map(piece => piece.mirrored()))
   batches = shared_batches(left, right)
-  (in_left, in_right) = (batches_in_leaf(batches, left), batches_in_leaf(batches, right))
   size_lines = """
     Gate     a pair, {pair.opening.height} mm high
     Left     {width_text(pair.left)}{copies_text(pair.left.fit)}
@@ -223,8 +229,8 @@ pub fn pair_sheet(pair: Pair) -> Text {
     latch_clearance: "meeting {pair.meeting}",
     holes_from: "hinge",
     leaves: [
-      ListedLeaf { side: :left, plan: pair.left, batches: in_left },
-      ListedLeaf { side: :right, plan: pair.right, batches: in_right },
+      ListedLeaf { side: :left, plan: pair.left, own_pieces: left },
+      ListedLeaf { side: :right, plan: pair.right, own_pieces: right },
     ],
     across_meeting: gaps_across(pair.left.fit, pair.meeting, pair.right.fit),
     batches,
