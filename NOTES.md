@@ -71,7 +71,8 @@
 
 ### Which refusal is given
 - A mistake in the drawing is named first, then a missing section, then the height, and then the width.
-  What refuses a leaf is named before the meeting, the left leaf's first.
+  What's in a brace's panel, what its ends meet and a scroll's room are judged after those. What refuses
+  a leaf is named before the meeting, the left leaf's first.
 - A break that's open to the gate's side is refused at its first missing symbol, and of several, the
   first in reading order is named. A symbol that can't be read where it is, such as a mark with no
   upright, is named before a break, unless it's an upright's symbol that stands alone.
